@@ -8,7 +8,10 @@ import ./units { Height }
 // A stretch of river that has one level at each reading.
 pub data Stretch { name: Text, relation: Relation, cells: List<Cell> }
 
-pub data Terrain { heights: Grid<Height?>, stretches: List<Stretch> }
+// The crest is none if it's unknown.
+pub data Embankment { crest: Height?, cells: List<Cell> }
+
+pub data Terrain { heights: Grid<Height?>, stretches: List<Stretch>, embankments: List<Embankment> }
 
 // Where a place or a piece of path gets its height.
 pub type Elevation = on_ground | surveyed(Height) | unknown
@@ -75,15 +78,47 @@ fn first_onset(spills: [Spill], cell: Cell, height: Height) -> Onset {
   first
 }
 
-// Returns the level at which water runs across each cell, taking `unknown` where there's no height.
-fn sills_of(terrain: Terrain, unknown: Level) -> Grid<Level> {
+// What to take for a height that's unknown.
+type Assumption = worst | best
+
+fn ground_sill(height: Height?, assumption: Assumption) -> Level {
+  if height is some(known) { return Level(known) }
+  match assumption {
+    :worst => bottomless
+    :best => unreachable
+  }
+}
+
+// At worst, an embankment of unknown height holds back no more than the ground under it.
+fn crest_sill(crest: Height?, ground: Height?, assumption: Assumption) -> Level {
+  if crest is some(known) { return Level(known) }
+  match assumption {
+    :worst => ground_sill(ground, :worst)
+    :best => unreachable
+  }
+}
+
+// Returns the level at which water runs across each cell.
+fn sills_of(terrain: Terrain, assumption: Assumption) -> Grid<Level> {
   heights = terrain.heights
-  var sills = Grid.filled(heights.width, heights.height(), unknown)
+  var sills = Grid.filled(heights.width, heights.height(), unreachable)
   for row, values in heights.rows {
-    for column, value in values {
-      if value is some(height) { sills.set(Cell { column, row }, Level(height)) }
+    for column, height in values {
+      sills.set(Cell { column, row }, ground_sill(height, assumption))
     }
   }
+
+  // A crest replaces the ground, even if it's lower, as at a breach. Where embankments share a cell
+  // the lowest counts, so that a short low section isn't sealed by its neighbors.
+  var crests = Map<Cell, Level>()
+  for embankment in terrain.embankments {
+    for cell in embankment.cells {
+      sill = crest_sill(embankment.crest, heights.at(cell), assumption)
+      crests[cell] = min(sill, crests.get(cell) else sill)
+    }
+  }
+
+  for cell, sill in crests { sills.set(cell, sill) }
 
   // Water that runs into another stretch takes that stretch's level. Without this, the level that's
   // furthest upstream would run down the channel and flood every village.
@@ -107,8 +142,8 @@ pub fn Forecast.new(terrain: Terrain) -> Forecast {
     for cell in stretch.cells { is_river.set(cell, true) }
   }
 
-  lowest = sills_of(terrain, bottomless)
-  highest = sills_of(terrain, unreachable)
+  lowest = sills_of(terrain, :worst)
+  highest = sills_of(terrain, :best)
   worst_case = terrain.stretches.map(stretch => Spill(lowest, stretch))
   best_case: List<Spill>? = if highest == lowest {
     none

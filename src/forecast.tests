@@ -61,3 +61,115 @@ test "a bridge without a height, and a place off the grid, are unknown" {
   expect forecast.outlook(river, :surveyed(7000)).earliest == :at(700)
   expect forecast.outlook(Cell { column: 2, row: 0 }, :surveyed(8900)) == unknown_height
 }
+
+// Returns a terrain of one row, with an embankment of each crest in its third cell.
+fn banked(row: Str, crests: [Height?]) -> Terrain {
+  cells: List<Cell> = [Cell { column: 2, row: 0 }]
+  Terrain { ..sketch([row]), embankments: crests.map(crest => Embankment { crest, cells }) }
+}
+
+test "an embankment protects what's behind it, but doesn't raise what's beside it" {
+  expect earliest(banked("A2323", [6000])) == "~2366"
+}
+
+test "the lowest crest in a cell counts, even if it's below the ground" {
+  expect earliest(banked("A2323", [7000, 5000, 6000])) == "~2355"
+  expect earliest(banked("A2723", [4000])) == "~2744"
+}
+
+test "an embankment of unknown height may hold, or may not be there" {
+  expect earliest(banked("A2324", [none])) == "~2334"
+  expect latest(banked("A2324", [none])) == "~23^^"
+}
+
+// A slow model, which lets water spread at each reading in turn. The gauge runs from 0 to `top` cm.
+const side = 4
+const top = 23
+
+type Meters = Int where 0 <= it <= 9
+type Place = Int where 0 <= it < side * side
+type Rise = Int where 1 <= it <= 9
+
+data ModelRiver { place: Place, lowest: Meters, rise: Rise }
+data Model { ground: [Meters?; 16], crests: Map<Place, Meters?>, rivers: [ModelRiver; 2] }
+
+fn cell_of(place: Int) -> Cell { Cell { column: place % side, row: place / side } }
+
+fn Model.terrain(self) -> Terrain {
+  var heights = Grid.filled<Height?>(side, side, none)
+  for place, meters in @ground {
+    if meters is some(known) { heights.set(cell_of(place), 1000 * known) }
+  }
+
+  var embankments = List<Embankment>()
+  for place, meters in @crests {
+    var crest: Height? = none
+    if meters is some(known) { crest = 1000 * known }
+    embankments.push(Embankment { crest, cells: [cell_of(place)] })
+  }
+
+  stretches = @rivers.map(river => {
+    low = gauge.Row { reading: 0, level: 1000 * river.lowest }
+    high = gauge.Row { reading: top, level: 1000 * (river.lowest + river.rise) }
+    Stretch { name: "", relation: Relation([low, high]), cells: [cell_of(river.place)] }
+  })
+
+  Terrain { heights, stretches, embankments }
+}
+
+// Thresholds round down, so a reading stands for everything short of the next centimeter.
+fn ModelRiver.tops(self, meters: Int, reading: Int) -> Bool {
+  if reading == top { return meters <= @lowest + @rise }
+  meters * top < @lowest * top + @rise * (reading + 1)
+}
+
+fn Model.lets_through(self, place: Place, river: ModelRiver, reading: Int, is_leaky: Bool) -> Bool {
+  if @rivers.any(other => other.place == place) { return place == river.place }
+  if @crests.get(place) is some(crest) {
+    if crest is some(meters) { return river.tops(meters, reading) }
+    if not is_leaky { return false }
+  }
+
+  if @ground[place] is some(meters) { river.tops(meters, reading) } else { is_leaky }
+}
+
+fn Model.wet_places(self, reading: Int, is_leaky: Bool) -> Set<Int> {
+  var wet = Set<Int>()
+  for river in @rivers {
+    var reached: List<Place> = [river.place], next = 0
+    while next < reached.size {
+      from = reached[next]
+      next += 1
+      if @ground[from] is some(meters) and river.tops(meters, reading) { wet.add(from) }
+      if not @lets_through(from, river, reading, is_leaky) { continue }
+      for to in 0..side * side {
+        if (to % side - from % side).abs() <= 1 and (to / side - from / side).abs() <= 1 {
+          reached.push_unique(to)
+        }
+      }
+    }
+  }
+
+  wet
+}
+
+test "every cell matches the slow model at every reading" (model: Model) {
+  forecast = Forecast(model.terrain())
+  for reading in 0..=top {
+    (surely_wet, maybe_wet) = (model.wet_places(reading, false), model.wet_places(reading, true))
+    for place in 0..side * side {
+      expected: outlook.State = if surely_wet.has(place)
+          or model.rivers.any(river => river.place == place) {
+        :wet
+      } else if model.ground[place] is none {
+        :unknown
+      } else if maybe_wet.has(place) {
+        :maybe_wet
+      } else {
+        :dry
+      }
+
+      expect forecast.ground_outlook(cell_of(place)).state_at(reading) == expected
+    }
+  }
+}
