@@ -1,5 +1,6 @@
 // Works out the gauge reading at which anything on the grid goes under.
 import ./flood { Level, bottomless, has_way_in, is_exact, unreachable }
+import ./frame { Point }
 import ./gauge { Onset, Relation, earlier }
 import ./grid { Cell, Grid }
 import ./outlook { Outlook, always_wet, unknown_height }
@@ -9,7 +10,7 @@ import ./units { Height }
 pub data Stretch { name: Text, relation: Relation, cells: List<Cell> }
 
 // The crest is none if it's unknown.
-pub data Embankment { crest: Height?, cells: List<Cell> }
+pub data Embankment { name: Text, crest: Height?, lines: List<List<Point>>, cells: List<Cell> }
 
 pub data Terrain { heights: Grid<Height?>, stretches: List<Stretch>, embankments: List<Embankment> }
 
