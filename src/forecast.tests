@@ -65,7 +65,10 @@ test "a bridge without a height, and a place off the grid, are unknown" {
 // Returns a terrain of one row, with an embankment of each crest in its third cell.
 fn banked(row: Str, crests: [Height?]) -> Terrain {
   cells: List<Cell> = [Cell { column: 2, row: 0 }]
-  Terrain { ..sketch([row]), embankments: crests.map(crest => Embankment { name: "", crest, lines: [], cells }) }
+  Terrain {
+    ..sketch([row]),
+    embankments: crests.map(crest => Embankment { name: "", crest, lines: [], cells }),
+  }
 }
 
 test "an embankment protects what's behind it, but doesn't raise what's beside it" {

@@ -27,6 +27,13 @@ pub fn Frame.cell_at(self, located: Point) -> Cell {
   Cell { column: @column_at(located.x), row: @row_at(located.y) }
 }
 
+// Returns the map coordinates of a cell's center.
+pub fn Frame.describe(self, cell: Cell) -> Text {
+  x = @west + (F64(cell.column) + 0.5) * @cell_size
+  y = @south + (F64(@height - cell.row) - 0.5) * @cell_size
+  "({x.to_fixed(0)} {y.to_fixed(0)})"
+}
+
 test "a point falls in its cell, or in the ring outside" {
   frame = Frame { west: 1000.0, south: 2000.0, cell_size: 10.0, width: 3, height: 2 }
   expect frame.cell_at(frame.locate(Point { x: 1025.0, y: 2001.0 })) == Cell { column: 2, row: 1 }

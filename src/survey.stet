@@ -1,0 +1,38 @@
+// Everything that the forecasting center supplies.
+import ./forecast { Terrain }
+import ./frame { Frame }
+import ./grid { Cell }
+import ./ground
+import ./units { Reading }
+import ./waters
+
+pub data Survey { frame: Frame, terrain: Terrain }
+
+// `read` returns the text of the file with a given name.
+pub fn load<E>(read: fn(Str) -> Text fails E) -> Survey {
+  ground.Ground { frame, heights } = ground.parse(read(ground.file_name))
+  stretches = waters.parse_stretches(read(waters.rivers_file), read(waters.gauge_file), frame)
+  embankments = waters.parse_embankments(read(waters.embankments_file), frame)
+  Survey { frame, terrain: Terrain { heights, stretches, embankments } }
+}
+
+// The ends of the gauge table, which every stretch shares.
+pub fn Survey.lowest_reading(self) -> Reading { @terrain.stretches[0].relation.lowest() }
+pub fn Survey.highest_reading(self) -> Reading { @terrain.stretches[0].relation.highest() }
+
+// Returns what the staff should look at before they trust the results.
+pub fn Survey.warnings(self) -> List<Text> {
+  var river = Set<Cell>()
+  for stretch in @terrain.stretches { river.extend(stretch.cells) }
+
+  var warnings = List<Text>()
+  for embankment in @terrain.embankments {
+    if embankment.cells.first_where(cell => river.has(cell)) is some(cell) {
+      warnings.push(
+        "\"{embankment.name}\" shares a cell with a river near {@frame.describe(cell)}, so it's taken to be open there"
+      )
+    }
+  }
+
+  warnings
+}
