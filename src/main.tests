@@ -19,6 +19,26 @@ const survey_files: List<(Text, Text)> = [
   ("in/rivers.csv", "name,wkt\nJamuna,\"LINESTRING (50 0, 50 300)\"\n"),
   ("in/gauge.csv", "reading,Jamuna\n8,7.5\n12,11.5\n"),
   ("in/embankments.csv", "name,crest,wkt\nBund,9.5,\"LINESTRING (250 0, 250 300)\"\n"),
+  ("in/villages.csv", "name,x,y\nChar Para,450,150\n"),
+  (
+    "in/landmarks.csv",
+    """
+      village,name,x,y,height,shelter
+      Char Para,School,550,150,,yes
+      Char Para,Mosque,450,50,,
+      Char Para,Ghat,150,150,,
+      Char Para,Clinic,550,250,,yes
+      Char Para,Market,350,150,10.02,
+      """,
+  ),
+  (
+    "in/paths.csv",
+    """
+      name,height,wkt
+      School lane,,"LINESTRING (450 150, 550 150)"
+      Clinic lane,,"LINESTRING (450 150, 450 250, 550 250)"
+      """,
+  ),
 ]
 
 fn with_survey(scene: fn()) {

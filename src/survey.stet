@@ -3,17 +3,20 @@ import ./forecast { Terrain }
 import ./frame { Frame }
 import ./grid { Cell }
 import ./ground
+import ./places { Footpath, Village }
 import ./units { Reading }
 import ./waters
 
-pub data Survey { frame: Frame, terrain: Terrain }
+pub data Survey { frame: Frame, terrain: Terrain, villages: List<Village>, paths: List<Footpath> }
 
 // `read` returns the text of the file with a given name.
 pub fn load<E>(read: fn(Str) -> Text fails E) -> Survey {
   ground.Ground { frame, heights } = ground.parse(read(ground.file_name))
   stretches = waters.parse_stretches(read(waters.rivers_file), read(waters.gauge_file), frame)
   embankments = waters.parse_embankments(read(waters.embankments_file), frame)
-  Survey { frame, terrain: Terrain { heights, stretches, embankments } }
+  villages = places.parse_villages(read(places.villages_file), read(places.landmarks_file), frame)
+  paths = places.parse_paths(read(places.paths_file), frame)
+  Survey { frame, terrain: Terrain { heights, stretches, embankments }, villages, paths }
 }
 
 // The ends of the gauge table, which every stretch shares.
