@@ -1,0 +1,112 @@
+// Finds the way along the footpaths that stays dry for longest.
+import ./grid { Cell }
+import ./outlook { Outlook }
+
+// The piece of a path that's in one cell. A section's steps are listed one after another.
+pub data Step { path: Size, section: Size, cell: Cell, outlook: Outlook }
+
+pub type Network {
+  pub readonly steps: List<Step>,
+  steps_in: Map<Cell, List<Size>>,
+  ranks: List<Int>,  // of the steps' earliest onsets, rising
+}
+  claim every cell, ids in @steps_in {
+    every id in ids { id < @steps.size and @steps[id].cell == cell }
+  }
+
+pub fn Network.new(take steps: List<Step>) -> Network {
+  claim result.steps == old steps
+
+  var steps_in = Map<Cell, List<Size>>()
+  for id, step in steps { steps_in.get_or_insert(step.cell, []).push(id) }
+  var ranks = steps.map(step => step.outlook.earliest.rank()).sorted()
+  ranks.dedup()
+  Network { steps, steps_in, ranks }
+}
+
+// One can walk along a section, or change to another path in the same cell.
+spec fn joins(steps: [Step], a: Int, b: Int) -> Bool {
+  0 <= a < steps.size
+    and 0 <= b < steps.size
+    and (steps[a].cell == steps[b].cell
+      or (-1 <= a - b <= 1 and steps[a].section == steps[b].section))
+}
+
+// Whether `route` leads from one cell to the other with no gap.
+pub spec fn is_walk(steps: [Step], route: [Size], from: Cell, to: Cell) -> Bool {
+  route.size > 0
+    and every id in route { id < steps.size }
+    and steps[route[0]].cell == from
+    and steps[route[route.size - 1]].cell == to
+    and every i in 1..route.size { joins(steps, route[i - 1], route[i]) }
+}
+
+fn Network.ids_in(self, cell: Cell) -> List<Size> {
+  claim every id in result { id < @steps.size and @steps[id].cell == cell }
+
+  @steps_in.get(cell) else []
+}
+
+fn Network.next_to(self, id: Size) -> List<Size> {
+  require id < @steps.size
+  claim every next in result { joins(@steps, next, id) }
+
+  step = @steps[id]
+  var ids = @ids_in(step.cell)
+  if id > 0 and @steps[id - 1].section == step.section { ids.push(id - 1) }
+  if id + 1 < @steps.size and @steps[id + 1].section == step.section { ids.push(id + 1) }
+  ids
+}
+
+// Returns the shortest route none of whose steps goes under before `rank`.
+fn Network.shortest_route(self, from: Cell, to: Cell, rank: Int) -> List<Size>? {
+  claim if result is some(route) { is_walk(@steps, route, from, to) }
+
+  // The search starts at the far end, so each step that it finds points the way onward.
+  var onward = Map<Size, Size>(), queue = Deque<(Size, Size)>()
+  for id in @ids_in(to) {
+    invariant every link in queue { joins(@steps, link.0, link.1) }
+
+    queue.push_back((id, id))
+  }
+
+  while queue.pop_front() is some((id, next)) {
+    invariant every link in queue { joins(@steps, link.0, link.1) }
+    invariant every found, after in onward { joins(@steps, found, after) }
+
+    if onward.has(id) or @steps[id].outlook.earliest.rank() < rank { continue }
+    onward[id] = next
+    if @steps[id].cell == from { return @follow(onward, id, to) }
+    for before in @next_to(id) {
+      invariant every link in queue { joins(@steps, link.0, link.1) }
+
+      queue.push_back((before, id))
+    }
+  }
+
+  none
+}
+
+fn Network.follow(self, onward: Map<Size, Size>, first: Size, to: Cell) -> List<Size> {
+  proved require first < @steps.size and every id, next in onward { joins(@steps, id, next) }
+  claim is_walk(@steps, result, @steps[first].cell, to)
+
+  var route: List<Size> = [first], id = first
+  while @steps[id].cell != to {
+    invariant is_walk(@steps, route, @steps[first].cell, @steps[id].cell) and route.last() == id
+
+    id = onward.get(id) else panic("each step points to one that was found before it")
+    route.push(id)
+  }
+
+  route
+}
+
+// Returns the shortest of the routes that stay dry for longest, or none if no paths join the cells.
+// It has a step of unknown height only if every route does.
+pub fn Network.best_route(self, from: Cell, to: Cell) -> List<Size>? {
+  claim if result is some(route) { is_walk(@steps, route, from, to) }
+
+  open_ranks = @ranks.partition_point(rank => @shortest_route(from, to, rank) is not none)
+  @shortest_route(from, to, try @ranks.get(open_ranks - 1))
+}

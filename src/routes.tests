@@ -1,0 +1,79 @@
+import ./gauge { Onset }
+
+// Each section is a list of steps, given by a column and an onset. All are in row 0.
+fn network_of(sections: [List<(Int, Onset)>]) -> Network {
+  var steps = List<Step>()
+  for section, pieces in sections {
+    for (column, earliest) in pieces {
+      outlook = Outlook { earliest, latest: :beyond }
+      steps.push(Step { path: section, section, cell: at(column), outlook })
+    }
+  }
+
+  Network(steps)
+}
+
+fn at(column: Int) -> Cell { Cell { column, row: 0 } }
+
+test "a long high way beats a short low one" {
+  network = network_of([
+    [(0, :at(9)), (1, :at(3)), (2, :at(9))],
+    [(0, :at(9)), (5, :at(7))],
+    [(2, :beyond), (6, :at(8)), (5, :at(8))],
+  ])
+  expect network.best_route(at(0), at(2)) == [3, 4, 7, 6, 5]
+}
+
+test "of two ways that are cut together, the shorter is chosen" {
+  network =
+    network_of([[(0, :at(5)), (3, :at(9)), (4, :at(9)), (1, :at(9))], [(0, :at(5)), (1, :at(5))]])
+  expect network.best_route(at(0), at(1)) == [4, 5]
+}
+
+test "a way of unknown height is the last resort" {
+  network = network_of([
+    [(0, :beyond), (1, :unknown), (2, :beyond)],
+    [(0, :at(1)), (3, :at(1)), (2, :at(1))],
+  ])
+  expect network.best_route(at(0), at(2)) == [3, 4, 5]
+  expect network.best_route(at(0), at(1)) == [0, 1]
+}
+
+test "paths that don't meet give no route" {
+  expect network_of([[(0, :beyond)], [(1, :beyond)]]).best_route(at(0), at(1)) is none
+  expect network_of([]).best_route(at(0), at(0)) is none
+}
+
+type Column = Int where 0 <= it <= 5
+type Piece = (Column, Onset)
+
+test "no way lasts longer than the route that's found" (
+  sections: [[Piece; 3]; 5],
+  from: Column,
+  to: Column,
+) {
+  network =
+    network_of(sections.map(pieces => pieces.map(((column, onset)) => (Int(column), onset))))
+  steps = network.steps
+
+  // How long each step can be reached for, improved until nothing more can change.
+  var lasts: List<Int?> =
+    steps.map(step => if step.cell == at(from) { step.outlook.earliest.rank() } else { none })
+  for _ in steps {
+    for a, step in steps {
+      for b, other in steps {
+        if step.cell != other.cell and not (a / 3 == b / 3 and (a - b).abs() == 1) { continue }
+        through = min(lasts[a] else continue, other.outlook.earliest.rank())
+        lasts[b] = max(through, lasts[b] else through)
+      }
+    }
+  }
+
+  var endings = List<Int>()
+  for id, step in steps {
+    if step.cell == at(to) and lasts[id] is some(rank) { endings.push(rank) }
+  }
+
+  route = network.best_route(at(from), at(to)) else []
+  expect route.map(id => steps[id].outlook.earliest.rank()).min() == endings.max()
+}
