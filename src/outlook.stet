@@ -5,7 +5,7 @@ import ./units { Reading }
 pub data Outlook {
   earliest: Onset,  // if water runs freely wherever a height is unknown
   latest: Onset,    // if it's stopped there
-}
+} where earliest.rank() <= latest.rank()
 
 pub const unknown_height = Outlook { earliest: :unknown, latest: :beyond }
 pub const always_dry = Outlook { earliest: :beyond, latest: :beyond }
@@ -14,7 +14,7 @@ pub const always_wet = Outlook { earliest: :already, latest: :already }
 pub type State = dry | maybe_wet | unknown | wet
 
 pub fn Outlook.state_at(self, reading: Reading) -> State {
-  claim if result is :dry { @earliest is not :unknown and reading < @earliest.rank() }
+  claim (result is :dry) == (@earliest is not :unknown and reading < @earliest.rank())
   claim (result is :wet) == (@latest.rank() <= reading)
 
   if @latest.rank() <= reading { return :wet }
@@ -40,8 +40,10 @@ pub fn worst(parts: [Outlook]) -> Outlook {
 
   var whole = always_dry
   for part in parts {
-    whole.earliest = earlier(whole.earliest, part.earliest)
-    whole.latest = earlier(whole.latest, part.latest)
+    whole = Outlook {
+      earliest: earlier(whole.earliest, part.earliest),
+      latest: earlier(whole.latest, part.latest),
+    }
   }
 
   whole

@@ -1,0 +1,138 @@
+// Decides what a village's card says.
+import ./forecast { Forecast }
+import ./frame { Point }
+import ./gauge { Onset, earlier }
+import ./grid { Cell }
+import ./outlook { Outlook, worst }
+import ./places { Footpath, Landmark, Village }
+import ./raster
+import ./routes { Network, Step, is_walk }
+import ./survey { Survey }
+import ./window { Window }
+import ./units
+
+pub data Place { landmark: Landmark, outlook: Outlook }
+pub data PathEntry { path: Footpath, outlook: Outlook }
+
+// `place` is the shelter's position in the card's list. With no route, it counts as cut off.
+pub data Shelter { place: Size, route: Route? }
+
+pub data Route {
+  paths: List<Text>,
+  cut_off: Onset,
+  weakest_path: Text?,  // This is none if the shelter itself goes first.
+}
+
+// Places and paths are in flooding order, and the shelter that lasts longest is first.
+pub data Card {
+  village: Text,
+  start: Point,
+  window: Window,
+  places: List<Place>,
+  paths: List<PathEntry>,
+  shelters: List<Shelter>,
+}
+
+pub fn make_cards(survey: Survey, forecast: Forecast) -> List<Card> {
+  var steps = List<Step>(), paths = List<PathEntry>(), section_count = 0
+  for index, path in survey.paths {
+    first_step = steps.size
+    for section in path.sections {
+      for cell in raster.trace_line(survey.frame, section.points) {
+        outlook = forecast.outlook(cell, section.elevation)
+        steps.push(Step { path: index, section: section_count, cell, outlook })
+      }
+
+      section_count += 1
+    }
+
+    paths.push(PathEntry { path, outlook: worst(steps[first_step..].map(step => step.outlook)) })
+  }
+
+  network = Network(steps)
+  survey.villages.map(village => make_card(village, survey, forecast, network, paths))
+}
+
+fn make_card(
+  village: Village,
+  survey: Survey,
+  forecast: Forecast,
+  network: Network,
+  paths: [PathEntry],
+) -> Card {
+  frame = survey.frame
+  start = frame.cell_at(village.start)
+  places = in_flooding_order(village.landmarks.map(landmark => Place {
+    landmark,
+    outlook: forecast.outlook(frame.cell_at(landmark.point), landmark.elevation),
+  }))
+
+  var shelters = List<Shelter>(), cells_to_show: List<Cell> = [start]
+  for index, place in places {
+    cell = frame.cell_at(place.landmark.point)
+    cells_to_show.push(cell)
+    if not place.landmark.is_shelter { continue }
+    escape = find_escape(network, start, cell, place.outlook)
+    if escape is some(found) {
+      cells_to_show.extend(found.steps.map(id => network.steps[id].cell))
+    }
+
+    shelters.push(Shelter {
+      place: index,
+      route: escape.map(found => describe(found, network, paths)),
+    })
+  }
+
+  shelters.sort_by(shelter => shelter.route.map(route => route.cut_off.rank()) else Int.min_value())
+  window = Window.around(cells_to_show, frame)
+  on_map = Set.of(network.steps.filter(step => window.has(step.cell)).map(step => step.path))
+  Card {
+    village: village.name,
+    start: village.start,
+    window,
+    places,
+    paths: on_map.keys()
+      .map(index => paths[index])
+      .sorted_by(entry => entry.outlook.earliest.rank()),
+    shelters: shelters.reversed(),
+  }
+}
+
+fn in_flooding_order(places: [Place]) -> List<Place> {
+  claim is_permutation(result, places)
+  claim every i in 1..result.size {
+    result[i - 1].outlook.earliest.rank() <= result[i].outlook.earliest.rank()
+  }
+
+  places.sorted_by(place => place.outlook.earliest.rank())
+}
+
+data Escape { steps: List<Size>, cut_off: Onset }
+
+fn find_escape(network: Network, start: Cell, door: Cell, shelter: Outlook) -> Escape? {
+  // Below the cut-off, a path leads all the way there, and both it and the shelter are dry.
+  claim if result is some(escape) {
+    is_walk(network.steps, escape.steps, start, door) and every reading: units.Reading {
+      if reading < escape.cut_off.rank() {
+        shelter.state_at(reading) is :dry
+          and every id in escape.steps { network.steps[id].outlook.state_at(reading) is :dry }
+      }
+    }
+  }
+
+  steps = try network.best_route(start, door)
+  way = worst(steps.map(id => network.steps[id].outlook))
+  Escape { steps, cut_off: earlier(way.earliest, shelter.earliest) }
+}
+
+fn describe(escape: Escape, network: Network, paths: [PathEntry]) -> Route {
+  steps = escape.steps.map(id => network.steps[id])
+  var names: List<Text> = steps.map(step => paths[step.path].path.name)
+  names.dedup()
+  weakest = steps.find_where(step => step.outlook.earliest == escape.cut_off)
+  Route {
+    paths: names,
+    cut_off: escape.cut_off,
+    weakest_path: weakest.map(at => paths[steps[at].path].path.name),
+  }
+}

@@ -1,0 +1,66 @@
+import ./sample { survey_files }
+
+// Returns the sample village's card, with these rows added to two of its files.
+fn card_with(landmarks: Str = "", paths: Str = "") -> Card {
+  files = Map.of_pairs(survey_files)
+  inputs = survey.load(name => {
+    text = files.get(name) else panic("the sample has every file")
+    match name {
+      "landmarks.csv" => "{text}\n{landmarks}"
+      "paths.csv" => "{text}\n{paths}"
+      else => text
+    }
+  })
+
+  make_cards(inputs, Forecast(inputs.terrain))[0]
+}
+
+fn route_to(card: Card, name: Str) -> Route? {
+  shelter = card.shelters.first_where(each => card.places[each.place].landmark.name == name)
+    else panic("it's a shelter")
+  shelter.route
+}
+
+test "landmarks and paths are in flooding order, after those of unknown height" {
+  card = card_with()
+  expect card.places.map(place => (place.landmark.name, place.outlook.earliest)) == [
+    ("Clinic", :unknown),
+    ("Ghat", :already),
+    ("Mosque", :at(1040)),
+    ("Market", :at(1052)),
+    ("School", :beyond),
+  ]
+  expect card.paths.map(entry => (entry.path.name, entry.outlook.earliest))
+    == [("Clinic lane", :unknown), ("School lane", :at(1010))]
+}
+
+test "a dry shelter is cut off when its path goes under" {
+  card = card_with()
+  expect card.shelters.map(shelter => card.places[shelter.place].landmark.name)
+    == ["School", "Clinic"]
+  expect route_to(card, "School")
+    == Route { paths: ["School lane"], cut_off: :at(1010), weakest_path: "School lane" }
+  expect route_to(card, "Clinic")?.cut_off == :unknown
+}
+
+test "a raised path keeps a shelter in reach, until the shelter itself goes under" {
+  card = card_with(
+    "Char Para,Mound,550,50,,yes",
+    "Causeway,11,\"LINESTRING (450 150, 550 150)\"\nSpur,11.2,\"LINESTRING (550 150, 550 50)\"",
+  )
+  expect route_to(card, "School")?.cut_off == :at(1150)
+  expect route_to(card, "Mound")
+    == Route { paths: ["Causeway", "Spur"], cut_off: :at(1075), weakest_path: none }
+}
+
+test "a shelter that no path reaches has no route" {
+  expect route_to(card_with("Char Para,Mound,550,50,,yes"), "Mound") is none
+}
+
+test "paths that meet off the grid are never shown as a dry way" {
+  card = card_with(
+    "Char Para,Mound,550,50,12,yes",
+    "Out,12,\"LINESTRING (450 150, 700 150)\"\nBack,12,\"LINESTRING (700 150, 700 50, 550 50)\"",
+  )
+  expect route_to(card, "Mound")?.cut_off == :unknown
+}

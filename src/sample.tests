@@ -1,0 +1,41 @@
+// A small survey, whose thresholds can be worked out by hand.
+
+// The river runs down the west side, 50 cm below the gauge, and an embankment runs down the middle.
+pub const survey_files: List<(Text, Text)> = [
+  (
+    "ground.asc",
+    """
+      ncols 6
+      nrows 3
+      xllcorner 0
+      yllcorner 0
+      cellsize 100
+      -9999 8.009 8.2 8.0 9.75 -9999
+      -9999 7.000 8.2 8.0 9.60 12.00
+      -9999 8.500 8.2 8.0 9.90 10.25
+      """,
+  ),
+  ("rivers.csv", "name,wkt\nJamuna,\"LINESTRING (50 0, 50 300)\"\n"),
+  ("gauge.csv", "reading,Jamuna\n8,7.5\n12,11.5\n"),
+  ("embankments.csv", "name,crest,wkt\nBund,9.5,\"LINESTRING (250 0, 250 300)\"\n"),
+  ("villages.csv", "name,x,y\nChar Para,450,150\n"),
+  (
+    "landmarks.csv",
+    """
+      village,name,x,y,height,shelter
+      Char Para,School,550,150,,yes
+      Char Para,Mosque,450,50,,
+      Char Para,Ghat,150,150,,
+      Char Para,Clinic,550,250,,yes
+      Char Para,Market,350,150,10.02,
+      """,
+  ),
+  (
+    "paths.csv",
+    """
+      name,height,wkt
+      School lane,,"LINESTRING (450 150, 550 150)"
+      Clinic lane,,"LINESTRING (450 150, 450 250, 550 250)"
+      """,
+  ),
+]
