@@ -33,6 +33,27 @@ pub data Card {
   shelters: List<Shelter>,
 }
 
+// Returns what the staff should look at before they hand the card out.
+pub fn Card.warnings(self) -> List<Text> {
+  var warnings = List<Text>()
+  for place in @places {
+    if place.outlook.earliest is :unknown {
+      warnings.push("the height of \"{place.landmark.name}\" is unknown, or it's off the grid")
+    }
+  }
+
+  if @shelters.is_empty() { warnings.push("no shelter is listed") }
+  for shelter in @shelters {
+    if shelter.route is none {
+      warnings.push(
+        "no path joins the village's cell to the cell of \"{@places[shelter.place].landmark.name}\""
+      )
+    }
+  }
+
+  warnings
+}
+
 pub fn make_cards(survey: Survey, forecast: Forecast) -> List<Card> {
   var steps = List<Step>(), paths = List<PathEntry>(), section_count = 0
   for index, path in survey.paths {

@@ -1,25 +1,52 @@
 import cli
 import io
 import system
+import ./card { make_cards }
+import ./file_names
 import ./forecast { Forecast }
+import ./page
 import ./problem { Problem }
 import ./survey { Survey }
 import ./thresholds
+import ./wording { Gauge }
 
 // Writes a flood card for each village. SURVEY is the folder of ground heights and other inputs,
 // and OUT is the folder for the results.
-data Options { survey: cli.File, out: cli.File }
+data Options {
+  survey: cli.File,
+  out: cli.File,
+  gauge: GaugeName,  // the gauge that the readings come from, as forecasts name it
+}
 
-Options is cli.Cli { survey as "SURVEY", out as "OUT" }
+type GaugeName = Text where not it.is_blank(), "can't be blank"
+
+Options is cli.Cli { survey as "SURVEY", out as "OUT", gauge as "--gauge NAME" }
 
 const bad_input: u8 = 1
 const not_written: u8 = 3
 
-fn save_results(survey: Survey, out: Path) {
+fn save_results(survey: Survey, gauge: Gauge, out: Path) {
   forecast = Forecast(survey.terrain)
+  cards = make_cards(survey, forecast)
+  names = file_names.for_cards(survey.villages.map(village => village.name))
   io.make_folders(out)
+  for i, card in cards {
+    for warning in card.warnings() { warn("{card.village}: {warning}") }
+    io.save("{out}/{names[i]}", page.card_page(card, gauge).text())
+  }
+
   io.save_with("{out}/{thresholds.file_name}", add => thresholds.write(survey, forecast, add))
+  links = List.filled_by(cards.size, i => (cards[i].village, names[i]))
+  io.save("{out}/index.html", page.index_page(links, gauge).text())
+
+  for name in io.list_names(out) {
+    if file_names.is_card(name) and not names.has(name) {
+      warn("{name} wasn't written by this run, so it may be out of date")
+    }
+  }
 }
+
+fn warn(message: Str) { say("warning: {message}") }
 
 fn say(message: Str) { Log.line("river-cards: {system.unquoted_line(message)}") }
 
@@ -34,8 +61,14 @@ fn main() -> u8 {
     return bad_input
   }
 
-  for warning in inputs.warnings() { say("warning: {warning}") }
-  save_results(inputs, options.out.path()) catch e {
+  for warning in inputs.warnings() { warn(warning) }
+  gauge = Gauge {
+    name: options.gauge,
+    lowest: inputs.lowest_reading(),
+    highest: inputs.highest_reading(),
+  }
+
+  save_results(inputs, gauge, options.out.path()) catch e {
     say("the results are incomplete: {e}")
     return not_written
   }

@@ -9,13 +9,13 @@ fn with_survey(scene: fn()) {
   })
 }
 
-fn generate() -> CommandResult { run_command("in out") }
+fn generate() -> CommandResult { run_command("in out --gauge Bahadurabad") }
 
 fn output(name: Str) -> Text { read_file("out/{name}") else panic("it wasn't written") }
 
 test "each cell's threshold is written" with scenarios {
   with_survey(() => {
-    expect generate() == CommandResult {}
+    expect generate().exit_code == 0
     expect output("thresholds.asc") == """
       ncols 6
       nrows 3
@@ -54,9 +54,60 @@ test "a mistake in the survey is reported, and nothing is written" with scenario
 test "a missing survey, a wrong command and an unwritable folder each have an exit code"
     with scenarios {
   with_survey(() => {
-    expect run_command("nowhere out").exit_code == 1
-    expect run_command("in").exit_code == 2
+    expect run_command("nowhere out --gauge G").exit_code == 1
+    expect run_command("in out").exit_code == 2
     write_file("out", "a file")
     expect generate().exit_code == 3
+  })
+}
+
+// Returns the rows of a card's tables, with | between their cells.
+fn table_rows(html: Str) -> List<Text> {
+  html.lines().filter(line => line.starts_with("<tr")).map(line => {
+    line.split_text("<td").list()[1..].map(cell => (cell.cut('>').1 else "").cut('<').0).join("|")
+  })
+}
+
+test "the card lists shelters, places and paths" with scenarios {
+  with_survey(() => {
+    expect generate() == CommandResult {
+      stderr: "river-cards: warning: Char Para: the height of \"Clinic\" is unknown, or it's off the grid\n",
+    }
+
+    card = output("card-char-para.html")
+    expect card.contains("<b>Bahadurabad</b>")
+    expect table_rows(card) == [
+      "5|School|10.10 m|Go by School lane. Water cuts School lane first.",
+      "1|Clinic|Unknown|Go by Clinic lane. The height of Clinic lane is unknown, so it may be cut at any reading.",
+      "1|Clinic|Height unknown|May be under at any reading.",
+      "2|Ghat|8.00 m or lower|",
+      "3|Mosque|10.40 m|",
+      "4|Market|10.52 m|",
+      "5|School|Dry up to 12.00 m|",
+      "A|Clinic lane|Height unknown|May be under at any reading. Part goes under by 10.10 m.",
+      "B|School lane|10.10 m|",
+    ]
+    expect output("index.html").contains("./card-char-para.html")
+  })
+}
+
+test "a shelter without a path, and a village without a shelter, are pointed out" with scenarios {
+  with_survey(() => {
+    write_file("in/villages.csv", "name,x,y\nChar Para,450,150\n<b>চর</b>,150,50\n")
+    write_file("in/paths.csv", "name,height,wkt\n")
+    warnings = generate().stderr
+    expect warnings.contains(`Char Para: no path joins the village's cell to the cell of "School"`)
+    expect warnings.contains("<b>চর</b>: no shelter is listed")
+    expect table_rows(output("card-char-para.html"))
+      .has("5|School|No mapped path|May be cut off at any reading.")
+    expect output("card-b-চর-b.html").contains("<h1>&lt;b&gt;চর&lt;/b&gt;</h1>")
+  })
+}
+
+test "an old card is pointed out, and left alone" with scenarios {
+  with_survey(() => {
+    write_file("out/card-old.html", "old")
+    expect generate().stderr.contains("card-old.html wasn't written by this run")
+    expect output("card-old.html") == "old"
   })
 }
