@@ -1,0 +1,62 @@
+// The water on a village's maps, in blocks that are large enough to print.
+import ./forecast { Forecast }
+import ./grid { Cell }
+import ./outlook { Outlook, State, worst }
+import ./units { Reading }
+import ./window { Window }
+
+// More than this can't be told apart on a small map, and would only make the file large.
+const max_blocks_across = 150
+
+// A block shows the worst of its cells, so a small wet or unknown patch is never lost.
+data Block { is_river: Bool, outlook: Outlook }
+
+pub type WaterLayer { window: Window, cells_across: Int, blocks: List<List<Block>> }
+
+pub type Shade = river | land(State)
+
+// Blocks in a row that have one shade. It's measured in cells of the grid.
+pub data Run { shade: Shade, west: Int, north: Int, width: Int, height: Int }
+
+pub fn WaterLayer.new(
+  forecast: Forecast,
+  window: Window,
+  max_across: Int = max_blocks_across,
+) -> WaterLayer {
+  size = max(window.width, window.height).ceil_div(max_across)
+  blocks = List.filled_by(window.height.ceil_div(size), down => {
+    List.filled_by(window.width.ceil_div(size), across => {
+      var cells = List<Cell>()
+      for row in down * size..min((down + 1) * size, window.height) {
+        for column in across * size..min((across + 1) * size, window.width) {
+          cells.push(Cell { column: window.west + column, row: window.north + row })
+        }
+      }
+
+      Block {
+        is_river: cells.any(cell => forecast.is_river_at(cell)),
+        outlook: worst(cells.map(cell => forecast.ground_outlook(cell))),
+      }
+    })
+  })
+
+  WaterLayer { window, cells_across: size, blocks }
+}
+
+pub fn WaterLayer.runs(self, reading: Reading) -> List<Run> {
+  var runs = List<Run>()
+  for down, row in @blocks {
+    for across, block in row {
+      shade: Shade = if block.is_river { :river } else { :land(block.outlook.state_at(reading)) }
+      if across > 0 and runs[runs.size - 1].shade == shade {
+        runs[runs.size - 1].width += @cells_across
+      } else {
+        (west, north) =
+          (@window.west + across * @cells_across, @window.north + down * @cells_across)
+        runs.push(Run { shade, west, north, width: @cells_across, height: @cells_across })
+      }
+    }
+  }
+
+  runs
+}
