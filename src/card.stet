@@ -12,7 +12,10 @@ import ./window { Window }
 import ./units
 
 pub data Place { landmark: Landmark, outlook: Outlook }
-pub data PathEntry { path: Footpath, outlook: Outlook }
+
+// `middle` is halfway along the part that's on the map.
+pub data PathEntry { path: Footpath, outlook: Outlook, middle: Point }
+data RatedPath { path: Footpath, outlook: Outlook }
 
 // `place` is the shelter's position in the card's list. With no route, it counts as cut off.
 pub data Shelter { place: Size, route: Route? }
@@ -55,7 +58,7 @@ pub fn Card.warnings(self) -> List<Text> {
 }
 
 pub fn make_cards(survey: Survey, forecast: Forecast) -> List<Card> {
-  var steps = List<Step>(), paths = List<PathEntry>(), section_count = 0
+  var steps = List<Step>(), paths = List<RatedPath>(), section_count = 0
   for index, path in survey.paths {
     first_step = steps.size
     for section in path.sections {
@@ -67,7 +70,7 @@ pub fn make_cards(survey: Survey, forecast: Forecast) -> List<Card> {
       section_count += 1
     }
 
-    paths.push(PathEntry { path, outlook: worst(steps[first_step..].map(step => step.outlook)) })
+    paths.push(RatedPath { path, outlook: worst(steps[first_step..].map(step => step.outlook)) })
   }
 
   network = Network(steps)
@@ -79,7 +82,7 @@ fn make_card(
   survey: Survey,
   forecast: Forecast,
   network: Network,
-  paths: [PathEntry],
+  paths: [RatedPath],
 ) -> Card {
   frame = survey.frame
   start = frame.cell_at(village.start)
@@ -106,17 +109,27 @@ fn make_card(
 
   shelters.sort_by(shelter => shelter.route.map(route => route.cut_off.rank()) else Int.min_value())
   window = Window.around(cells_to_show, frame)
-  on_map = Set.of(network.steps.filter(step => window.has(step.cell)).map(step => step.path))
   Card {
     village: village.name,
     start: village.start,
     window,
     places,
-    paths: on_map.keys()
-      .map(index => paths[index])
-      .sorted_by(entry => entry.outlook.earliest.rank()),
+    paths: paths_in(window, network, paths),
     shelters: shelters.reversed(),
   }
+}
+
+fn paths_in(window: Window, network: Network, paths: [RatedPath]) -> List<PathEntry> {
+  var entries = List<PathEntry>()
+  for index, steps in network.steps
+      .filter(step => window.has(step.cell))
+      .group_by(step => step.path) {
+    cell = steps[steps.size / 2].cell
+    middle = Point { x: F64(cell.column) + 0.5, y: F64(cell.row) + 0.5 }
+    entries.push(PathEntry { path: paths[index].path, outlook: paths[index].outlook, middle })
+  }
+
+  entries.sorted_by(entry => entry.outlook.earliest.rank())
 }
 
 fn in_flooding_order(places: [Place]) -> List<Place> {
@@ -146,7 +159,7 @@ fn find_escape(network: Network, start: Cell, door: Cell, shelter: Outlook) -> E
   Escape { steps, cut_off: earlier(way.earliest, shelter.earliest) }
 }
 
-fn describe(escape: Escape, network: Network, paths: [PathEntry]) -> Route {
+fn describe(escape: Escape, network: Network, paths: [RatedPath]) -> Route {
   steps = escape.steps.map(id => network.steps[id])
   var names: List<Text> = steps.map(step => paths[step.path].path.name)
   names.dedup()

@@ -1,17 +1,7 @@
-import ./sample { survey_files }
+import ./sample { sample_survey }
 
-// Returns the sample village's card, with these rows added to two of its files.
 fn card_with(landmarks: Str = "", paths: Str = "") -> Card {
-  files = Map.of_pairs(survey_files)
-  inputs = survey.load(name => {
-    text = files.get(name) else panic("the sample has every file")
-    match name {
-      "landmarks.csv" => "{text}\n{landmarks}"
-      "paths.csv" => "{text}\n{paths}"
-      else => text
-    }
-  })
-
+  inputs = sample_survey(landmarks, paths)
   make_cards(inputs, Forecast(inputs.terrain))[0]
 }
 

@@ -4,6 +4,7 @@ import system
 import ./card { make_cards }
 import ./file_names
 import ./forecast { Forecast }
+import ./maps
 import ./page
 import ./problem { Problem }
 import ./survey { Survey }
@@ -32,7 +33,8 @@ fn save_results(survey: Survey, gauge: Gauge, out: Path) {
   io.make_folders(out)
   for i, card in cards {
     for warning in card.warnings() { warn("{card.village}: {warning}") }
-    io.save("{out}/{names[i]}", page.card_page(card, gauge).text())
+    drawn = maps.draw(card, survey, forecast, maps.telling_readings(card, gauge.highest))
+    io.save("{out}/{names[i]}", page.card_page(card, gauge, drawn).text())
   }
 
   io.save_with("{out}/{thresholds.file_name}", add => thresholds.write(survey, forecast, add))

@@ -19,7 +19,7 @@ fn document(title: Str, body: Html) -> Html {
     """
 }
 
-pub fn card_page(card: Card, gauge: Gauge) -> Html {
+pub fn card_page(card: Card, gauge: Gauge, maps: Html) -> Html {
   places = List.filled_by(card.places.size, i => {
     threshold_row("{i + 1}", card.places[i].landmark.name, card.places[i].outlook, gauge)
   })
@@ -38,6 +38,7 @@ pub fn card_page(card: Card, gauge: Gauge) -> Html {
     {section("Paths, by their first part to flood", "Goes under at", paths, "No paths are mapped here.")}
     <footer>This card says nothing about readings above {meters(gauge.highest)}. Heavy rain, waves or
     a broken embankment can bring water sooner.</footer>
+    {maps}
     """
   document("{card.village}: flood card", body)
 }

@@ -1,4 +1,5 @@
 // A small survey, whose thresholds can be worked out by hand.
+import ./survey { Survey }
 
 // The river runs down the west side, 50 cm below the gauge, and an embankment runs down the middle.
 pub const survey_files: List<(Text, Text)> = [
@@ -39,3 +40,16 @@ pub const survey_files: List<(Text, Text)> = [
       """,
   ),
 ]
+
+// Returns the sample, with these rows added to two of its files.
+pub fn sample_survey(landmarks: Str = "", paths: Str = "") -> Survey {
+  files = Map.of_pairs(survey_files)
+  survey.load(name => {
+    text = files.get(name) else panic("the sample has every file")
+    match name {
+      "landmarks.csv" => "{text}\n{landmarks}"
+      "paths.csv" => "{text}\n{paths}"
+      else => text
+    }
+  })
+}
