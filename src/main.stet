@@ -9,7 +9,8 @@ import ./page
 import ./problem { Problem }
 import ./survey { Survey }
 import ./thresholds
-import ./wording { Gauge }
+import ./units { Reading }
+import ./wording { Gauge, meters }
 
 // Writes a flood card for each village. SURVEY is the folder of ground heights and other inputs,
 // and OUT is the folder for the results.
@@ -17,23 +18,37 @@ data Options {
   survey: cli.File,
   out: cli.File,
   gauge: GaugeName,  // the gauge that the readings come from, as forecasts name it
+  // draw a map at this reading, in place of the ones chosen for each village
+  maps: List<MapReading>,
 }
 
 type GaugeName = Text where not it.is_blank(), "can't be blank"
 
-Options is cli.Cli { survey as "SURVEY", out as "OUT", gauge as "--gauge NAME" }
+type MapReading = Text
+  where units.parse_reading(it) is not none, "has to be in meters, to the centimeter"
+
+Options is cli.Cli {
+  survey as "SURVEY", out as "OUT", gauge as "--gauge NAME", maps as "--map METERS"
+}
 
 const bad_input: u8 = 1
+const bad_command: u8 = 2
 const not_written: u8 = 3
 
-fn save_results(survey: Survey, gauge: Gauge, out: Path) {
+fn save_results(survey: Survey, gauge: Gauge, map_readings: [Reading], out: Path) {
   forecast = Forecast(survey.terrain)
   cards = make_cards(survey, forecast)
   names = file_names.for_cards(survey.villages.map(village => village.name))
   io.make_folders(out)
   for i, card in cards {
     for warning in card.warnings() { warn("{card.village}: {warning}") }
-    drawn = maps.draw(card, survey, forecast, maps.telling_readings(card, gauge.highest))
+    readings = if map_readings.is_empty() {
+      maps.telling_readings(card, gauge.highest)
+    } else {
+      map_readings.sorted()
+    }
+
+    drawn = maps.draw(card, survey, forecast, readings)
     io.save("{out}/{names[i]}", page.card_page(card, gauge, drawn).text())
   }
 
@@ -70,7 +85,16 @@ fn main() -> u8 {
     highest: inputs.highest_reading(),
   }
 
-  save_results(inputs, gauge, options.out.path()) catch e {
+  map_readings =
+    options.maps.map(text => units.parse_reading(text) else panic("its type checks it"))
+  if map_readings.any(reading => reading < gauge.lowest or reading > gauge.highest) {
+    say(
+      "--map has to be within the gauge table, from {meters(gauge.lowest)} to {meters(gauge.highest)}"
+    )
+    return bad_command
+  }
+
+  save_results(inputs, gauge, map_readings, options.out.path()) catch e {
     say("the results are incomplete: {e}")
     return not_written
   }

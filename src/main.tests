@@ -111,3 +111,19 @@ test "an old card is pointed out, and left alone" with scenarios {
     expect output("card-old.html") == "old"
   })
 }
+
+test "maps are drawn at the readings that are asked for" with scenarios {
+  with_survey(() => {
+    expect run_command("in out --gauge G --map 12 --map 8.25").exit_code == 0
+    captions = output("card-char-para.html").lines().filter(line => line.contains("<figcaption>"))
+    expect captions.size == 2 and captions[0].contains("8.25 m") and captions[1].contains("12.00 m")
+  })
+}
+
+test "no map is drawn for a reading that the table doesn't cover" with scenarios {
+  with_survey(() => {
+    expect run_command("in out --gauge G --map {each("7.99", "12.01", "9.005", "high")}").exit_code
+      == 2
+    expect read_file("out/index.html") is none
+  })
+}
