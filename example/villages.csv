@@ -1,0 +1,3 @@
+name,x,y
+Char Para,468500,780430
+Uttar Gram,469330,780980
