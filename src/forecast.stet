@@ -130,6 +130,19 @@ fn sills_of(terrain: Terrain, assumption: Assumption) -> Grid<Level> {
   sills
 }
 
+// A breach may be newer than the grid. A path across it is no higher than its crest.
+fn heights_below_crests(terrain: Terrain) -> Grid<Height?> {
+  var heights = terrain.heights
+  for embankment in terrain.embankments {
+    crest = embankment.crest else continue
+    for cell in embankment.cells {
+      if heights.at(cell) is some(ground) and crest < ground { heights.set(cell, crest) }
+    }
+  }
+
+  heights
+}
+
 pub type Forecast {
   heights: Grid<Height?>,
   is_river: Grid<Bool>,
@@ -152,7 +165,7 @@ pub fn Forecast.new(terrain: Terrain) -> Forecast {
     terrain.stretches.map(stretch => Spill(highest, stretch))
   }
 
-  Forecast { heights: terrain.heights, is_river, worst_case, best_case }
+  Forecast { heights: heights_below_crests(terrain), is_river, worst_case, best_case }
 }
 
 pub fn Forecast.is_river_at(self, cell: Cell) -> Bool { @is_river.has(cell) and @is_river.at(cell) }

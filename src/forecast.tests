@@ -77,7 +77,7 @@ test "an embankment protects what's behind it, but doesn't raise what's beside i
 
 test "the lowest crest in a cell counts, even if it's below the ground" {
   expect earliest(banked("A2323", [7000, 5000, 6000])) == "~2355"
-  expect earliest(banked("A2723", [4000])) == "~2744"
+  expect earliest(banked("A2723", [4000])) == "~2444"
 }
 
 test "an embankment of unknown height may hold, or may not be there" {
@@ -143,7 +143,11 @@ fn Model.wet_places(self, reading: Int, is_leaky: Bool) -> Set<Int> {
     while next < reached.size {
       from = reached[next]
       next += 1
-      if @ground[from] is some(meters) and river.tops(meters, reading) { wet.add(from) }
+      if @ground[from] is some(meters) {
+        is_overtopped = @crests.get(from) is some(some(crest)) and river.tops(crest, reading)
+        if is_overtopped or river.tops(meters, reading) { wet.add(from) }
+      }
+
       if not @lets_through(from, river, reading, is_leaky) { continue }
       for to in 0..side * side {
         if (to % side - from % side).abs() <= 1 and (to / side - from / side).abs() <= 1 {
