@@ -13,7 +13,7 @@
 <span><svg viewBox="0 0 24 16"><path class="way unknown" d="M0 8H24"/></svg> Path of unknown height</span>
 <span><svg viewBox="0 0 24 16"><g class="start"><path d="M12 1L19 14H5z"/></g></svg> Routes start here</span>
 <span><svg viewBox="0 0 24 16"><g class="place dry"><circle cx="12" cy="8" r="7"/></g></svg> Dry place</span>
-<span><svg viewBox="0 0 24 16"><g class="place wet"><circle cx="12" cy="8" r="7"/></g></svg> Flooded place</span>
+<span><svg viewBox="0 0 24 16"><g class="place wet"><circle cx="12" cy="8" r="7"/></g></svg> Place that is or may be under</span>
 <span><svg viewBox="0 0 24 16"><g class="place unknown"><circle cx="12" cy="8" r="7"/></g></svg> Unknown</span>
 <span><svg viewBox="0 0 24 16"><g class="shelter dry"><rect x="5" y="1" width="14" height="14"/></g></svg> Shelter in reach</span>
 <span><svg viewBox="0 0 24 16"><g class="shelter wet"><rect x="5" y="1" width="14" height="14"/></g></svg> Shelter cut off</span>

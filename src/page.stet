@@ -36,7 +36,8 @@ pub fn card_page(card: Card, gauge: Gauge, maps: Html) -> Html {
     {section("Shelters", "Cut off at", shelters, "No shelter is listed for this village.")}
     {section("Places, in flooding order", "Goes under at", places, "No places are listed.")}
     {section("Paths, by their first part to flood", "Goes under at", paths, "No paths are mapped here.")}
-    <footer>This card says nothing about readings above {meters(gauge.highest)}. Heavy rain, waves or
+    <footer>A way to a shelter may use only part of a path, so it can stay open after another part
+    floods. This card says nothing about readings above {meters(gauge.highest)}. Heavy rain, waves or
     a broken embankment can bring water sooner.</footer>
     {maps}
     """
