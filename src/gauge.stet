@@ -44,8 +44,6 @@ pub fn Relation.new(take rows: List<Row>) -> Relation {
 
   if rows.size < 2 { fail Fault.too_few_rows }
   for i in 1..rows.size {
-    invariant rises(rows[..i])
-
     if rows[i].reading <= rows[i - 1].reading { fail Fault.reading_not_higher(i) }
     if rows[i].level < rows[i - 1].level { fail Fault.level_falls(i) }
   }

@@ -64,11 +64,7 @@ fn Network.shortest_route(self, from: Cell, to: Cell, rank: Int) -> List<Size>? 
 
   // The search starts at the far end, so each step that it finds points the way onward.
   var onward = Map<Size, Size>(), queue = Deque<(Size, Size)>()
-  for id in @ids_in(to) {
-    invariant every link in queue { joins(@steps, link.0, link.1) }
-
-    queue.push_back((id, id))
-  }
+  for id in @ids_in(to) { queue.push_back((id, id)) }
 
   while queue.pop_front() is some((id, next)) {
     invariant every link in queue { joins(@steps, link.0, link.1) }
@@ -77,11 +73,7 @@ fn Network.shortest_route(self, from: Cell, to: Cell, rank: Int) -> List<Size>? 
     if onward.has(id) or @steps[id].outlook.earliest.rank() < rank { continue }
     onward[id] = next
     if @steps[id].cell == from { return @follow(onward, id, to) }
-    for before in @next_to(id) {
-      invariant every link in queue { joins(@steps, link.0, link.1) }
-
-      queue.push_back((before, id))
-    }
+    for before in @next_to(id) { queue.push_back((before, id)) }
   }
 
   none

@@ -86,12 +86,15 @@ proof fn settled_is_exact(arrival: Grid<Level>, sills: Grid<Level>, river: [Cell
   require is_justified(arrival, [], sills, river) and is_followed(arrival, [], sills)
   require every cell in river { sills.has(cell) and arrival.at(cell) == bottomless }
   claim is_exact(arrival, sills, river)
+
+  // No way in was missed.
   prove every cell: Cell, level: Level, way: Way {
     if is_way_in(sills, river, way.cells, cell, level) { arrival.at(cell) <= level }
   } by {
     settled_covers_way(arrival, sills, river, way.cells, cell, level, way.cells.size - 1)
   }
 
+  // And none was made up.
   prove every cell: Cell, level: Level {
     if sills.has(cell) and arrival.at(cell) <= level < unreachable {
       has_way_in(sills, river, cell, level)
