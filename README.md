@@ -50,7 +50,7 @@ take about 7 seconds and 230 MB, and each further stretch adds up to 8 bytes a c
 - Given the level at which water crosses each cell, water comes to a cell exactly when it has a
   connected way in from the river.
 - Given those ways in, a threshold is never later than the reading at which any stretch covers the
-  place, and it's that reading rounded down to a whole centimeter.
+  place. Within the gauge table, it's that reading rounded down to a whole centimeter.
 - Whatever has the state "wet" at one reading has it at every higher one.
 - A place that's off the grid, is marked unknown, or stands on unknown ground with no height of its
   own, gets no threshold and never has the state "dry". Nor does a path with such a piece.
@@ -60,6 +60,7 @@ take about 7 seconds and 230 MB, and each further stretch adds up to 8 bytes a c
 ## What's only tested
 - Turning ground, crests, rivers and unknown heights into those crossing levels, and choosing a
   place's height. The thresholds of small random terrains are compared with a slow model.
+- Cutting each path into pieces, and passing their thresholds on to the path and to the routes.
 - That no other route lasts longer than the one on the card, which also has a slow model.
 - Reading the files, finding the cells that a shape covers, and carrying the results into the
   cards' words, the maps and thresholds.asc.
