@@ -1,6 +1,10 @@
 // These tests run the real main on a simulated machine.
+import random
 import server/scenarios { CommandResult, read_file, run_command, write_file }
+import ./drawn { Drawn, small_survey }
+import ./model { Model }
 import ./sample { survey_files }
+import ./thresholds_check { check_thresholds }
 
 fn with_survey(scene: fn()) {
   scenarios.run(main, autostart: false, () => {
@@ -126,4 +130,19 @@ test "no map is drawn for a reading that the table doesn't cover" with scenarios
       == 2
     expect read_file("out/index.html") is none
   })
+}
+
+// Runs the command on a drawn survey, and then lets `check` read the results.
+fn with_results(drawn: Drawn, check: fn()) {
+  scenarios.run(main, autostart: false, () => {
+    for (name, text) in drawn.files() { write_file("in/{name}", text) }
+    expect generate().exit_code == 0
+    check()
+  })
+}
+
+test "a drawn survey's thresholds match the slow model" (seed: u32) with scenarios {
+  var rng = random.new(seed)
+  drawn = small_survey(edit rng)
+  with_results(drawn, () => check_thresholds(output("thresholds.asc"), Model(drawn)))
 }

@@ -54,3 +54,10 @@ test "an embankment is a line, whose crest may be unknown" {
     square,
   ) fails Problem { line: 2, .. }
 }
+
+test "a crest rounds down and a river's level rounds up, so that neither makes a flood late" {
+  bund = "name,crest,wkt\nBund,9.2509,\"LINESTRING (5 5, 5 95)\""
+  expect parse_embankments(bund, square)[0].crest == 9250
+  stretches = parse_stretches("name,wkt\nA,POINT (5 5)", "reading,A\n8,-0.0019\n9,8.5001", square)
+  expect stretches[0].relation.rows.map(row => row.level) == [-1, 8501]
+}

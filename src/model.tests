@@ -1,0 +1,136 @@
+// A slow model of the rules in NOTES.md, which lets water spread at each reading in turn. It must
+// share no code with the program.
+import ./drawn { Drawn, Fine, Floor, River }
+import ./grid { Cell }
+
+// A reading in centimeters, or one of the three below. They compare in flooding order.
+pub type When = Int
+
+pub const unknown: When = -2_000_000
+pub const already: When = -1_000_000
+pub const not_reached: When = 1_000_000
+
+// When something may be under, and when it's sure to be.
+pub data Fate { may: When, sure: When }
+
+// The cells to whose edge one river's water comes.
+data Water { when: When, river: Int, reached: Set<Cell> }
+
+pub type Model {
+  pub readonly drawn: Drawn,
+  rivers_in: Map<Cell, List<Int>> = Map(),
+  crests_in: Map<Cell, List<Fine?>> = Map(),
+  leaky: List<Water> = [],
+  sealed: List<Water> = [],
+}
+
+// Takes the heights as they're written, with no rounding.
+pub fn Model.exact(take drawn: Drawn) -> Model {
+  var model = Model { drawn }
+  for index, river in drawn.rivers {
+    for cell in river.shapes.flat_map(shape => shape.cells).filter(each => drawn.has(each)) {
+      model.rivers_in.get_or_insert(cell, []).push(index)
+    }
+  }
+
+  for bank in drawn.banks {
+    for cell in bank.trail.cells { model.crests_in.get_or_insert(cell, []).push(bank.crest) }
+  }
+
+  var whens: List<When> = [already]
+  for reading in drawn.lowest()..=drawn.highest() { whens.push(reading) }
+  for when in whens {
+    for river in 0..drawn.rivers.size {
+      model.leaky.push(model.spread(river, when, true))
+      model.sealed.push(model.spread(river, when, false))
+    }
+  }
+
+  model
+}
+
+// Heights round down to millimeters, and levels round up.
+pub fn Model.new(take drawn: Drawn) -> Model {
+  for cell in drawn.ground.keys() { drawn.ground[cell] = round_down(drawn.ground[cell]) }
+  for edit bank in drawn.banks { bank.crest = bank.crest.map(crest => round_down(crest)) }
+  for edit lane in drawn.lanes { lane.floor = lowered(lane.floor) }
+  for edit site in drawn.sites { site.floor = lowered(site.floor) }
+  for edit river in drawn.rivers {
+    river.levels = river.levels.map(level => -round_down(-level))
+  }
+
+  Model.exact(drawn)
+}
+
+fn round_down(height: Fine) -> Fine { height - height.floor_mod(10) }
+
+fn lowered(floor: Floor) -> Floor {
+  if floor is :measured(height) { :measured(round_down(height)) } else { floor }
+}
+
+// Returns how far the river is above `height` at a whole reading, times some positive number.
+fn Model.depth(self, river: River, reading: Int, height: Fine) -> Int {
+  readings = @drawn.readings
+  i = readings[1..].find_where(each => each >= reading) else panic("it's in the table")
+  (river.levels[i] - height) * (readings[i + 1] - reading)
+    + (river.levels[i + 1] - height) * (reading - readings[i])
+}
+
+// Thresholds round down, so a reading stands for everything short of the next centimeter.
+fn Model.tops(self, index: Int, when: When, height: Fine) -> Bool {
+  river = @drawn.rivers[index]
+  if when == already { return river.levels[0] >= height }
+  @depth(river, when, height) >= 0
+    or (when < @drawn.highest() and @depth(river, when + 1, height) > 0)
+}
+
+fn Model.lets_through(self, cell: Cell, river: Int, when: When, is_leaky: Bool) -> Bool {
+  if @rivers_in.get(cell) is some(rivers) { return rivers.has(river) }
+  over_ground = @drawn.ground.get(cell).map(height => @tops(river, when, height)) else is_leaky
+  crests = @crests_in.get(cell) else return over_ground
+  crests.any(
+    crest => crest.map(height => @tops(river, when, height)) else (is_leaky and over_ground)
+  )
+}
+
+fn Model.spread(self, river: Int, when: When, is_leaky: Bool) -> Water {
+  var waiting = @rivers_in.keys().filter(cell => @rivers_in[cell].has(river))
+  var reached = Set.of(waiting)
+  while waiting.pop() is some(from) {
+    if not @lets_through(from, river, when, is_leaky) { continue }
+    for i in 0..9 {
+      to = Cell { column: from.column + i % 3 - 1, row: from.row + i / 3 - 1 }
+      if @drawn.has(to) and not reached.has(to) {
+        reached.add(to)
+        waiting.push(to)
+      }
+    }
+  }
+
+  Water { when, river, reached }
+}
+
+pub fn Model.is_river(self, cell: Cell) -> Bool { @rivers_in.has(cell) }
+
+fn Model.height_of(self, cell: Cell, floor: Floor) -> Fine? {
+  if not @drawn.has(cell) or floor is :unknown { return none }
+  if floor is :measured(height) { return height }
+  if @is_river(cell) { return none }
+  crests = (@crests_in.get(cell) else []).filter_map(crest => crest)
+  (crests + [try @drawn.ground.get(cell)]).min()
+}
+
+fn Model.first_under(self, waters: [Water], cell: Cell, height: Fine) -> When {
+  waters.first_where(
+    water => water.reached.has(cell) and @tops(water.river, water.when, height)
+  )?.when else not_reached
+}
+
+pub fn Model.fate(self, cell: Cell, floor: Floor) -> Fate {
+  height = @height_of(cell, floor) else return Fate { may: unknown, sure: not_reached }
+  Fate { may: @first_under(@leaky, cell, height), sure: @first_under(@sealed, cell, height) }
+}
+
+pub fn Model.ground_fate(self, cell: Cell) -> Fate {
+  if @is_river(cell) { Fate { may: already, sure: already } } else { @fate(cell, :ground) }
+}
