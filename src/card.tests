@@ -54,3 +54,21 @@ test "paths that meet off the grid are never shown as a dry way" {
   )
   expect route_to(card, "Mound")?.cut_off == :unknown
 }
+
+test "each section of a path has its own height" {
+  (height, expected) = each(("9.7", Onset.at(1020)), ("unknown", Onset.unknown))
+  card = card_with(
+    "Char Para,Mound,350,50,12,yes",
+    "Dyke,12,\"LINESTRING (450 150, 450 50)\"\nDyke,{height},\"LINESTRING (450 50, 350 50)\"",
+  )
+  expect card.paths.first_where(entry => entry.path.name == "Dyke")?.outlook.earliest == expected
+  expect route_to(card, "Mound")?.cut_off == expected
+}
+
+test "a route doesn't jump from the end of one line to the start of the next" {
+  card = card_with(
+    "Char Para,Mound,350,50,12,yes",
+    "Dyke,12,\"LINESTRING (450 150, 550 150)\"\n{each("Dyke", "Spur")},12,\"LINESTRING (550 50, 350 50)\"",
+  )
+  expect route_to(card, "Mound") is none
+}

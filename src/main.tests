@@ -1,9 +1,10 @@
 // These tests run the real main on a simulated machine.
 import random
 import server/scenarios { CommandResult, read_file, run_command, write_file }
-import ./drawn { Drawn, small_survey }
+import ./drawn { Drawn, Home, small_survey }
 import ./model { Model }
 import ./sample { survey_files }
+import ./tables_check { between, check_tables, table_rows }
 import ./thresholds_check { check_thresholds }
 
 fn with_survey(scene: fn()) {
@@ -62,13 +63,6 @@ test "a missing survey, a wrong command and an unwritable folder each have an ex
     expect run_command("in out").exit_code == 2
     write_file("out", "a file")
     expect generate().exit_code == 3
-  })
-}
-
-// Returns the rows of a card's tables, with | between their cells.
-fn table_rows(html: Str) -> List<Text> {
-  html.lines().filter(line => line.starts_with("<tr")).map(line => {
-    line.split_text("<td").list()[1..].map(cell => (cell.cut('>').1 else "").cut('<').0).join("|")
   })
 }
 
@@ -145,4 +139,20 @@ test "a drawn survey's thresholds match the slow model" (seed: u32) with scenari
   var rng = random.new(seed)
   drawn = small_survey(edit rng)
   with_results(drawn, () => check_thresholds(output("thresholds.asc"), Model(drawn)))
+}
+
+// Follows the index's link to a village's card.
+fn card_of(home: Home) -> Text {
+  link = output("index.html").lines().first_where(line => line.ends_with(">{home.name}</a></li>"))
+    else panic("the index lists every village")
+  output(between(link, "href='./", "'"))
+}
+
+test "a drawn survey's cards match the slow model" (seed: u32) with scenarios {
+  var rng = random.new(seed)
+  drawn = small_survey(edit rng)
+  model = Model(drawn)
+  with_results(drawn, () => {
+    for home in drawn.homes { check_tables(card_of(home), home, model) }
+  })
 }

@@ -1,6 +1,6 @@
 // A slow model of the rules in NOTES.md, which lets water spread at each reading in turn. It must
 // share no code with the program.
-import ./drawn { Drawn, Fine, Floor, River }
+import ./drawn { Drawn, Fine, Floor, Home, River, Site }
 import ./grid { Cell }
 
 // A reading in centimeters, or one of the three below. They compare in flooding order.
@@ -133,4 +133,67 @@ pub fn Model.fate(self, cell: Cell, floor: Floor) -> Fate {
 
 pub fn Model.ground_fate(self, cell: Cell) -> Fate {
   if @is_river(cell) { Fate { may: already, sure: already } } else { @fate(cell, :ground) }
+}
+
+// The part of one trail that's in one cell.
+pub data Piece { path: Text, trail: Int, position: Int, cell: Cell, fate: Fate }
+
+pub fn Model.pieces(self) -> List<Piece> {
+  var pieces = List<Piece>(), trail = 0
+  for lane in @drawn.lanes {
+    for each in lane.trails {
+      trail += 1
+      for position, cell in each.cells {
+        pieces.push(Piece { path: lane.path, trail, position, cell, fate: @fate(cell, lane.floor) })
+      }
+    }
+  }
+
+  pieces
+}
+
+// The fate of a whole that's under as soon as one of its parts is.
+pub fn soonest(fates: [Fate]) -> Fate {
+  Fate {
+    may: fates.map(fate => fate.may).min() else not_reached,
+    sure: fates.map(fate => fate.sure).min() else not_reached,
+  }
+}
+
+pub fn Model.path_fate(self, path: Str) -> Fate {
+  soonest(@pieces().filter(piece => piece.path == path).map(piece => piece.fate))
+}
+
+// Returns a village's landmarks in flooding order.
+pub fn Model.sites_of(self, home: Home) -> List<Site> {
+  @drawn.sites
+    .filter(site => site.village == home.name)
+    .sorted_by(site => @fate(site.cell, site.floor).may)
+}
+
+// Returns the pieces that one can walk to from `start`, on those that are `open`.
+pub fn walk(start: Cell, open: [Piece]) -> List<Piece> {
+  var reached = open.filter(piece => piece.cell == start), next = 0
+  while next < reached.size {
+    from = reached[next]
+    next += 1
+    for to in open {
+      is_along = to.trail == from.trail and (to.position - from.position).abs() == 1
+      if is_along or to.cell == from.cell { reached.push_unique(to) }
+    }
+  }
+
+  reached
+}
+
+// Returns when the last way from a village to a cell goes under, or none if there's no way.
+pub fn Model.last_way(self, home: Home, door: Cell) -> When? {
+  pieces = @pieces()
+  Set.of(pieces.map(piece => piece.fate.may)).keys().sorted().last_where(when => {
+    walk(home.cell, pieces.filter(piece => piece.fate.may >= when)).any(piece => piece.cell == door)
+  })
+}
+
+pub fn Model.cut_off(self, home: Home, shelter: Site) -> When? {
+  min(try @last_way(home, shelter.cell), @fate(shelter.cell, shelter.floor).may)
 }
