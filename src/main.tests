@@ -1,7 +1,8 @@
 // These tests run the real main on a simulated machine.
 import random
 import server/scenarios { CommandResult, read_file, run_command, write_file }
-import ./drawn { Drawn, Home, small_survey }
+import ./drawn { Drawn, Home, decimal, small_survey, survey_of }
+import ./maps_check { check_maps }
 import ./model { Model }
 import ./sample { survey_files }
 import ./tables_check { between, check_tables, table_rows }
@@ -127,10 +128,11 @@ test "no map is drawn for a reading that the table doesn't cover" with scenarios
 }
 
 // Runs the command on a drawn survey, and then lets `check` read the results.
-fn with_results(drawn: Drawn, check: fn()) {
+fn with_results(drawn: Drawn, maps: [Int], check: fn()) {
   scenarios.run(main, autostart: false, () => {
     for (name, text) in drawn.files() { write_file("in/{name}", text) }
-    expect generate().exit_code == 0
+    options = maps.map(reading => " --map={decimal(reading, 2)}").join("")
+    expect run_command("in out --gauge G{options}").exit_code == 0
     check()
   })
 }
@@ -138,7 +140,7 @@ fn with_results(drawn: Drawn, check: fn()) {
 test "a drawn survey's thresholds match the slow model" (seed: u32) with scenarios {
   var rng = random.new(seed)
   drawn = small_survey(edit rng)
-  with_results(drawn, () => check_thresholds(output("thresholds.asc"), Model(drawn)))
+  with_results(drawn, [], () => check_thresholds(output("thresholds.asc"), Model(drawn)))
 }
 
 // Follows the index's link to a village's card.
@@ -152,7 +154,35 @@ test "a drawn survey's cards match the slow model" (seed: u32) with scenarios {
   var rng = random.new(seed)
   drawn = small_survey(edit rng)
   model = Model(drawn)
-  with_results(drawn, () => {
+  with_results(drawn, [], () => {
     for home in drawn.homes { check_tables(card_of(home), home, model) }
+  })
+}
+
+test "a drawn survey's maps match the slow model" (seed: u32) with scenarios {
+  var rng = random.new(seed)
+  drawn = small_survey(edit rng)
+  model = Model(drawn)
+  asked = List.filled_by(rng.below(4), _ => rng.between(drawn.lowest(), drawn.highest()))
+  with_results(drawn, asked, () => {
+    for home in drawn.homes {
+      readings = check_maps(card_of(home), home, model)
+      if asked.is_empty() {
+        expect 1 <= readings.size <= 4
+      } else {
+        expect readings == asked.sorted()
+      }
+    }
+  })
+}
+
+test "a survey whose maps are drawn in blocks matches the slow model" with scenarios {
+  var rng = random.new(each(0..6))
+  (width, height) = (151 + rng.below(170), 3 + rng.below(3))
+  drawn = survey_of(edit rng, width, height, 1)
+  model = Model(drawn)
+  with_results(drawn, [], () => {
+    check_thresholds(output("thresholds.asc"), model)
+    for home in drawn.homes { expect check_maps(card_of(home), home, model).size > 0 }
   })
 }
