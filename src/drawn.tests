@@ -65,9 +65,13 @@ pub fn survey_of(edit rng: Rng, width: Int, height: Int, cell_size: Int) -> Draw
   datum = pick(edit rng, [-1000, 0, 190_000])
   for i in 0..=rng.below(3) { drawn.add_river(edit rng, "River {i}", datum) }
 
-  share_unknown = pick(edit rng, [0.0, 0.05, 0.25])
+  // Unknown ground only makes a difference where there's high ground around it.
+  (share_unknown, share_high) =
+    pick(edit rng, [(0.0, 0.0), (0.0, 0.3), (0.05, 0.1), (0.1, 0.5), (0.2, 0.6), (0.3, 0.3)])
   for cell in drawn.cells() {
-    if not rng.chance(share_unknown) { drawn.ground[cell] = drawn.some_height(edit rng) }
+    if not rng.chance(share_unknown) {
+      drawn.ground[cell] = drawn.some_height(edit rng, share_high)
+    }
   }
 
   for _ in 0..rng.below(5) { drawn.add_bank(edit rng) }
@@ -165,8 +169,12 @@ fn Drawn.busy_cell(self, edit rng: Rng) -> Cell {
   pick(edit rng, walked)
 }
 
-// This is within a river's range or just outside it, and often ties with a row of the table.
-fn Drawn.some_height(self, edit rng: Rng) -> Fine {
+// Unless it's above every river, this is near one's range, and often ties with a row of the table.
+fn Drawn.some_height(self, edit rng: Rng, share_high: F64 = 0.0) -> Fine {
+  if rng.chance(share_high) {
+    return 50 + (@rivers.flat_map(river => river.levels).max() else panic("there's a river"))
+  }
+
   levels = pick(edit rng, @rivers).levels
   if rng.chance(0.15) {
     return pick(edit rng, levels) + pick(edit rng, [-10, 0, 0, 10])
@@ -177,8 +185,24 @@ fn Drawn.some_height(self, edit rng: Rng) -> Fine {
 }
 
 fn Drawn.some_floor(self, edit rng: Rng) -> Floor {
-  if rng.chance(0.08) { return :unknown }
-  if rng.chance(0.5) { :ground } else { :measured(@some_height(edit rng)) }
+  if rng.chance(0.06) { return :unknown }
+  if rng.chance(0.35) { :ground } else { :measured(@some_height(edit rng, 0.4)) }
+}
+
+// Returns the survey as it might turn out to be, once every unknown height has been measured.
+pub fn Drawn.completed(take self, edit rng: Rng) -> Drawn {
+  for cell in @cells() {
+    if not @ground.has(cell) { @ground[cell] = @some_height(edit rng) }
+  }
+
+  // An embankment of unknown height is taken to add nothing at worst, and not to be a breach.
+  for i in 0..@banks.size {
+    if @banks[i].crest is not none { continue }
+    under = @banks[i].trail.cells.filter_map(cell => @ground.get(cell))
+    @banks[i].crest = (under + [@some_height(edit rng)]).max()
+  }
+
+  self
 }
 
 fn point_in(edit rng: Rng, cell: Cell) -> Point {
@@ -193,7 +217,7 @@ fn Drawn.trail_from(self, edit rng: Rng, first: Cell, max_legs: Int) -> Trail {
   var trail = Trail { cells: [first], corners: [point_in(edit rng, first)] }, cell = first
   for _ in 0..=rng.below(max_legs) {
     (across, down) = pick(edit rng, [(1, 0), (-1, 0), (0, 1), (0, -1)])
-    may_leave = rng.chance(0.15)
+    may_leave = rng.chance(0.08)
     for _ in 0..=rng.below(max(@width, @height)) {
       next = Cell { column: cell.column + across, row: cell.row + down }
       if not @has(next) and not (may_leave and @has(cell)) { break }

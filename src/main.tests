@@ -3,9 +3,9 @@ import random
 import server/scenarios { CommandResult, read_file, run_command, write_file }
 import ./drawn { Drawn, Home, decimal, small_survey, survey_of }
 import ./maps_check { check_maps }
-import ./model { Model }
+import ./model { Model, When, already, not_reached }
 import ./sample { survey_files }
-import ./tables_check { between, check_tables, table_rows }
+import ./tables_check { between, check_tables, rows_under, table_rows }
 import ./thresholds_check { check_thresholds }
 
 fn with_survey(scene: fn()) {
@@ -185,4 +185,79 @@ test "a survey whose maps are drawn in blocks matches the slow model" with scena
     check_thresholds(output("thresholds.asc"), model)
     for home in drawn.homes { expect check_maps(card_of(home), home, model).size > 0 }
   })
+}
+
+// Returns the first reading at which a card's words, or a mark in thresholds.asc, stop promising
+// that something is dry.
+fn first_warning(words: Str, drawn: Drawn) -> When {
+  if words == "9999" or words.contains(" up to ") { return not_reached }
+  reading = words.cut(' ').0.replace(".", "").to_int() else return already
+  if words == "-9999" or reading == drawn.lowest() { already } else { reading }
+}
+
+// The water here follows the heights as they're written, with no rounding.
+test "nothing goes under before it's said to, whatever the unknown heights turn out to be" (
+  seed: u32,
+) with scenarios {
+  var rng = random.new(seed)
+  drawn = small_survey(edit rng)
+  truth = Model.exact(drawn.completed(edit rng))
+  with_results(drawn, [], () => {
+    marks = output("thresholds.asc").words().list()[12..]
+    for i, cell in drawn.cells() {
+      expect first_warning(marks[i], drawn) <= max(truth.ground_fate(cell).may, already)
+    }
+
+    for home in drawn.homes {
+      for heading in ["Shelters", "Places", "Paths"] {
+        for row in rows_under(card_of(home), heading) {
+          [_, name, words, _] = row.split('|').list() else panic("a row has four cells")
+          under = match drawn.sites.first_where(site => site.name == name) {
+            none => truth.path_fate(name).may
+            some(site) if heading == "Places" => truth.fate(site.cell, site.floor).may
+            some(site) => truth.cut_off(home, site) else already
+          }
+
+          expect first_warning(words, drawn) <= max(under, already)
+        }
+      }
+    }
+  })
+}
+
+// A change to the drawing could leave the tests above passing on surveys where nothing happens.
+test "drawn surveys lead to everything that a card can say" with scenarios {
+  var written = ""
+  scenarios.run(main, autostart: false, () => {
+    for seed in 0..100 {
+      var rng = random.new(seed)
+      drawn = small_survey(edit rng)
+      for (name, text) in drawn.files() { write_file("in/{name}", text) }
+      expect generate().exit_code == 0
+      for home in drawn.homes { written.add(card_of(home)) }
+    }
+  })
+
+  wanted: List<Text> = [
+    "m or lower",
+    "Dry up to",
+    "Open up to",
+    "Part goes under by",
+    "Otherwise",
+    "No mapped path",
+    ", then Path",
+    "Water cuts",
+    "The height of Path",
+    "The shelter itself",
+    "s height is unknown",
+    "'land maybe_wet' d='M",
+    "'land unknown' d='M",
+    "'way maybe_wet'",
+    "'way dry'",
+    "'place maybe_wet'",
+    "'shelter dry'",
+    "'shelter wet'",
+    "'shelter unknown'",
+  ]
+  expect wanted.filter(words => not written.contains(words)) == []
 }

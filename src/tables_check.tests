@@ -14,7 +14,7 @@ pub fn table_rows(html: Str) -> List<Text> {
   })
 }
 
-fn rows_under(card: Str, heading: Str) -> List<Text> {
+pub fn rows_under(card: Str, heading: Str) -> List<Text> {
   table_rows(between(card, "<h2>{heading}", "<h2>"))
 }
 
