@@ -90,6 +90,34 @@ test "the card lists shelters, places and paths" with scenarios {
   })
 }
 
+// At worst the embankment is no higher than the ground, and at best it holds everything back.
+test "a threshold that a gap in the survey makes doubtful is given at its earliest" with scenarios {
+  with_survey(() => {
+    write_file("in/embankments.csv", "name,crest,wkt\nBund,,\"LINESTRING (250 0, 250 300)\"\n")
+    expect run_command("in out --gauge G --map 10.09 --map 10.10").exit_code == 0
+    expect output("thresholds.asc").contains("8.00 8.00 8.70 8.70 10.10 9999")
+
+    card = output("card-char-para.html")
+    expect table_rows(card)
+      .has("3|Mosque|10.40 m|If water comes through where heights are unknown.")
+    [_, before, after] = card.split_text("<figure>").list() else panic("there are two maps")
+    expect before.contains("'land maybe_wet' d='M160.0 0.0H213.3V53.3H160.0z")
+    expect before.contains("'way dry' d='M240.0 80.0L293.3 80.0'")
+    expect after.contains("'way maybe_wet' d='M240.0 80.0L293.3 80.0'")
+  })
+}
+
+test "a village off the grid has no dry way to its shelter" with scenarios {
+  with_survey(() => {
+    write_file("in/villages.csv", "name,x,y\nChar Para,9000,150\n")
+    write_file("in/paths.csv", "name,height,wkt\nDyke,13,\"LINESTRING (9000 150, 550 150)\"\n")
+    expect generate().exit_code == 0
+    card = output("card-char-para.html")
+    expect table_rows(card)[0].starts_with("5|School|Unknown|Go by Dyke.")
+    expect not between(card, "<figure>", "</html>").contains("'shelter dry'")
+  })
+}
+
 test "a shelter without a path, and a village without a shelter, are pointed out" with scenarios {
   with_survey(() => {
     write_file("in/villages.csv", "name,x,y\nChar Para,450,150\n<b>চর</b>,150,50\n")

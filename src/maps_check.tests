@@ -49,6 +49,9 @@ fn state(fate: Fate, reading: Int) -> Str {
 
 // Returns the readings of the maps.
 pub fn check_maps(card: Str, home: Home, model: Model) -> List<Int> {
+  // Without these, the shades and the classes would all look like dry land.
+  expect card.contains(".land.wet \{") and card.contains("<pattern id=")
+
   card.split_text("<figure>").list()[1..].map(map => {
     reading = whole(100.0 * numbers_in(between(map, "At <b>", " m"))[0])
     expect model.drawn.lowest() <= reading <= model.drawn.highest()
