@@ -59,3 +59,50 @@ test "a line misses no cell that it passes through" (
     expect cells.has(square.cell_at(point))
   }
 }
+
+type Corner = (Quarters, Quarters)
+
+// This is positive on one side of the line from `a` to `b`, and negative on the other.
+fn side_of(a: Corner, b: Corner, x: Int, y: Int) -> Int {
+  (b.0 - a.0) * (y - a.1) - (b.1 - a.1) * (x - a.0)
+}
+
+// Whether the line from `a` to `b` meets the cell or its edge, worked out in whole numbers.
+fn meets(a: Corner, b: Corner, cell: Cell) -> Bool {
+  (x, y) = (4 * cell.column, 4 * cell.row)
+  sides =
+    [(0, 0), (4, 0), (0, 4), (4, 4)].map(((east, south)) => side_of(a, b, x + east, y + south))
+  min(a.0, b.0) <= x + 4
+    and max(a.0, b.0) >= x
+    and min(a.1, b.1) <= y + 4
+    and max(a.1, b.1) >= y
+    and sides.any(side => side <= 0)
+    and sides.any(side => side >= 0)
+}
+
+// An embankment that strayed from its line would hold back water that isn't held.
+test "a line covers no cell that it doesn't meet" (a: Corner, b: Corner) {
+  line = Shape { kind: :lines, parts: [[point_at(a), point_at(b)]] }
+  expect cover(square, line).all(cell => meets(a, b, cell))
+}
+
+test "an area covers the cells whose centers are inside it, and otherwise only its edges' cells" (
+  corners: [Corner; 5],
+) {
+  ring = List.filled_by(6, i => corners[i % 5])
+  edges = List.filled_by(5, i => (ring[i], ring[i + 1]))
+  cells = cover(square, Shape { kind: :area, parts: [ring.map(corner => point_at(corner))] })
+  for row in 0..7 {
+    for column in 0..7 {
+      // Count the edges that are due north of the center.
+      (cell, x, y) = (Cell { column, row }, 4 * column + 2, 4 * row + 2)
+      crossed = edges.count(
+        ((a, b)) => (a.0 <= x) != (b.0 <= x) and (side_of(a, b, x, y) > 0) == (a.0 < b.0)
+      )
+      if crossed % 2 == 1 { expect cells.has(cell) }
+      if cells.has(cell) {
+        expect crossed % 2 == 1 or edges.any(((a, b)) => meets(a, b, cell))
+      }
+    }
+  }
+}

@@ -1,4 +1,5 @@
 import ./gauge { Onset }
+import ./units { Reading }
 
 // Each section is a list of steps, given by a column and an onset. All are in row 0.
 fn network_of(sections: [List<(Int, Onset)>]) -> Network {
@@ -76,4 +77,33 @@ test "no way lasts longer than the route that's found" (
 
   route = network.best_route(at(from), at(to)) else []
   expect route.map(id => steps[id].outlook.earliest.rank()).min() == endings.max()
+}
+
+// With so few onsets, many routes tie.
+type Tied = Reading where 0 <= it <= 2
+
+test "no way that lasts as long is shorter than the route that's found" (
+  sections: [[(Column, Tied); 3]; 5],
+  from: Column,
+  to: Column,
+) {
+  network = network_of(
+    sections.map(pieces => pieces.map(((column, reading)) => (Int(column), Onset.at(reading))))
+  )
+  steps = network.steps
+  route = network.best_route(at(from), at(to)) else return
+  lasts = route.map(id => steps[id].outlook.earliest.rank()).min() else panic("it has a step")
+  open =
+    List.filled_by(steps.size, id => id).filter(id => steps[id].outlook.earliest.rank() >= lasts)
+
+  var reached = open.filter(id => steps[id].cell == at(from)), length = 1
+  while not reached.any(id => steps[id].cell == at(to)) {
+    reached = open.filter(b => {
+      reached.any(a => steps[a].cell == steps[b].cell or (a / 3 == b / 3 and (a - b).abs() == 1))
+    })
+
+    length += 1
+  }
+
+  expect route.size == length
 }
