@@ -68,6 +68,9 @@ fn warn(message: Str) { say("warning: {message}") }
 fn say(message: Str) { Log.line("river-cards: {system.unquoted_line(message)}") }
 
 fn main() -> u8 {
+  // Files are only replaced whole, and never removed.
+  claim never uses files except [files.read, io.make_folders, io.save, io.save_with]
+
   options = cli.read<Options>("river-cards") catch e { return cli.report(e) }
   inputs = survey.load(name => io.read_text("{options.survey.path()}/{name}")) catch e {
     match e {

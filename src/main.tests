@@ -1,6 +1,8 @@
 // These tests run the real main on a simulated machine.
 import random
-import server/scenarios { CommandResult, read_file, run_command, write_file }
+import server/scenarios {
+  CommandResult, read_file, run_command, set_disk_fault, start_command, write_file,
+}
 import ./drawn { Drawn, Home, decimal, small_survey, survey_of }
 import ./maps_check { check_maps }
 import ./model { Model, When, already, not_reached }
@@ -136,6 +138,45 @@ test "an old card is pointed out, and left alone" with scenarios {
     write_file("out/card-old.html", "old")
     expect generate().stderr.contains("card-old.html wasn't written by this run")
     expect output("card-old.html") == "old"
+  })
+}
+
+const result_names: List<Text> = ["card-char-para.html", "thresholds.asc", "index.html"]
+
+fn results() -> List<Text> { result_names.map(name => output(name)) }
+
+test "a disk that fails leaves each file whole, and the run says so" with scenarios {
+  with_survey(() => {
+    expect generate().exit_code == 0
+    fresh = results()
+    for name in result_names { write_file("out/{name}", "old") }
+
+    set_disk_fault(each(:full, :error_after(each(0..6))))
+    failed = generate()
+    expect failed.exit_code == 3 and failed.stderr.contains("the results are incomplete")
+    for i, file in results() { expect file == "old" or file == fresh[i] }
+  })
+}
+
+test "two runs at once leave each file as one of them wrote it" with scenarios {
+  with_survey(() => {
+    for (name, text) in survey_files {
+      write_file("other/{name}", text.replace("12,11.5", "13,11.5"))
+    }
+
+    commands = ["in out --gauge A", "other out --gauge B"]
+    alone = commands.map(command => {
+      expect run_command(command).exit_code == 0
+      results()
+    })
+
+    simulate(only: [], () => {
+      for run in commands.map(command => start_command(command)) {
+        expect run.wait_for_exit(10s) == 0
+      }
+    })
+
+    for i, file in results() { expect file == alone[0][i] or file == alone[1][i] }
   })
 }
 
