@@ -1,10 +1,12 @@
 // Works out the gauge reading at which anything on the grid goes under.
-import ./flood { Level, bottomless, has_way_in, is_exact, unreachable }
+part water_rules, proofs/forecast
+
+import ./flood { Level, Way, bottomless, has_way_in, is_exact, touches, unreachable }
 import ./frame { Point }
 import ./gauge { Onset, Relation, earlier }
 import ./grid { Cell, Grid }
 import ./outlook { Outlook, always_wet, unknown_height }
-import ./units { Height }
+import ./units { Height, Reading }
 
 // A stretch of river that has one level at each reading.
 pub data Stretch { name: Text, relation: Relation, cells: List<Cell> }
@@ -27,7 +29,9 @@ type Spill {
   claim is_exact(@arrival, @sills, @river)
 
 fn Spill.new(take sills: Grid<Level>, stretch: Stretch) -> Spill {
-  for cell in stretch.cells { sills.set(cell, bottomless) }
+  claim result.is_from(old sills, stretch)
+
+  sills.set_all(stretch.cells, bottomless)
   Spill {
     relation: stretch.relation,
     arrival: flood.arrivals(sills, stretch.cells),
@@ -51,19 +55,23 @@ fn Spill.level_to_cover(self, cell: Cell, height: Height) -> Level {
   max(@arrival.at(cell), Level(height))
 }
 
+spec fn Spill.is_dry_before(self, onset: Onset, cell: Cell, height: Height) -> Bool {
+  every level: Level, mm: Int {
+    if @covers(cell, height, level) and @relation.reaches(mm, level) { 10 * onset.rank() <= mm }
+  }
+}
+
+spec fn Spill.tops(self, cell: Cell, height: Height, reading: Reading) -> Bool {
+  @arrival.has(cell) and @relation.tops(max(@arrival.at(cell), height), reading)
+}
+
 // Each stretch is followed by itself, since the one that's first to reach a cell may not be the
 // first to top the ridge behind it.
 fn first_onset(spills: [Spill], cell: Cell, height: Height) -> Onset {
   require every spill in spills { spill.arrival.has(cell) }
 
   // Nothing is covered at a reading below the result.
-  claim every spill in spills {
-    every level: Level, mm: Int {
-      if spill.covers(cell, height, level) and spill.relation.reaches(mm, level) {
-        10 * result.rank() <= mm
-      }
-    }
-  }
+  claim every spill in spills { spill.is_dry_before(result, cell, height) }
 
   // Nothing floods unless some stretch has a way in, and the result is when that stretch does.
   claim result is :beyond or any spill in spills {
@@ -71,9 +79,27 @@ fn first_onset(spills: [Spill], cell: Cell, height: Height) -> Onset {
     spill.covers(cell, height, level) and result == spill.relation.onset(level)
   }
 
+  claim result is not :unknown
+  claim every reading: Reading {
+    (result.rank() <= reading) == any spill in spills { spill.tops(cell, height, reading) }
+  }
+
   var first = Onset.beyond
-  for spill in spills {
-    first = earlier(first, spill.relation.onset(spill.level_to_cover(cell, height)))
+  for i, spill in spills {
+    invariant every done in spills[..i] { done.is_dry_before(first, cell, height) }
+
+    onset = spill.relation.onset(spill.level_to_cover(cell, height))
+    prove spill.is_dry_before(onset, cell, height) by {
+      prove every level: Level, mm: Int {
+        if spill.covers(cell, height, level) and spill.relation.reaches(mm, level) {
+          10 * onset.rank() <= mm
+        }
+      } by {
+        gauge.reaches_lower(spill.relation, spill.level_to_cover(cell, height), level, mm)
+      }
+    }
+
+    first = earlier(first, onset)
   }
 
   first
@@ -99,43 +125,115 @@ fn crest_sill(crest: Height?, ground: Height?, assumption: Assumption) -> Level 
   }
 }
 
-// Returns the level at which water runs across each cell.
-fn sills_of(terrain: Terrain, assumption: Assumption) -> Grid<Level> {
-  heights = terrain.heights
-  var sills = Grid.filled(heights.width, heights.height(), unreachable)
-  for row, values in heights.rows {
-    for column, height in values {
-      sills.set(Cell { column, row }, ground_sill(height, assumption))
-    }
+// Where embankments share a cell the lowest counts, so that a short low section isn't sealed by its
+// neighbors.
+fn crest_sills(terrain: Terrain, assumption: Assumption) -> Map<Cell, Level> {
+  claim every cell: Cell {
+    is_lowest_crest(result.get(cell), cell, terrain.embankments, terrain, assumption)
   }
 
-  // A crest replaces the ground, even if it's lower, as at a breach. Where embankments share a cell
-  // the lowest counts, so that a short low section isn't sealed by its neighbors.
   var crests = Map<Cell, Level>()
-  for embankment in terrain.embankments {
-    for cell in embankment.cells {
-      sill = crest_sill(embankment.crest, heights.at(cell), assumption)
+  for done, embankment in terrain.embankments {
+    invariant every cell: Cell {
+      is_lowest_crest(crests.get(cell), cell, terrain.embankments[..done], terrain, assumption)
+    }
+
+    spec before = crests
+    for i, cell in embankment.cells {
+      invariant every each: Cell {
+        if embankment.cells[..i].has(each) {
+          terrain.heights.has(each)
+            and crests.get(each) == min(
+              crest_sill(embankment.crest, terrain.heights.at(each), assumption),
+              before.get(each) else unreachable,
+            )
+        } else {
+          crests.get(each) == before.get(each)
+        }
+      }
+
+      sill = crest_sill(embankment.crest, terrain.heights.at(cell), assumption)
       crests[cell] = min(sill, crests.get(cell) else sill)
     }
   }
 
-  for cell, sill in crests { sills.set(cell, sill) }
+  crests
+}
+
+fn Terrain.river_cells(self) -> List<Cell> {
+  claim every cell: Cell { result.has(cell) == @is_river(cell) }
+
+  @stretches.flat_map(stretch => stretch.cells)
+}
+
+// Returns the level at which water runs across each cell.
+fn sills_of(terrain: Terrain, assumption: Assumption) -> Grid<Level> {
+  claim are_sills_of(result, terrain, assumption)
+
+  // A crest replaces the ground, even if it's lower, as at a breach.
+  var sills = terrain.heights.map(height => ground_sill(height, assumption))
+  crests = crest_sills(terrain, assumption)
+  spec ground = sills
+  for cell, sill in crests {
+    invariant is_same_size(sills, ground)
+    invariant every each: Cell {
+      if sills.has(each) {
+        sills.at(each)
+          == if _rest.has(each) { ground.at(each) } else { crests.get(each) else ground.at(each) }
+      }
+    }
+
+    sills.set(cell, sill)
+  }
 
   // Water that runs into another stretch takes that stretch's level. Without this, the level that's
   // furthest upstream would run down the channel and flood every village.
-  for stretch in terrain.stretches {
-    for cell in stretch.cells { sills.set(cell, unreachable) }
+  sills.set_all(terrain.river_cells(), unreachable)
+  sills
+}
+
+fn spills_over(sills: Grid<Level>, terrain: Terrain) -> List<Spill> {
+  claim every assumption: Assumption {
+    if are_sills_of(sills, terrain, assumption) { are_spills_of(result, terrain, assumption) }
   }
 
-  sills
+  spills = terrain.stretches.map(stretch => Spill(sills, stretch))
+  prove every assumption: Assumption {
+    if are_sills_of(sills, terrain, assumption) { are_spills_of(spills, terrain, assumption) }
+  } by {
+    prove every i in 0..spills.size {
+      spills[i].follows(terrain.stretches[i], terrain, assumption)
+    } by {
+      spill_follows(spills[i], sills, terrain.stretches[i], terrain, assumption)
+    }
+  }
+
+  spills
 }
 
 // A breach may be newer than the grid. A path across it is no higher than its crest.
 fn heights_below_crests(terrain: Terrain) -> Grid<Height?> {
+  claim are_heights_of(result, terrain.heights, terrain.embankments)
+
   var heights = terrain.heights
-  for embankment in terrain.embankments {
+  for done, embankment in terrain.embankments {
+    invariant are_heights_of(heights, terrain.heights, terrain.embankments[..done])
+
     crest = embankment.crest else continue
-    for cell in embankment.cells {
+    spec before = heights
+    for i, cell in embankment.cells {
+      invariant is_same_size(heights, before)
+      invariant every each: Cell {
+        if heights.has(each) {
+          heights.at(each)
+            == if embankment.cells[..i].has(each) and before.at(each) is some(was) and crest < was {
+              crest
+            } else {
+              before.at(each)
+            }
+        }
+      }
+
       if heights.at(cell) is some(ground) and crest < ground { heights.set(cell, crest) }
     }
   }
@@ -148,30 +246,41 @@ pub type Forecast {
   is_river: Grid<Bool>,
   worst_case: List<Spill>,
   best_case: List<Spill>?,  // This is none if nothing that's unknown could matter.
+  pub readonly terrain: ProofOnly<Terrain>,
 }
+  claim are_heights_of(@heights, @terrain.heights, @terrain.embankments)
+    and marks_rivers(@is_river, @terrain)
+  claim are_spills_of(@worst_case, @terrain, :worst)
+  claim are_spills_of(@best_case else @worst_case, @terrain, :best)
 
 pub fn Forecast.new(terrain: Terrain) -> Forecast {
+  claim identical(result.terrain, terrain)
+
   var is_river = Grid.filled(terrain.heights.width, terrain.heights.height(), false)
-  for stretch in terrain.stretches {
-    for cell in stretch.cells { is_river.set(cell, true) }
-  }
+  is_river.set_all(terrain.river_cells(), true)
 
   lowest = sills_of(terrain, :worst)
   highest = sills_of(terrain, :best)
-  worst_case = terrain.stretches.map(stretch => Spill(lowest, stretch))
-  best_case: List<Spill>? = if highest == lowest {
-    none
-  } else {
-    terrain.stretches.map(stretch => Spill(highest, stretch))
+  worst_case = spills_over(lowest, terrain)
+  best_case: List<Spill>? = if highest == lowest { none } else { spills_over(highest, terrain) }
+  Forecast {
+    heights: heights_below_crests(terrain),
+    is_river,
+    worst_case,
+    best_case,
+    terrain: proof_only(terrain),
   }
-
-  Forecast { heights: heights_below_crests(terrain), is_river, worst_case, best_case }
 }
 
 pub fn Forecast.is_river_at(self, cell: Cell) -> Bool { @is_river.has(cell) and @is_river.at(cell) }
 
 // In the river, the grid says nothing of how high a bridge or a landing is.
 fn Forecast.height_of(self, cell: Cell, elevation: Elevation) -> Height? {
+  claim (result is not none) == @terrain.knows(cell, elevation)
+  claim every level: Height {
+    (result is some(height) and height <= level) == @terrain.is_within(cell, elevation, level)
+  }
+
   if not @heights.has(cell) { return none }
   match elevation {
     :on_ground => if @is_river_at(cell) { none } else { @heights.at(cell) }
@@ -182,12 +291,15 @@ fn Forecast.height_of(self, cell: Cell, elevation: Elevation) -> Height? {
 
 // The outlook for a place, or for the piece of a path that's in one cell.
 pub fn Forecast.outlook(self, cell: Cell, elevation: Elevation) -> Outlook {
+  claim @terrain.foretells(cell, elevation, result)
   claim if elevation is :unknown or not @heights.has(cell) { result == unknown_height }
   claim if elevation is :on_ground and @heights.has(cell) and @heights.at(cell) is none {
     result == unknown_height
   }
 
   height = @height_of(cell, elevation) else return unknown_height
+  proof spills_tell(@worst_case, @terrain, cell, elevation, height, :worst)
+  proof spills_tell(@best_case else @worst_case, @terrain, cell, elevation, height, :best)
   earliest = first_onset(@worst_case, cell, height)
   spills = @best_case else return Outlook { earliest, latest: earliest }
   Outlook { earliest, latest: first_onset(spills, cell, height) }
@@ -195,5 +307,11 @@ pub fn Forecast.outlook(self, cell: Cell, elevation: Elevation) -> Outlook {
 
 // The outlook for the cell itself.
 pub fn Forecast.ground_outlook(self, cell: Cell) -> Outlook {
+  claim if @terrain.is_river(cell) {
+    result == always_wet
+  } else {
+    @terrain.foretells(cell, :on_ground, result)
+  }
+
   if @is_river_at(cell) { always_wet } else { @outlook(cell, :on_ground) }
 }

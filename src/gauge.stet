@@ -67,6 +67,21 @@ pub spec fn Relation.reaches(self, mm: Int, level: Int) -> Bool {
   any i in 1..@rows.size { line_reaches(@rows[i - 1], @rows[i], mm, level) }
 }
 
+// Whether the line from `low` to `high` has got to `level` before the gauge reads `reading + 1`.
+spec fn line_tops(low: Row, high: Row, level: Int, reading: Int) -> Bool {
+  low.reading <= reading
+    and level <= high.level
+    and (level - low.level) * (high.reading - low.reading)
+      < (high.level - low.level) * (reading + 1 - low.reading)
+}
+
+// Whether the river counts as being at `level` at a whole reading, which stands for everything
+// short of the next centimeter. Outside the table, it counts as being at the nearest row's level.
+pub spec fn Relation.tops(self, level: Int, reading: Int) -> Bool {
+  level <= @rows[0].level
+    or any i in 1..@rows.size { line_tops(@rows[i - 1], @rows[i], level, reading) }
+}
+
 // Returns the reading at which the river rises to `level`.
 pub fn Relation.onset(self, level: Int) -> Onset {
   claim result is not :unknown
@@ -83,6 +98,8 @@ pub fn Relation.onset(self, level: Int) -> Onset {
     @lowest() <= reading <= @highest()
       and any i in 1..@rows.size { rounds_down(@rows[i - 1], @rows[i], level, reading) }
   }
+
+  claim every reading: Reading { (result.rank() <= reading) == @tops(level, reading) }
 
   i = @rows.find_where(row => row.level >= level) else return :beyond
   if i == 0 { return :already }
@@ -103,4 +120,14 @@ fn crossing(low: Row, high: Row, level: Int) -> Reading {
   claim rounds_down(low, high, level, result)
 
   low.reading + (level - low.level) * (high.reading - low.reading) / (high.level - low.level)
+}
+
+// A river that tops something tops whatever is lower.
+pub proof fn tops_lower(relation: Relation, lower: Int, level: Int, reading: Reading) {
+  require lower <= level and relation.tops(level, reading)
+  claim relation.tops(lower, reading)
+}
+
+pub proof fn reaches_lower(relation: Relation, lower: Int, level: Int, mm: Int) {
+  claim if lower <= level and relation.reaches(mm, level) { relation.reaches(mm, lower) }
 }

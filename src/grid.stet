@@ -32,3 +32,24 @@ pub fn Grid.set(edit self, cell: Cell, take value: T) {
 
   @rows[cell.row][cell.column] = value
 }
+
+pub fn Grid.set_all<T: Copy + Owned>(edit self, cells: [Cell], value: T) {
+  claim @width == old @width and @rows.size == old @rows.size
+  claim every cell in cells { @has(cell) }
+  claim every cell: Cell {
+    if @has(cell) {
+      identical(@at(cell), if cells.has(cell) { value } else { (old self).at(cell) })
+    }
+  }
+
+  for cell in cells { @set(cell, value) }
+}
+
+pub fn Grid.map<T, U: Owned>(self, convert: fn(T) -> U) -> Grid<U> {
+  claim result.width == @width and result.rows.size == @rows.size
+  claim every cell: Cell {
+    if @has(cell) { identical(result.at(cell), convert(@at(cell))) }
+  }
+
+  Grid { width: @width, rows: @rows.map(row => row.map(value => convert(value))) }
+}

@@ -1,0 +1,136 @@
+// The rules in NOTES.md for where water goes, as claims state them. None of this runs, and it must
+// share no helper with the code that it judges.
+part of forecast
+
+pub spec fn Terrain.is_river(self, cell: Cell) -> Bool {
+  any stretch in @stretches { stretch.cells.has(cell) }
+}
+
+// Whether water at `level` runs over something of this height. At worst, what's unknown is open.
+spec fn runs_over(height: Height?, level: Height, assumption: Assumption) -> Bool {
+  if height is some(known) { known <= level } else { assumption is :worst }
+}
+
+spec fn runs_over_crest(
+  crest: Height?,
+  ground: Height?,
+  level: Height,
+  assumption: Assumption,
+) -> Bool {
+  if crest is some(known) { return known <= level }
+  assumption is :worst and runs_over(ground, level, :worst)
+}
+
+// Whether water at `level` runs across a cell that's outside its own stretch of river.
+spec fn Terrain.lets_across(self, cell: Cell, level: Height, assumption: Assumption) -> Bool {
+  if not @heights.has(cell) or @is_river(cell) { return false }
+  ground = @heights.at(cell)
+  if every bank in @embankments { not bank.cells.has(cell) } {
+    return runs_over(ground, level, assumption)
+  }
+
+  any bank in @embankments {
+    bank.cells.has(cell) and runs_over_crest(bank.crest, ground, level, assumption)
+  }
+}
+
+// Whether water at `level` can run along `way`, from the cells of `river` to the edge of `to`.
+spec fn Terrain.is_way_in(
+  self,
+  river: [Cell],
+  way: [Cell],
+  to: Cell,
+  level: Height,
+  assumption: Assumption,
+) -> Bool {
+  way.size > 0
+    and river.has(way[0])
+    and way[way.size - 1] == to
+    and every i in 0..way.size { @heights.has(way[i]) }
+    and every i in 1..way.size {
+      touches(way[i - 1], way[i])
+        and (river.has(way[i - 1]) or @lets_across(way[i - 1], level, assumption))
+    }
+}
+
+spec fn Terrain.has_way_in(
+  self,
+  river: [Cell],
+  to: Cell,
+  level: Height,
+  assumption: Assumption,
+) -> Bool {
+  any way: Way { @is_way_in(river, way.cells, to, level, assumption) }
+}
+
+// Whether the survey gives a height for something in this cell.
+pub spec fn Terrain.knows(self, cell: Cell, elevation: Elevation) -> Bool {
+  @heights.has(cell) and match elevation {
+    :on_ground => @heights.at(cell) is not none and not @is_river(cell)
+    :surveyed(_) => true
+    :unknown => false
+  }
+}
+
+// Whether the ground, or a crest that cuts into it, is known to be at `level` or below.
+spec fn ground_is_within(ground: Height?, banks: [Embankment], cell: Cell, level: Height) -> Bool {
+  ground is some(height)
+    and (height <= level or any bank in banks {
+      bank.cells.has(cell) and bank.crest is some(crest) and crest <= level
+    })
+}
+
+// Whether something in this cell is known to be at `level` or below.
+spec fn Terrain.is_within(self, cell: Cell, elevation: Elevation, level: Height) -> Bool {
+  if not @knows(cell, elevation) { return false }
+  if elevation is :surveyed(height) { return height <= level }
+  ground_is_within(@heights.at(cell), @embankments, cell, level)
+}
+
+// Whether a stretch, at this reading, is high enough to cover something and has a way in to it.
+spec fn Terrain.covers(
+  self,
+  stretch: Stretch,
+  cell: Cell,
+  elevation: Elevation,
+  reading: Reading,
+  assumption: Assumption,
+) -> Bool {
+  any level: Height {
+    stretch.relation.tops(level, reading)
+      and @is_within(cell, elevation, level)
+      and @has_way_in(stretch.cells, cell, level, assumption)
+  }
+}
+
+spec fn Terrain.is_under(
+  self,
+  cell: Cell,
+  elevation: Elevation,
+  reading: Reading,
+  assumption: Assumption,
+) -> Bool {
+  any stretch in @stretches { @covers(stretch, cell, elevation, reading, assumption) }
+}
+
+// Whether its height is known, and it's dry even if water runs freely over whatever isn't.
+pub spec fn Terrain.is_dry(self, cell: Cell, elevation: Elevation, reading: Reading) -> Bool {
+  opaque
+
+  @knows(cell, elevation) and not @is_under(cell, elevation, reading, :worst)
+}
+
+// Whether it's under even if water is stopped wherever a height is unknown.
+pub spec fn Terrain.is_wet(self, cell: Cell, elevation: Elevation, reading: Reading) -> Bool {
+  opaque
+
+  @is_under(cell, elevation, reading, :best)
+}
+
+// Whether `outlook` is the right one for something in this cell.
+pub spec fn Terrain.foretells(self, cell: Cell, elevation: Elevation, outlook: Outlook) -> Bool {
+  (outlook.earliest is :unknown) == (not @knows(cell, elevation)) and every reading: Reading {
+    (reading < outlook.earliest.rank()) == @is_dry(cell, elevation, reading)
+      and (outlook.latest.rank() <= reading) == @is_wet(cell, elevation, reading)
+  }
+}
