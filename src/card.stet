@@ -1,21 +1,22 @@
 // Decides what a village's card says.
-import ./forecast { Forecast }
+part card_rules
+
+import ./forecast { Forecast, Terrain }
 import ./frame { Point }
 import ./gauge { Onset, earlier }
 import ./grid { Cell }
 import ./outlook { Outlook, worst }
-import ./places { Footpath, Landmark, Village }
-import ./raster
+import ./places { Footpath, Landmark, Section, Village }
 import ./routes { Network, Step, is_walk }
 import ./survey { Survey }
 import ./window { Window }
-import ./units
+import ./units { Reading }
 
 pub data Place { landmark: Landmark, outlook: Outlook }
 
 // `middle` is halfway along the part that's on the map.
-pub data PathEntry { path: Footpath, outlook: Outlook, middle: Point }
-data RatedPath { path: Footpath, outlook: Outlook }
+pub data PathEntry { path: Frozen<Footpath>, outlook: Outlook, middle: Point }
+data RatedPath { path: Frozen<Footpath>, outlook: Outlook }
 
 // `place` is the shelter's position in the card's list. With no route, it counts as cut off.
 pub data Shelter { place: Size, route: Route? }
@@ -58,23 +59,45 @@ pub fn Card.warnings(self) -> List<Text> {
 }
 
 pub fn make_cards(survey: Survey, forecast: Forecast) -> List<Card> {
-  var steps = List<Step>(), paths = List<RatedPath>(), section_count = 0
-  for index, path in survey.paths {
-    first_step = steps.size
+  proved require identical(forecast.terrain, survey.terrain)
+  claim result.size == survey.villages.size
+  claim every i, card in result { card.is_true_of(survey.villages[i], survey) }
+
+  paths = survey.paths.map(path => RatedPath {
+    path: Frozen.of(path),
+    outlook: path_outlook(path, forecast),
+  })
+
+  network = Network(steps_of(survey.paths, forecast))
+  survey.villages.map(village => make_card(village, survey, forecast, network, paths))
+}
+
+fn path_outlook(path: Footpath, forecast: Forecast) -> Outlook {
+  claim is_path_outlook(result, path, forecast.terrain)
+
+  worst(path.sections.map(section => section_outlook(section, forecast)))
+}
+
+fn section_outlook(section: Section, forecast: Forecast) -> Outlook {
+  claim is_section_outlook(result, section, forecast.terrain)
+
+  worst(section.cells.map(cell => forecast.outlook(cell, section.elevation)))
+}
+
+fn steps_of(paths: [Footpath], forecast: Forecast) -> List<Step> {
+  var steps = List<Step>(), section_count = 0
+  for index, path in paths {
     for section in path.sections {
-      for cell in raster.trace_line(survey.frame, section.points) {
+      for cell in section.cells {
         outlook = forecast.outlook(cell, section.elevation)
         steps.push(Step { path: index, section: section_count, cell, outlook })
       }
 
       section_count += 1
     }
-
-    paths.push(RatedPath { path, outlook: worst(steps[first_step..].map(step => step.outlook)) })
   }
 
-  network = Network(steps)
-  survey.villages.map(village => make_card(village, survey, forecast, network, paths))
+  steps
 }
 
 fn make_card(
@@ -84,13 +107,12 @@ fn make_card(
   network: Network,
   paths: [RatedPath],
 ) -> Card {
+  proved require identical(forecast.terrain, survey.terrain) and are_rated(paths, survey)
+  claim result.is_true_of(village, survey)
+
   frame = survey.frame
   start = frame.cell_at(village.start)
-  places = in_flooding_order(village.landmarks.map(landmark => Place {
-    landmark,
-    outlook: forecast.outlook(frame.cell_at(landmark.point), landmark.elevation),
-  }))
-
+  places = places_of(village, survey, forecast)
   var shelters = List<Shelter>(), cells_to_show: List<Cell> = [start]
   for index, place in places {
     cell = frame.cell_at(place.landmark.point)
@@ -119,7 +141,27 @@ fn make_card(
   }
 }
 
+fn places_of(village: Village, survey: Survey, forecast: Forecast) -> List<Place> {
+  proved require identical(forecast.terrain, survey.terrain)
+  claim are_places_of(result, village, survey)
+
+  in_flooding_order(village.landmarks.map(landmark => Place {
+    landmark,
+    outlook: forecast.outlook(survey.frame.cell_at(landmark.point), landmark.elevation),
+  }))
+}
+
 fn paths_in(window: Window, network: Network, paths: [RatedPath]) -> List<PathEntry> {
+  claim every entry in result {
+    any rated in paths {
+      identical(entry.path, rated.path) and entry.outlook == rated.outlook
+    }
+  }
+
+  claim every i in 1..result.size {
+    result[i - 1].outlook.earliest.rank() <= result[i].outlook.earliest.rank()
+  }
+
   var entries = List<PathEntry>()
   for index, steps in network.steps
       .filter(step => window.has(step.cell))
@@ -146,7 +188,7 @@ data Escape { steps: List<Size>, cut_off: Onset }
 fn find_escape(network: Network, start: Cell, door: Cell, shelter: Outlook) -> Escape? {
   // Below the cut-off, a path leads all the way there, and both it and the shelter are dry.
   claim if result is some(escape) {
-    is_walk(network.steps, escape.steps, start, door) and every reading: units.Reading {
+    is_walk(network.steps, escape.steps, start, door) and every reading: Reading {
       if reading < escape.cut_off.rank() {
         shelter.state_at(reading) is :dry
           and every id in escape.steps { network.steps[id].outlook.state_at(reading) is :dry }

@@ -36,6 +36,7 @@ pub fn worst(parts: [Outlook]) -> Outlook {
   }
 
   claim result.earliest is :beyond or any part in parts { part.earliest == result.earliest }
+  claim result.latest is :beyond or any part in parts { part.latest == result.latest }
   claim if parts.any(part => part.earliest is :unknown) { result.earliest is :unknown }
 
   var whole = always_dry

@@ -1,7 +1,9 @@
 // Reads the villages, their landmarks and the footpaths. All points are located by the frame.
 import ./forecast { Elevation }
 import ./frame { Frame, Point, parse_coordinate }
+import ./grid { Cell }
 import ./problem { Problem }
+import ./raster
 import ./sheet { Record }
 import ./units
 
@@ -15,7 +17,7 @@ pub data Landmark { name: Text, point: Point, elevation: Elevation, is_shelter: 
 
 // A path is made of all the rows that have its name, so each section may have its own height.
 pub data Footpath { name: Text, sections: List<Section> }
-pub data Section { points: List<Point>, elevation: Elevation }
+pub data Section { points: List<Point>, cells: List<Cell>, elevation: Elevation }
 
 pub fn parse_villages(villages_text: Str, landmarks_text: Str, frame: Frame) -> List<Village> {
   var villages = Map<Text, Village>()
@@ -54,7 +56,7 @@ pub fn parse_paths(text: Str, frame: Frame) -> List<Footpath> {
     elevation = parse_elevation(record)
     edit path = paths.get_or_insert(name, Footpath { name, sections: [] })
     for points in record.shape(frame, [:lines], "a LINESTRING").parts {
-      path.sections.push(Section { points, elevation })
+      path.sections.push(Section { points, cells: raster.trace_line(frame, points), elevation })
     }
   }
 
