@@ -1,4 +1,6 @@
 // Finds the way along the footpaths that stays dry for longest.
+part proofs/routes
+
 import ./grid { Cell }
 import ./outlook { Outlook }
 
@@ -13,6 +15,9 @@ pub type Network {
   claim every cell, ids in @steps_in {
     every id in ids { id < @steps.size and @steps[id].cell == cell }
   }
+  claim every id, step in @steps { @steps_in.get(step.cell) is some(ids) and ids.has(id) }
+  claim every step in @steps { @ranks.has(step.outlook.earliest.rank()) }
+  claim @ranks.is_sorted()
 
 pub fn Network.new(take steps: List<Step>) -> Network {
   claim result.steps == old steps
@@ -41,8 +46,26 @@ pub spec fn is_walk(steps: [Step], route: [Size], from: Cell, to: Cell) -> Bool 
     and every i in 1..route.size { joins(steps, route[i - 1], route[i]) }
 }
 
+// Whether none of the steps of `route` goes under before `rank`.
+pub spec fn lasts(steps: [Step], route: [Size], rank: Int) -> Bool {
+  every id in route {
+    id < steps.size and steps[id].outlook.earliest.rank() >= rank
+  }
+}
+
+pub spec data Walk { route: List<Size> }
+
+pub spec fn has_walk(steps: [Step], from: Cell, to: Cell, rank: Int) -> Bool {
+  any walk: Walk {
+    is_walk(steps, walk.route, from, to) and lasts(steps, walk.route, rank)
+  }
+}
+
 fn Network.ids_in(self, cell: Cell) -> List<Size> {
   claim every id in result { id < @steps.size and @steps[id].cell == cell }
+  claim every id, step in @steps {
+    if step.cell == cell { result.has(id) }
+  }
 
   @steps_in.get(cell) else []
 }
@@ -50,6 +73,9 @@ fn Network.ids_in(self, cell: Cell) -> List<Size> {
 fn Network.next_to(self, id: Size) -> List<Size> {
   require id < @steps.size
   claim every next in result { joins(@steps, next, id) }
+  claim every next in 0..@steps.size {
+    if joins(@steps, next, id) { result.has(next) }
+  }
 
   step = @steps[id]
   var ids = @ids_in(step.cell)
@@ -60,20 +86,57 @@ fn Network.next_to(self, id: Size) -> List<Size> {
 
 // Returns the shortest route none of whose steps goes under before `rank`.
 fn Network.shortest_route(self, from: Cell, to: Cell, rank: Int) -> List<Size>? {
-  claim if result is some(route) { is_walk(@steps, route, from, to) }
+  claim if result is some(route) {
+    is_walk(@steps, route, from, to) and lasts(@steps, route, rank)
+  }
+
+  claim (result is not none) == has_walk(@steps, from, to, rank)
 
   // The search starts at the far end, so each step that it finds points the way onward.
   var onward = Map<Size, Size>(), queue = Deque<(Size, Size)>()
-  for id in @ids_in(to) { queue.push_back((id, id)) }
+  ends = @ids_in(to)
+  for i, id in ends {
+    invariant every done in ends[..i] { queue.items().has((done, done)) }
+
+    queue.push_back((id, id))
+  }
 
   while queue.pop_front() is some((id, next)) {
     invariant every link in queue { joins(@steps, link.0, link.1) }
     invariant every found, after in onward { joins(@steps, found, after) }
+    invariant every found, _ in onward {
+      @steps[found].outlook.earliest.rank() >= rank and @steps[found].cell != from
+    }
+
+    invariant every link in queue { link.0 == link.1 or onward.has(link.1) }
+    invariant every _, after in onward { onward.has(after) }
+    invariant @is_searched(onward, queue.items(), to, rank)
 
     if onward.has(id) or @steps[id].outlook.earliest.rank() < rank { continue }
     onward[id] = next
-    if @steps[id].cell == from { return @follow(onward, id, to) }
-    for before in @next_to(id) { queue.push_back((before, id)) }
+    if @steps[id].cell == from {
+      route = @follow(onward, id, to)
+      prove is_walk(@steps, Walk { route }.route, from, to)
+        and lasts(@steps, Walk { route }.route, rank)
+      return route
+    }
+
+    spec waiting = queue.items()
+    around = @next_to(id)
+    for i, before in around {
+      invariant every link in waiting { queue.items().has(link) }
+      invariant every done in around[..i] { queue.items().has((done, id)) }
+
+      queue.push_back((before, id))
+    }
+  }
+
+  prove every walk: Walk {
+    if is_walk(@steps, walk.route, from, to) and lasts(@steps, walk.route, rank) {
+      onward.has(walk.route[0])
+    }
+  } by {
+    search_covers_route(self, onward, walk.route, from, to, rank, 0)
   }
 
   none
@@ -82,6 +145,9 @@ fn Network.shortest_route(self, from: Cell, to: Cell, rank: Int) -> List<Size>? 
 fn Network.follow(self, onward: Map<Size, Size>, first: Size, to: Cell) -> List<Size> {
   proved require first < @steps.size and every id, next in onward { joins(@steps, id, next) }
   claim is_walk(@steps, result, @steps[first].cell, to)
+  claim every id in result {
+    id == first or any _, next in onward { next == id }
+  }
 
   var route: List<Size> = [first], id = first
   while @steps[id].cell != to {
@@ -98,7 +164,11 @@ fn Network.follow(self, onward: Map<Size, Size>, first: Size, to: Cell) -> List<
 // It has a step of unknown height only if every route does.
 pub fn Network.best_route(self, from: Cell, to: Cell) -> List<Size>? {
   claim if result is some(route) { is_walk(@steps, route, from, to) }
+  claim every rank: Int {
+    if has_walk(@steps, from, to, rank) { result is some(route) and lasts(@steps, route, rank) }
+  }
 
   open_ranks = @ranks.partition_point(rank => @shortest_route(from, to, rank) is not none)
+  proof no_walk_outlasts(self, from, to, open_ranks)
   @shortest_route(from, to, try @ranks.get(open_ranks - 1))
 }

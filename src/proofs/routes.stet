@@ -1,0 +1,71 @@
+// Why no route is missed: when the search runs out, it has found all that joins what it has found.
+part of routes
+
+spec fn is_met(id: Size, onward: Map<Size, Size>, queue: [(Size, Size)]) -> Bool {
+  onward.has(id) or any link in queue { link.0 == id }
+}
+
+// Each step that lasts, and is at the far end or joins one that's been found, is found or queued.
+spec fn Network.is_searched(
+  self,
+  onward: Map<Size, Size>,
+  queue: [(Size, Size)],
+  to: Cell,
+  rank: Int,
+) -> Bool {
+  every id in 0..@steps.size {
+    if @steps[id].outlook.earliest.rank() >= rank
+        and (@steps[id].cell == to or any found, _ in onward { joins(@steps, id, found) }) {
+      is_met(id, onward, queue)
+    }
+  }
+}
+
+proof fn search_covers_route(
+  network: Network,
+  onward: Map<Size, Size>,
+  route: [Size],
+  from: Cell,
+  to: Cell,
+  rank: Int,
+  i: Int,
+) {
+  require network.is_searched(onward, [], to, rank)
+  require is_walk(network.steps, route, from, to) and lasts(network.steps, route, rank)
+  require 0 <= i < route.size
+  decreases route.size - i
+  claim onward.has(route[i])
+
+  if i + 1 < route.size {
+    search_covers_route(network, onward, route, from, to, rank, i + 1)
+  }
+}
+
+proof fn weakest_step(steps: [Step], route: [Size]) {
+  require route.size > 0 and every id in route { id < steps.size }
+  claim any id in route { lasts(steps, route, steps[id].outlook.earliest.rank()) }
+
+  if route.size > 1 { weakest_step(steps, route[..route.size - 1]) }
+}
+
+// A route lasts as long as one of its steps does, so only the steps' own ranks have to be tried.
+proof fn no_walk_outlasts(network: Network, from: Cell, to: Cell, count: Int) {
+  require 0 <= count <= network.ranks.size
+  require count == network.ranks.size or not has_walk(network.steps, from, to, network.ranks[count])
+  claim every rank: Int {
+    if has_walk(network.steps, from, to, rank) { count > 0 and rank <= network.ranks[count - 1] }
+  }
+
+  prove every rank: Int, walk: Walk {
+    if is_walk(network.steps, walk.route, from, to) and lasts(network.steps, walk.route, rank) {
+      count > 0 and rank <= network.ranks[count - 1]
+    }
+  } by {
+    weakest_step(network.steps, walk.route)
+    prove any i in 0..network.ranks.size {
+      rank <= network.ranks[i] and lasts(network.steps, walk.route, network.ranks[i])
+    }
+
+    prove count == network.ranks.size or not lasts(network.steps, walk.route, network.ranks[count])
+  }
+}
