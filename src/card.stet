@@ -1,13 +1,13 @@
 // Decides what a village's card says.
-part card_rules
+part card_rules, proofs/card
 
-import ./forecast { Forecast, Terrain }
+import ./forecast { Elevation, Forecast, Terrain }
 import ./frame { Point }
 import ./gauge { Onset, earlier }
 import ./grid { Cell }
 import ./outlook { Outlook, worst }
 import ./places { Footpath, Landmark, Section, Village }
-import ./routes { Network, Step, is_walk }
+import ./routes { Network, Spot, Step, Walk, has_walk, is_walk, lasts }
 import ./survey { Survey }
 import ./window { Window }
 import ./units { Reading }
@@ -68,7 +68,7 @@ pub fn make_cards(survey: Survey, forecast: Forecast) -> List<Card> {
     outlook: path_outlook(path, forecast),
   })
 
-  network = Network(steps_of(survey.paths, forecast))
+  network = Network(steps_of(survey, forecast))
   survey.villages.map(village => make_card(village, survey, forecast, network, paths))
 }
 
@@ -84,16 +84,25 @@ fn section_outlook(section: Section, forecast: Forecast) -> Outlook {
   worst(section.cells.map(cell => forecast.outlook(cell, section.elevation)))
 }
 
-fn steps_of(paths: [Footpath], forecast: Forecast) -> List<Step> {
-  var steps = List<Step>(), section_count = 0
-  for index, path in paths {
-    for section in path.sections {
-      for cell in section.cells {
-        outlook = forecast.outlook(cell, section.elevation)
-        steps.push(Step { path: index, section: section_count, cell, outlook })
-      }
+fn steps_of(survey: Survey, forecast: Forecast) -> List<Step> {
+  proved require identical(forecast.terrain, survey.terrain)
+  claim are_steps_of(result, survey)
 
-      section_count += 1
+  var steps = List<Step>()
+  for path, footpath in survey.paths {
+    invariant are_steps_before(steps, survey, path, 0)
+
+    for section, Section { cells, elevation, .. } in footpath.sections {
+      invariant are_steps_before(steps, survey, path, section)
+
+      more = List.filled_by(cells.size, position => Step {
+        spot: Spot { path, section, position },
+        cell: cells[position],
+        outlook: forecast.outlook(cells[position], elevation),
+      })
+
+      proof section_follows(steps, more, survey, path, section)
+      steps.append(more)
     }
   }
 
@@ -108,6 +117,7 @@ fn make_card(
   paths: [RatedPath],
 ) -> Card {
   proved require identical(forecast.terrain, survey.terrain) and are_rated(paths, survey)
+  proved require are_steps_of(network.steps, survey)
   claim result.is_true_of(village, survey)
 
   frame = survey.frame
@@ -115,6 +125,13 @@ fn make_card(
   places = places_of(village, survey, forecast)
   var shelters = List<Shelter>(), cells_to_show: List<Cell> = [start]
   for index, place in places {
+    invariant every shelter in shelters { shelter.is_true_of(places, start, survey) }
+    invariant every done in 0..index {
+      if places[done].landmark.is_shelter {
+        any shelter in shelters { shelter.place == done }
+      }
+    }
+
     cell = frame.cell_at(place.landmark.point)
     cells_to_show.push(cell)
     if not place.landmark.is_shelter { continue }
@@ -123,10 +140,9 @@ fn make_card(
       cells_to_show.extend(found.steps.map(id => network.steps[id].cell))
     }
 
-    shelters.push(Shelter {
-      place: index,
-      route: escape.map(found => describe(found, network, paths)),
-    })
+    route = escape.map(found => describe(found, network, paths))
+    proof route_is_true(route, escape, network.steps, place, start, survey)
+    shelters.push(Shelter { place: index, route })
   }
 
   shelters.sort_by(shelter => shelter.route.map(route => route.cut_off.rank()) else Int.min_value())
@@ -165,7 +181,7 @@ fn paths_in(window: Window, network: Network, paths: [RatedPath]) -> List<PathEn
   var entries = List<PathEntry>()
   for index, steps in network.steps
       .filter(step => window.has(step.cell))
-      .group_by(step => step.path) {
+      .group_by(step => step.spot.path) {
     cell = steps[steps.size / 2].cell
     middle = Point { x: F64(cell.column) + 0.5, y: F64(cell.row) + 0.5 }
     entries.push(PathEntry { path: paths[index].path, outlook: paths[index].outlook, middle })
@@ -186,6 +202,8 @@ fn in_flooding_order(places: [Place]) -> List<Place> {
 data Escape { steps: List<Size>, cut_off: Onset }
 
 fn find_escape(network: Network, start: Cell, door: Cell, shelter: Outlook) -> Escape? {
+  claim is_best_escape(result, network.steps, start, door, shelter)
+
   // Below the cut-off, a path leads all the way there, and both it and the shelter are dry.
   claim if result is some(escape) {
     is_walk(network.steps, escape.steps, start, door) and every reading: Reading {
@@ -202,13 +220,21 @@ fn find_escape(network: Network, start: Cell, door: Cell, shelter: Outlook) -> E
 }
 
 fn describe(escape: Escape, network: Network, paths: [RatedPath]) -> Route {
+  claim result.cut_off == escape.cut_off
+  claim every survey: Survey {
+    if are_rated(paths, survey) {
+      result.paths
+        == spots_of(network.steps, escape.steps).map(spot => name_of(survey.paths, spot)).deduped()
+    }
+  }
+
   steps = escape.steps.map(id => network.steps[id])
-  var names: List<Text> = steps.map(step => paths[step.path].path.name)
+  var names: List<Text> = steps.map(step => paths[step.spot.path].path.name)
   names.dedup()
   weakest = steps.find_where(step => step.outlook.earliest == escape.cut_off)
   Route {
     paths: names,
     cut_off: escape.cut_off,
-    weakest_path: weakest.map(at => paths[steps[at].path].path.name),
+    weakest_path: weakest.map(at => paths[steps[at].spot.path].path.name),
   }
 }

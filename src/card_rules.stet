@@ -5,6 +5,7 @@ pub spec fn Card.is_true_of(self, village: Village, survey: Survey) -> Bool {
   @village == village.name
     and are_places_of(@places, village, survey)
     and are_paths_of(@paths, survey)
+    and are_shelters_of(@shelters, @places, survey.frame.cell_at(village.start), survey)
 }
 
 // Every landmark is listed once, with the right outlook, in flooding order.
@@ -67,5 +68,90 @@ spec fn are_paths_of(entries: [PathEntry], survey: Survey) -> Bool {
   }
     and every i in 1..entries.size {
       entries[i - 1].outlook.earliest.rank() <= entries[i].outlook.earliest.rank()
+    }
+}
+
+spec fn has_spot(paths: [Footpath], spot: Spot) -> Bool {
+  spot.path < paths.size
+    and spot.section < paths[spot.path].sections.size
+    and spot.position < paths[spot.path].sections[spot.section].cells.size
+}
+
+spec fn cell_of(paths: [Footpath], spot: Spot) -> Cell? {
+  if not has_spot(paths, spot) { return none }
+  paths[spot.path].sections[spot.section].cells[spot.position]
+}
+
+spec fn elevation_of(paths: [Footpath], spot: Spot) -> Elevation {
+  if has_spot(paths, spot) { paths[spot.path].sections[spot.section].elevation } else { :unknown }
+}
+
+spec fn name_of(paths: [Footpath], spot: Spot) -> Text {
+  if spot.path < paths.size { paths[spot.path].name } else { "" }
+}
+
+// One can go on to the next cell of a section, or change to another section in the same cell.
+spec fn is_stride(paths: [Footpath], a: Spot, b: Spot) -> Bool {
+  cell_of(paths, a) == cell_of(paths, b)
+    or (a.path == b.path and a.section == b.section and -1 <= a.position - b.position <= 1)
+}
+
+spec data Trip { spots: List<Spot> }
+
+// Whether `spots` lead along the survey's paths from one cell to the other, with no gap.
+spec fn is_trip(paths: [Footpath], spots: [Spot], from: Cell, to: Cell) -> Bool {
+  spots.size > 0
+    and every spot in spots { has_spot(paths, spot) }
+    and cell_of(paths, spots[0]) == from
+    and cell_of(paths, spots[spots.size - 1]) == to
+    and every i in 1..spots.size { is_stride(paths, spots[i - 1], spots[i]) }
+}
+
+spec fn is_dry_trip(survey: Survey, spots: [Spot], reading: Reading) -> Bool {
+  every spot in spots {
+    cell_of(survey.paths, spot) is some(cell)
+      and survey.terrain.is_dry(cell, elevation_of(survey.paths, spot), reading)
+  }
+}
+
+spec fn is_route_to(route: Route?, shelter: Landmark, start: Cell, survey: Survey) -> Bool {
+  door = survey.frame.cell_at(shelter.point)
+  shown = route else return every trip: Trip { not is_trip(survey.paths, trip.spots, start, door) }
+
+  // Below the cut-off, the shelter is dry, and so is a way to it by the paths that are named.
+  is_safe = any trip: Trip {
+    is_trip(survey.paths, trip.spots, start, door)
+      and shown.paths == trip.spots.map(spot => name_of(survey.paths, spot)).deduped()
+      and every reading: Reading {
+        if reading < shown.cut_off.rank() {
+          survey.terrain.is_dry(door, shelter.elevation, reading)
+            and is_dry_trip(survey, trip.spots, reading)
+        }
+      }
+  }
+
+  // And it isn't cut off while any way is still open.
+  is_safe and every trip: Trip, reading: Reading {
+    if is_trip(survey.paths, trip.spots, start, door)
+        and is_dry_trip(survey, trip.spots, reading)
+        and survey.terrain.is_dry(door, shelter.elevation, reading) {
+      reading < shown.cut_off.rank()
+    }
+  }
+}
+
+spec fn Shelter.is_true_of(self, places: [Place], start: Cell, survey: Survey) -> Bool {
+  @place < places.size
+    and places[@place].landmark.is_shelter
+    and is_route_to(@route, places[@place].landmark, start, survey)
+}
+
+// Every shelter is listed, with its true cut-off, and nothing else is.
+spec fn are_shelters_of(shelters: [Shelter], places: [Place], start: Cell, survey: Survey) -> Bool {
+  every shelter in shelters { shelter.is_true_of(places, start, survey) }
+    and every index, place in places {
+      if place.landmark.is_shelter {
+        any shelter in shelters { shelter.place == index }
+      }
     }
 }

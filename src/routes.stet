@@ -4,8 +4,15 @@ part proofs/routes
 import ./grid { Cell }
 import ./outlook { Outlook }
 
+// Picks out one of the survey's paths, one of its sections, and one of that section's cells.
+pub data Spot { path: Size, section: Size, position: Size }
+
+pub fn Spot.shares_section(self, other: Spot) -> Bool {
+  @path == other.path and @section == other.section
+}
+
 // The piece of a path that's in one cell. A section's steps are listed one after another.
-pub data Step { path: Size, section: Size, cell: Cell, outlook: Outlook }
+pub data Step { spot: Spot, cell: Cell, outlook: Outlook }
 
 pub type Network {
   pub readonly steps: List<Step>,
@@ -34,7 +41,7 @@ spec fn joins(steps: [Step], a: Int, b: Int) -> Bool {
   0 <= a < steps.size
     and 0 <= b < steps.size
     and (steps[a].cell == steps[b].cell
-      or (-1 <= a - b <= 1 and steps[a].section == steps[b].section))
+      or (-1 <= a - b <= 1 and steps[a].spot.shares_section(steps[b].spot)))
 }
 
 // Whether `route` leads from one cell to the other with no gap.
@@ -79,8 +86,8 @@ fn Network.next_to(self, id: Size) -> List<Size> {
 
   step = @steps[id]
   var ids = @ids_in(step.cell)
-  if id > 0 and @steps[id - 1].section == step.section { ids.push(id - 1) }
-  if id + 1 < @steps.size and @steps[id + 1].section == step.section { ids.push(id + 1) }
+  if id > 0 and @steps[id - 1].spot.shares_section(step.spot) { ids.push(id - 1) }
+  if id + 1 < @steps.size and @steps[id + 1].spot.shares_section(step.spot) { ids.push(id + 1) }
   ids
 }
 

@@ -5,9 +5,13 @@ import ./units { Reading }
 fn network_of(sections: [List<(Int, Onset)>]) -> Network {
   var steps = List<Step>()
   for section, pieces in sections {
-    for (column, earliest) in pieces {
+    for position, (column, earliest) in pieces {
       outlook = Outlook { earliest, latest: :beyond }
-      steps.push(Step { path: section, section, cell: at(column), outlook })
+      steps.push(Step {
+        spot: Spot { path: section, section: 0, position },
+        cell: at(column),
+        outlook,
+      })
     }
   }
 
