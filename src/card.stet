@@ -90,9 +90,8 @@ fn steps_of(survey: Survey, forecast: Forecast) -> List<Step> {
 
   var steps = List<Step>()
   for path, footpath in survey.paths {
-    invariant are_steps_before(steps, survey, path, 0)
-
     for section, Section { cells, elevation, .. } in footpath.sections {
+      // So far there's one step for each cell of each earlier section, and no other.
       invariant are_steps_before(steps, survey, path, section)
 
       more = List.filled_by(cells.size, position => Step {

@@ -85,20 +85,9 @@ fn first_onset(spills: [Spill], cell: Cell, height: Height) -> Onset {
   }
 
   var first = Onset.beyond
-  for i, spill in spills {
-    invariant every done in spills[..i] { done.is_dry_before(first, cell, height) }
-
+  for spill in spills {
     onset = spill.relation.onset(spill.level_to_cover(cell, height))
-    prove spill.is_dry_before(onset, cell, height) by {
-      prove every level: Level, mm: Int {
-        if spill.covers(cell, height, level) and spill.relation.reaches(mm, level) {
-          10 * onset.rank() <= mm
-        }
-      } by {
-        gauge.reaches_lower(spill.relation, spill.level_to_cover(cell, height), level, mm)
-      }
-    }
-
+    prove spill.is_dry_before(onset, cell, height)  // This makes the proof much quicker.
     first = earlier(first, onset)
   }
 
@@ -175,7 +164,6 @@ fn sills_of(terrain: Terrain, assumption: Assumption) -> Grid<Level> {
   crests = crest_sills(terrain, assumption)
   spec ground = sills
   for cell, sill in crests {
-    invariant is_same_size(sills, ground)
     invariant every each: Cell {
       if sills.has(each) {
         sills.at(each)
@@ -216,13 +204,10 @@ fn heights_below_crests(terrain: Terrain) -> Grid<Height?> {
   claim are_heights_of(result, terrain.heights, terrain.embankments)
 
   var heights = terrain.heights
-  for done, embankment in terrain.embankments {
-    invariant are_heights_of(heights, terrain.heights, terrain.embankments[..done])
-
+  for embankment in terrain.embankments {
     crest = embankment.crest else continue
     spec before = heights
     for i, cell in embankment.cells {
-      invariant is_same_size(heights, before)
       invariant every each: Cell {
         if heights.has(each) {
           heights.at(each)

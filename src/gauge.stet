@@ -121,13 +121,3 @@ fn crossing(low: Row, high: Row, level: Int) -> Reading {
 
   low.reading + (level - low.level) * (high.reading - low.reading) / (high.level - low.level)
 }
-
-// A river that tops something tops whatever is lower.
-pub proof fn tops_lower(relation: Relation, lower: Int, level: Int, reading: Reading) {
-  require lower <= level and relation.tops(level, reading)
-  claim relation.tops(lower, reading)
-}
-
-pub proof fn reaches_lower(relation: Relation, lower: Int, level: Int, mm: Int) {
-  claim if lower <= level and relation.reaches(mm, level) { relation.reaches(mm, lower) }
-}

@@ -89,7 +89,6 @@ proof fn trip_is_walk(steps: [Step], survey: Survey, spots: [Spot], from: Cell, 
   walk = Walk { route: spots.map(spot => Size(id_of(steps, spot))) }
   prove every i, id in walk.route { id < steps.size and steps[id].spot == spots[i] }
   prove is_walk(steps, walk.route, from, to)
-  prove lasts(steps, walk.route, Int.min_value())
   prove every reading: Reading {
     if is_dry_trip(survey, spots, reading) { lasts(steps, walk.route, reading + 1) }
   }
@@ -127,11 +126,7 @@ proof fn route_is_true(
     trip_is_walk(steps, survey, trip.spots, start, door)
   }
 
-  if escape is some(found) {
-    walk_is_trip(steps, survey, found.steps, start, door)
-    trip = Trip { spots: spots_of(steps, found.steps) }
-    prove is_trip(survey.paths, trip.spots, start, door)
-  }
+  if escape is some(found) { walk_is_trip(steps, survey, found.steps, start, door) }
 }
 
 spec fn is_best_escape(

@@ -99,7 +99,5 @@ proof fn settled_is_exact(arrival: Grid<Level>, sills: Grid<Level>, river: [Cell
     if sills.has(cell) and arrival.at(cell) <= level < unreachable {
       has_way_in(sills, river, cell, level)
     }
-  } by {
-    higher_water_follows(sills, river, cell, arrival.at(cell), level)
   }
 }

@@ -93,11 +93,6 @@ proof fn spill_follows(
     flood.is_way_in(spill.sills, spill.river, way.cells, cell, level)
       == terrain.is_way_in(stretch.cells, way.cells, cell, level, assumption)
   }
-
-  prove every cell: Cell, level: Height {
-    has_way_in(spill.sills, spill.river, cell, level)
-      == terrain.has_way_in(stretch.cells, cell, level, assumption)
-  }
 }
 
 // Of all the levels that cover something and have a way in, only the lowest has to be tried.
@@ -117,56 +112,5 @@ proof fn spills_tell(
   claim every reading: Reading {
     terrain.is_under(cell, elevation, reading, assumption)
       == any spill in spills { spill.tops(cell, height, reading) }
-  }
-
-  prove every reading: Reading {
-    every i in 0..spills.size {
-      spills[i].tops(cell, height, reading)
-        == terrain.covers(terrain.stretches[i], cell, elevation, reading, assumption)
-    }
-  } by {
-    spill_tells(
-      spills[i],
-      terrain.stretches[i],
-      terrain,
-      cell,
-      elevation,
-      height,
-      reading,
-      assumption,
-    )
-  }
-}
-
-proof fn spill_tells(
-  spill: Spill,
-  stretch: Stretch,
-  terrain: Terrain,
-  cell: Cell,
-  elevation: Elevation,
-  height: Height,
-  reading: Reading,
-  assumption: Assumption,
-) {
-  require spill.follows(stretch, terrain, assumption) and terrain.heights.has(cell)
-  require every level: Height {
-    (height <= level) == terrain.is_within(cell, elevation, level)
-  }
-
-  claim spill.tops(cell, height, reading)
-    == terrain.covers(stretch, cell, elevation, reading, assumption)
-
-  lowest = max(spill.arrival.at(cell), height)
-  prove every level: Height {
-    if lowest <= level and stretch.relation.tops(level, reading) {
-      stretch.relation.tops(lowest, reading)
-    }
-  } by {
-    gauge.tops_lower(stretch.relation, lowest, level, reading)
-  }
-
-  if spill.tops(cell, height, reading) {
-    prove terrain.is_within(cell, elevation, lowest)
-    prove terrain.has_way_in(stretch.cells, cell, lowest, assumption)
   }
 }
