@@ -1,4 +1,4 @@
-import ./sample { sample_survey }
+import ./sample { sample_survey, survey_files }
 
 fn card_with(landmarks: Str = "", paths: Str = "") -> Card {
   inputs = sample_survey(landmarks, paths)
@@ -71,4 +71,18 @@ test "a route doesn't jump from the end of one line to the start of the next" {
     "Dyke,12,\"LINESTRING (450 150, 550 150)\"\n{each("Dyke", "Spur")},12,\"LINESTRING (550 50, 350 50)\"",
   )
   expect route_to(card, "Mound") is none
+}
+
+test "the maps show the whole of a route, however far round it goes" {
+  files = Map.of_pairs(survey_files)
+  inputs = survey.load(name => match name {
+    "ground.asc" => "ncols 30\nnrows 3\nxllcorner 0\nyllcorner 0\ncellsize 100\n{"12 ".repeat(90)}"
+    "paths.csv" =>
+      "name,height,wkt\nLoop,,\"LINESTRING (450 150, 450 50, 2950 50, 2950 150, 550 150)\""
+    else => files[name]
+  })
+
+  card = make_cards(inputs, Forecast(inputs.terrain))[0]
+  expect route_to(card, "School")?.cut_off == :beyond
+  expect card.window.has(Cell { column: 29, row: 1 })
 }

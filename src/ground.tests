@@ -36,6 +36,10 @@ test "a damaged grid is refused" {
     == `ground.asc, line 7: "32767" isn't a height in meters`
   expect complaint(header + "ncols 2") == "ground.asc, line 6: ncols is given twice"
   expect complaint(header + "dx 2").contains("isn't part of an ASCII grid's header")
+  expect complaint(header + "nodata_value").contains("needs one value")
+  expect complaint(header + "nodata_value x").contains("nodata_value has to be a number")
+  expect complaint(header.replace("ncols 2", "ncols 0")).contains("a whole number above 0")
+  expect complaint(header.replace("corner 100", "corner 1e10")).contains("a number of meters")
   expect complaint(header + "xllcenter 2").contains("both xllcorner and xllcenter")
   expect complaint(header.replace("size 10", "size 0.00027")).contains("in degrees")
   expect complaint(header.replace("s 2", "s 99999999999")).contains("found 0 heights")

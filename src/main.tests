@@ -5,7 +5,7 @@ import server/scenarios {
 }
 import ./drawn { Drawn, Home, decimal, small_survey, survey_of }
 import ./maps_check { check_maps }
-import ./model { Model, When, already, not_reached }
+import ./model { Model, When, already, not_reached, unknown }
 import ./sample { survey_files }
 import ./tables_check { between, check_tables, rows_under, table_rows }
 import ./thresholds_check { check_thresholds }
@@ -77,6 +77,9 @@ test "the card lists shelters, places and paths" with scenarios {
 
     card = output("card-char-para.html")
     expect card.contains("<b>Bahadurabad</b>")
+    expect card.contains("whatever is listed\nat or below it goes under.")
+    expect card.split_text("<th>Name</th><th>").list()[1..].map(rest => rest.cut('<').0)
+      == ["Cut off at", "Goes under at", "Goes under at"]
     expect table_rows(card) == [
       "5|School|10.10 m|Go by School lane. Water cuts School lane first.",
       "1|Clinic|Unknown|Go by Clinic lane. The height of Clinic lane is unknown, so it may be cut at any reading.",
@@ -196,10 +199,14 @@ test "no map is drawn for a reading that the table doesn't cover" with scenarios
   })
 }
 
+fn write_survey(drawn: Drawn) {
+  for (name, text) in drawn.files() { write_file("in/{name}", text) }
+}
+
 // Runs the command on a drawn survey, and then lets `check` read the results.
 fn with_results(drawn: Drawn, maps: [Int], check: fn()) {
   scenarios.run(main, autostart: false, () => {
-    for (name, text) in drawn.files() { write_file("in/{name}", text) }
+    write_survey(drawn)
     options = maps.map(reading => " --map={decimal(reading, 2)}").join("")
     expect run_command("in out --gauge G{options}").exit_code == 0
     check()
@@ -225,6 +232,28 @@ test "a drawn survey's cards match the slow model" (seed: u32) with scenarios {
   model = Model(drawn)
   with_results(drawn, [], () => {
     for home in drawn.homes { check_tables(card_of(home), home, model) }
+  })
+}
+
+test "a drawn survey's gaps are all pointed out to the staff" (seed: u32) with scenarios {
+  var rng = random.new(seed)
+  drawn = small_survey(edit rng)
+  model = Model(drawn)
+  scenarios.run(main, autostart: false, () => {
+    write_survey(drawn)
+    warnings = generate().stderr
+    expect warnings.count("shares a cell with a river")
+      == drawn.banks.count(bank => bank.trail.cells.any(cell => model.is_river(cell)))
+    for home in drawn.homes {
+      sites = model.sites_of(home)
+      expect warnings.contains("{home.name}: no shelter") == sites.all(site => not site.is_shelter)
+      for site in sites {
+        expect warnings.contains("{home.name}: the height of \"{site.name}\" is unknown")
+          == (model.fate(site.cell, site.floor).may == unknown)
+        expect warnings.contains("to the cell of \"{site.name}\"")
+          == (site.is_shelter and model.cut_off(home, site) is none)
+      }
+    }
   })
 }
 
@@ -301,7 +330,7 @@ test "drawn surveys lead to everything that a card can say" with scenarios {
     for seed in 0..100 {
       var rng = random.new(seed)
       drawn = small_survey(edit rng)
-      for (name, text) in drawn.files() { write_file("in/{name}", text) }
+      write_survey(drawn)
       expect generate().exit_code == 0
       for home in drawn.homes { written.add(card_of(home)) }
     }

@@ -34,6 +34,7 @@ test "a landmark that can't be placed is refused, so that it isn't left off its 
   expect complaint(two_villages, "Eest,Well,5,5,,")
     == `landmarks.csv, line 2: village has to be a name in villages.csv, but it's "Eest"`
   expect complaint(two_villages, "East,Well,,5,,").contains("x has to be")
+  expect complaint(two_villages, "East,Well,5,north,,").contains("y has to be")
   expect complaint(two_villages, "East,,5,5,,").contains("the name is blank")
   expect complaint(two_villages, "East,Well,5,5,-9999,").contains("height has to be")
   expect complaint(two_villages, "East,Well,5,5,,y").contains("shelter has to be")

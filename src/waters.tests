@@ -23,6 +23,8 @@ test "rivers and columns have to match" {
     == `rivers.csv, line 3: gauge.csv has no column of levels for "Lower"`
   expect complaint("name,wkt\nUpper,POINT (5 5)", two_levels)
     == `gauge.csv: "lower" isn't a name in rivers.csv`
+  expect complaint(two_rivers, "reading,lower,upper,Upper \n8,8,8,1\n9,9,9,1")
+    == "gauge.csv, line 1: two columns have the same name"
   expect complaint("name,wkt", "reading\n8\n9") == "rivers.csv: there are no rivers"
   expect complaint("name,wkt\nUpper,POINT (90.4 23.8)", two_levels)
     == `rivers.csv, line 2: "Upper" is off the grid`
