@@ -94,6 +94,11 @@ fn shelter_state(card: Card, shelter: Shelter, reading: Reading) -> State {
     shelter.route is some(route) and reading < route.cut_off.rank()
   }
 
+  claim if shelter.route is some(route)
+      and card.places[shelter.place].outlook.state_at(reading) is :dry {
+    (result is :dry) == (reading < route.cut_off.rank())
+  }
+
   if card.places[shelter.place].outlook.state_at(reading) is :wet { return :wet }
   match shelter.route?.cut_off {
     none | some(:unknown) => :unknown
