@@ -21,17 +21,21 @@
 - Levels run in a straight line between the gauge table's rows. Outside the table nothing is
   guessed: a card says "or lower" or "Dry up to", and `--map` is refused.
 - The table's readings are whole centimeters. Heights round down to millimeters, and levels round up.
+  A number with more than 15 digits is first taken as the nearest float,
+  so 10.199999999999999289 is 10.2.
 - A height or reading more than 9,000 m from zero is refused, and so are cells under 1 cm, which
   mean that the grid is in degrees.
 - Water that runs into another stretch's cells stops there, since that stretch has its own level.
 - Unknown ground is taken to let water through, and an embankment of unknown height to add nothing
   to the ground. If that makes a threshold earlier, the card says so, and gives the later one too.
+  A shelter's cut-off is always the earlier one, and has no such note.
 - A crest replaces the grid's height as a barrier. Where embankments share a cell, the lowest counts.
 - An embankment doesn't raise or protect what's in its own cells, which flood from either side. A
   crest that's below the ground lowers the ground there.
 - An embankment is open wherever it shares a cell with a river, and the run warns of it.
 - A place or path that's off the grid, or in a river's cell with no height of its own, is unknown.
-- What's unknown is listed first. Ties between landmarks keep the file's order.
+- Among places and paths, what's unknown is listed first, and ties keep the file's order.
+- Shelters are listed with the longest-lasting first, so one that's unknown or has no path is last.
 - A card lists every path that crosses its maps. A path goes under when any part does, even off the map.
 - A shelter is cut off when the longest-lasting route goes under, or the shelter itself does. Routes
   start on the paths in the village's cell, and the shortest is chosen among equals.

@@ -19,7 +19,7 @@ Read the warnings before you hand out the cards. The exit code is 1 for a mistak
 for one in the command, and 3 if the results couldn't all be written.
 
 ## The survey
-A survey is a folder with these six files, in UTF-8. Everything is in meters, in one projection and
+A survey is a folder with these seven files, in UTF-8. Everything is in meters, in one projection and
 above one datum. Columns may be in any order, and others are ignored, except in gauge.csv.
 
 | File | Columns | Meaning |
@@ -47,22 +47,41 @@ that water takes to travel aren't modeled. Four million cells with four stretche
 take about 7 seconds and 230 MB, and each further stretch adds up to 8 bytes a cell.
 
 ## What's proved
-- Given the level at which water crosses each cell, water comes to a cell exactly when it has a
-  connected way in from the river.
-- Given those ways in, a threshold is never later than the reading at which any stretch covers the
-  place. Within the gauge table, it's that reading rounded down to a whole centimeter.
-- Whatever has the state "wet" at one reading has it at every higher one.
-- A place that's off the grid, is marked unknown, or stands on unknown ground with no height of its
-  own, gets no threshold and never has the state "dry". Nor does a path with such a piece.
-- Below a shelter's cut-off, the shelter is dry, and so is every piece of an unbroken route to it.
-- Landmarks are sorted in flooding order, and none is lost in the sorting.
+The proofs start from the survey once it has been read, as heights, levels and the cells that each
+shape covers. They stop at the thresholds and routes that are handed on to be written out. They
+cover any survey, on a run that finishes. src/water_rules.stet and src/card_rules.stet state them.
+
+- A cell or a place counts as dry at a reading exactly when its height is known, and no stretch of
+  river is both high enough to cover it and has a connected way in. That follows NOTES.md's rules
+  for crests, breaches and other stretches, and lets water through wherever a height is unknown.
+- It counts as sure to be wet exactly when there's such a way in that crosses nothing unknown. A
+  river's own cells are always wet.
+- Thresholds round down to whole centimeters, and whatever is wet at one reading is wet at every
+  higher one.
+- A place that's off the grid or marked unknown gets no threshold, and never counts as dry. Nor does
+  one that has no height of its own and stands on unknown ground or in a river.
+- Each village's card has each of its landmarks once, with that threshold, in flooding order.
+- A path on a card counts as dry exactly while every cell of every section is, at that section's
+  own height. If any is unknown, so is the path. Paths are in flooding order too.
+- Each of a village's shelters is on its card. Below the cut-off, the shelter is dry, and so is an
+  unbroken way to it from the village, by the paths that are named. From the cut-off on, the shelter
+  or some part of every way doesn't count as dry. It has no route only if no paths lead there.
+
+The compiler checks that the program changes the disk only by making folders and saving whole files.
 
 ## What's only tested
-- Turning ground, crests, rivers and unknown heights into those crossing levels, and choosing a
-  place's height. The thresholds of small random terrains are compared with a slow model.
-- Cutting each path into pieces, and passing their thresholds on to the path and to the routes.
-- That no other route lasts longer than the one on the card, which also has a slow model.
-- Reading the files, finding the cells that a shape covers, and carrying the results into the
-  cards' words, the maps and thresholds.asc.
+- Reading the files, rounding their numbers, and finding the cells that a point or a shape covers.
+- Carrying the results into the cards' words, the maps, the warnings and thresholds.asc.
+- Which paths a card lists, the order of its shelters and of ties, which path it says is cut first,
+  and that a route is the shortest of those that last as long.
+
+For these, the command is run on random surveys, and what it writes is read back and compared with
+a slow model (src/model.tests). Another test fills in the unknown heights at random, rounds nothing,
+and sees that nothing floods before it's said to. Those surveys have up to 12 by 9 cells, apart from
+a few long strips, and their lines keep to rows and columns. Slanting lines and areas, and the length
+of routes, have random tests of their own.
 
 That nothing is sure to be wet before it may be wet is checked at run time.
+
+The style sheet is tested to color what's wet or unknown differently from what's dry, but no test
+opens a card in a browser. Print one before you hand them out.
