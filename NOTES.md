@@ -21,8 +21,8 @@
 - Levels run in a straight line between the gauge table's rows. Outside the table nothing is
   guessed: a card says "or lower" or "Dry up to", and `--map` is refused.
 - The table's readings are whole centimeters. Heights round down to millimeters, and levels round up.
-  A number with more than 15 digits is first taken as the nearest float,
-  so 10.199999999999999289 is 10.2.
+  A number with more than 15 digits is first taken as the nearest float, so the 10.199999999999999289
+  that a GIS writes is 10.2.
 - A height or reading more than 9,000 m from zero is refused, and so are cells under 1 cm, which
   mean that the grid is in degrees.
 - Water that runs into another stretch's cells stops there, since that stretch has its own level.

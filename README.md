@@ -50,12 +50,13 @@ take about 7 seconds and 230 MB, and each further stretch adds up to 8 bytes a c
 The proofs start from the survey once it has been read, as heights, levels and the cells that each
 shape covers. They stop at the thresholds and routes that are handed on to be written out. They
 cover any survey, on a run that finishes. src/water_rules.stet and src/card_rules.stet state them.
+A reading here is within the gauge table, and stands for everything short of the next centimeter.
 
 - A cell or a place counts as dry at a reading exactly when its height is known, and no stretch of
   river is both high enough to cover it and has a connected way in. That follows NOTES.md's rules
   for crests, breaches and other stretches, and lets water through wherever a height is unknown.
-- It counts as sure to be wet exactly when there's such a way in that crosses nothing unknown. A
-  river's own cells are always wet.
+- It counts as sure to be wet exactly when there's still such a way in with water stopped wherever
+  a height is unknown. A river's own cells are always wet.
 - Thresholds round down to whole centimeters, and whatever is wet at one reading is wet at every
   higher one.
 - A place that's off the grid or marked unknown gets no threshold, and never counts as dry. Nor does
@@ -73,7 +74,8 @@ The compiler checks that the program changes the disk only by making folders and
 - Reading the files, rounding their numbers, and finding the cells that a point or a shape covers.
 - Carrying the results into the cards' words, the maps, the warnings and thresholds.asc.
 - Which paths a card lists, the order of its shelters and of ties, which path it says is cut first,
-  and that a route is the shortest of those that last as long.
+  and that a route is the shortest of those that last as long. So is whether a shelter that's never
+  in reach is marked as unknown or as cut off already.
 
 For these, the command is run on random surveys, and what it writes is read back and compared with
 a slow model (src/model.tests). Another test fills in the unknown heights at random, rounds nothing,
