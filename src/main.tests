@@ -3,6 +3,7 @@ import random
 import server/scenarios {
   CommandResult, read_file, run_command, set_disk_fault, start_command, write_file,
 }
+import sim
 import ./drawn { Drawn, Home, decimal, small_survey, survey_of }
 import ./maps_check { check_maps }
 import ./model { Model, When, already, not_reached, unknown }
@@ -174,6 +175,8 @@ test "two runs at once leave each file as one of them wrote it" with scenarios {
     })
 
     simulate(only: [], () => {
+      // A run waits dozens of times, and the simulator's own delays could add up to the limit.
+      sim.set_max_delay(20ms)
       for run in commands.map(command => start_command(command)) {
         expect run.wait_for_exit(10s) == 0
       }
