@@ -65,6 +65,20 @@ test "each section of a path has its own height" {
   expect route_to(card, "Mound")?.cut_off == expected
 }
 
+test "a route can't step over a low section that's shorter than a cell" {
+  (height, expected) = each(("9.7", Onset.at(1020)), ("unknown", Onset.unknown))
+  card = card_with(
+    "Char Para,Mound,350,40,12,yes",
+    """
+      Dyke,12,"LINESTRING (450 150, 450 70)"
+      Footbridge,{height},"LINESTRING (450 70, 450 40)"
+      Dyke,12,"LINESTRING (450 40, 350 40)"
+      """,
+  )
+  expect route_to(card, "Mound")
+    == Route { paths: ["Dyke"], cut_off: expected, weakest_path: "Footbridge" }
+}
+
 test "a route doesn't jump from the end of one line to the start of the next" {
   card = card_with(
     "Char Para,Mound,350,50,12,yes",
