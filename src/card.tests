@@ -79,6 +79,41 @@ test "a route can't step over a low section that's shorter than a cell" {
     == Route { paths: ["Dyke"], cut_off: expected, weakest_path: "Footbridge" }
 }
 
+type Meters = Int where 1 <= it < 300
+type Percent = Int where 0 <= it <= 100
+type Surface = Int where 9 <= it <= 12
+
+// The answer here follows from the road itself, whatever cells it falls in.
+test "a shelter at the end of a straight road is cut off as soon as any section is under" (
+  from: (Meters, Meters),
+  to: (Meters, Meters),
+  joints: [Percent; 3],
+  surfaces: [Surface?; 4],
+) {
+  points = [0, joints[0], joints[1], joints[2], 100].sorted().map(percent => {
+    share = F64(percent) / 100.0
+    "{F64(from.0) + F64(to.0 - from.0) * share} {F64(from.1) + F64(to.1 - from.1) * share}"
+  })
+
+  sections = List.filled_by(4, i => {
+    height = surfaces[i].map(meters => "{meters}") else "unknown"
+    "Road {i},{height},\"LINESTRING ({points[i]}, {points[i + 1]})\""
+  })
+
+  files = Map.of_pairs(survey_files)
+  inputs = survey.load(name => match name {
+    "ground.asc" => "ncols 6\nnrows 3\nxllcorner 0\nyllcorner 0\ncellsize 100\n{"1 ".repeat(18)}"
+    "embankments.csv" => "name,crest,wkt"
+    "villages.csv" => "name,x,y\nChar,{from.0},{from.1}"
+    "landmarks.csv" => "village,name,x,y,height,shelter\nChar,Mound,{to.0},{to.1},20,yes"
+    "paths.csv" => "name,height,wkt\n{sections.join("\n")}"
+    else => files[name]
+  })
+
+  card = make_cards(inputs, Forecast(inputs.terrain))[0]
+  expect route_to(card, "Mound")?.cut_off == card.paths[0].outlook.earliest
+}
+
 test "a route doesn't jump from the end of one line to the start of the next" {
   card = card_with(
     "Char Para,Mound,350,50,12,yes",

@@ -107,10 +107,32 @@ spec fn is_trip(paths: [Footpath], spots: [Spot], from: Cell, to: Cell) -> Bool 
     and every i in 1..spots.size { is_stride(paths, spots[i - 1], spots[i]) }
 }
 
+spec fn is_dry_spot(survey: Survey, spot: Spot, reading: Reading) -> Bool {
+  cell_of(survey.paths, spot) is some(cell)
+    and survey.terrain.is_dry(cell, elevation_of(survey.paths, spot), reading)
+}
+
+// Whether the spot's section lies wholly within one cell.
+spec fn is_short(paths: [Footpath], spot: Spot) -> Bool {
+  has_spot(paths, spot) and paths[spot.path].sections[spot.section].cells.size == 1
+}
+
+spec fn are_short_sections_dry(survey: Survey, cell: Cell?, reading: Reading) -> Bool {
+  every spot: Spot {
+    if is_short(survey.paths, spot) and cell_of(survey.paths, spot) == cell {
+      is_dry_spot(survey, spot, reading)
+    }
+  }
+}
+
+// Where a trip starts, ends or changes sections, it may have to cross any short section in the
+// cell.
 spec fn is_dry_trip(survey: Survey, spots: [Spot], reading: Reading) -> Bool {
-  every spot in spots {
-    cell_of(survey.paths, spot) is some(cell)
-      and survey.terrain.is_dry(cell, elevation_of(survey.paths, spot), reading)
+  every spot in spots { is_dry_spot(survey, spot, reading) } and every i in 0..spots.size {
+    cell = cell_of(survey.paths, spots[i])
+    if i == 0 or i == spots.size - 1 or cell_of(survey.paths, spots[i - 1]) == cell {
+      are_short_sections_dry(survey, cell, reading)
+    }
   }
 }
 
