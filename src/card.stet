@@ -7,7 +7,7 @@ import ./gauge { Onset, earlier }
 import ./grid { Cell }
 import ./outlook { Outlook, worst }
 import ./places { Footpath, Landmark, Section, Village }
-import ./routes { Network, Spot, Step, Walk, has_walk, is_walk, lasts }
+import ./routes { Network, Spot, Step, Walk, has_walk, is_clear, is_walk, lasts }
 import ./survey { Survey }
 import ./window { Window }
 import ./units { Reading }
@@ -98,6 +98,7 @@ fn steps_of(survey: Survey, forecast: Forecast) -> List<Step> {
         spot: Spot { path, section, position },
         cell: cells[position],
         outlook: forecast.outlook(cells[position], elevation),
+        is_short: cells.size == 1,
       })
 
       proof section_follows(steps, more, survey, path, section)
@@ -214,7 +215,7 @@ fn find_escape(network: Network, start: Cell, door: Cell, shelter: Outlook) -> E
   }
 
   steps = try network.best_route(start, door)
-  way = worst(steps.map(id => network.steps[id].outlook))
+  way = worst(network.relied_on(steps).map(id => network.steps[id].outlook))
   Escape { steps, cut_off: earlier(way.earliest, shelter.earliest) }
 }
 
@@ -230,10 +231,11 @@ fn describe(escape: Escape, network: Network, paths: [RatedPath]) -> Route {
   steps = escape.steps.map(id => network.steps[id])
   var names: List<Text> = steps.map(step => paths[step.spot.path].path.name)
   names.dedup()
-  weakest = steps.find_where(step => step.outlook.earliest == escape.cut_off)
+  weakest = network.relied_on(escape.steps)
+    .first_where(id => network.steps[id].outlook.earliest == escape.cut_off)
   Route {
     paths: names,
     cut_off: escape.cut_off,
-    weakest_path: weakest.map(at => paths[steps[at].spot.path].path.name),
+    weakest_path: weakest.map(id => paths[network.steps[id].spot.path].path.name),
   }
 }

@@ -139,7 +139,13 @@ fn Drawn.add_lane(edit self, edit rng: Rng) {
   var trails = List<Trail>()
   for _ in 0..pick(edit rng, [1, 1, 1, 2]) {
     first = @busy_cell(edit rng)
-    trails.push(@trail_from(edit rng, first, 3))
+    trails.push(
+      if rng.chance(0.15) {
+        Trail { cells: [first], corners: [point_in(edit rng, first), point_in(edit rng, first)] }
+      } else {
+        @trail_from(edit rng, first, 3)
+      }
+    )
   }
 
   @lanes.push(Lane { path: "Path {rng.below(5)}", floor: @some_floor(edit rng), trails })

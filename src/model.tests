@@ -135,8 +135,8 @@ pub fn Model.ground_fate(self, cell: Cell) -> Fate {
   if @is_river(cell) { Fate { may: already, sure: already } } else { @fate(cell, :ground) }
 }
 
-// The part of one trail that's in one cell.
-pub data Piece { path: Text, trail: Int, position: Int, cell: Cell, fate: Fate }
+// The part of one trail that's in one cell. It's short if it's the whole trail.
+pub data Piece { path: Text, trail: Int, position: Int, cell: Cell, fate: Fate, is_short: Bool }
 
 pub fn Model.pieces(self) -> List<Piece> {
   var pieces = List<Piece>(), trail = 0
@@ -144,7 +144,8 @@ pub fn Model.pieces(self) -> List<Piece> {
     for each in lane.trails {
       trail += 1
       for position, cell in each.cells {
-        pieces.push(Piece { path: lane.path, trail, position, cell, fate: @fate(cell, lane.floor) })
+        (fate, is_short) = (@fate(cell, lane.floor), each.cells.size == 1)
+        pieces.push(Piece { path: lane.path, trail, position, cell, fate, is_short })
       }
     }
   }
@@ -171,15 +172,22 @@ pub fn Model.sites_of(self, home: Home) -> List<Site> {
     .sorted_by(site => @fate(site.cell, site.floor).may)
 }
 
+// Returns the cells with a short piece that may be under before `when`. One can only pass straight
+// through those.
+pub fn blocked_cells(pieces: [Piece], when: When) -> Set<Cell> {
+  Set.of(pieces.filter(piece => piece.is_short and piece.fate.may < when).map(piece => piece.cell))
+}
+
 // Returns the pieces that one can walk to from `start`, on those that are `open`.
-pub fn walk(start: Cell, open: [Piece]) -> List<Piece> {
+pub fn walk(start: Cell, open: [Piece], blocked: Set<Cell>) -> List<Piece> {
+  if blocked.has(start) { return [] }
   var reached = open.filter(piece => piece.cell == start), next = 0
   while next < reached.size {
     from = reached[next]
     next += 1
     for to in open {
       is_along = to.trail == from.trail and (to.position - from.position).abs() == 1
-      if is_along or to.cell == from.cell { reached.push_unique(to) }
+      if is_along or (to.cell == from.cell and not blocked.has(to.cell)) { reached.push_unique(to) }
     }
   }
 
@@ -190,7 +198,8 @@ pub fn walk(start: Cell, open: [Piece]) -> List<Piece> {
 pub fn Model.last_way(self, home: Home, door: Cell) -> When? {
   pieces = @pieces()
   Set.of(pieces.map(piece => piece.fate.may)).keys().sorted().last_where(when => {
-    walk(home.cell, pieces.filter(piece => piece.fate.may >= when)).any(piece => piece.cell == door)
+    (open, blocked) = (pieces.filter(piece => piece.fate.may >= when), blocked_cells(pieces, when))
+    not blocked.has(door) and walk(home.cell, open, blocked).any(piece => piece.cell == door)
   })
 }
 

@@ -12,7 +12,8 @@ pub fn Spot.shares_section(self, other: Spot) -> Bool {
 }
 
 // The piece of a path that's in one cell. A section's steps are listed one after another.
-pub data Step { spot: Spot, cell: Cell, outlook: Outlook }
+// It's short if it's the whole of its section.
+pub data Step { spot: Spot, cell: Cell, outlook: Outlook, is_short: Bool }
 
 pub type Network {
   pub readonly steps: List<Step>,
@@ -53,11 +54,35 @@ pub spec fn is_walk(steps: [Step], route: [Size], from: Cell, to: Cell) -> Bool 
     and every i in 1..route.size { joins(steps, route[i - 1], route[i]) }
 }
 
-// Whether none of the steps of `route` goes under before `rank`.
+// Whether none of the short steps in a cell goes under before `rank`.
+pub spec fn is_clear(steps: [Step], cell: Cell, rank: Int) -> Bool {
+  every step in steps {
+    if step.is_short and step.cell == cell { step.outlook.earliest.rank() >= rank }
+  }
+}
+
+// Whether nothing that `route` relies on goes under before `rank`.
 pub spec fn lasts(steps: [Step], route: [Size], rank: Int) -> Bool {
-  every id in route {
+  every id in route { id < steps.size }
+    and every i in 0..route.size { lasts_at(steps, route, i, rank) }
+}
+
+spec fn lasts_at(steps: [Step], route: [Size], i: Int, rank: Int) -> Bool {
+  if not (0 <= i < route.size and every id in route { id < steps.size }) { return false }
+  step = steps[route[i]]
+  is_junction = i == 0 or i == route.size - 1 or steps[route[i - 1]].cell == step.cell
+  step.outlook.earliest.rank() >= rank and (not is_junction or is_clear(steps, step.cell, rank))
+}
+
+pub spec fn all_last(steps: [Step], ids: [Size], rank: Int) -> Bool {
+  every id in ids {
     id < steps.size and steps[id].outlook.earliest.rank() >= rank
   }
+}
+
+// Whether one can go from one step to the other until `rank`.
+spec fn leads(steps: [Step], a: Int, b: Int, rank: Int) -> Bool {
+  joins(steps, a, b) and (steps[a].cell != steps[b].cell or is_clear(steps, steps[a].cell, rank))
 }
 
 pub spec data Walk { route: List<Size> }
@@ -77,27 +102,70 @@ fn Network.ids_in(self, cell: Cell) -> List<Size> {
   @steps_in.get(cell) else []
 }
 
-fn Network.next_to(self, id: Size) -> List<Size> {
+fn Network.short_ids_in(self, cell: Cell) -> List<Size> {
+  claim every id in result { id < @steps.size }
+  claim every rank: Int {
+    is_clear(@steps, cell, rank) == all_last(@steps, result, rank)
+  }
+
+  @ids_in(cell).filter(id => @steps[id].is_short)
+}
+
+fn Network.can_change_in(self, cell: Cell, rank: Int) -> Bool {
+  claim result == is_clear(@steps, cell, rank)
+
+  @short_ids_in(cell).all(id => @steps[id].outlook.earliest.rank() >= rank)
+}
+
+// Returns the steps of `route`, and the short ones in each cell where it starts, ends or changes
+// sections. Cells don't show which sections really meet, so a short one, such as a footbridge, may
+// be all that links the others.
+pub fn Network.relied_on(self, route: [Size]) -> List<Size> {
+  require every id in route { id < @steps.size }
+  claim every id in result { id < @steps.size }
+  claim every rank: Int { lasts(@steps, route, rank) == all_last(@steps, result, rank) }
+
+  var ids = List<Size>()
+  for i, id in route {
+    invariant every found in ids { found < @steps.size }
+    invariant every rank: Int {
+      all_last(@steps, ids, rank) == every done in 0..i { lasts_at(@steps, route, done, rank) }
+    }
+
+    ids.push(id)
+    cell = @steps[id].cell
+    if i == 0 or i == route.size - 1 or @steps[route[i - 1]].cell == cell {
+      ids.append(@short_ids_in(cell))
+    }
+  }
+
+  ids
+}
+
+fn Network.next_to(self, id: Size, rank: Int) -> List<Size> {
   require id < @steps.size
-  claim every next in result { joins(@steps, next, id) }
+  claim every next in result { leads(@steps, next, id, rank) }
   claim every next in 0..@steps.size {
-    if joins(@steps, next, id) { result.has(next) }
+    if leads(@steps, next, id, rank) { result.has(next) }
   }
 
   step = @steps[id]
   var ids = @ids_in(step.cell)
   if id > 0 and @steps[id - 1].spot.shares_section(step.spot) { ids.push(id - 1) }
   if id + 1 < @steps.size and @steps[id + 1].spot.shares_section(step.spot) { ids.push(id + 1) }
+  if not @can_change_in(step.cell, rank) { ids.retain(next => @steps[next].cell != step.cell) }
   ids
 }
 
-// Returns the shortest route none of whose steps goes under before `rank`.
+// Returns the shortest route that relies on nothing that goes under before `rank`.
 fn Network.shortest_route(self, from: Cell, to: Cell, rank: Int) -> List<Size>? {
   claim if result is some(route) {
     is_walk(@steps, route, from, to) and lasts(@steps, route, rank)
   }
 
   claim (result is not none) == has_walk(@steps, from, to, rank)
+
+  if not @can_change_in(from, rank) or not @can_change_in(to, rank) { return none }
 
   // The search starts at the far end, so each step that it finds points the way onward.
   var onward = Map<Size, Size>(), queue = Deque<(Size, Size)>()
@@ -109,8 +177,8 @@ fn Network.shortest_route(self, from: Cell, to: Cell, rank: Int) -> List<Size>? 
   }
 
   while queue.pop_front() is some((id, next)) {
-    invariant every link in queue { joins(@steps, link.0, link.1) }
-    invariant every found, after in onward { joins(@steps, found, after) }
+    invariant every link in queue { leads(@steps, link.0, link.1, rank) }
+    invariant every found, after in onward { leads(@steps, found, after, rank) }
     invariant every found, _ in onward {
       @steps[found].outlook.earliest.rank() >= rank and @steps[found].cell != from
     }
@@ -129,7 +197,7 @@ fn Network.shortest_route(self, from: Cell, to: Cell, rank: Int) -> List<Size>? 
     }
 
     spec waiting = queue.items()
-    around = @next_to(id)
+    around = @next_to(id, rank)
     for i, before in around {
       invariant every link in waiting { queue.items().has(link) }
       invariant every done in around[..i] { queue.items().has((done, id)) }
@@ -152,13 +220,13 @@ fn Network.shortest_route(self, from: Cell, to: Cell, rank: Int) -> List<Size>? 
 fn Network.follow(self, onward: Map<Size, Size>, first: Size, to: Cell) -> List<Size> {
   proved require first < @steps.size and every id, next in onward { joins(@steps, id, next) }
   claim is_walk(@steps, result, @steps[first].cell, to)
-  claim every id in result {
-    id == first or any _, next in onward { next == id }
-  }
+  claim result[0] == first and every i in 1..result.size { onward.get(result[i - 1]) == result[i] }
 
   var route: List<Size> = [first], id = first
   while @steps[id].cell != to {
     invariant is_walk(@steps, route, @steps[first].cell, @steps[id].cell) and route.last() == id
+    invariant route[0] == first
+      and every i in 1..route.size { onward.get(route[i - 1]) == route[i] }
 
     id = onward.get(id) else panic("each step points to one that was found before it")
     route.push(id)

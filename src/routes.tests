@@ -11,6 +11,7 @@ fn network_of(sections: [List<(Int, Onset)>]) -> Network {
         spot: Spot { path: section, section: 0, position },
         cell: at(column),
         outlook,
+        is_short: pieces.size == 1,
       })
     }
   }
@@ -42,6 +43,19 @@ test "a way of unknown height is the last resort" {
   ])
   expect network.best_route(at(0), at(2)) == [3, 4, 5]
   expect network.best_route(at(0), at(1)) == [0, 1]
+}
+
+test "a short section counts where a route starts, ends or changes, and not where it passes by" {
+  (column, expected) = each((0, 3), (1, 9), (2, 3), (3, 9), (4, 3))
+  network = network_of([
+    [(0, :at(9)), (1, :at(9)), (2, :at(9))],
+    [(2, :at(9)), (3, :at(9)), (4, :at(9))],
+    [(column, :at(3))],
+  ])
+  route = network.best_route(at(0), at(4)) else panic("they're joined")
+  expect route == [0, 1, 2, 3, 4, 5]
+  expect network.relied_on(route).map(id => network.steps[id].outlook.earliest.rank()).min()
+    == expected
 }
 
 test "paths that don't meet give no route" {

@@ -1,6 +1,6 @@
 // Reads the tables of a written card, and compares them with the slow model.
 import ./drawn { Home, Site, decimal }
-import ./model { Fate, Model, When, already, not_reached, unknown, walk }
+import ./model { Fate, Model, When, already, blocked_cells, not_reached, unknown, walk }
 
 pub fn between(text: Str, start: Str, end: Str) -> Str {
   rest = text.cut_text(start).1 else panic("there's no {start} in {text}")
@@ -96,12 +96,15 @@ fn check_shelter(reading: Str, note: Str, home: Home, shelter: Site, model: Mode
   // Someone who takes the named paths in turn gets there, on pieces that last as long as any way.
   way = model.last_way(home, shelter.cell) else panic("there's a cut-off")
   open = model.pieces().filter(piece => piece.fate.may >= way)
+  blocked = blocked_cells(model.pieces(), way)
   var cells = Set.of([home.cell]), causes = List<Text>()
   for path in between(note, "Go by ", ".").split_text(", then ") {
     pieces = open.filter(piece => piece.path == path)
-    walked = cells.keys().flat_map(cell => walk(cell, pieces))
+    walked = cells.keys().flat_map(cell => walk(cell, pieces, blocked))
     cells = Set.of(walked.map(piece => piece.cell))
-    if walked.any(piece => piece.fate.may == cut_off) { causes.push(path_cause(path, cut_off)) }
+    for piece in walked + open.filter(each => each.is_short and cells.has(each.cell)) {
+      if piece.fate.may == cut_off { causes.push(path_cause(piece.path, cut_off)) }
+    }
   }
 
   expect cells.has(shelter.cell)

@@ -3,6 +3,7 @@ part of card
 
 spec fn is_true_step(step: Step, survey: Survey) -> Bool {
   cell_of(survey.paths, step.spot) == step.cell
+    and step.is_short == is_short(survey.paths, step.spot)
     and survey.terrain.foretells(step.cell, elevation_of(survey.paths, step.spot), step.outlook)
 }
 

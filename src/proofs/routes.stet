@@ -15,7 +15,7 @@ spec fn Network.is_searched(
 ) -> Bool {
   every id in 0..@steps.size {
     if @steps[id].outlook.earliest.rank() >= rank
-        and (@steps[id].cell == to or any found, _ in onward { joins(@steps, id, found) }) {
+        and (@steps[id].cell == to or any found, _ in onward { leads(@steps, id, found, rank) }) {
       is_met(id, onward, queue)
     }
   }
@@ -41,14 +41,7 @@ proof fn search_covers_route(
   }
 }
 
-proof fn weakest_step(steps: [Step], route: [Size]) {
-  require route.size > 0 and every id in route { id < steps.size }
-  claim any id in route { lasts(steps, route, steps[id].outlook.earliest.rank()) }
-
-  if route.size > 1 { weakest_step(steps, route[..route.size - 1]) }
-}
-
-// A route lasts as long as one of its steps does, so only the steps' own ranks have to be tried.
+// A route lasts as long as some step does, so only the steps' own ranks have to be tried.
 proof fn no_walk_outlasts(network: Network, from: Cell, to: Cell, count: Int) {
   require 0 <= count <= network.ranks.size
   require count == network.ranks.size or not has_walk(network.steps, from, to, network.ranks[count])
@@ -61,11 +54,15 @@ proof fn no_walk_outlasts(network: Network, from: Cell, to: Cell, count: Int) {
       count > 0 and rank <= network.ranks[count - 1]
     }
   } by {
-    weakest_step(network.steps, walk.route)
-    prove any i in 0..network.ranks.size {
-      rank <= network.ranks[i] and lasts(network.steps, walk.route, network.ranks[i])
-    }
+    prove lasts_at(network.steps, walk.route, 0, rank)
+    if count < network.ranks.size and (count == 0 or rank > network.ranks[count - 1]) {
+      prove every step in network.steps {
+        if step.outlook.earliest.rank() >= rank {
+          step.outlook.earliest.rank() >= network.ranks[count]
+        }
+      }
 
-    prove count == network.ranks.size or not lasts(network.steps, walk.route, network.ranks[count])
+      prove lasts(network.steps, walk.route, network.ranks[count])
+    }
   }
 }
