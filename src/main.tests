@@ -113,6 +113,22 @@ test "a threshold that a gap in the survey makes doubtful is given at its earlie
   })
 }
 
+test "a breach of unknown depth isn't closed by the old embankment in the grid" with scenarios {
+  with_survey(() => {
+    write_file("in/ground.asc", Map.of_pairs(survey_files)["ground.asc"].replace(" 8.2 ", " 13 "))
+    write_file(
+      "in/embankments.csv",
+      "name,crest,wkt\nBund,13,\"LINESTRING (250 0, 250 300)\"\nBreach,,\"LINESTRING (250 140, 250 160)\"",
+    )
+    write_file("in/paths.csv", "name,height,wkt\nBund road,,\"LINESTRING (250 50, 250 250)\"")
+    expect generate().exit_code == 0
+
+    rows = table_rows(output("card-char-para.html"))
+    expect rows.has("3|Mosque|10.40 m|If water comes through where heights are unknown.")
+    expect rows.has("A|Bund road|Height unknown|May be under at any reading.")
+  })
+}
+
 test "a village off the grid has no dry way to its shelter" with scenarios {
   with_survey(() => {
     write_file("in/villages.csv", "name,x,y\nChar Para,9000,150\n")
