@@ -201,11 +201,8 @@ pub fn Drawn.completed(take self, edit rng: Rng) -> Drawn {
     if not @ground.has(cell) { @ground[cell] = @some_height(edit rng) }
   }
 
-  // An embankment of unknown height is taken to add nothing at worst, and not to be a breach.
   for i in 0..@banks.size {
-    if @banks[i].crest is not none { continue }
-    under = @banks[i].trail.cells.filter_map(cell => @ground.get(cell))
-    @banks[i].crest = (under + [@some_height(edit rng)]).max()
+    if @banks[i].crest is none { @banks[i].crest = @some_height(edit rng) }
   }
 
   self

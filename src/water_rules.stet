@@ -11,26 +11,15 @@ spec fn runs_over(height: Height?, level: Height, assumption: Assumption) -> Boo
   if height is some(known) { known <= level } else { assumption is :worst }
 }
 
-spec fn runs_over_crest(
-  crest: Height?,
-  ground: Height?,
-  level: Height,
-  assumption: Assumption,
-) -> Bool {
-  if crest is some(known) { return known <= level }
-  assumption is :worst and runs_over(ground, level, :worst)
-}
-
 // Whether water at `level` runs across a cell that's outside its own stretch of river.
 spec fn Terrain.lets_across(self, cell: Cell, level: Height, assumption: Assumption) -> Bool {
   if not @heights.has(cell) or @is_river(cell) { return false }
-  ground = @heights.at(cell)
   if every bank in @embankments { not bank.cells.has(cell) } {
-    return runs_over(ground, level, assumption)
+    return runs_over(@heights.at(cell), level, assumption)
   }
 
   any bank in @embankments {
-    bank.cells.has(cell) and runs_over_crest(bank.crest, ground, level, assumption)
+    bank.cells.has(cell) and runs_over(bank.crest, level, assumption)
   }
 }
 
@@ -63,10 +52,17 @@ spec fn Terrain.has_way_in(
   any way: Way { @is_way_in(river, way.cells, to, level, assumption) }
 }
 
+// A crest may be below the ground, so the ground isn't known where a crest isn't.
+spec fn knows_ground(ground: Height?, banks: [Embankment], cell: Cell) -> Bool {
+  ground is not none and every bank in banks {
+    if bank.cells.has(cell) { bank.crest is not none }
+  }
+}
+
 // Whether the survey gives a height for something in this cell.
 pub spec fn Terrain.knows(self, cell: Cell, elevation: Elevation) -> Bool {
   @heights.has(cell) and match elevation {
-    :on_ground => @heights.at(cell) is not none and not @is_river(cell)
+    :on_ground => knows_ground(@heights.at(cell), @embankments, cell) and not @is_river(cell)
     :surveyed(_) => true
     :unknown => false
   }
