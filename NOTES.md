@@ -26,12 +26,12 @@
 - A height or reading more than 9,000 m from zero is refused, and so are cells under 1 cm, which
   mean that the grid is in degrees.
 - Water that runs into another stretch's cells stops there, since that stretch has its own level.
-- Unknown ground is taken to let water through, and an embankment of unknown height to add nothing
-  to the ground. If that makes a threshold earlier, the card says so, and gives the later one too.
+- Unknown ground is taken to let water through, and so is an unknown crest, which may be a breach.
+  If that makes a threshold earlier, the card says so, and gives the later one too.
   A shelter's cut-off is always the earlier one, and has no such note.
 - A crest replaces the grid's height as a barrier. Where embankments share a cell, the lowest counts.
 - An embankment doesn't raise or protect what's in its own cells, which flood from either side. A
-  crest that's below the ground lowers the ground there.
+  crest that's below the ground lowers the ground there, and an unknown one makes it unknown.
 - An embankment is open wherever it shares a cell with a river, and the run warns of it.
 - A place or path that's off the grid, or in a river's cell with no height of its own, is unknown.
 - Among places and paths, what's unknown is listed first, and ties keep the file's order.

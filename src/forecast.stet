@@ -97,7 +97,7 @@ fn first_onset(spills: [Spill], cell: Cell, height: Height) -> Onset {
 // What to take for a height that's unknown.
 type Assumption = worst | best
 
-fn ground_sill(height: Height?, assumption: Assumption) -> Level {
+fn sill_of(height: Height?, assumption: Assumption) -> Level {
   if height is some(known) { return Level(known) }
   match assumption {
     :worst => bottomless
@@ -105,43 +105,30 @@ fn ground_sill(height: Height?, assumption: Assumption) -> Level {
   }
 }
 
-// At worst, an embankment of unknown height holds back no more than the ground under it.
-fn crest_sill(crest: Height?, ground: Height?, assumption: Assumption) -> Level {
-  if crest is some(known) { return Level(known) }
-  match assumption {
-    :worst => ground_sill(ground, :worst)
-    :best => unreachable
-  }
-}
-
 // Where embankments share a cell the lowest counts, so that a short low section isn't sealed by its
 // neighbors.
-fn crest_sills(terrain: Terrain, assumption: Assumption) -> Map<Cell, Level> {
+fn crest_sills(embankments: [Embankment], assumption: Assumption) -> Map<Cell, Level> {
   claim every cell: Cell {
-    is_lowest_crest(result.get(cell), cell, terrain.embankments, terrain, assumption)
+    is_lowest_crest(result.get(cell), cell, embankments, assumption)
   }
 
   var crests = Map<Cell, Level>()
-  for done, embankment in terrain.embankments {
+  for done, embankment in embankments {
     invariant every cell: Cell {
-      is_lowest_crest(crests.get(cell), cell, terrain.embankments[..done], terrain, assumption)
+      is_lowest_crest(crests.get(cell), cell, embankments[..done], assumption)
     }
 
+    sill = sill_of(embankment.crest, assumption)
     spec before = crests
     for i, cell in embankment.cells {
       invariant every each: Cell {
         if embankment.cells[..i].has(each) {
-          terrain.heights.has(each)
-            and crests.get(each) == min(
-              crest_sill(embankment.crest, terrain.heights.at(each), assumption),
-              before.get(each) else unreachable,
-            )
+          crests.get(each) == min(sill, before.get(each) else unreachable)
         } else {
           crests.get(each) == before.get(each)
         }
       }
 
-      sill = crest_sill(embankment.crest, terrain.heights.at(cell), assumption)
       crests[cell] = min(sill, crests.get(cell) else sill)
     }
   }
@@ -160,8 +147,8 @@ fn sills_of(terrain: Terrain, assumption: Assumption) -> Grid<Level> {
   claim are_sills_of(result, terrain, assumption)
 
   // A crest replaces the ground, even if it's lower, as at a breach.
-  var sills = terrain.heights.map(height => ground_sill(height, assumption))
-  crests = crest_sills(terrain, assumption)
+  var sills = terrain.heights.map(height => sill_of(height, assumption))
+  crests = crest_sills(terrain.embankments, assumption)
   spec ground = sills
   for cell, sill in crests {
     invariant every each: Cell {
@@ -199,32 +186,34 @@ fn spills_over(sills: Grid<Level>, terrain: Terrain) -> List<Spill> {
   spills
 }
 
-// A breach may be newer than the grid. A path across it is no higher than its crest.
+// A breach may be newer than the grid. A path across it is no higher than its crest, and is of
+// unknown height if the crest is.
 fn heights_below_crests(terrain: Terrain) -> Grid<Height?> {
   claim are_heights_of(result, terrain.heights, terrain.embankments)
 
   var heights = terrain.heights
   for embankment in terrain.embankments {
-    crest = embankment.crest else continue
     spec before = heights
     for i, cell in embankment.cells {
       invariant every each: Cell {
         if heights.has(each) {
           heights.at(each)
-            == if embankment.cells[..i].has(each) and before.at(each) is some(was) and crest < was {
-              crest
+            == if embankment.cells[..i].has(each) {
+              lower(before.at(each), embankment.crest)
             } else {
               before.at(each)
             }
         }
       }
 
-      if heights.at(cell) is some(ground) and crest < ground { heights.set(cell, crest) }
+      heights.set(cell, lower(heights.at(cell), embankment.crest))
     }
   }
 
   heights
 }
+
+fn lower(a: Height?, b: Height?) -> Height? { min(try a, try b) }
 
 pub type Forecast {
   heights: Grid<Height?>,

@@ -80,9 +80,9 @@ test "the lowest crest in a cell counts, even if it's below the ground" {
   expect earliest(banked("A2723", [4000])) == "~2444"
 }
 
-test "an embankment of unknown height may hold, or may not be there" {
-  expect earliest(banked("A2324", [none])) == "~2334"
-  expect latest(banked("A2324", [none])) == "~23^^"
+test "an embankment of unknown height may hold, or may be a breach" {
+  expect earliest(banked("A2724", [none])) == "~2?24"
+  expect latest(banked("A2724", [none])) == "~2^^^"
 }
 
 // A slow model, which lets water spread at each reading in turn. The gauge runs from 0 to `top` cm.
@@ -129,11 +129,14 @@ fn ModelRiver.tops(self, meters: Int, reading: Int) -> Bool {
 fn Model.lets_through(self, place: Place, river: ModelRiver, reading: Int, is_leaky: Bool) -> Bool {
   if @rivers.any(other => other.place == place) { return place == river.place }
   if @crests.get(place) is some(crest) {
-    if crest is some(meters) { return river.tops(meters, reading) }
-    if not is_leaky { return false }
+    return if crest is some(meters) { river.tops(meters, reading) } else { is_leaky }
   }
 
   if @ground[place] is some(meters) { river.tops(meters, reading) } else { is_leaky }
+}
+
+fn Model.is_known(self, place: Place) -> Bool {
+  @ground[place] is not none and @crests.get(place) is not some(none)
 }
 
 fn Model.wet_places(self, reading: Int, is_leaky: Bool) -> Set<Int> {
@@ -143,7 +146,7 @@ fn Model.wet_places(self, reading: Int, is_leaky: Bool) -> Set<Int> {
     while next < reached.size {
       from = reached[next]
       next += 1
-      if @ground[from] is some(meters) {
+      if @is_known(from) and @ground[from] is some(meters) {
         is_overtopped = @crests.get(from) is some(some(crest)) and river.tops(crest, reading)
         if is_overtopped or river.tops(meters, reading) { wet.add(from) }
       }
@@ -168,7 +171,7 @@ test "every cell matches the slow model at every reading" (model: Model) {
       expected: outlook.State = if surely_wet.has(place)
           or model.rivers.any(river => river.place == place) {
         :wet
-      } else if model.ground[place] is none {
+      } else if not model.is_known(place) {
         :unknown
       } else if maybe_wet.has(place) {
         :maybe_wet

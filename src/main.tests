@@ -96,12 +96,12 @@ test "the card lists shelters, places and paths" with scenarios {
   })
 }
 
-// At worst the embankment is no higher than the ground, and at best it holds everything back.
+// At worst the embankment holds nothing back, and at best it holds everything back.
 test "a threshold that a gap in the survey makes doubtful is given at its earliest" with scenarios {
   with_survey(() => {
     write_file("in/embankments.csv", "name,crest,wkt\nBund,,\"LINESTRING (250 0, 250 300)\"\n")
     expect run_command("in out --gauge G --map 10.09 --map 10.10").exit_code == 0
-    expect output("thresholds.asc").contains("8.00 8.00 8.70 8.70 10.10 9999")
+    expect output("thresholds.asc").contains("8.00 8.00 -9999 8.50 10.10 9999")
 
     card = output("card-char-para.html")
     expect table_rows(card)

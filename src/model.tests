@@ -86,11 +86,8 @@ fn Model.tops(self, index: Int, when: When, height: Fine) -> Bool {
 
 fn Model.lets_through(self, cell: Cell, river: Int, when: When, is_leaky: Bool) -> Bool {
   if @rivers_in.get(cell) is some(rivers) { return rivers.has(river) }
-  over_ground = @drawn.ground.get(cell).map(height => @tops(river, when, height)) else is_leaky
-  crests = @crests_in.get(cell) else return over_ground
-  crests.any(
-    crest => crest.map(height => @tops(river, when, height)) else (is_leaky and over_ground)
-  )
+  barriers = @crests_in.get(cell) else [@drawn.ground.get(cell)]
+  barriers.any(barrier => barrier.map(height => @tops(river, when, height)) else is_leaky)
 }
 
 fn Model.spread(self, river: Int, when: When, is_leaky: Bool) -> Water {
@@ -116,8 +113,8 @@ fn Model.height_of(self, cell: Cell, floor: Floor) -> Fine? {
   if not @drawn.has(cell) or floor is :unknown { return none }
   if floor is :measured(height) { return height }
   if @is_river(cell) { return none }
-  crests = (@crests_in.get(cell) else []).filter_map(crest => crest)
-  (crests + [try @drawn.ground.get(cell)]).min()
+  heights = (@crests_in.get(cell) else []) + [@drawn.ground.get(cell)]
+  if heights.has(none) { none } else { heights.filter_map(height => height).min() }
 }
 
 fn Model.first_under(self, waters: [Water], cell: Cell, height: Fine) -> When {

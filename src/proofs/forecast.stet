@@ -17,26 +17,23 @@ spec fn is_lowest_crest(
   sill: Level?,
   cell: Cell,
   banks: [Embankment],
-  terrain: Terrain,
   assumption: Assumption,
 ) -> Bool {
   lowest = sill else return every bank in banks { not bank.cells.has(cell) }
-  terrain.heights.has(cell)
-    and any bank in banks {
-      bank.cells.has(cell)
-        and lowest == crest_sill(bank.crest, terrain.heights.at(cell), assumption)
-    }
+  any bank in banks {
+    bank.cells.has(cell) and lowest == sill_of(bank.crest, assumption)
+  }
     and every bank in banks {
-      if bank.cells.has(cell) {
-        lowest <= crest_sill(bank.crest, terrain.heights.at(cell), assumption)
-      }
+      if bank.cells.has(cell) { lowest <= sill_of(bank.crest, assumption) }
     }
 }
 
 spec fn are_heights_of(heights: Grid<Height?>, ground: Grid<Height?>, banks: [Embankment]) -> Bool {
   is_same_size(heights, ground)
     and every cell: Cell {
-      if heights.has(cell) { (heights.at(cell) is none) == (ground.at(cell) is none) }
+      if heights.has(cell) {
+        (heights.at(cell) is not none) == knows_ground(ground.at(cell), banks, cell)
+      }
     }
     and every cell: Cell, level: Height {
       if heights.has(cell) and heights.at(cell) is some(height) {
