@@ -79,6 +79,19 @@ test "a route can't step over a low section that's shorter than a cell" {
     == Route { paths: ["Dyke"], cut_off: expected, weakest_path: "Footbridge" }
 }
 
+test "when every way has a part of unknown height, the one that's otherwise highest is named" {
+  card = card_with(
+    "Char Para,Mound,350,50,12,yes",
+    """
+      Field path,9.7,"LINESTRING (450 150, 350 150)"
+      Dyke,12,"LINESTRING (450 150, 450 250, 350 250, 350 150)"
+      Bridge,unknown,"LINESTRING (350 150, 350 50)"
+      """,
+  )
+  expect route_to(card, "Mound")
+    == Route { paths: ["Dyke", "Bridge"], cut_off: :unknown, weakest_path: "Bridge" }
+}
+
 type Meters = Int where 1 <= it < 300
 type Percent = Int where 0 <= it <= 100
 type Surface = Int where 9 <= it <= 12
