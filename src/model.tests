@@ -192,8 +192,7 @@ pub fn walk(start: Cell, open: [Piece], blocked: Set<Cell>) -> List<Piece> {
 }
 
 // Returns when the last way from a village to a cell goes under, or none if there's no way.
-pub fn Model.last_way(self, home: Home, door: Cell) -> When? {
-  pieces = @pieces()
+pub fn last_way(pieces: [Piece], home: Home, door: Cell) -> When? {
   Set.of(pieces.map(piece => piece.fate.may)).keys().sorted().last_where(when => {
     (open, blocked) = (pieces.filter(piece => piece.fate.may >= when), blocked_cells(pieces, when))
     not blocked.has(door) and walk(home.cell, open, blocked).any(piece => piece.cell == door)
@@ -201,5 +200,5 @@ pub fn Model.last_way(self, home: Home, door: Cell) -> When? {
 }
 
 pub fn Model.cut_off(self, home: Home, shelter: Site) -> When? {
-  min(try @last_way(home, shelter.cell), @fate(shelter.cell, shelter.floor).may)
+  min(try last_way(@pieces(), home, shelter.cell), @fate(shelter.cell, shelter.floor).may)
 }

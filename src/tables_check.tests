@@ -1,6 +1,8 @@
 // Reads the tables of a written card, and compares them with the slow model.
 import ./drawn { Home, Site, decimal }
-import ./model { Fate, Model, When, already, blocked_cells, not_reached, unknown, walk }
+import ./model {
+  Fate, Model, Piece, When, already, blocked_cells, last_way, not_reached, unknown, walk,
+}
 
 pub fn between(text: Str, start: Str, end: Str) -> Str {
   rest = text.cut_text(start).1 else panic("there's no {start} in {text}")
@@ -93,22 +95,44 @@ fn check_shelter(reading: Str, note: Str, home: Home, shelter: Site, model: Mode
   expect reading
     == if cut_off == unknown { "Unknown" } else { model.goes_under(cut_off).replace("Dry", "Open") }
 
-  // Someone who takes the named paths in turn gets there, on pieces that last as long as any way.
-  way = model.last_way(home, shelter.cell) else panic("there's a cut-off")
-  open = model.pieces().filter(piece => piece.fate.may >= way)
-  blocked = blocked_cells(model.pieces(), way)
-  var cells = Set.of([home.cell]), causes = List<Text>()
-  for path in between(note, "Go by ", ".").split_text(", then ") {
-    pieces = open.filter(piece => piece.path == path)
-    walked = cells.keys().flat_map(cell => walk(cell, pieces, blocked))
+  (pieces, paths) = (model.pieces(), between(note, "Go by ", ".").split_text(", then ").list())
+  (way, met) = check_way(paths, pieces, home, shelter)
+  causes: List<Text> = if cut_off < way {
+    [own_cause(cut_off)]
+  } else {
+    met.filter(piece => piece.fate.may == cut_off).map(piece => path_cause(piece.path, cut_off))
+  }
+
+  expect causes.has(note.cut('.').1 else "")
+
+  // If every way has a gap, this is the one to take should the gaps turn out to be dry.
+  if way == unknown {
+    dry = Fate { may: not_reached, sure: not_reached }
+    hoped = pieces.map(piece => if piece.fate.may == unknown {
+      Piece { ..piece, fate: dry }
+    } else {
+      piece
+    })
+
+    _ = check_way(paths, hoped, home, shelter)
+  }
+}
+
+// Someone who takes the paths in turn gets there, on pieces that last as long as any way. Returns
+// how long that is, and the pieces that they may meet.
+fn check_way(paths: [Str], pieces: [Piece], home: Home, shelter: Site) -> (When, List<Piece>) {
+  way = last_way(pieces, home, shelter.cell) else panic("there's a cut-off")
+  (open, blocked) = (pieces.filter(piece => piece.fate.may >= way), blocked_cells(pieces, way))
+  var cells = Set.of([home.cell]), met = List<Piece>()
+  for path in paths {
+    own = open.filter(piece => piece.path == path)
+    walked = cells.keys().flat_map(cell => walk(cell, own, blocked))
     cells = Set.of(walked.map(piece => piece.cell))
-    for piece in walked + open.filter(each => each.is_short and cells.has(each.cell)) {
-      if piece.fate.may == cut_off { causes.push(path_cause(piece.path, cut_off)) }
-    }
+    met.append(walked + open.filter(piece => piece.is_short and cells.has(piece.cell)))
   }
 
   expect cells.has(shelter.cell)
-  expect (if cut_off < way { [own_cause(cut_off)] } else { causes }).has(note.cut('.').1 else "")
+  (way, met)
 }
 
 fn path_cause(path: Str, cut_off: When) -> Text {
