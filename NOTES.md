@@ -39,6 +39,7 @@
 - A card lists every path that crosses its maps. A path goes under when any part does, even off the map.
 - A shelter is cut off when the longest-lasting route goes under, or the shelter itself does. Routes
   start on the paths in the village's cell, and the shortest is chosen among equals.
+- If every route has a part of unknown height, the card names the one whose other parts last longest.
 - A section that lies wholly within one cell, such as a footbridge, counts as part of every route
   that starts, ends or changes sections in that cell.
 - A large map is drawn in blocks, and each shows the worst of its cells.

@@ -7,7 +7,7 @@ import ./gauge { Onset, earlier }
 import ./grid { Cell }
 import ./outlook { Outlook, worst }
 import ./places { Footpath, Landmark, Section, Village }
-import ./routes { Network, Spot, Step, Walk, has_walk, is_clear, is_walk, lasts }
+import ./routes { Network, Spot, Step, Walk, has_walk, is_clear, is_same_layout, is_walk, lasts }
 import ./survey { Survey }
 import ./window { Window }
 import ./units { Reading }
@@ -69,7 +69,8 @@ pub fn make_cards(survey: Survey, forecast: Forecast) -> List<Card> {
   })
 
   network = Network(steps_of(survey, forecast))
-  survey.villages.map(village => make_card(village, survey, forecast, network, paths))
+  hoped = network.hoped_for()
+  survey.villages.map(village => make_card(village, survey, forecast, network, hoped, paths))
 }
 
 fn path_outlook(path: Footpath, forecast: Forecast) -> Outlook {
@@ -114,10 +115,11 @@ fn make_card(
   survey: Survey,
   forecast: Forecast,
   network: Network,
+  hoped: Network,
   paths: [RatedPath],
 ) -> Card {
   proved require identical(forecast.terrain, survey.terrain) and are_rated(paths, survey)
-  proved require are_steps_of(network.steps, survey)
+  proved require are_steps_of(network.steps, survey) and is_same_layout(hoped.steps, network.steps)
   claim result.is_true_of(village, survey)
 
   frame = survey.frame
@@ -135,7 +137,7 @@ fn make_card(
     cell = frame.cell_at(place.landmark.point)
     cells_to_show.push(cell)
     if not place.landmark.is_shelter { continue }
-    escape = find_escape(network, start, cell, place.outlook)
+    escape = find_escape(network, hoped, start, cell, place.outlook)
     if escape is some(found) {
       cells_to_show.extend(found.steps.map(id => network.steps[id].cell))
     }
@@ -201,7 +203,15 @@ fn in_flooding_order(places: [Place]) -> List<Place> {
 
 data Escape { steps: List<Size>, cut_off: Onset }
 
-fn find_escape(network: Network, start: Cell, door: Cell, shelter: Outlook) -> Escape? {
+// `hoped` is the network as it would be if its unknown steps were dry.
+fn find_escape(
+  network: Network,
+  hoped: Network,
+  start: Cell,
+  door: Cell,
+  shelter: Outlook,
+) -> Escape? {
+  proved require is_same_layout(hoped.steps, network.steps)
   claim is_best_escape(result, network.steps, start, door, shelter)
 
   // Below the cut-off, a path leads all the way there, and both it and the shelter are dry.
@@ -216,6 +226,12 @@ fn find_escape(network: Network, start: Cell, door: Cell, shelter: Outlook) -> E
 
   steps = try network.best_route(start, door)
   way = worst(network.relied_on(steps).map(id => network.steps[id].outlook))
+  if way.earliest is :unknown {
+    // Every way has a gap, so they're told apart by the parts that are known.
+    likeliest = hoped.best_route(start, door) else panic("the same paths join them")
+    return Escape { steps: likeliest, cut_off: :unknown }
+  }
+
   Escape { steps, cut_off: earlier(way.earliest, shelter.earliest) }
 }
 

@@ -2,7 +2,7 @@
 part proofs/routes
 
 import ./grid { Cell }
-import ./outlook { Outlook }
+import ./outlook { Outlook, always_dry }
 
 // Picks out one of the survey's paths, one of its sections, and one of that section's cells.
 pub data Spot { path: Size, section: Size, position: Size }
@@ -35,6 +35,20 @@ pub fn Network.new(take steps: List<Step>) -> Network {
   var ranks = steps.map(step => step.outlook.earliest.rank()).sorted()
   ranks.dedup()
   Network { steps, steps_in, ranks }
+}
+
+// Returns the network as it would be if every step of unknown height turned out to be dry.
+pub fn Network.hoped_for(self) -> Network {
+  claim is_same_layout(result.steps, @steps)
+
+  Network(@steps.map(step => {
+    if step.outlook.earliest is :unknown { Step { ..step, outlook: always_dry } } else { step }
+  }))
+}
+
+pub spec fn is_same_layout(a: [Step], b: [Step]) -> Bool {
+  a.size == b.size
+    and every id in 0..a.size { a[id].spot == b[id].spot and a[id].cell == b[id].cell }
 }
 
 // One can walk along a section, or change to another path in the same cell.
