@@ -48,6 +48,13 @@ test "an embankment in the river's own cells is open, with a warning" with scena
   })
 }
 
+test "an embankment that's off the grid is pointed out" with scenarios {
+  with_survey(() => {
+    write_file("in/embankments.csv", "name,crest,wkt\nSluice,8,\"LINESTRING (2500 140, 2500 160)\"")
+    expect generate().stderr.contains(`warning: "Sluice" is off the grid, so it's left out`)
+  })
+}
+
 test "a mistake in the survey is reported, and nothing is written" with scenarios {
   with_survey(() => {
     write_file("in/gauge.csv", "reading,Jamuna\n8,7.5\n12,7.4\n")
