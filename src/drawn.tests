@@ -121,11 +121,14 @@ fn Drawn.some_shape(self, edit rng: Rng) -> Shape {
   }
 }
 
-// Half of the embankments start on another one, so that cells have several crests.
+// Half of the embankments start on another one, so that cells have several crests. A few start
+// off the grid.
 fn Drawn.add_bank(edit self, edit rng: Rng) {
   banked = @banks.flat_map(bank => bank.trail.cells)
   first = if banked.size > 0 and rng.chance(0.5) {
     pick(edit rng, banked)
+  } else if rng.chance(0.1) {
+    Cell { column: -1, row: rng.below(@height) }
   } else {
     @some_cell(edit rng)
   }

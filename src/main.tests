@@ -270,6 +270,8 @@ test "a drawn survey's gaps are all pointed out to the staff" (seed: u32) with s
     warnings = generate().stderr
     expect warnings.count("shares a cell with a river")
       == drawn.banks.count(bank => bank.trail.cells.any(cell => model.is_river(cell)))
+    expect warnings.count("is off the grid, so it's left out")
+      == drawn.banks.count(bank => not bank.trail.cells.any(cell => drawn.has(cell)))
     for home in drawn.homes {
       sites = model.sites_of(home)
       expect warnings.contains("{home.name}: no shelter") == sites.all(site => not site.is_shelter)
