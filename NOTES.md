@@ -33,6 +33,7 @@
 - An embankment doesn't raise or protect what's in its own cells, which flood from either side. A
   crest that's below the ground lowers the ground there, and an unknown one makes it unknown.
 - An embankment is open wherever it shares a cell with a river, and the run warns of it.
+- An embankment that's wholly off the grid is left out, and the run warns of it.
 - A place or path that's off the grid, or in a river's cell with no height of its own, is unknown.
 - Among places and paths, what's unknown is listed first, and ties keep the file's order.
 - Shelters are listed with the longest-lasting first, so one that's unknown or has no path is last.

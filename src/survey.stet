@@ -30,6 +30,11 @@ pub fn Survey.warnings(self) -> List<Text> {
 
   var warnings = List<Text>()
   for embankment in @terrain.embankments {
+    // This isn't refused, since one file may hold a whole district's embankments.
+    if embankment.cells.is_empty() {
+      warnings.push("\"{embankment.name}\" is off the grid, so it's left out")
+    }
+
     if embankment.cells.first_where(cell => river.has(cell)) is some(cell) {
       warnings.push(
         "\"{embankment.name}\" shares a cell with a river near {@frame.describe(cell)}, so it's taken to be open there"
