@@ -29,3 +29,9 @@ test "a table that doesn't rise is refused" {
   expect relation_of([(800, 7000), (800, 8000)]) fails :reading_not_higher(1)
   expect relation_of([(800, 7000), (900, 8000), (950, 7999)]) fails :level_falls(2)
 }
+
+// This is asked for every cell of the grid, so reading through the table would take too long.
+test "a long table is quick to look up" {
+  relation = Relation(List.filled_by(500_000, i => Row { reading: i, level: 10 * i }))
+  for reading in 0..499_999 { expect relation.onset(10 * reading + 5) == :at(reading) }
+}
