@@ -101,7 +101,8 @@ pub fn Relation.onset(self, level: Int) -> Onset {
 
   claim every reading: Reading { (result.rank() <= reading) == @tops(level, reading) }
 
-  i = @rows.find_where(row => row.level >= level) else return :beyond
+  i = @rows.partition_point(row => row.level < level)
+  if i == @rows.size { return :beyond }
   if i == 0 { return :already }
   :at(crossing(@rows[i - 1], @rows[i], level))
 }
