@@ -63,6 +63,11 @@ test "paths that don't meet give no route" {
   expect network_of([]).best_route(at(0), at(0)) is none
 }
 
+test "villages that aren't on a path don't each cost a search of all the paths" {
+  network = network_of([List.filled_by(50_000, column => (column, Onset.at(column)))])
+  for village in 1..50_000 { expect network.best_route(at(-village), at(25_000)) is none }
+}
+
 type Column = Int where 0 <= it <= 5
 type Piece = (Column, Onset)
 
