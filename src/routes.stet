@@ -179,6 +179,7 @@ fn Network.shortest_route(self, from: Cell, to: Cell, rank: Int) -> List<Size>? 
 
   claim (result is not none) == has_walk(@steps, from, to, rank)
 
+  if @ids_in(from).is_empty() { return none }  // This saves searching the whole network.
   if not @can_change_in(from, rank) or not @can_change_in(to, rank) { return none }
 
   // The search starts at the far end, so each step that it finds points the way onward.
