@@ -7,7 +7,7 @@ import ./gauge { Onset, earlier }
 import ./grid { Cell }
 import ./outlook { Outlook, worst }
 import ./places { Footpath, Landmark, Section, Village }
-import ./routes { Network, Spot, Step, Walk, has_walk, is_clear, is_same_layout, is_walk, lasts }
+import ./routes { Network, Spot, Step, Walk, has_walk, is_same_layout, is_walk, lasts }
 import ./survey { Survey }
 import ./window { Window }
 import ./units { Reading }

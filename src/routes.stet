@@ -69,7 +69,7 @@ pub spec fn is_walk(steps: [Step], route: [Size], from: Cell, to: Cell) -> Bool 
 }
 
 // Whether none of the short steps in a cell goes under before `rank`.
-pub spec fn is_clear(steps: [Step], cell: Cell, rank: Int) -> Bool {
+spec fn is_clear(steps: [Step], cell: Cell, rank: Int) -> Bool {
   every step in steps {
     if step.is_short and step.cell == cell { step.outlook.earliest.rank() >= rank }
   }
@@ -81,6 +81,7 @@ pub spec fn lasts(steps: [Step], route: [Size], rank: Int) -> Bool {
     and every i in 0..route.size { lasts_at(steps, route, i, rank) }
 }
 
+// Whether the step at `i` lasts, along with any short ones that may have to be crossed there.
 spec fn lasts_at(steps: [Step], route: [Size], i: Int, rank: Int) -> Bool {
   if not (0 <= i < route.size and every id in route { id < steps.size }) { return false }
   step = steps[route[i]]
@@ -88,7 +89,7 @@ spec fn lasts_at(steps: [Step], route: [Size], i: Int, rank: Int) -> Bool {
   step.outlook.earliest.rank() >= rank and (not is_junction or is_clear(steps, step.cell, rank))
 }
 
-pub spec fn all_last(steps: [Step], ids: [Size], rank: Int) -> Bool {
+spec fn all_last(steps: [Step], ids: [Size], rank: Int) -> Bool {
   every id in ids {
     id < steps.size and steps[id].outlook.earliest.rank() >= rank
   }
@@ -251,7 +252,7 @@ fn Network.follow(self, onward: Map<Size, Size>, first: Size, to: Cell) -> List<
 }
 
 // Returns the shortest of the routes that stay dry for longest, or none if no paths join the cells.
-// It has a step of unknown height only if every route does.
+// It relies on a step of unknown height only if every route does.
 pub fn Network.best_route(self, from: Cell, to: Cell) -> List<Size>? {
   claim if result is some(route) { is_walk(@steps, route, from, to) }
   claim every rank: Int {
