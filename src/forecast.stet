@@ -113,11 +113,7 @@ fn crest_sills(embankments: [Embankment], assumption: Assumption) -> Map<Cell, L
   }
 
   var crests = Map<Cell, Level>()
-  for done, embankment in embankments {
-    invariant every cell: Cell {
-      is_lowest_crest(crests.get(cell), cell, embankments[..done], assumption)
-    }
-
+  for embankment in embankments {
     sill = sill_of(embankment.crest, assumption)
     spec before = crests
     for i, cell in embankment.cells {

@@ -142,7 +142,6 @@ pub fn Network.relied_on(self, route: [Size]) -> List<Size> {
 
   var ids = List<Size>()
   for i, id in route {
-    invariant every found in ids { found < @steps.size }
     invariant every rank: Int {
       all_last(@steps, ids, rank) == every done in 0..i { lasts_at(@steps, route, done, rank) }
     }
@@ -207,6 +206,10 @@ fn Network.shortest_route(self, from: Cell, to: Cell, rank: Int) -> List<Size>? 
     onward[id] = next
     if @steps[id].cell == from {
       route = @follow(onward, id, to)
+
+      // These two steps make the proof much quicker.
+      prove every i in 1..route.size { leads(@steps, route[i - 1], route[i], rank) }
+      prove every found in route { onward.has(found) }
       prove is_walk(@steps, Walk { route }.route, from, to)
         and lasts(@steps, Walk { route }.route, rank)
       return route
@@ -241,8 +244,6 @@ fn Network.follow(self, onward: Map<Size, Size>, first: Size, to: Cell) -> List<
   var route: List<Size> = [first], id = first
   while @steps[id].cell != to {
     invariant is_walk(@steps, route, @steps[first].cell, @steps[id].cell) and route.last() == id
-    invariant route[0] == first
-      and every i in 1..route.size { onward.get(route[i - 1]) == route[i] }
 
     id = onward.get(id) else panic("each step points to one that was found before it")
     route.push(id)

@@ -54,15 +54,12 @@ proof fn no_walk_outlasts(network: Network, from: Cell, to: Cell, count: Int) {
       count > 0 and rank <= network.ranks[count - 1]
     }
   } by {
-    prove lasts_at(network.steps, walk.route, 0, rank)
     if count < network.ranks.size and (count == 0 or rank > network.ranks[count - 1]) {
       prove every step in network.steps {
         if step.outlook.earliest.rank() >= rank {
           step.outlook.earliest.rank() >= network.ranks[count]
         }
       }
-
-      prove lasts(network.steps, walk.route, network.ranks[count])
     }
   }
 }
