@@ -1,6 +1,18 @@
 # Notes
 
 ## Open questions
+The first three can make a card say "Dry" or "Open" where it shouldn't, with no warning.
+- **Should floodwater cross another stretch of river?** It stops there, since that stretch has its
+  own level. So if a low canal inside an embankment is listed as a stretch, the land beyond it stays
+  dry after the embankment is topped. Letting water cross would spread the highest stretch's level
+  down every channel. Until this is settled, check the land beyond any such canal by hand.
+- **Should a gap that's too small for the grid count?** Two embankments that end 50 m apart can hold
+  water on a 30 m grid, and two raised paths that end 28 m apart can be one dry way. Counting such
+  gaps would also count every slip in drawing, unless there's a distance below which lines meet.
+- **Should water follow a path that's lower than the ground?** It doesn't, so a cutting lets nothing
+  in unless it has a row in embankments.csv.
+- **Should a shelter whose cut-off is unknown also get the reading by which it's sure to be cut off?**
+  It gets none, and its marker says unknown even where its only path is shown as cut.
 - **Should the cards be in Bangla?** The spec doesn't say. Names are printed as they're written, in
   any script, but the card's own words are English. A translation needs a native reader's check.
 - **Is level water the right model?** The spec gives no hydraulics. Water that leaves a stretch of
@@ -26,6 +38,8 @@
 - A height or reading more than 9,000 m from zero is refused, and so are cells under 1 cm, which
   mean that the grid is in degrees.
 - Water that runs into another stretch's cells stops there, since that stretch has its own level.
+- The grid's south and east edges are off it, so a path that ends exactly on one is unknown.
+- Where two parts of one MULTIPOLYGON overlap, the overlap is land. Give them a row each.
 - Unknown ground is taken to let water through, and so is an unknown crest, which may be a breach.
   If that makes a threshold earlier, the card says so, and gives the later one too.
   A shelter's cut-off is always the earlier one, and has no such note.

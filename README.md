@@ -37,14 +37,18 @@ ground's, or write `unknown`. MULTILINESTRING and MULTIPOLYGON work too.
 
 The results are only as fine as the grid, so:
 - Give each sluice, culvert or breach in an embankment its own row, with its own low crest. A gap
-  that's merely left between two lines can vanish inside a cell.
+  that's merely left between two lines can vanish, even if it's nearly two cells wide.
+- If the grid shows the embankment too, draw that row right through it, from low ground to low
+  ground. Give a cutting such a row too, since a low path lets no water through.
 - Give a bridge a height, and carry it on to a cell of land at each end.
-- Take paths right up to the shelters. Things are joined only if they share a cell.
+- Take paths right up to the shelters. Things are joined exactly when they share a cell, even if
+  they don't touch. So give a washed-out piece of path its own row, with its own low height.
 - Make the grid wide enough to hold every way in. Water that comes from beyond its edge isn't seen.
 
 Water spreads level from each stretch, wherever it has a way in. Rain, waves, seepage and the time
 that water takes to travel aren't modeled. Four million cells with four stretches and 400 villages
-take about 7 seconds and 230 MB, and each further stretch adds up to 8 bytes a cell.
+take about 7 seconds and 240 MB, and each further stretch adds up to 8 bytes a cell. Distant
+landmarks take longer: a minute or two if every card lists a shelter in one corner of that grid.
 
 ## What's proved
 The proofs start from the survey once it has been read, as heights, levels and the cells that each
@@ -54,19 +58,22 @@ A reading here is within the gauge table, and stands for everything short of the
 
 - A cell or a place counts as dry at a reading exactly when its height is known, and no stretch of
   river is both high enough to cover it and has a connected way in. That follows NOTES.md's rules
-  for crests, breaches and other stretches, and lets water through wherever a height is unknown.
+  for crests and breaches, lets water through wherever the ground or a crest is unknown, and stops
+  it at any other stretch of river.
 - It counts as sure to be wet exactly when there's still such a way in with water stopped wherever
   a height is unknown. A river's own cells are always wet.
 - Thresholds round down to whole centimeters, and whatever is wet at one reading is wet at every
   higher one.
 - A place that's off the grid or marked unknown gets no threshold, and never counts as dry. Nor does
-  one that has no height of its own and stands on unknown ground or in a river.
+  one that has no height of its own and stands on unknown ground, at an unknown crest or in a river.
 - Each village's card has each of its landmarks once, with that threshold, in flooding order.
 - A path on a card counts as dry exactly while every cell of every section is, at that section's
   own height. If any is unknown, so is the path. Paths are in flooding order too.
-- Each of a village's shelters is on its card. Below the cut-off, the shelter is dry, and so is an
-  unbroken way to it from the village, by the paths that are named. From the cut-off on, the shelter
-  or some part of every way doesn't count as dry. It has no route only if no paths lead there.
+- Each of a village's shelters is on its card. Below the cut-off, the shelter is dry, and so is a
+  way to it from the village, by the paths that are named. From the cut-off on, the shelter or some
+  part of every way doesn't count as dry. It has no route only if no paths lead there.
+- A way may change between any paths that share a cell. Where it starts, ends or changes, it
+  includes every section that lies wholly within that cell, but not the ground between them.
 
 The compiler checks that the program changes the disk only by making folders and saving whole files.
 
@@ -75,13 +82,14 @@ The compiler checks that the program changes the disk only by making folders and
 - Carrying the results into the cards' words, the maps, the warnings and thresholds.asc.
 - Which paths a card lists, the order of its shelters and of ties, which path it says is cut first,
   and that a route is the shortest of those that last as long. So is whether a shelter that's never
-  in reach is marked as unknown or as cut off already.
+  in reach is marked as unknown or as cut off already, and which route is named when every one has
+  a part of unknown height.
 
 For these, the command is run on random surveys, and what it writes is read back and compared with
 a slow model (src/model.tests). Another test fills in the unknown heights at random, rounds nothing,
 and sees that nothing floods before it's said to. Those surveys have up to 12 by 9 cells, apart from
-a few long strips, and their lines keep to rows and columns. Slanting lines and areas, and the length
-of routes, have random tests of their own.
+a few long strips, and their lines keep to rows and columns. Slanting lines, areas and roads, and the
+length of routes, have random tests of their own.
 
 That nothing is sure to be wet before it may be wet is checked at run time.
 
