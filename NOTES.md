@@ -1,7 +1,7 @@
 # Notes
 
 ## Open questions
-The first three can make a card say "Dry" or "Open" where it shouldn't, with no warning.
+These can make a card say "Dry" or "Open" where it shouldn't, with no warning.
 - **Should floodwater cross another stretch of river?** It stops there, since that stretch has its
   own level. So if a low canal inside an embankment is listed as a stretch, the land beyond it stays
   dry after the embankment is topped. Letting water cross would spread the highest stretch's level
@@ -11,14 +11,6 @@ The first three can make a card say "Dry" or "Open" where it shouldn't, with no 
   gaps would also count every slip in drawing, unless there's a distance below which lines meet.
 - **Should water follow a path that's lower than the ground?** It doesn't, so a cutting lets nothing
   in unless it has a row in embankments.csv.
-- **Should a shelter whose cut-off is unknown also get the reading by which it's sure to be cut off?**
-  It gets none, and its marker says unknown even where its only path is shown as cut.
-- **Should the cards be in Bangla?** The spec doesn't say. Names are printed as they're written, in
-  any script, but the card's own words are English. A translation needs a native reader's check.
-- **Is level water the right model?** The spec gives no hydraulics. Water that leaves a stretch of
-  river keeps that stretch's level however far it spreads, so ground that's well downstream of the
-  spill is shown flooding early.
-- **Does any water cut a path?** The spec gives no wading depth, so it does.
 
 ## Rules that must always hold
 1. A card never says that a place floods later than water can reach it.
@@ -30,6 +22,9 @@ The first three can make a card say "Dry" or "Open" where it shouldn't, with no 
 
 ## Other rules
 - Water that's exactly level with something covers it, and it passes cells' corners as well as sides.
+- Water keeps its stretch's level however far it spreads, so ground that's well downstream of the
+  spill is shown flooding early.
+- Any water cuts a path. There's no wading depth.
 - Levels run in a straight line between the gauge table's rows. Outside the table nothing is
   guessed: a card says "or lower" or "Dry up to", and `--map` is refused.
 - The table's readings are whole centimeters. Heights round down to millimeters, and levels round up.
@@ -54,8 +49,11 @@ The first three can make a card say "Dry" or "Open" where it shouldn't, with no 
 - A card lists every path that crosses its maps. A path goes under when any part does, even off the map.
 - A shelter is cut off when the longest-lasting route goes under, or the shelter itself does. Routes
   start on the paths in the village's cell, and the shortest is chosen among equals.
+- A shelter whose cut-off is unknown gets no reading, and its marker says unknown even where its
+  only path is shown as cut.
 - If every route has a part of unknown height, the card names the one whose other parts last longest.
 - A section that lies wholly within one cell, such as a footbridge, counts as part of every route
   that starts, ends or changes sections in that cell.
+- A card's own words are English. Names are printed as they're written, in any script.
 - A large map is drawn in blocks, and each shows the worst of its cells.
 - Each file is replaced whole. A card from an earlier run is never removed, but it gets a warning.
