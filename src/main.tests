@@ -7,7 +7,7 @@ import sim
 import ./drawn { Drawn, Home, decimal, small_survey, survey_of }
 import ./maps_check { check_maps }
 import ./model { Model, When, already, not_reached, unknown }
-import ./sample { survey_files }
+import ./sample { Plot, survey_files }
 import ./tables_check { between, check_tables, rows_under, table_rows }
 import ./thresholds_check { check_thresholds }
 
@@ -165,6 +165,61 @@ test "an old card is pointed out, and left alone" with scenarios {
     write_file("out/card-old.html", "old")
     expect generate().stderr.contains("card-old.html wasn't written by this run")
     expect output("card-old.html") == "old"
+  })
+}
+
+// The rows of a plot's card, and the warnings about its survey, without those about its village.
+data Outcome { rows: List<Text>, warnings: List<Text> }
+
+fn with_plot(plot: Plot, check: fn(Outcome)) {
+  scenarios.run(main, autostart: false, () => {
+    for (name, text) in plot.files() { write_file("in/{name}", text) }
+    run = generate()
+    expect run.exit_code == 0 and run.stdout == ""
+    warnings: List<Text> =
+      run.stderr.lines().map(line => line.trim_prefix("river-cards: warning: "))
+    check(Outcome {
+      rows: table_rows(output("card-para.html")),
+      warnings: warnings.filter(line => not line.starts_with("Para: ")),
+    })
+  })
+}
+
+test "floodwater crosses a low canal, whatever its bed" with scenarios {
+  plot = Plot {
+    ground: List.filled(3, "7 9 9 9 {each("7", "15", "-9999")} 9 9"),
+    rivers: """
+      River,"LINESTRING (5 1, 5 29)"
+      Canal,"LINESTRING (45 1, 45 29)"
+      """,
+    gauge: "reading,River,Canal\n8,8,7.5\n14,14,8.5",
+    embankments: `Bank,11,"LINESTRING (25 -5, 25 35)"`,
+    landmarks: "Para,House,65,15,,",
+  }
+
+  with_plot(plot, outcome => {
+    expect outcome == Outcome { rows: ["1|House|11.00 m|"], warnings: [] }
+  })
+}
+
+test "water stops at its own river's other stretches, even those that it doesn't touch"
+    with scenarios {
+  plot = Plot {
+    ground: ["15 7 15 15", "15 7 15 15", "15 7 15 15", "15 7 15 15", "15 7 10 10"],
+    rivers: """
+      Upper,"LINESTRING (15 49, 15 41)"
+      Middle,"LINESTRING (15 39, 15 31)"
+      Lower,"LINESTRING (15 29, 15 1)"
+      """,
+    gauge: "reading,Upper,Middle,Lower\n8,9,8.5,8\n13,14,13.5,13",
+    villages: "Para,35,5",
+    landmarks: "Para,House,35,5,,",
+  }
+
+  // A low west bank lets the upper stretch's water go round the middle one.
+  west = each("15", "7")
+  with_plot(Plot { ..plot, ground: plot.ground.map(row => west + row[2..]) }, outcome => {
+    expect outcome == Outcome { rows: ["1|House|10.00 m|"], warnings: [] }
   })
 }
 

@@ -53,3 +53,28 @@ pub fn sample_survey(landmarks: Str = "", paths: Str = "") -> Survey {
     }
   })
 }
+
+// A survey of one village, Para, for a test to fill in. Each text is a file's rows.
+pub data Plot {
+  cell_size: Int = 10,
+  ground: List<Text>,
+  rivers: Text = `River,"LINESTRING (5 1, 5 29)"`,
+  gauge: Text = "reading,River\n8,8\n14,14",
+  embankments: Text = "",
+  villages: Text = "Para,65,15",
+  landmarks: Text,
+  paths: Text = "",
+}
+
+pub fn Plot.files(self) -> List<(Text, Text)> {
+  size = "ncols {@ground[0].words().count()}\nnrows {@ground.size}\ncellsize {@cell_size}"
+  [
+    ("ground.asc", "{size}\nxllcorner 0\nyllcorner 0\n{@ground.join("\n")}"),
+    ("rivers.csv", "name,wkt\n{@rivers}"),
+    ("gauge.csv", @gauge),
+    ("embankments.csv", "name,crest,wkt\n{@embankments}"),
+    ("villages.csv", "name,x,y\n{@villages}"),
+    ("landmarks.csv", "village,name,x,y,height,shelter\n{@landmarks}"),
+    ("paths.csv", "name,height,wkt\n{@paths}"),
+  ]
+}
