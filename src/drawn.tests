@@ -98,6 +98,22 @@ fn Drawn.add_river(edit self, edit rng: Rng, name: Str, datum: Fine) {
   @rivers.push(River { name, levels, shapes })
 }
 
+// Adds a stretch that touches no other, unless it finds no room for one.
+pub fn Drawn.with_lone_river(take self, edit rng: Rng) -> Drawn {
+  taken = @rivers.flat_map(river => river.shapes.flat_map(shape => shape.cells))
+  for _ in 0..20 {
+    @add_river(edit rng, "Canal", @rivers[0].levels[0] - 300)
+    is_lone = @rivers[@rivers.size - 1].shapes.flat_map(shape => shape.cells).all(a => {
+      taken.all(b => (a.column - b.column).abs() > 1 or (a.row - b.row).abs() > 1)
+    })
+
+    if is_lone { break }
+    _ = @rivers.pop()
+  }
+
+  self
+}
+
 fn Drawn.some_shape(self, edit rng: Rng) -> Shape {
   first = @some_cell(edit rng)
   a = point_in(edit rng, first)

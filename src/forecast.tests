@@ -98,6 +98,10 @@ data Model { ground: [Meters?; 16], crests: Map<Place, Meters?>, rivers: [ModelR
 
 fn cell_of(place: Int) -> Cell { Cell { column: place % side, row: place / side } }
 
+fn is_beside(a: Int, b: Int) -> Bool {
+  (a % side - b % side).abs() <= 1 and (a / side - b / side).abs() <= 1
+}
+
 fn Model.terrain(self) -> Terrain {
   var heights = Grid.filled<Height?>(side, side, none)
   for place, meters in @ground {
@@ -127,7 +131,10 @@ fn ModelRiver.tops(self, meters: Int, reading: Int) -> Bool {
 }
 
 fn Model.lets_through(self, place: Place, river: ModelRiver, reading: Int, is_leaky: Bool) -> Bool {
-  if @rivers.any(other => other.place == place) { return place == river.place }
+  if @rivers.any(other => other.place == place) {
+    return place == river.place or not is_beside(place, river.place)
+  }
+
   if @crests.get(place) is some(crest) {
     return if crest is some(meters) { river.tops(meters, reading) } else { is_leaky }
   }
@@ -153,9 +160,7 @@ fn Model.wet_places(self, reading: Int, is_leaky: Bool) -> Set<Int> {
 
       if not @lets_through(from, river, reading, is_leaky) { continue }
       for to in 0..side * side {
-        if (to % side - from % side).abs() <= 1 and (to / side - from / side).abs() <= 1 {
-          reached.push_unique(to)
-        }
+        if is_beside(from, to) { reached.push_unique(to) }
       }
     }
   }

@@ -406,6 +406,30 @@ test "nothing goes under before it's said to, whatever the unknown heights turn 
   })
 }
 
+// Returns the first warning that the command gives for each cell and each place.
+fn first_warnings(drawn: Drawn) -> List<When> {
+  write_survey(drawn)
+  expect generate().exit_code == 0
+  var words: List<Text> = output("thresholds.asc").words().list()[12..].map(mark => mark)
+  cards = drawn.homes.map(home => rows_under(card_of(home), "Places").join("\n")).join("\n")
+  for site in drawn.sites { words.push(between(cards, "|{site.name}|", "|")) }
+  words.map(each => first_warning(each, drawn))
+}
+
+fn check_nothing_is_later(more: Drawn, less: Drawn) {
+  scenarios.run(main, autostart: false, () => {
+    before = first_warnings(less)
+    for i, after in first_warnings(more) { expect after <= before[i] }
+  })
+}
+
+test "listing a stretch that touches no other makes nothing flood later" (seed: u32)
+    with scenarios {
+  var rng = random.new(seed)
+  drawn = small_survey(edit rng)
+  check_nothing_is_later(drawn.with_lone_river(edit rng), drawn)
+}
+
 // A change to the drawing could leave the tests above passing on surveys where nothing happens.
 test "drawn surveys lead to everything that a card can say" with scenarios {
   var written = ""

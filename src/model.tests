@@ -19,6 +19,7 @@ data Water { when: When, river: Int, reached: Set<Cell> }
 pub type Model {
   pub readonly drawn: Drawn,
   rivers_in: Map<Cell, List<Int>> = Map(),
+  joined: Set<(Int, Int)> = Set(),  // each pair of stretches that are one river
   crests_in: Map<Cell, List<Fine?>> = Map(),
   leaky: List<Water> = [],
   sealed: List<Water> = [],
@@ -31,6 +32,18 @@ pub fn Model.exact(take drawn: Drawn) -> Model {
     for cell in river.shapes.flat_map(shape => shape.cells).filter(each => drawn.has(each)) {
       model.rivers_in.get_or_insert(cell, []).push(index)
     }
+  }
+
+  for a, here in model.rivers_in {
+    for b, there in model.rivers_in {
+      if (a.column - b.column).abs() > 1 or (a.row - b.row).abs() > 1 { continue }
+      for river in here { model.joined.extend(there.map(other => (river, other))) }
+    }
+  }
+
+  for via in 0..drawn.rivers.size {
+    around = model.joined.keys().filter(pair => pair.0 == via)
+    for (_, river) in around { model.joined.extend(around.map(pair => (river, pair.1))) }
   }
 
   for bank in drawn.banks {
@@ -85,7 +98,10 @@ fn Model.tops(self, index: Int, when: When, height: Fine) -> Bool {
 }
 
 fn Model.lets_through(self, cell: Cell, river: Int, when: When, is_leaky: Bool) -> Bool {
-  if @rivers_in.get(cell) is some(rivers) { return rivers.has(river) }
+  if @rivers_in.get(cell) is some(rivers) {
+    return rivers.has(river) or rivers.all(other => not @joined.has((river, other)))
+  }
+
   barriers = @crests_in.get(cell) else [@drawn.ground.get(cell)]
   barriers.any(barrier => barrier.map(height => @tops(river, when, height)) else is_leaky)
 }

@@ -11,9 +11,43 @@ spec fn runs_over(height: Height?, level: Height, assumption: Assumption) -> Boo
   if height is some(known) { known <= level } else { assumption is :worst }
 }
 
-// Whether water at `level` runs across a cell that's outside its own stretch of river.
+// Whether two stretches' cells overlap or touch.
+spec fn adjoins(a: [Cell], b: [Cell]) -> Bool {
+  any here in a {
+    any there in b { touches(here, there) }
+  }
+}
+
+spec data Chain { links: List<Int> }
+
+// Whether `links` lead from the cells of `source` to the stretch at `to`, each touching the last.
+spec fn is_chain(stretches: [Stretch], source: [Cell], links: [Int], to: Int) -> Bool {
+  links.size > 0
+    and every i in 0..links.size { 0 <= links[i] < stretches.size }
+    and adjoins(source, stretches[links[0]].cells)
+    and links[links.size - 1] == to
+    and every i in 1..links.size {
+      adjoins(stretches[links[i - 1]].cells, stretches[links[i]].cells)
+    }
+}
+
+spec fn is_joined(stretches: [Stretch], source: [Cell], to: Int) -> Bool {
+  any chain: Chain { is_chain(stretches, source, chain.links, to) }
+}
+
+// Whether a cell is in the same river as the stretch whose cells are `source`.
+spec fn is_same_river(stretches: [Stretch], source: [Cell], cell: Cell) -> Bool {
+  opaque
+
+  any i in 0..stretches.size {
+    stretches[i].cells.has(cell) and is_joined(stretches, source, i)
+  }
+}
+
+// Whether water at `level` runs across a cell that's outside its own river.
 spec fn Terrain.lets_across(self, cell: Cell, level: Height, assumption: Assumption) -> Bool {
-  if not @heights.has(cell) or @is_river(cell) { return false }
+  if not @heights.has(cell) { return false }
+  if @is_river(cell) { return true }
   if every bank in @embankments { not bank.cells.has(cell) } {
     return runs_over(@heights.at(cell), level, assumption)
   }
@@ -21,6 +55,18 @@ spec fn Terrain.lets_across(self, cell: Cell, level: Height, assumption: Assumpt
   any bank in @embankments {
     bank.cells.has(cell) and runs_over(bank.crest, level, assumption)
   }
+}
+
+// Whether water from the cells of `source` runs across a cell. Its river's other stretches stop it.
+spec fn Terrain.carries(
+  self,
+  source: [Cell],
+  cell: Cell,
+  level: Height,
+  assumption: Assumption,
+) -> Bool {
+  source.has(cell)
+    or (not is_same_river(@stretches, source, cell) and @lets_across(cell, level, assumption))
 }
 
 // Whether water at `level` can run along `way`, from the cells of `river` to the edge of `to`.
@@ -37,8 +83,7 @@ spec fn Terrain.is_way_in(
     and way[way.size - 1] == to
     and every i in 0..way.size { @heights.has(way[i]) }
     and every i in 1..way.size {
-      touches(way[i - 1], way[i])
-        and (river.has(way[i - 1]) or @lets_across(way[i - 1], level, assumption))
+      touches(way[i - 1], way[i]) and @carries(river, way[i - 1], level, assumption)
     }
 }
 
@@ -129,4 +174,33 @@ pub spec fn Terrain.foretells(self, cell: Cell, elevation: Elevation, outlook: O
     (reading < outlook.earliest.rank()) == @is_dry(cell, elevation, reading)
       and (outlook.latest.rank() <= reading) == @is_wet(cell, elevation, reading)
   }
+}
+
+// Whether `more` is `terrain` with one more stretch, at position `at`, which touches no other.
+pub spec fn adds_lone_stretch(terrain: Terrain, more: Terrain, at: Size) -> Bool {
+  identical(more, Terrain { ..terrain, stretches: more.stretches })
+    and at < more.stretches.size
+    and identical(terrain.stretches[..], more.stretches[..at] + more.stretches[at + 1..])
+    and every other in terrain.stretches { not adjoins(other.cells, more.stretches[at].cells) }
+}
+
+// Whether nothing counts as dry in `more` at a reading at which it doesn't in `terrain`.
+pub spec fn floods_no_later(more: Terrain, terrain: Terrain) -> Bool {
+  every cell: Cell, elevation: Elevation, reading: Reading {
+    if more.is_dry(cell, elevation, reading) { terrain.is_dry(cell, elevation, reading) }
+  }
+}
+
+pub proof fn lone_stretch_delays_nothing(terrain: Terrain, more: Terrain, at: Size) {
+  require adds_lone_stretch(terrain, more, at)
+  claim floods_no_later(more, terrain)
+
+  prove every i in 0..terrain.stretches.size {
+    carries_as_much(more, terrain, terrain.stretches[i])
+  } by {
+    lone_stretch_joins_no_river(terrain.stretches, more.stretches, at, terrain.stretches[i].cells)
+    prove identical(more.stretches[if i < at { i } else { i + 1 }], terrain.stretches[i])
+  }
+
+  more_ways_delay_nothing(terrain, more)
 }

@@ -111,3 +111,65 @@ proof fn spills_tell(
       == any spill in spills { spill.tops(cell, height, reading) }
   }
 }
+
+// Whether `more` has this stretch too, and lets its water across every cell that `terrain` does.
+spec fn carries_as_much(more: Terrain, terrain: Terrain, stretch: Stretch) -> Bool {
+  any same in more.stretches { identical(same, stretch) } and every cell: Cell, level: Height {
+    if terrain.carries(stretch.cells, cell, level, :worst) {
+      more.carries(stretch.cells, cell, level, :worst)
+    }
+  }
+}
+
+proof fn more_ways_delay_nothing(terrain: Terrain, more: Terrain) {
+  require identical(more.heights, terrain.heights)
+    and identical(more.embankments, terrain.embankments)
+  require every stretch in terrain.stretches { carries_as_much(more, terrain, stretch) }
+  claim floods_no_later(more, terrain)
+
+  prove every cell: Cell {
+    if terrain.is_river(cell) { more.is_river(cell) }
+  }
+
+  prove every stretch in terrain.stretches {
+    every way: Way, cell: Cell, level: Height {
+      if terrain.is_way_in(stretch.cells, way.cells, cell, level, :worst) {
+        more.is_way_in(stretch.cells, way.cells, cell, level, :worst)
+      }
+    }
+  }
+}
+
+// No chain can take in the new stretch, so each was there before.
+proof fn lone_stretch_joins_no_river(
+  stretches: [Stretch],
+  more: [Stretch],
+  at: Size,
+  source: [Cell],
+) {
+  require at < more.size and identical(stretches, more[..at] + more[at + 1..])
+  require not adjoins(source, more[at].cells)
+  require every other in stretches { not adjoins(other.cells, more[at].cells) }
+  claim every cell: Cell {
+    if is_same_river(more, source, cell) { is_same_river(stretches, source, cell) }
+  }
+
+  prove every i in 0..more.size {
+    if i != at { identical(more[i], stretches[without(at, i)]) }
+  }
+
+  prove every chain: Chain, to: Int {
+    if is_chain(more, source, chain.links, to) {
+      to != at and is_joined(stretches, source, without(at, to))
+    }
+  } by {
+    prove chain.links.find(at) is none
+    before = Chain { links: chain.links.map(link => without(at, link)) }
+    prove is_chain(stretches, source, before.links, without(at, to))
+  }
+}
+
+// Returns an item's position once the one at `at` is taken out.
+spec fn without(at: Int, position: Int) -> Int {
+  if position < at { position } else { position - 1 }
+}
