@@ -2,10 +2,6 @@
 
 ## Open questions
 These can make a card say "Dry" or "Open" where it shouldn't, with no warning.
-- **Should floodwater cross another stretch of river?** It stops there, since that stretch has its
-  own level. So if a low canal inside an embankment is listed as a stretch, the land beyond it stays
-  dry after the embankment is topped. Letting water cross would spread the highest stretch's level
-  down every channel. Until this is settled, check the land beyond any such canal by hand.
 - **Should a gap that's too small for the grid count?** Two embankments that end 50 m apart can hold
   water on a 30 m grid, and two raised paths that end 28 m apart can be one dry way. Counting such
   gaps would also count every slip in drawing, unless there's a distance below which lines meet.
@@ -13,12 +9,13 @@ These can make a card say "Dry" or "Open" where it shouldn't, with no warning.
   in unless it has a row in embankments.csv.
 
 ## Rules that must always hold
-1. A card never says that a place floods later than water can reach it.
+1. A card never says that a place floods later than water can reach it, by the rules below.
 2. Low ground floods only when water has a connected way in.
 3. Anything that's wet at one reading stays wet at higher ones.
 4. Thresholds round down to whole centimeters.
 5. A place or path with unknown height is never shown as dry.
 6. A shelter is shown as reachable only while a path to it is dry all the way.
+7. Listing a stretch that touches no other never makes a place flood later.
 
 ## Other rules
 - Water that's exactly level with something covers it, and it passes cells' corners as well as sides.
@@ -32,7 +29,9 @@ These can make a card say "Dry" or "Open" where it shouldn't, with no warning.
   that a GIS writes is 10.2.
 - A height or reading more than 9,000 m from zero is refused, and so are cells under 1 cm, which
   mean that the grid is in degrees.
-- Water that runs into another stretch's cells stops there, since that stretch has its own level.
+- Stretches whose cells overlap or touch, by side or corner, directly or through other stretches,
+  are one river. Water stops at its own river's other stretches, since each has its own level. It
+  crosses any other river's cells freely, whatever their ground or crest, and keeps its level.
 - The grid's south and east edges are off it, so a path that ends exactly on one is unknown.
 - Where two parts of one MULTIPOLYGON overlap, the overlap is land. Give them a row each.
 - Unknown ground is taken to let water through, and so is an unknown crest, which may be a breach.

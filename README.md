@@ -43,6 +43,9 @@ The results are only as fine as the grid, so:
 - Give a bridge a height, and carry it on to a cell of land at each end.
 - Take paths right up to the shelters. Things are joined exactly when they share a cell, even if
   they don't touch. So give a washed-out piece of path its own row, with its own low height.
+- Keep a cell of land between a canal and the river. Stretches whose cells touch are one river, and
+  water stops at its own river's other stretches. So a canal that's drawn joined to the river still
+  stops its water, with no warning, and the land beyond can be shown as dry for too long.
 - Make the grid wide enough to hold every way in. Water that comes from beyond its edge isn't seen.
 
 Water spreads level from each stretch, wherever it has a way in. Rain, waves, seepage and the time
@@ -59,9 +62,11 @@ A reading here is within the gauge table, and stands for everything short of the
 - A cell or a place counts as dry at a reading exactly when its height is known, and no stretch of
   river is both high enough to cover it and has a connected way in. That follows NOTES.md's rules
   for crests and breaches, lets water through wherever the ground or a crest is unknown, and stops
-  it at any other stretch of river.
+  it at its own river's other stretches, but at no other river. Which stretches are one river is
+  proved too.
 - It counts as sure to be wet exactly when there's still such a way in with water stopped wherever
   a height is unknown. A river's own cells are always wet.
+- Listing a stretch that touches no other makes nothing count as dry that didn't before.
 - Thresholds round down to whole centimeters, and whatever is wet at one reading is wet at every
   higher one.
 - A place that's off the grid or marked unknown gets no threshold, and never counts as dry. Nor does

@@ -102,7 +102,7 @@ pub fn arrivals(sills: Grid<Level>, river: [Cell]) -> Grid<Level> {
   arrival
 }
 
-fn neighbors(cell: Cell) -> [Cell; 8] {
+pub fn neighbors(cell: Cell) -> [Cell; 8] {
   claim every other: Cell {
     result.has(other) == (touches(cell, other) and other != cell)
   }

@@ -1,6 +1,7 @@
 // Works out the gauge reading at which anything on the grid goes under.
 part water_rules, proofs/forecast
 
+import graph
 import ./flood { Level, Way, bottomless, has_way_in, is_exact, touches, unreachable }
 import ./frame { Point }
 import ./gauge { Onset, Relation, earlier }
@@ -19,6 +20,48 @@ pub data Terrain { heights: Grid<Height?>, stretches: List<Stretch>, embankments
 // Where a place or a piece of path gets its height.
 pub type Elevation = on_ground | surveyed(Height) | unknown
 
+// Returns the positions of the stretches that overlap or touch these cells.
+fn adjoining(stretches: [Stretch], cells: [Cell]) -> List<Int> {
+  claim every i: Int {
+    result.has(i) == (0 <= i < stretches.size and adjoins(cells, stretches[i].cells))
+  }
+
+  var near = Set.of(cells)
+  for i, cell in cells {
+    invariant every there: Cell {
+      near.has(there) == (cells.has(there) or any here in cells[..i] { touches(here, there) })
+    }
+
+    near.extend(flood.neighbors(cell))
+  }
+
+  List.filled_by(stretches.size, i => i).filter(i => stretches[i].cells.any(cell => near.has(cell)))
+}
+
+// Returns the cells of every stretch that's joined to the one at `source`, directly or through
+// others. `contacts` lists those that adjoin each.
+fn whole_river(stretches: [Stretch], contacts: [List<Int>], source: Size) -> List<Cell> {
+  require source < stretches.size
+  proved require are_contacts_of(contacts, stretches)
+  claim every cell: Cell {
+    result.has(cell) == is_same_river(stretches, stretches[source].cells, cell)
+  }
+
+  joined = graph.reachable(contacts[source], i => contacts[i]).keys()
+  prove every i in joined { 0 <= i < stretches.size }
+  prove every i in joined {
+    every next in contacts[i] { joined.has(next) }
+  }
+
+  prove every next in contacts[source] { joined.has(next) }
+  prove every at, i in joined {
+    contacts[source].has(i) or any before in 0..at { contacts[joined[before]].has(i) }
+  }
+
+  proof search_is_exact(joined, stretches, stretches[source].cells)
+  joined.flat_map(i => stretches[i].cells)
+}
+
 // Where the water of one stretch can go.
 type Spill {
   relation: Relation,
@@ -28,9 +71,12 @@ type Spill {
 }
   claim is_exact(@arrival, @sills, @river)
 
-fn Spill.new(take sills: Grid<Level>, stretch: Stretch) -> Spill {
-  claim result.is_from(old sills, stretch)
+fn Spill.new(take sills: Grid<Level>, stretch: Stretch, own_river: [Cell]) -> Spill {
+  claim result.is_from(old sills, stretch, own_river)
 
+  // Water that runs into another stretch of its river takes that stretch's level. Without this, the
+  // level that's furthest upstream would run down the channel and flood every village.
+  sills.set_all(own_river, unreachable)
   sills.set_all(stretch.cells, bottomless)
   Spill {
     relation: stretch.relation,
@@ -157,9 +203,8 @@ fn sills_of(terrain: Terrain, assumption: Assumption) -> Grid<Level> {
     sills.set(cell, sill)
   }
 
-  // Water that runs into another stretch takes that stretch's level. Without this, the level that's
-  // furthest upstream would run down the channel and flood every village.
-  sills.set_all(terrain.river_cells(), unreachable)
+  // Water crosses any river but its own, whatever the ground or crest there.
+  sills.set_all(terrain.river_cells(), bottomless)
   sills
 }
 
@@ -168,18 +213,21 @@ fn spills_over(sills: Grid<Level>, terrain: Terrain) -> List<Spill> {
     if are_sills_of(sills, terrain, assumption) { are_spills_of(result, terrain, assumption) }
   }
 
-  spills = terrain.stretches.map(stretch => Spill(sills, stretch))
-  prove every assumption: Assumption {
-    if are_sills_of(sills, terrain, assumption) { are_spills_of(spills, terrain, assumption) }
-  } by {
-    prove every i in 0..spills.size {
-      spills[i].follows(terrain.stretches[i], terrain, assumption)
+  stretches = terrain.stretches
+  contacts = stretches.map(stretch => adjoining(stretches, stretch.cells))
+  List.filled_by(stretches.size, i => {
+    own_river = whole_river(stretches, contacts, i)
+    spill = Spill(sills, stretches[i], own_river)
+    prove every assumption: Assumption {
+      if are_sills_of(sills, terrain, assumption) {
+        spill.follows(stretches[i], terrain, assumption)
+      }
     } by {
-      spill_follows(spills[i], sills, terrain.stretches[i], terrain, assumption)
+      spill_follows(spill, sills, stretches[i], own_river, terrain, assumption)
     }
-  }
 
-  spills
+    spill
+  })
 }
 
 // A breach may be newer than the grid. A path across it is no higher than its crest, and is of

@@ -48,6 +48,80 @@ spec fn marks_rivers(is_river: Grid<Bool>, terrain: Terrain) -> Bool {
   }
 }
 
+spec fn are_contacts_of(contacts: [List<Int>], stretches: [Stretch]) -> Bool {
+  contacts.size == stretches.size and every a in 0..stretches.size {
+    every b: Int {
+      contacts[a].has(b)
+        == (0 <= b < stretches.size and adjoins(stretches[a].cells, stretches[b].cells))
+    }
+  }
+}
+
+// Whether each stretch in `found` adjoins `source` or an earlier one, and no other adjoins them.
+spec fn is_search(found: [Int], stretches: [Stretch], source: [Cell]) -> Bool {
+  every i in found { 0 <= i < stretches.size }
+    and every at in 0..found.size {
+      cells = stretches[found[at]].cells
+      adjoins(source, cells)
+        or any before in 0..at { adjoins(stretches[found[before]].cells, cells) }
+    }
+    and every next in 0..stretches.size {
+      cells = stretches[next].cells
+      if adjoins(source, cells) or any i in found { adjoins(stretches[i].cells, cells) } {
+        found.has(next)
+      }
+    }
+}
+
+proof fn found_is_joined(found: [Int], stretches: [Stretch], source: [Cell], at: Int) {
+  require is_search(found, stretches, source) and 0 <= at < found.size
+  claim is_joined(stretches, source, found[at])
+  decreases at
+
+  cells = stretches[found[at]].cells
+  if found[..at].find_where(i => adjoins(stretches[i].cells, cells)) is some(before) {
+    found_is_joined(found, stretches, source, before)
+    prove every chain: Chain {
+      if is_chain(stretches, source, chain.links, found[before]) {
+        is_joined(stretches, source, found[at])
+      }
+    } by {
+      chain_joins(stretches, source, Chain { links: chain.links + [found[at]] }, found[at])
+    }
+  } else {
+    chain_joins(stretches, source, Chain { links: [found[at]] }, found[at])
+  }
+}
+
+proof fn chain_joins(stretches: [Stretch], source: [Cell], chain: Chain, to: Int) {
+  require is_chain(stretches, source, chain.links, to)
+  claim is_joined(stretches, source, to)
+}
+
+proof fn chain_is_found(found: [Int], stretches: [Stretch], source: [Cell], links: [Int], to: Int) {
+  require is_search(found, stretches, source) and is_chain(stretches, source, links, to)
+  claim found.has(to)
+
+  if links.size > 1 {
+    chain_is_found(found, stretches, source, links[..links.size - 1], links[links.size - 2])
+  }
+}
+
+proof fn search_is_exact(found: [Int], stretches: [Stretch], source: [Cell]) {
+  require is_search(found, stretches, source)
+  claim every i: Int { found.has(i) == is_joined(stretches, source, i) }
+
+  prove every at in 0..found.size { is_joined(stretches, source, found[at]) } by {
+    found_is_joined(found, stretches, source, at)
+  }
+
+  prove every chain: Chain, to: Int {
+    if is_chain(stretches, source, chain.links, to) { found.has(to) }
+  } by {
+    chain_is_found(found, stretches, source, chain.links, to)
+  }
+}
+
 // Whether the water of `spill` comes to each cell just when the rules give `stretch` a way in.
 spec fn Spill.follows(self, stretch: Stretch, terrain: Terrain, assumption: Assumption) -> Bool {
   identical(@relation, stretch.relation)
@@ -64,14 +138,21 @@ spec fn are_spills_of(spills: [Spill], terrain: Terrain, assumption: Assumption)
     and every i in 0..spills.size { spills[i].follows(terrain.stretches[i], terrain, assumption) }
 }
 
-// Whether the sills of `spill` are `sills`, with the stretch's own cells opened.
-spec fn Spill.is_from(self, sills: Grid<Level>, stretch: Stretch) -> Bool {
+// Whether the sills of `spill` are `sills`, with its river closed but for the stretch's own cells.
+spec fn Spill.is_from(self, sills: Grid<Level>, stretch: Stretch, own_river: [Cell]) -> Bool {
   identical(@relation, stretch.relation)
     and @river == stretch.cells
     and is_same_size(@sills, sills)
     and every cell: Cell {
       if sills.has(cell) {
-        @sills.at(cell) == if stretch.cells.has(cell) { bottomless } else { sills.at(cell) }
+        @sills.at(cell)
+          == if stretch.cells.has(cell) {
+            bottomless
+          } else if own_river.has(cell) {
+            unreachable
+          } else {
+            sills.at(cell)
+          }
       }
     }
 }
@@ -80,10 +161,15 @@ proof fn spill_follows(
   spill: Spill,
   sills: Grid<Level>,
   stretch: Stretch,
+  own_river: [Cell],
   terrain: Terrain,
   assumption: Assumption,
 ) {
-  require are_sills_of(sills, terrain, assumption) and spill.is_from(sills, stretch)
+  require are_sills_of(sills, terrain, assumption) and spill.is_from(sills, stretch, own_river)
+  require every cell: Cell {
+    own_river.has(cell) == is_same_river(terrain.stretches, stretch.cells, cell)
+  }
+
   claim spill.follows(stretch, terrain, assumption)
 
   prove every way: Way, cell: Cell, level: Height {
