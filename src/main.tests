@@ -223,6 +223,45 @@ test "water stops at its own river's other stretches, even those that it doesn't
   })
 }
 
+test "a cutting lets water through a ridge, which keeps its height" with scenarios {
+  (ridge, road, house, temple) = each(
+    ("13", "9.5", "9.50 m|", "13.00 m|"),
+    ("13", "13.5", "13.00 m|", "13.00 m|"),
+    ("13", "", "13.00 m|", "13.00 m|"),
+    ("13", "unknown", "13.00 m|", "13.00 m|"),
+    (
+      "-9999",
+      "9.5",
+      "9.00 m|If water comes through where heights are unknown. Otherwise 9.50 m.",
+      "Height unknown|May be under at any reading.",
+    ),
+  )
+  plot = Plot {
+    ground: List.filled(3, "7 9 {ridge} {ridge} {ridge} 9 9"),
+    landmarks: "Para,House,65,25,,\nPara,Temple,35,18,,",
+    paths: "Cutting,{road},\"LINESTRING (15 15, 65 15)\"",
+  }
+
+  with_plot(plot, outcome => {
+    expect outcome.rows[..2].map(row => row[2..]).sorted().join("\n")
+      == "House|{house}\nTemple|{temple}"
+    expect outcome.warnings == []
+  })
+}
+
+test "a low road ramps over an embankment" with scenarios {
+  plot = Plot {
+    ground: List.filled(3, "7 9 9 {each("9", "12")} 9 9 9"),
+    embankments: `Bank,12,"LINESTRING (35 -5, 35 35)"`,
+    landmarks: "Para,House,65,25,,",
+    paths: `Road,9.5,"LINESTRING (15 15, 65 15)"`,
+  }
+
+  with_plot(plot, outcome => {
+    expect outcome == Outcome { rows: ["1|House|12.00 m|", "A|Road|9.50 m|"], warnings: [] }
+  })
+}
+
 const result_names: List<Text> = ["card-char-para.html", "thresholds.asc", "index.html"]
 
 fn results() -> List<Text> { result_names.map(name => output(name)) }
