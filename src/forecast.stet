@@ -15,7 +15,15 @@ pub data Stretch { name: Text, relation: Relation, cells: List<Cell> }
 // The crest is none if it's unknown.
 pub data Embankment { name: Text, crest: Height?, lines: List<List<Point>>, cells: List<Cell> }
 
-pub data Terrain { heights: Grid<Height?>, stretches: List<Stretch>, embankments: List<Embankment> }
+// A section of path that has a height of its own. Some of its cells may be off the grid.
+pub data Roadbed { height: Height, cells: List<Cell> }
+
+pub data Terrain {
+  heights: Grid<Height?>,
+  stretches: List<Stretch>,
+  embankments: List<Embankment>,
+  roadbeds: List<Roadbed>,
+}
 
 // Where a place or a piece of path gets its height.
 pub type Elevation = on_ground | surveyed(Height) | unknown

@@ -469,6 +469,12 @@ test "listing a stretch that touches no other makes nothing flood later" (seed: 
   check_nothing_is_later(drawn.with_lone_river(edit rng), drawn)
 }
 
+test "listing a path makes nothing flood later" (seed: u32) with scenarios {
+  var rng = random.new(seed)
+  drawn = small_survey(edit rng)
+  check_nothing_is_later(drawn, Drawn { ..drawn, lanes: drawn.lanes.filter(_ => rng.chance(0.5)) })
+}
+
 // A change to the drawing could leave the tests above passing on surveys where nothing happens.
 test "drawn surveys lead to everything that a card can say" with scenarios {
   var written = ""

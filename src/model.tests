@@ -21,6 +21,7 @@ pub type Model {
   rivers_in: Map<Cell, List<Int>> = Map(),
   joined: Set<(Int, Int)> = Set(),  // each pair of stretches that are one river
   crests_in: Map<Cell, List<Fine?>> = Map(),
+  floors_in: Map<Cell, List<Fine?>> = Map(),  // of the paths that were measured
   leaky: List<Water> = [],
   sealed: List<Water> = [],
 }
@@ -48,6 +49,13 @@ pub fn Model.exact(take drawn: Drawn) -> Model {
 
   for bank in drawn.banks {
     for cell in bank.trail.cells { model.crests_in.get_or_insert(cell, []).push(bank.crest) }
+  }
+
+  for lane in drawn.lanes {
+    :measured(height) = lane.floor else continue
+    for cell in lane.trails.flat_map(trail => trail.cells) {
+      model.floors_in.get_or_insert(cell, []).push(height)
+    }
   }
 
   var whens: List<When> = [already]
@@ -102,7 +110,7 @@ fn Model.lets_through(self, cell: Cell, river: Int, when: When, is_leaky: Bool) 
     return rivers.has(river) or rivers.all(other => not @joined.has((river, other)))
   }
 
-  barriers = @crests_in.get(cell) else [@drawn.ground.get(cell)]
+  barriers = @crests_in.get(cell) else ((@floors_in.get(cell) else []) + [@drawn.ground.get(cell)])
   barriers.any(barrier => barrier.map(height => @tops(river, when, height)) else is_leaky)
 }
 

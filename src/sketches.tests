@@ -30,5 +30,5 @@ pub fn sketch(rows: [Str]) -> Terrain {
     }
   }
 
-  Terrain { heights, stretches, embankments: [] }
+  Terrain { heights, stretches, embankments: [], roadbeds: [] }
 }

@@ -1,9 +1,9 @@
 // Everything that the forecasting center supplies.
-import ./forecast { Terrain }
+import ./forecast { Roadbed, Terrain }
 import ./frame { Frame }
 import ./grid { Cell }
 import ./ground
-import ./places { Footpath, Village }
+import ./places { Footpath, Section, Village }
 import ./units { Reading }
 import ./waters
 
@@ -16,7 +16,33 @@ pub fn load<E>(read: fn(Str) -> Text fails E) -> Survey {
   embankments = waters.parse_embankments(read(waters.embankments_file), frame)
   villages = places.parse_villages(read(places.villages_file), read(places.landmarks_file), frame)
   paths = places.parse_paths(read(places.paths_file), frame)
-  Survey { frame, terrain: Terrain { heights, stretches, embankments }, villages, paths }
+  terrain = Terrain { heights, stretches, embankments, roadbeds: roadbeds_of(paths) }
+  Survey { frame, terrain, villages, paths }
+}
+
+fn roadbeds_of(paths: [Footpath]) -> List<Roadbed> {
+  claim every bed in result {
+    any path in paths {
+      any section in path.sections { is_bed_of(bed, section) }
+    }
+  }
+
+  claim every path in paths {
+    every section in path.sections {
+      if section.elevation is :surveyed(_) {
+        any bed in result { is_bed_of(bed, section) }
+      }
+    }
+  }
+
+  paths.flat_map(path => path.sections).filter_map(section => {
+    :surveyed(height) = section.elevation else return none
+    Roadbed { height, cells: section.cells }
+  })
+}
+
+spec fn is_bed_of(bed: Roadbed, section: Section) -> Bool {
+  section.elevation == :surveyed(bed.height) and section.cells == bed.cells
 }
 
 // The ends of the gauge table, which every stretch shares.

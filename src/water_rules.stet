@@ -50,6 +50,7 @@ spec fn Terrain.lets_across(self, cell: Cell, level: Height, assumption: Assumpt
   if @is_river(cell) { return true }
   if every bank in @embankments { not bank.cells.has(cell) } {
     return runs_over(@heights.at(cell), level, assumption)
+      or any bed in @roadbeds { bed.cells.has(cell) and bed.height <= level }
   }
 
   any bank in @embankments {
@@ -201,6 +202,19 @@ pub proof fn lone_stretch_delays_nothing(terrain: Terrain, more: Terrain, at: Si
     lone_stretch_joins_no_river(terrain.stretches, more.stretches, at, terrain.stretches[i].cells)
     prove identical(more.stretches[if i < at { i } else { i + 1 }], terrain.stretches[i])
   }
+
+  more_ways_delay_nothing(terrain, more)
+}
+
+// Whether `more` is `terrain` with any further sections of path.
+pub spec fn adds_roadbeds(terrain: Terrain, more: Terrain) -> Bool {
+  identical(more, Terrain { ..terrain, roadbeds: more.roadbeds })
+    and every bed in terrain.roadbeds { more.roadbeds.has(bed) }
+}
+
+pub proof fn paths_delay_nothing(terrain: Terrain, more: Terrain) {
+  require adds_roadbeds(terrain, more)
+  claim floods_no_later(more, terrain)
 
   more_ways_delay_nothing(terrain, more)
 }
