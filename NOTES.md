@@ -1,12 +1,10 @@
 # Notes
 
 ## Open questions
-These can make a card say "Dry" or "Open" where it shouldn't, with no warning.
+This can make a card say "Dry" or "Open" where it shouldn't, with no warning.
 - **Should a gap that's too small for the grid count?** Two embankments that end 50 m apart can hold
   water on a 30 m grid, and two raised paths that end 28 m apart can be one dry way. Counting such
   gaps would also count every slip in drawing, unless there's a distance below which lines meet.
-- **Should water follow a path that's lower than the ground?** It doesn't, so a cutting lets nothing
-  in unless it has a row in embankments.csv.
 
 ## Rules that must always hold
 1. A card never says that a place floods later than water can reach it, by the rules below.
@@ -15,7 +13,7 @@ These can make a card say "Dry" or "Open" where it shouldn't, with no warning.
 4. Thresholds round down to whole centimeters.
 5. A place or path with unknown height is never shown as dry.
 6. A shelter is shown as reachable only while a path to it is dry all the way.
-7. Listing a stretch that touches no other never makes a place flood later.
+7. Listing a path never makes a place flood later. Nor does listing a stretch that touches no other.
 
 ## Other rules
 - Water that's exactly level with something covers it, and it passes cells' corners as well as sides.
@@ -37,6 +35,9 @@ These can make a card say "Dry" or "Open" where it shouldn't, with no warning.
 - Unknown ground is taken to let water through, and so is an unknown crest, which may be a breach.
   If that makes a threshold earlier, the card says so, and gives the later one too.
   A shelter's cut-off is always the earlier one, and has no such note.
+- Where a path's own height is below the known ground, or the ground is unknown, water is sure to
+  cross that cell at the path's height. The ground keeps its height. A path never holds water back,
+  and one marked unknown changes nothing. Nor does any path in an embankment's or a river's cells.
 - A crest replaces the grid's height as a barrier. Where embankments share a cell, the lowest counts.
 - An embankment doesn't raise or protect what's in its own cells, which flood from either side. A
   crest that's below the ground lowers the ground there, and an unknown one makes it unknown.

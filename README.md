@@ -39,7 +39,9 @@ The results are only as fine as the grid, so:
 - Give each sluice, culvert or breach in an embankment its own row, with its own low crest. A gap
   that's merely left between two lines can vanish, even if it's nearly two cells wide.
 - If the grid shows the embankment too, draw that row right through it, from low ground to low
-  ground. Give a cutting such a row too, since a low path lets no water through.
+  ground.
+- Give a path in a cutting its own height, and water follows it. It's taken to ramp over any
+  embankment, so where it really cuts through one, give the cut a row in embankments.csv.
 - Give a bridge a height, and carry it on to a cell of land at each end.
 - Take paths right up to the shelters. Things are joined exactly when they share a cell, even if
   they don't touch. So give a washed-out piece of path its own row, with its own low height.
@@ -61,12 +63,14 @@ A reading here is within the gauge table, and stands for everything short of the
 
 - A cell or a place counts as dry at a reading exactly when its height is known, and no stretch of
   river is both high enough to cover it and has a connected way in. That follows NOTES.md's rules
-  for crests and breaches, lets water through wherever the ground or a crest is unknown, and stops
-  it at its own river's other stretches, but at no other river. Which stretches are one river is
-  proved too.
+  for crests, breaches and cuttings, lets water through wherever the ground or a crest is unknown,
+  and stops it at its own river's other stretches, but at no other river. Which stretches are one
+  river is proved too.
 - It counts as sure to be wet exactly when there's still such a way in with water stopped wherever
-  a height is unknown. A river's own cells are always wet.
-- Listing a stretch that touches no other makes nothing count as dry that didn't before.
+  a height is unknown, except along a path that has its own height over unknown ground. A river's own
+  cells are always wet.
+- Listing a path, or a stretch that touches no other, makes no cell or place count as dry at a
+  reading at which it didn't before.
 - Thresholds round down to whole centimeters, and whatever is wet at one reading is wet at every
   higher one.
 - A place that's off the grid or marked unknown gets no threshold, and never counts as dry. Nor does

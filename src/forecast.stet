@@ -159,6 +159,32 @@ fn sill_of(height: Height?, assumption: Assumption) -> Level {
   }
 }
 
+// A path can only lower a cell's sill, as a cutting does. A raised one holds nothing back.
+fn ground_sills(terrain: Terrain, assumption: Assumption) -> Grid<Level> {
+  claim are_ground_sills(result, terrain.heights, terrain.roadbeds, assumption)
+
+  var sills = terrain.heights.map(height => sill_of(height, assumption))
+  for bed in terrain.roadbeds {
+    spec before = sills
+    for i, cell in bed.cells {
+      invariant every each: Cell {
+        if sills.has(each) {
+          sills.at(each)
+            == if bed.cells[..i].has(each) {
+              min(before.at(each), Level(bed.height))
+            } else {
+              before.at(each)
+            }
+        }
+      }
+
+      if sills.has(cell) { sills.set(cell, min(sills.at(cell), Level(bed.height))) }
+    }
+  }
+
+  sills
+}
+
 // Where embankments share a cell the lowest counts, so that a short low section isn't sealed by its
 // neighbors.
 fn crest_sills(embankments: [Embankment], assumption: Assumption) -> Map<Cell, Level> {
@@ -196,8 +222,9 @@ fn Terrain.river_cells(self) -> List<Cell> {
 fn sills_of(terrain: Terrain, assumption: Assumption) -> Grid<Level> {
   claim are_sills_of(result, terrain, assumption)
 
-  // A crest replaces the ground, even if it's lower, as at a breach.
-  var sills = terrain.heights.map(height => sill_of(height, assumption))
+  // A crest replaces the ground, even if it's lower, as at a breach. It replaces a path too, since
+  // roads ramp over banks.
+  var sills = ground_sills(terrain, assumption)
   crests = crest_sills(terrain.embankments, assumption)
   spec ground = sills
   for cell, sill in crests {

@@ -13,6 +13,21 @@ spec fn are_sills_of(sills: Grid<Level>, terrain: Terrain, assumption: Assumptio
   }
 }
 
+spec fn are_ground_sills(
+  sills: Grid<Level>,
+  ground: Grid<Height?>,
+  beds: [Roadbed],
+  assumption: Assumption,
+) -> Bool {
+  is_same_size(sills, ground) and every cell: Cell, level: Height {
+    if sills.has(cell) {
+      (sills.at(cell) <= level)
+        == (runs_over(ground.at(cell), level, assumption)
+          or any bed in beds { bed.cells.has(cell) and bed.height <= level })
+    }
+  }
+}
+
 spec fn is_lowest_crest(
   sill: Level?,
   cell: Cell,
