@@ -7,7 +7,7 @@ import sim
 import ./drawn { Drawn, Home, decimal, small_survey, survey_of }
 import ./maps_check { check_maps }
 import ./model { Model, When, already, not_reached, unknown }
-import ./sample { Plot, survey_files }
+import ./sample { Plot, gap_warning, survey_files }
 import ./tables_check { between, check_tables, rows_under, table_rows }
 import ./thresholds_check { check_thresholds }
 
@@ -259,6 +259,69 @@ test "a low road ramps over an embankment" with scenarios {
 
   with_plot(plot, outcome => {
     expect outcome == Outcome { rows: ["1|House|12.00 m|", "A|Road|9.50 m|"], warnings: [] }
+  })
+}
+
+test "a gap between two banks holds water, with a warning" with scenarios {
+  plot = Plot {
+    cell_size: 30,
+    ground: List.filled(4, "7 9 9 9 9"),
+    rivers: `River,"LINESTRING (15 1, 15 119)"`,
+    embankments: """
+      North bank,12,"LINESTRING (75 125, 75 85)"
+      South bank,12,"LINESTRING (75 35, 75 -5)"
+      """,
+    villages: "Para,135,45",
+    landmarks: "Para,House,135,45,,",
+  }
+
+  with_plot(plot, outcome => {
+    expect outcome.rows == ["1|House|12.00 m|"]
+    expect outcome.warnings == [
+      gap_warning("North bank", "75 85", "South bank"),
+      gap_warning("South bank", "75 35", "North bank"),
+    ]
+  })
+}
+
+test "a gap between two roads is a dry way, with a warning" with scenarios {
+  plot = Plot {
+    cell_size: 30,
+    ground: List.filled(3, "7 9 9 9 9 9"),
+    rivers: `River,"LINESTRING (15 1, 15 89)"`,
+    villages: "Para,45,45",
+    landmarks: "Para,School,165,45,13,yes",
+    paths: """
+      West road,12,"LINESTRING (45 45, 91 45)"
+      East road,12,"LINESTRING (119 45, 165 45)"
+      """,
+  }
+
+  with_plot(plot, outcome => {
+    expect outcome.rows[0].starts_with("1|School|12.00 m|Go by West road, then East road.")
+    expect outcome.warnings == [
+      gap_warning("West road", "91 45", "East road"),
+      gap_warning("East road", "119 45", "West road"),
+    ]
+  })
+}
+
+test "a ring bank that's drawn short is closed, with a warning" with scenarios {
+  plot = Plot {
+    cell_size: 30,
+    ground: List.filled(7, "7 9 9 9 9 9 9 9"),
+    rivers: `River,"LINESTRING (15 1, 15 209)"`,
+    embankments: `Ring bank,12,"LINESTRING (75 115, 75 165, 195 165, 195 45, 75 45, 75 95)"`,
+    villages: "Para,135,105",
+    landmarks: "Para,House,135,105,,",
+  }
+
+  with_plot(plot, outcome => {
+    expect outcome.rows == ["1|House|12.00 m|"]
+    expect outcome.warnings == [
+      gap_warning("Ring bank", "75 115", "Ring bank"),
+      gap_warning("Ring bank", "75 95", "Ring bank"),
+    ]
   })
 }
 

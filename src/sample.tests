@@ -78,3 +78,8 @@ pub fn Plot.files(self) -> List<(Text, Text)> {
     ("paths.csv", "name,height,wkt\n{@paths}"),
   ]
 }
+
+// `place` is an x and a y, as in "75 85".
+pub fn gap_warning(name: Str, place: Str, other: Str) -> Text {
+  "\"{name}\" ends at ({place}), short of \"{other}\", but the grid closes that gap. Join them, or give what's between them its own row"
+}
