@@ -1,0 +1,53 @@
+// Distances between points and straight pieces of line.
+import ./frame { Point }
+
+// Its ends may be the same point.
+pub data Segment { from: Point, to: Point }
+
+pub fn distance(a: Point, b: Point) -> F64 { ((a.x - b.x).powi(2) + (a.y - b.y).powi(2)).sqrt() }
+
+fn Segment.length(self) -> F64 { distance(@from, @to) }
+
+// Returns the point that's this share of the way along.
+fn Segment.at(self, share: F64) -> Point {
+  Point { x: @from.x + share * (@to.x - @from.x), y: @from.y + share * (@to.y - @from.y) }
+}
+
+// Returns the share of the way at which it passes a point. That may be beyond either end.
+fn Segment.share_beside(self, point: Point) -> F64 {
+  (x, y) = (@to.x - @from.x, @to.y - @from.y)
+  squared_length = x * x + y * y
+  if squared_length == 0.0 { return 0.0 }
+  ((point.x - @from.x) * x + (point.y - @from.y) * y) / squared_length
+}
+
+// This is positive on one side and negative on the other, and grows with the distance.
+fn Segment.side_of(self, point: Point) -> F64 {
+  (@to.x - @from.x) * (point.y - @from.y) - (@to.y - @from.y) * (point.x - @from.x)
+}
+
+pub fn Segment.distance_to(self, point: Point) -> F64 {
+  distance(point, @at(@share_beside(point).clamp(0.0, 1.0)))
+}
+
+// Returns how close two segments come.
+pub fn separation(a: Segment, b: Segment) -> F64 {
+  at_ends = min(
+    min(a.distance_to(b.from), a.distance_to(b.to)),
+    min(b.distance_to(a.from), b.distance_to(a.to)),
+  )
+  (before, after) = (a.side_of(b.from), a.side_of(b.to))
+  if (before < 0.0) == (after < 0.0) { return at_ends }
+
+  // The crossing is measured, since rounding can make segments that are in line seem to cross.
+  min(at_ends, a.distance_to(b.at(before / (before - after))))
+}
+
+// Returns the part that's inside a circle.
+pub fn Segment.inside(self, center: Point, radius: F64) -> Segment? {
+  if @distance_to(center) > radius { return none }
+  if @length() == 0.0 { return self }
+  middle = @share_beside(center)
+  half = max(radius.powi(2) - distance(center, @at(middle)).powi(2), 0.0).sqrt() / @length()
+  Segment { from: @at(max(middle - half, 0.0)), to: @at(min(middle + half, 1.0)) }
+}
