@@ -1,10 +1,7 @@
 # Notes
 
 ## Open questions
-This can make a card say "Dry" or "Open" where it shouldn't, with no warning.
-- **Should a gap that's too small for the grid count?** Two embankments that end 50 m apart can hold
-  water on a 30 m grid, and two raised paths that end 28 m apart can be one dry way. Counting such
-  gaps would also count every slip in drawing, unless there's a distance below which lines meet.
+None.
 
 ## Rules that must always hold
 1. A card never says that a place floods later than water can reach it, by the rules below.
@@ -43,6 +40,16 @@ This can make a card say "Dry" or "Open" where it shouldn't, with no warning.
   crest that's below the ground lowers the ground there, and an unknown one makes it unknown.
 - An embankment is open wherever it shares a cell with a river, and the run warns of it.
 - An embankment that's wholly off the grid is left out, and the run warns of it.
+- A gap that the grid closes changes no card, since it may be a slip in drawing, but the run warns:
+  - Lines meet where they come within 1 m, inclusive. Each part of a MULTILINESTRING is a line.
+  - An end is loose if it's on the grid and meets no other line of its file. It gets one warning if
+    another path is in its cell, or another embankment is in that cell or one on the grid that
+    touches it. A line that ends where it starts has one end.
+  - A line that this one meets within three cell widths of the end is ignored, as an overshoot.
+    That's measured straight from the end, and both lines have to be within it where they meet.
+  - A line that goes further than that from its end counts from there on as another line.
+  - The warning gives the end's place to the meter, and names the nearest such line, or the file's
+    first among equals.
 - A place or path that's off the grid, or in a river's cell with no height of its own, is unknown.
 - Among places and paths, what's unknown is listed first, and ties keep the file's order.
 - Shelters are listed with the longest-lasting first, so one that's unknown or has no path is last.

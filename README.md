@@ -50,6 +50,9 @@ The results are only as fine as the grid, so:
   stops its water, with no warning, and the land beyond can be shown as dry for too long.
 - Make the grid wide enough to hold every way in. Water that comes from beyond its edge isn't seen.
 
+The run warns of a "gap" wherever a bank or a path ends more than 1 m from any other, and the grid
+joins it to one that it hasn't just crossed. The cards still take it as closed, so check each one.
+
 Water spreads level from each stretch, wherever it has a way in. Rain, waves, seepage and the time
 that water takes to travel aren't modeled. Four million cells with four stretches and 400 villages
 take about 7 seconds and 240 MB, and each further stretch adds up to 8 bytes a cell. Distant
@@ -89,6 +92,7 @@ The compiler checks that the program changes the disk only by making folders and
 ## What's only tested
 - Reading the files, rounding their numbers, and finding the cells that a point or a shape covers.
 - Carrying the results into the cards' words, the maps, the warnings and thresholds.asc.
+- Finding the gaps to warn of. That's compared with a slow model of its own (src/lattice.tests).
 - Which paths a card lists, the order of its shelters and of ties, which path it says is cut first,
   and that a route is the shortest of those that last as long. So is whether a shelter that's never
   in reach is marked as unknown or as cut off already, and which route is named when every one has

@@ -27,12 +27,25 @@ pub fn Frame.cell_at(self, located: Point) -> Cell {
   Cell { column: @column_at(located.x), row: @row_at(located.y) }
 }
 
+pub fn Frame.has(self, cell: Cell) -> Bool { 0 <= cell.column < @width and 0 <= cell.row < @height }
+
 // Returns the map coordinates of a cell's center.
 pub fn Frame.describe(self, cell: Cell) -> Text {
-  x = @west + (F64(cell.column) + 0.5) * @cell_size
-  y = @south + (F64(@height - cell.row) - 0.5) * @cell_size
-  "({x.to_fixed(0)} {y.to_fixed(0)})"
+  @describe_point(Point { x: F64(cell.column) + 0.5, y: F64(cell.row) + 0.5 })
 }
+
+pub fn Frame.describe_point(self, located: Point) -> Text {
+  x = @west + located.x * @cell_size
+  y = @south + (F64(@height) - located.y) * @cell_size
+  "({whole_meters(x)} {whole_meters(y)})"
+}
+
+// A point that was drawn at 0 may come back a hair below it.
+fn whole_meters(meters: F64) -> Text {
+  if meters.abs() < 0.5 { "0" } else { meters.to_fixed(0) }
+}
+
+expect [-1e-14, -0.7, 468_000.2].map(meters => whole_meters(meters)) == ["0", "-1", "468000"]
 
 test "a point falls in its cell, or in the ring outside" {
   frame = Frame { west: 1000.0, south: 2000.0, cell_size: 10.0, width: 3, height: 2 }

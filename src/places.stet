@@ -17,7 +17,9 @@ pub data Landmark { name: Text, point: Point, elevation: Elevation, is_shelter: 
 
 // A path is made of all the rows that have its name, so each section may have its own height.
 pub data Footpath { name: Text, sections: List<Section> }
-pub data Section { points: List<Point>, cells: List<Cell>, elevation: Elevation }
+
+// `row` is its position among the file's rows.
+pub data Section { row: Size, points: List<Point>, cells: List<Cell>, elevation: Elevation }
 
 pub fn parse_villages(villages_text: Str, landmarks_text: Str, frame: Frame) -> List<Village> {
   var villages = Map<Text, Village>()
@@ -51,12 +53,17 @@ pub fn parse_villages(villages_text: Str, landmarks_text: Str, frame: Frame) -> 
 
 pub fn parse_paths(text: Str, frame: Frame) -> List<Footpath> {
   var paths = Map<Text, Footpath>()
-  for record in sheet.read(paths_file, text, ["name", "height", "wkt"]).records {
+  for row, record in sheet.read(paths_file, text, ["name", "height", "wkt"]).records {
     name = record.name()
     elevation = parse_elevation(record)
     edit path = paths.get_or_insert(name, Footpath { name, sections: [] })
     for points in record.shape(frame, [:lines], "a LINESTRING").parts {
-      path.sections.push(Section { points, cells: raster.trace_line(frame, points), elevation })
+      path.sections.push(Section {
+        row,
+        points,
+        cells: raster.trace_line(frame, points),
+        elevation,
+      })
     }
   }
 

@@ -42,7 +42,7 @@ pub fn cover(frame: Frame, shape: Shape) -> List<Cell> {
     for row in 0..frame.height { cells.extend(inside(frame, shape.parts, row)) }
   }
 
-  cells.keys().filter(cell => 0 <= cell.column < frame.width and 0 <= cell.row < frame.height)
+  cells.keys().filter(cell => frame.has(cell))
 }
 
 // Returns the cells of one row that are between the rings, which leaves out islands.

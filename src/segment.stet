@@ -43,11 +43,12 @@ pub fn separation(a: Segment, b: Segment) -> F64 {
   min(at_ends, a.distance_to(b.at(before / (before - after))))
 }
 
-// Returns the part that's inside a circle.
-pub fn Segment.inside(self, center: Point, radius: F64) -> Segment? {
-  if @distance_to(center) > radius { return none }
+// Returns the part that's inside a circle, or the nearest point if that's no more than `margin`
+// outside. A larger radius wouldn't do, since it adds far more than that to a tangent.
+pub fn Segment.inside(self, center: Point, radius: F64, margin: F64) -> Segment? {
+  if @distance_to(center) > radius + margin { return none }
   if @length() == 0.0 { return self }
   middle = @share_beside(center)
   half = max(radius.powi(2) - distance(center, @at(middle)).powi(2), 0.0).sqrt() / @length()
-  Segment { from: @at(max(middle - half, 0.0)), to: @at(min(middle + half, 1.0)) }
+  Segment { from: @at((middle - half).clamp(0.0, 1.0)), to: @at((middle + half).clamp(0.0, 1.0)) }
 }

@@ -37,7 +37,7 @@ test "a circle keeps just the points that are inside it" (
   middle: [Tenths; 2],
 ) {
   (whole, center) = (segment_of(ends), point_of(middle))
-  kept = whole.inside(center, 1.5)
+  kept = whole.inside(center, 1.5, 0.0)
   for point in whole.samples() {
     if distance(point, center) < 1.5 - 1e-9 {
       expect kept is some(piece) and piece.distance_to(point) < 1e-9

@@ -1,6 +1,7 @@
 // Everything that the forecasting center supplies.
 import ./forecast { Roadbed, Terrain }
 import ./frame { Frame }
+import ./gaps { Gap, Line }
 import ./grid { Cell }
 import ./ground
 import ./places { Footpath, Section, Village }
@@ -68,5 +69,26 @@ pub fn Survey.warnings(self) -> List<Text> {
     }
   }
 
+  for gap in @hidden_gaps() {
+    warnings.push(
+      "\"{gap.name}\" ends at {@frame.describe_point(gap.end)}, short of \"{gap.other}\", but the grid closes that gap. Join them, or give what's between them its own row"
+    )
+  }
+
   warnings
+}
+
+fn Survey.hidden_gaps(self) -> List<Gap> {
+  banks = @terrain.embankments.flat_map(bank => bank.lines.map(points => Line {
+    name: bank.name,
+    points,
+  }))
+
+  sections = @paths.flat_map(
+    path => path.sections.map(
+      section => (section.row, Line { name: path.name, points: section.points })
+    )
+  )
+  paths = sections.sorted_by(((row, _)) => row).map(((_, line)) => line)
+  gaps.find(@frame, banks, :touching_cells) + gaps.find(@frame, paths, :same_cell)
 }
