@@ -7,7 +7,7 @@ import sim
 import ./drawn { Drawn, Home, decimal, small_survey, survey_of }
 import ./maps_check { check_maps }
 import ./model { Model, When, already, not_reached, unknown }
-import ./sample { Plot, gap_warning, survey_files }
+import ./sample { Plot, buried_warning, gap_warning, survey_files }
 import ./tables_check { between, check_tables, rows_under, table_rows }
 import ./thresholds_check { check_thresholds }
 
@@ -323,6 +323,27 @@ test "a ring bank that's drawn short is closed, with a warning" with scenarios {
       gap_warning("Ring bank", "75 95", "Ring bank"),
     ]
   })
+}
+
+test "a sluice along a wide bank gets a warning, and one through it lets water in" with scenarios {
+  (line, expected) = each(
+    (
+      "25 12, 25 18",
+      Outcome { rows: ["1|House|12.00 m|"], warnings: [buried_warning("Sluice", "25 12")] },
+    ),
+    ("12 15, 45 15", Outcome { rows: ["1|House|9.50 m|"], warnings: [] }),
+  )
+  plot = Plot {
+    ground: List.filled(3, "7 12 12.5 12 9 9 9"),
+    embankments: """
+      Bank,12.5,"LINESTRING (25 -5, 25 35)"
+      Sluice,9.5,"LINESTRING ({line})"
+      """,
+    villages: "Para,55,15",
+    landmarks: "Para,House,55,15,,",
+  }
+
+  with_plot(plot, outcome => { expect outcome == expected })
 }
 
 const result_names: List<Text> = ["card-char-para.html", "thresholds.asc", "index.html"]

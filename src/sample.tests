@@ -83,3 +83,7 @@ pub fn Plot.files(self) -> List<(Text, Text)> {
 pub fn gap_warning(name: Str, place: Str, other: Str) -> Text {
   "\"{name}\" ends at ({place}), short of \"{other}\", but the grid closes that gap. Join them, or give what's between them its own row"
 }
+
+pub fn buried_warning(name: Str, place: Str) -> Text {
+  "\"{name}\" ends inside a higher bank at ({place}), so it may let no water in. Draw it through the bank, from low ground to low ground"
+}
