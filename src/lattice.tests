@@ -1,28 +1,42 @@
-// Draws random lines that keep to whole meters, and finds their loose ends slowly, by comparing
-// them point by point. It must share no code with the program.
+// Draws random lines that keep to whole meters, and finds the warnings about their ends slowly, by
+// comparing them point by point. It must share no code with the program.
 import random { Rng }
+import ./drawn { decimal }
 import ./frame { Point }
 import ./grid { Cell }
-import ./sample { gap_warning }
+import ./sample { buried_warning, gap_warning }
 
 // The grid has this many rows and columns.
 pub const side = 6
 
 // `marks` has a point for each meter of the line.
 data Stroke { corners: List<Point>, marks: List<Point> }
-data Row { name: Text, strokes: List<Stroke> }
+data Row { name: Text, height: Int?, strokes: List<Stroke> }
 
-pub type Lattice { pub readonly cell_size: Int, rows: List<Row> }
+// Heights are in millimeters, or none if they're unknown.
+pub type Lattice { pub readonly cell_size: Int, ground: List<List<Int?>>, rows: List<Row> }
 
 // Rows share names, so that a file's order differs from that of its paths.
 pub fn Lattice.new(edit rng: Rng) -> Lattice {
   cell_size = [1, 2, 3, 7][rng.below(4)]
   rows = List.filled_by(1 + rng.below(6), _ => Row {
     name: "Line {rng.below(4)}",
+    height: some_height(edit rng),
     strokes: List.filled_by(1 + rng.below(2), _ => some_stroke(edit rng, side * cell_size)),
   })
 
-  Lattice { cell_size, rows }
+  ground = List.filled_by(side, _ => List.filled_by(side, _ => some_height(edit rng)))
+  Lattice { cell_size, ground, rows }
+}
+
+fn some_height(edit rng: Rng) -> Int? {
+  if rng.chance(0.15) { none } else { rng.choice([-501, -500, 0, 2000]) }
+}
+
+fn meters(height: Int?, if_unknown: Str) -> Text { decimal(height else return if_unknown, 3) }
+
+pub fn Lattice.ground_rows(self) -> List<Text> {
+  @ground.map(row => row.map(height => meters(height, "-9999")).join(" "))
 }
 
 // It may leave the grid, turn back on itself, or have no length.
@@ -50,7 +64,7 @@ pub fn Lattice.text(self) -> Text {
     .map(row => {
       parts =
         row.strokes.map(stroke => "({stroke.corners.map(corner => place(corner)).join(", ")})")
-      "{row.name},,\"MULTILINESTRING ({parts.join(", ")})\""
+      "{row.name},{meters(row.height, "unknown")},\"MULTILINESTRING ({parts.join(", ")})\""
     })
     .join("\n")
 }
@@ -125,4 +139,28 @@ pub fn Lattice.gap_warnings(self, cells_apart: Int) -> List<Text> {
   }
 
   warnings
+}
+
+// Takes the rows as embankments.
+pub fn Lattice.buried_warnings(self) -> List<Text> {
+  @rows.filter_map(row => {
+    ends = row.strokes.flat_map(stroke => [stroke.marks[0], stroke.marks.reversed()[0]])
+    buried = try ends.first_where(end => {
+      cell = @cell_of(end) else return false
+      is_below(row.height, @ground[cell.row][cell.column], 500) and @rows.any(other => {
+        is_below(row.height, other.height, 0)
+          and other.strokes.any(stroke => stroke.marks.any(mark => @cell_of(mark) == cell))
+      })
+    })
+
+    buried_warning(row.name, place(buried))
+  })
+}
+
+fn is_below(low: Int?, high: Int?, margin: Int) -> Bool {
+  match (low, high) {
+    (_, none) => false
+    (none, _) => true
+    (some(a), some(b)) => b - a > margin
+  }
 }

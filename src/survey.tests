@@ -26,6 +26,18 @@ test "every loose end that the grid joins to another line gets one warning" (see
   expect warnings_with("gap", plot) == drawn.gap_warnings(1) + drawn.gap_warnings(0)
 }
 
+test "every embankment row that ends deep inside a higher one gets one warning" (seed: u32) {
+  var rng = random.new(seed)
+  drawn = Lattice(edit rng)
+  plot = Plot {
+    ..level_plot(drawn.cell_size),
+    ground: drawn.ground_rows(),
+    embankments: drawn.text(),
+  }
+
+  expect warnings_with("through", plot) == drawn.buried_warnings()
+}
+
 // Returns the warnings about these rows of paths.csv, on a grid of 30 m.
 fn path_gaps(rows: [Str]) -> List<Text> {
   warnings_with("gap", Plot { ..level_plot(30), paths: rows.join("\n") })
