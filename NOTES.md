@@ -40,6 +40,9 @@ None.
   crest that's below the ground lowers the ground there, and an unknown one makes it unknown.
 - An embankment is open wherever it shares a cell with a river, and the run warns of it.
 - An embankment that's wholly off the grid is left out, and the run warns of it.
+- An embankment row gets one warning if it ends in a cell with a higher crest, and its own is more
+  than 0.5 m below the known ground there. An unknown crest counts as lower than any height. Both
+  ends of each part of a MULTILINESTRING count, and the first such end is named. No card changes.
 - A gap that the grid closes changes no card, since it may be a slip in drawing, but the run warns:
   - Lines meet where they come within 1 m, inclusive. Each part of a MULTILINESTRING is a line.
   - An end is loose if it's on the grid and meets no other line of its file. It gets one warning if

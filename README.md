@@ -39,7 +39,8 @@ The results are only as fine as the grid, so:
 - Give each sluice, culvert or breach in an embankment its own row, with its own low crest. A gap
   that's merely left between two lines can vanish, even if it's nearly two cells wide.
 - If the grid shows the embankment too, draw that row right through it, from low ground to low
-  ground.
+  ground. The run warns of a row that ends in a higher crest's cell, more than 0.5 m below the
+  ground, but not of one that stops on the bank's slope.
 - Give a path in a cutting its own height, and water follows it. It's taken to ramp over any
   embankment, so where it really cuts through one, give the cut a row in embankments.csv.
 - Give a bridge a height, and carry it on to a cell of land at each end.
@@ -92,7 +93,7 @@ The compiler checks that the program changes the disk only by making folders and
 ## What's only tested
 - Reading the files, rounding their numbers, and finding the cells that a point or a shape covers.
 - Carrying the results into the cards' words, the maps, the warnings and thresholds.asc.
-- Finding the gaps to warn of. That's compared with a slow model of its own (src/lattice.tests).
+- Finding the gaps and the buried sluices to warn of, which has its own model (src/lattice.tests).
 - Which paths a card lists, the order of its shelters and of ties, which path it says is cut first,
   and that a route is the shortest of those that last as long. So is whether a shelter that's never
   in reach is marked as unknown or as cut off already, and which route is named when every one has

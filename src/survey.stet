@@ -1,11 +1,11 @@
 // Everything that the forecasting center supplies.
-import ./forecast { Roadbed, Terrain }
-import ./frame { Frame }
+import ./forecast { Embankment, Roadbed, Terrain }
+import ./frame { Frame, Point }
 import ./gaps { Gap, Line }
 import ./grid { Cell }
 import ./ground
 import ./places { Footpath, Section, Village }
-import ./units { Reading }
+import ./units { Height, Reading }
 import ./waters
 
 pub data Survey { frame: Frame, terrain: Terrain, villages: List<Village>, paths: List<Footpath> }
@@ -55,6 +55,7 @@ pub fn Survey.warnings(self) -> List<Text> {
   var river = Set<Cell>()
   for stretch in @terrain.stretches { river.extend(stretch.cells) }
 
+  crests = highest_crests(@terrain.embankments)
   var warnings = List<Text>()
   for embankment in @terrain.embankments {
     // This isn't refused, since one file may hold a whole district's embankments.
@@ -67,6 +68,12 @@ pub fn Survey.warnings(self) -> List<Text> {
         "\"{embankment.name}\" shares a cell with a river near {@frame.describe(cell)}, so it's taken to be open there"
       )
     }
+
+    if @buried_end(embankment, crests) is some(end) {
+      warnings.push(
+        "\"{embankment.name}\" ends inside a higher bank at {@frame.describe_point(end)}, so it may let no water in. Draw it through the bank, from low ground to low ground"
+      )
+    }
   }
 
   for gap in @hidden_gaps() {
@@ -76,6 +83,32 @@ pub fn Survey.warnings(self) -> List<Text> {
   }
 
   warnings
+}
+
+// Returns the highest known crest in each cell that has one.
+fn highest_crests(embankments: [Embankment]) -> Map<Cell, Height> {
+  var crests = Map<Cell, Height>()
+  for embankment in embankments {
+    crest = embankment.crest else continue
+    for cell in embankment.cells { crests[cell] = max(crest, crests.get(cell) else crest) }
+  }
+
+  crests
+}
+
+// A sluice that's more millimeters than this below the ground may be sealed by its bank's slopes.
+const buried_depth = 500
+
+// Returns the first end that's under a higher crest, and deep in the ground. An unknown crest
+// counts as lower than any height.
+fn Survey.buried_end(self, embankment: Embankment, highest: Map<Cell, Height>) -> Point? {
+  embankment.lines.flat_map(line => [line[0], line[line.size - 1]]).first_where(end => {
+    cell = @frame.cell_at(end)
+    top = highest.get(cell) else return false
+    surface = @terrain.heights.at(cell) else return false
+    crest = embankment.crest else return true
+    crest < top and surface - crest > buried_depth
+  })
 }
 
 fn Survey.hidden_gaps(self) -> List<Gap> {
