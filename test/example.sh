@@ -9,6 +9,7 @@ expect_text() {
 
 "$PROGRAM" "$example" cards --gauge Bahadurabad 2> warnings
 expect_text warnings 'Uttar Gram: the height of "Clinic" is unknown'
+test "$(wc -l < warnings)" -eq 1
 expect_text cards/index.html 'card-uttar-gram.html'
 
 # The seed beds are low, but stay dry until the upper reach tops the sluice, whose crest is 20.10 m.
