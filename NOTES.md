@@ -1,7 +1,11 @@
 # Notes
 
 ## Open questions
-None.
+Both can make a card late, with no warning.
+- **Should a sluice that stops on a wide bank's slope get a warning?** One that crosses the crest but
+  doesn't get to low ground lets no water in. It gets none, since its ends aren't in the crest's cells.
+- **Should a gap be pointed out when each of its ends meets a third line?** If two banks end 50 m
+  apart and each turns into a spur, neither end is loose, and a 30 m grid can still close the gap.
 
 ## Rules that must always hold
 1. A card never says that a place floods later than water can reach it, by the rules below.
