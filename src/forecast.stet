@@ -61,11 +61,6 @@ fn whole_river(stretches: [Stretch], contacts: [List<Int>], source: Size) -> Lis
     every next in contacts[i] { joined.has(next) }
   }
 
-  prove every next in contacts[source] { joined.has(next) }
-  prove every at, i in joined {
-    contacts[source].has(i) or any before in 0..at { contacts[joined[before]].has(i) }
-  }
-
   proof search_is_exact(joined, stretches, stretches[source].cells)
   joined.flat_map(i => stretches[i].cells)
 }

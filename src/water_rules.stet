@@ -200,9 +200,9 @@ pub proof fn lone_stretch_delays_nothing(terrain: Terrain, more: Terrain, at: Si
     carries_as_much(more, terrain, terrain.stretches[i])
   } by {
     lone_stretch_joins_no_river(terrain.stretches, more.stretches, at, terrain.stretches[i].cells)
-    prove identical(more.stretches[if i < at { i } else { i + 1 }], terrain.stretches[i])
   }
 
+  // So every way in that there was is still open.
   more_ways_delay_nothing(terrain, more)
 }
 

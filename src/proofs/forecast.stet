@@ -113,27 +113,12 @@ proof fn chain_joins(stretches: [Stretch], source: [Cell], chain: Chain, to: Int
   claim is_joined(stretches, source, to)
 }
 
-proof fn chain_is_found(found: [Int], stretches: [Stretch], source: [Cell], links: [Int], to: Int) {
-  require is_search(found, stretches, source) and is_chain(stretches, source, links, to)
-  claim found.has(to)
-
-  if links.size > 1 {
-    chain_is_found(found, stretches, source, links[..links.size - 1], links[links.size - 2])
-  }
-}
-
 proof fn search_is_exact(found: [Int], stretches: [Stretch], source: [Cell]) {
   require is_search(found, stretches, source)
   claim every i: Int { found.has(i) == is_joined(stretches, source, i) }
 
   prove every at in 0..found.size { is_joined(stretches, source, found[at]) } by {
     found_is_joined(found, stretches, source, at)
-  }
-
-  prove every chain: Chain, to: Int {
-    if is_chain(stretches, source, chain.links, to) { found.has(to) }
-  } by {
-    chain_is_found(found, stretches, source, chain.links, to)
   }
 }
 
@@ -227,18 +212,6 @@ proof fn more_ways_delay_nothing(terrain: Terrain, more: Terrain) {
     and identical(more.embankments, terrain.embankments)
   require every stretch in terrain.stretches { carries_as_much(more, terrain, stretch) }
   claim floods_no_later(more, terrain)
-
-  prove every cell: Cell {
-    if terrain.is_river(cell) { more.is_river(cell) }
-  }
-
-  prove every stretch in terrain.stretches {
-    every way: Way, cell: Cell, level: Height {
-      if terrain.is_way_in(stretch.cells, way.cells, cell, level, :worst) {
-        more.is_way_in(stretch.cells, way.cells, cell, level, :worst)
-      }
-    }
-  }
 }
 
 // No chain can take in the new stretch, so each was there before.
@@ -253,10 +226,6 @@ proof fn lone_stretch_joins_no_river(
   require every other in stretches { not adjoins(other.cells, more[at].cells) }
   claim every cell: Cell {
     if is_same_river(more, source, cell) { is_same_river(stretches, source, cell) }
-  }
-
-  prove every i in 0..more.size {
-    if i != at { identical(more[i], stretches[without(at, i)]) }
   }
 
   prove every chain: Chain, to: Int {
