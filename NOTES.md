@@ -1,11 +1,9 @@
 # Notes
 
 ## Open questions
-Both can make a card late, with no warning.
-- **Should a sluice that stops on a wide bank's slope get a warning?** One that crosses the crest but
-  doesn't get to low ground lets no water in. It gets none, since its ends aren't in the crest's cells.
-- **Should a gap be pointed out when each of its ends meets a third line?** If two banks end 50 m
-  apart and each turns into a spur, neither end is loose, and a 30 m grid can still close the gap.
+- **Is a shelter that's cut off within the forecast's first minute `cut off`, or `leave`?** Its time
+  rounds down to the first row's, though that row's reading is below its cut-off. The bulletin says
+  `cut off`, so that nobody is sent along a path with less than a minute left.
 
 ## Rules that must always hold
 1. A card never says that a place floods later than water can reach it, by the rules below.
@@ -15,6 +13,10 @@ Both can make a card late, with no warning.
 5. A place or path with unknown height is never shown as dry.
 6. A shelter is shown as reachable only while a path to it is dry all the way.
 7. Listing a path never makes a place flood later. Nor does listing a stretch that touches no other.
+8. The bulletin never names a shelter to go to that may itself go under during the forecast.
+9. The bulletin's route is dry all the way at every moment of the forecast before `leave_by` plus
+   the lead, or throughout for `open`.
+10. Every village has exactly one row in the bulletin.
 
 ## Other rules
 - Water that's exactly level with something covers it, and it passes cells' corners as well as sides.
@@ -47,11 +49,13 @@ Both can make a card late, with no warning.
 - An embankment row gets one warning if it ends in a cell with a higher crest, and its own is more
   than 0.5 m below the known ground there. An unknown crest counts as lower than any height. Both
   ends of each part of a MULTILINESTRING count, and the first such end is named. No card changes.
+  A row that crosses the crest and stops on the bank's slope gets no warning.
 - A gap that the grid closes changes no card, since it may be a slip in drawing, but the run warns:
   - Lines meet where they come within 1 m, inclusive. Each part of a MULTILINESTRING is a line.
   - An end is loose if it's on the grid and meets no other line of its file. It gets one warning if
     another path is in its cell, or another embankment is in that cell or one on the grid that
     touches it. A line that ends where it starts has one end.
+  - A gap whose ends each meet a third line has no loose end, and gets no warning.
   - A line that this one meets within three cell widths of the end is ignored, as an overshoot.
     That's measured straight from the end, and both lines have to be within it where they meet.
   - A line that goes further than that from its end counts from there on as another line.
@@ -71,3 +75,9 @@ Both can make a card late, with no warning.
 - A card's own words are English. Names are printed as they're written, in any script.
 - A large map is drawn in blocks, and each shows the worst of its cells.
 - Each file is replaced whole. A card from an earlier run is never removed, but it gets a warning.
+- In the bulletin, a shelter's cut-off is the card's, so it's never above the shelter's own threshold.
+  "Or lower" is higher than "Unknown", and "the survey's first" is the first in landmarks.csv.
+- A forecast's time has every digit and one space, and no seconds. Midnight is 00:00, never 24:00.
+  Every day has 24 hours.
+- The forecast is read after the survey and `--map` are checked, so their mistakes are reported first.
+- If the bulletin can't be printed, the exit code is 3, and the cards stay written.
