@@ -40,7 +40,8 @@ The results are only as fine as the grid, so:
   that's merely left between two lines can vanish, even if it's nearly two cells wide.
 - If the grid shows the embankment too, draw that row right through it, from low ground to low
   ground. The run warns of a row that ends in a higher crest's cell, more than 0.5 m below the
-  ground, but not of one that stops on the bank's slope.
+  ground. One that crosses the crest but stops on the bank's slope gets no warning, and the land
+  behind it can be shown as dry for too long.
 - Give a path in a cutting its own height, and water follows it. It's taken to ramp over any
   embankment, so where it really cuts through one, give the cut a row in embankments.csv.
 - Give a bridge a height, and carry it on to a cell of land at each end.
@@ -53,6 +54,8 @@ The results are only as fine as the grid, so:
 
 The run warns of a "gap" wherever a bank or a path ends more than 1 m from any other, and the grid
 joins it to one that it hasn't just crossed. The cards still take it as closed, so check each one.
+A gap whose ends each meet a third line, as when two banks each turn into a spur, gets no warning.
+The grid can still close it, and the land behind it can then be shown as dry for too long.
 
 Water spreads level from each stretch, wherever it has a way in. Rain, waves, seepage and the time
 that water takes to travel aren't modeled. Four million cells with four stretches and 400 villages

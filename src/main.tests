@@ -346,6 +346,41 @@ test "a sluice along a wide bank gets a warning, and one through it lets water i
   with_plot(plot, outcome => { expect outcome == expected })
 }
 
+test "a sluice that stops on a wide bank's slope gets no warning" with scenarios {
+  plot = Plot {
+    ground: List.filled(3, "7 12 12.5 12 11 9 9"),
+    embankments: """
+      Bank,12.5,"LINESTRING (25 -5, 25 35)"
+      Sluice,9.5,"LINESTRING (12 15, 35 15)"
+      """,
+    landmarks: "Para,House,65,15,,",
+  }
+
+  with_plot(plot, outcome => {
+    expect outcome == Outcome { rows: ["1|House|11.00 m|"], warnings: [] }
+  })
+}
+
+test "a gap whose ends each meet a spur gets no warning" with scenarios {
+  plot = Plot {
+    cell_size: 30,
+    ground: List.filled(4, "7 9 9 9 9"),
+    rivers: `River,"LINESTRING (15 1, 15 119)"`,
+    embankments: """
+      North bank,12,"LINESTRING (75 125, 75 85)"
+      North spur,12,"LINESTRING (75 85, 45 110)"
+      South bank,12,"LINESTRING (75 35, 75 -5)"
+      South spur,12,"LINESTRING (75 35, 45 10)"
+      """,
+    villages: "Para,135,45",
+    landmarks: "Para,House,135,45,,",
+  }
+
+  with_plot(plot, outcome => {
+    expect outcome == Outcome { rows: ["1|House|12.00 m|"], warnings: [] }
+  })
+}
+
 const result_names: List<Text> = ["card-char-para.html", "thresholds.asc", "index.html"]
 
 fn results() -> List<Text> { result_names.map(name => output(name)) }
