@@ -13,7 +13,9 @@ pub const paths_file = "paths.csv"
 
 // `start` is where people set out from.
 pub data Village { name: Text, start: Point, landmarks: List<Landmark> }
-pub data Landmark { name: Text, point: Point, elevation: Elevation, is_shelter: Bool }
+
+// `row` is its position among the file's rows.
+pub data Landmark { row: Size, name: Text, point: Point, elevation: Elevation, is_shelter: Bool }
 
 // A path is made of all the rows that have its name, so each section may have its own height.
 pub data Footpath { name: Text, sections: List<Section> }
@@ -37,10 +39,11 @@ pub fn parse_villages(villages_text: Str, landmarks_text: Str, frame: Frame) -> 
   }
 
   columns = ["village", "name", "x", "y", "height", "shelter"]
-  for record in sheet.read(landmarks_file, landmarks_text, columns).records {
+  for row, record in sheet.read(landmarks_file, landmarks_text, columns).records {
     edit village = villages.get(record.cell("village"))
       else fail record.expected("village", "a name in {villages_file}")
     village.landmarks.push(Landmark {
+      row,
       name: record.name(),
       point: parse_point(record, frame),
       elevation: parse_elevation(record),

@@ -16,12 +16,14 @@ test "each landmark goes to its village" {
   expect west.landmarks.map(landmark => landmark.elevation) == [:on_ground]
   expect east.landmarks == [
     Landmark {
+      row: 0,
       name: "School",
       point: Point { x: 1.5, y: 0.5 },
       elevation: :surveyed(9500),
       is_shelter: true,
     },
     Landmark {
+      row: 2,
       name: "Ghat",
       point: Point { x: 0.5, y: 3.5 },
       elevation: :unknown,

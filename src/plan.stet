@@ -1,0 +1,45 @@
+// Decides where a village's people should go during a forecast, and by when.
+import ./card { Card, Shelter }
+import ./gauge { Onset }
+import ./hydrograph { Hydrograph }
+import ./times { Lead }
+
+// These are in the bulletin's order.
+pub table Status | words: Str {
+  no_shelter     | "no shelter"
+  cut_off        | "cut off"
+  unknown        | "unknown"
+  leave          | "leave"
+  open           | "open"
+}
+
+// `leave_by` is a Time less the lead, so it may be before 1900.
+pub data Plan {
+  status: Status,
+  shelter: Text? = none,
+  route: List<Text> = [],
+  leave_by: Int? = none,
+}
+
+pub fn make_plan(card: Card, river: Hydrograph, lead: Lead) -> Plan {
+  chosen = choose_shelter(card, river) else return Plan { status: :no_shelter }
+  shelter = card.places[chosen.place].landmark.name
+  route = chosen.route else return Plan { status: :unknown, shelter }
+  if route.cut_off is :unknown { return Plan { status: :unknown, shelter } }
+
+  match river.time_of(route.cut_off) {
+    none => Plan { status: :open, shelter, route: route.paths }
+    some(time) if time == river.start() => Plan { status: :cut_off, shelter }
+    some(time) => Plan { status: :leave, shelter, route: route.paths, leave_by: time - lead }
+  }
+}
+
+// The card's order is no guide here. Its first shelter may go under, and it breaks ties
+// differently.
+fn choose_shelter(card: Card, river: Hydrograph) -> Shelter? {
+  card.shelters
+    .filter(shelter => river.spares(card.places[shelter.place].outlook.earliest))
+    .max_by(shelter => (cut_off_of(shelter).rank(), -card.places[shelter.place].landmark.row))
+}
+
+fn cut_off_of(shelter: Shelter) -> Onset { shelter.route?.cut_off else :unknown }
