@@ -1,14 +1,17 @@
 import cli
 import io
 import system
-import ./card { make_cards }
+import ./bulletin
+import ./card { Card, make_cards }
 import ./file_names
 import ./forecast { Forecast }
+import ./hydrograph { Hydrograph }
 import ./maps
 import ./page
 import ./problem { Problem }
 import ./survey { Survey }
 import ./thresholds
+import ./times { Lead }
 import ./units { Reading }
 import ./wording { Gauge, meters }
 
@@ -20,7 +23,9 @@ data Options {
   gauge: GaugeName,  // the gauge that the readings come from, as forecasts name it
   // draw a map at this reading, in place of the ones chosen for each village
   maps: List<MapReading>,
-}
+  forecast: cli.File?,  // also print a bulletin for this CSV file of times and readings
+  lead: Lead?,  // the time that people need to get to a shelter, which is 0 if it isn't given
+} where lead is none or forecast is not none, "--lead needs --forecast"
 
 type GaugeName = Text where not it.is_blank(), "can't be blank"
 
@@ -28,14 +33,20 @@ type MapReading = Text
   where units.parse_reading(it) is not none, "has to be in meters, to the centimeter"
 
 Options is cli.Cli {
-  survey as "SURVEY", out as "OUT", gauge as "--gauge NAME", maps as "--map METERS"
+  survey as "SURVEY",
+  out as "OUT",
+  gauge as "--gauge NAME",
+  maps as "--map METERS",
+  forecast as "--forecast FILE",
+  lead as "--lead MINUTES"
 }
 
 const bad_input: u8 = 1
 const bad_command: u8 = 2
 const not_written: u8 = 3
 
-fn save_results(survey: Survey, gauge: Gauge, map_readings: [Reading], out: Path) {
+// Returns the cards that it saved.
+fn save_results(survey: Survey, gauge: Gauge, map_readings: [Reading], out: Path) -> List<Card> {
   forecast = Forecast(survey.terrain)
   cards = make_cards(survey, forecast)
   names = file_names.for_cards(survey.villages.map(village => village.name))
@@ -61,6 +72,13 @@ fn save_results(survey: Survey, gauge: Gauge, map_readings: [Reading], out: Path
       warn("{name} wasn't written by this run, so it may be out of date")
     }
   }
+
+  cards
+}
+
+fn read_forecast(file: cli.File?, gauge: Gauge) -> Hydrograph? {
+  given = try file
+  hydrograph.parse(given.text(), io.read_text(given.path()), gauge.highest)
 }
 
 fn warn(message: Str) { say("warning: {message}") }
@@ -97,9 +115,26 @@ fn main() -> u8 {
     return bad_command
   }
 
-  save_results(inputs, gauge, map_readings, options.out.path()) catch e {
+  expected = read_forecast(options.forecast, gauge) catch e {
+    match e {
+      Problem(problem) => say(problem.describe())
+      io.Error(error) => say("{error}")
+    }
+
+    return bad_input
+  }
+
+  cards = save_results(inputs, gauge, map_readings, options.out.path()) catch e {
     say("the results are incomplete: {e}")
     return not_written
+  }
+
+  if expected is some(river) {
+    entries = bulletin.make_entries(cards, river, options.lead else 0)
+    io.write_stdout(bulletin.write(entries)) catch e {
+      say("the bulletin is incomplete: {e}")
+      return not_written
+    }
   }
 
   0
