@@ -784,3 +784,68 @@ test "the bulletin takes the earlier threshold, and \"or lower\" as reached at t
 
   expect_bulletin(plot, readings, expected)
 }
+
+const rising_forecast = "time,reading\n2027-07-14 06:00,10.00\n2027-07-14 16:00,11.00\n"
+
+test "a forecast changes no file and no warning" with scenarios {
+  with_survey(() => {
+    without = generate()
+    files = results()
+    for name in result_names { write_file("out/{name}", "old") }
+
+    write_file("f.csv", rising_forecast)
+    row = "Char Para,leave,2027-07-13 07:00,School,School lane,Ghat,2027-07-14 06:00,3,1,1"
+    expect run_command("in out --gauge Bahadurabad --forecast f.csv --lead 1440")
+      == CommandResult { ..without, stdout: "{bulletin_heading}\n{row}\n" }
+    expect results() == files
+  })
+}
+
+test "a mistake in the forecast is reported, and nothing is written" with scenarios {
+  (row, words) = each(("2027-07-15 06:00,12.01", "extend"), ("2027-07-14 16:00,10.50", "later"))
+  with_survey(() => {
+    write_file("f.csv", rising_forecast + row)
+    run = run_command("in out --gauge G --forecast f.csv")
+    expect run.exit_code == 1 and run.stdout == ""
+    expect run.stderr.starts_with("river-cards: f.csv, line 4: ") and run.stderr.contains(words)
+    expect result_names.all(name => read_file("out/{name}") is none)
+  })
+}
+
+test "a forecast that can't be read is named, and nothing is written" with scenarios {
+  with_survey(() => {
+    write_file("latin.csv", concat([rising_forecast, [u8(0xe9)]]))
+    write_file("folder/f.csv", rising_forecast)
+    file = each("missing.csv", "latin.csv", "folder")
+    run = run_command("in out --gauge G --forecast {file}")
+    expect run.exit_code == 1 and run.stdout == "" and run.stderr.contains("\"{file}\"")
+    expect result_names.all(name => read_file("out/{name}") is none)
+  })
+}
+
+test "the lead has to be whole minutes within a day, and needs a forecast" with scenarios {
+  options = each(
+    "--lead 60",
+    "--lead 0",
+    "--forecast f.csv --lead -1",
+    "--forecast f.csv --lead 1441",
+    "--forecast f.csv --lead 1.5",
+    "--forecast f.csv --lead 1h",
+    "--forecast f.csv --lead=",
+  )
+  with_survey(() => {
+    write_file("f.csv", rising_forecast)
+    run = run_command("in out --gauge G {options}")
+    expect run.exit_code == 2 and run.stdout == "" and run.stderr.contains("--lead")
+    expect result_names.all(name => read_file("out/{name}") is none)
+  })
+}
+
+test "a run that can't write its cards prints no bulletin" with scenarios {
+  with_survey(() => {
+    write_file("f.csv", rising_forecast)
+    write_file("out/{each(result_names)}/kept", "a folder is in the way")
+    run = run_command("in out --gauge G --forecast f.csv")
+    expect run.exit_code == 3 and run.stdout == ""
+  })
+}
