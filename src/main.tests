@@ -4,6 +4,7 @@ import server/scenarios {
   CommandResult, read_file, run_command, set_disk_fault, start_command, write_file,
 }
 import sim
+import ./bulletin_check { Prediction, expected_rows, some_prediction, statuses }
 import ./drawn { Drawn, Home, decimal, small_survey, survey_of }
 import ./maps_check { check_maps }
 import ./model { Model, When, already, not_reached, unknown }
@@ -848,4 +849,31 @@ test "a run that can't write its cards prints no bulletin" with scenarios {
     run = run_command("in out --gauge G --forecast f.csv")
     expect run.exit_code == 3 and run.stdout == ""
   })
+}
+
+// Runs the command on a drawn survey and forecast, and returns the bulletin once it's checked.
+fn checked_bulletin(seed: u32) -> Text {
+  var rng = random.new(seed)
+  drawn = small_survey(edit rng)
+  prediction = some_prediction(edit rng, drawn)
+  write_survey(drawn)
+  write_file("f.csv", prediction.file())
+  run = run_command("in out --gauge G --forecast f.csv --lead {prediction.lead}")
+  expect run.exit_code == 0
+  expect run.stdout.lines()[1..].join("\n")
+    == expected_rows(drawn.homes.map(home => card_of(home)), Model(drawn), prediction).join("\n")
+  run.stdout
+}
+
+test "a drawn survey's bulletin matches the slow model" (seed: u32) with scenarios {
+  scenarios.run(main, autostart: false, () => { _ = checked_bulletin(seed) })
+}
+
+test "drawn forecasts lead to every status" with scenarios {
+  var printed = ""
+  scenarios.run(main, autostart: false, () => {
+    for seed in 0..100 { printed.add(checked_bulletin(u32(seed))) }
+  })
+
+  expect statuses.filter(status => printed.count(",{status},") < 3) == []
 }
