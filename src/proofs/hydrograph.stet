@@ -1,0 +1,90 @@
+// Why a reading is first reached on the way up to the first row that's as high.
+part of hydrograph
+
+// Whether the line from one row to the next gets to `reading` at `time` or within the next minute.
+spec fn rounds_down(from: Row, to: Row, reading: Int, time: Int) -> Bool {
+  rise = to.reading - from.reading
+  needed = (reading - from.reading) * (to.time - from.time)
+  rise * (time - from.time) <= needed < rise * (time + 1 - from.time)
+}
+
+proof fn line_reaches_all_below(from: Row, to: Row, at: Instant, high: Int, low: Int) {
+  require from.time < to.time and at.per_minute > 0 and low <= high
+  require line_reaches(from, to, at, high)
+  claim line_reaches(from, to, at, low)
+  claim high <= max(from.reading, to.reading)
+}
+
+proof fn reaches_all_below(river: Hydrograph, at: Instant, high: Int, low: Int) {
+  require river.reaches(at, high) and low <= high
+  claim river.reaches(at, low) and high <= river.peak
+
+  rows = river.rows
+  prove every i in 1..rows.size {
+    if line_reaches(rows[i - 1], rows[i], at, high) {
+      line_reaches(rows[i - 1], rows[i], at, low) and high <= river.peak
+    }
+  } by {
+    line_reaches_all_below(rows[i - 1], rows[i], at, high, low)
+  }
+}
+
+proof fn rise_is_no_sooner(from: Row, to: Row, at: Instant, reading: Int, time: Int) {
+  require from.reading < to.reading and at.per_minute > 0
+  require rounds_down(from, to, reading, time) and line_reaches(from, to, at, reading)
+  claim not at.is_before(time)
+}
+
+proof fn crossing_is_never_late(river: Hydrograph, i: Int, at: Instant, reading: Int, time: Int) {
+  rows = river.rows
+
+  require is_first_crossing(rows, i, reading, time) and river.reaches(at, reading)
+
+  claim not at.is_before(time)
+
+  prove every j in 1..i { not line_reaches(rows[j - 1], rows[j], at, reading) } by {
+    if line_reaches(rows[j - 1], rows[j], at, reading) {
+      line_reaches_all_below(rows[j - 1], rows[j], at, reading, reading)
+    }
+  }
+
+  prove every j in i..rows.size { time * at.per_minute <= rows[j].time * at.per_minute }
+  if line_reaches(rows[i - 1], rows[i], at, reading) {
+    rise_is_no_sooner(rows[i - 1], rows[i], at, reading, time)
+  }
+}
+
+// Whether row `i` is the first to be at `reading` or above, and the line up to it gets there at
+// `time`.
+spec fn is_first_crossing(rows: [Row], i: Int, reading: Int, time: Int) -> Bool {
+  0 < i < rows.size
+    and every j in 0..i { rows[j].reading < reading }
+    and reading <= rows[i].reading
+    and time <= rows[i].time
+    and rounds_down(rows[i - 1], rows[i], reading, time)
+}
+
+proof fn crossing_is_first(river: Hydrograph, i: Int, reading: Int, time: Int) {
+  require is_first_crossing(river.rows, i, reading, time)
+  claim every at: Instant {
+    if river.reaches(at, reading) { not at.is_before(time) }
+  }
+
+  claim any at: Instant { river.reaches(at, reading) and at.is_before(time + 1) }
+
+  prove every at: Instant {
+    if river.reaches(at, reading) { not at.is_before(time) }
+  } by {
+    crossing_is_never_late(river, i, at, reading, time)
+  }
+
+  (from, to) = (river.rows[i - 1], river.rows[i])
+  rise = to.reading - from.reading
+  exact = Instant {
+    ticks: from.time * rise + (reading - from.reading) * (to.time - from.time),
+    per_minute: rise,
+  }
+
+  prove line_reaches(from, to, exact, reading)
+  prove river.reaches(exact, reading) and exact.is_before(time + 1)
+}
