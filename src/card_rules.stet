@@ -86,7 +86,7 @@ spec fn elevation_of(paths: [Footpath], spot: Spot) -> Elevation {
   if has_spot(paths, spot) { paths[spot.path].sections[spot.section].elevation } else { :unknown }
 }
 
-spec fn name_of(paths: [Footpath], spot: Spot) -> Text {
+pub spec fn name_of(paths: [Footpath], spot: Spot) -> Text {
   if spot.path < paths.size { paths[spot.path].name } else { "" }
 }
 
@@ -96,10 +96,10 @@ spec fn is_stride(paths: [Footpath], a: Spot, b: Spot) -> Bool {
     or (a.path == b.path and a.section == b.section and -1 <= a.position - b.position <= 1)
 }
 
-spec data Trip { spots: List<Spot> }
+pub spec data Trip { spots: List<Spot> }
 
 // Whether `spots` lead along the survey's paths from one cell to the other, with no gap.
-spec fn is_trip(paths: [Footpath], spots: [Spot], from: Cell, to: Cell) -> Bool {
+pub spec fn is_trip(paths: [Footpath], spots: [Spot], from: Cell, to: Cell) -> Bool {
   spots.size > 0
     and every spot in spots { has_spot(paths, spot) }
     and cell_of(paths, spots[0]) == from
@@ -127,7 +127,7 @@ spec fn are_short_sections_dry(survey: Survey, cell: Cell?, reading: Reading) ->
 
 // Where a trip starts, ends or changes sections, it may have to cross any short section in the
 // cell.
-spec fn is_dry_trip(survey: Survey, spots: [Spot], reading: Reading) -> Bool {
+pub spec fn is_dry_trip(survey: Survey, spots: [Spot], reading: Reading) -> Bool {
   every spot in spots { is_dry_spot(survey, spot, reading) } and every i in 0..spots.size {
     cell = cell_of(survey.paths, spots[i])
     if i == 0 or i == spots.size - 1 or cell_of(survey.paths, spots[i - 1]) == cell {
@@ -136,7 +136,7 @@ spec fn is_dry_trip(survey: Survey, spots: [Spot], reading: Reading) -> Bool {
   }
 }
 
-spec fn is_route_to(route: Route?, shelter: Landmark, start: Cell, survey: Survey) -> Bool {
+pub spec fn is_route_to(route: Route?, shelter: Landmark, start: Cell, survey: Survey) -> Bool {
   door = survey.frame.cell_at(shelter.point)
   shown = route else return every trip: Trip { not is_trip(survey.paths, trip.spots, start, door) }
 

@@ -1,8 +1,14 @@
 // Decides where a village's people should go during a forecast, and by when.
-import ./card { Card, Shelter }
+part plan_rules, proofs/plan
+
+import ./card { Card, Shelter, Trip, is_dry_trip, is_route_to, is_trip, name_of, place_is_landmark }
 import ./gauge { Onset }
-import ./hydrograph { Hydrograph }
+import ./grid { Cell }
+import ./hydrograph { Hydrograph, Instant, reaches_all_below }
+import ./places { Landmark, Village }
+import ./survey { Survey }
 import ./times { Lead }
+import ./units { Reading }
 
 // These are in the bulletin's order.
 pub table Status | words: Str {
@@ -22,6 +28,8 @@ pub data Plan {
 }
 
 pub fn make_plan(card: Card, river: Hydrograph, lead: Lead) -> Plan {
+  claim result.follows_from(card, river, lead)
+
   chosen = choose_shelter(card, river) else return Plan { status: :no_shelter }
   shelter = card.places[chosen.place].landmark.name
   route = chosen.route else return Plan { status: :unknown, shelter }
@@ -37,6 +45,9 @@ pub fn make_plan(card: Card, river: Hydrograph, lead: Lead) -> Plan {
 // The card's order is no guide here. Its first shelter may go under, and it breaks ties
 // differently.
 fn choose_shelter(card: Card, river: Hydrograph) -> Shelter? {
+  claim (result is none) == every shelter in card.shelters { not stays_dry(shelter, card, river) }
+  claim if result is some(chosen) { card.shelters.has(chosen) and is_best(chosen, card, river) }
+
   card.shelters
     .filter(shelter => river.spares(card.places[shelter.place].outlook.earliest))
     .max_by(shelter => (cut_off_of(shelter).rank(), -card.places[shelter.place].landmark.row))

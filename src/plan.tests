@@ -1,6 +1,5 @@
 import ./forecast { Forecast }
 import ./sample { Plot }
-import ./survey
 
 // The village has a shelter at the end of each road. Each text is a height, and a road with an
 // empty one isn't mapped.

@@ -15,7 +15,7 @@ proof fn line_reaches_all_below(from: Row, to: Row, at: Instant, high: Int, low:
   claim high <= max(from.reading, to.reading)
 }
 
-proof fn reaches_all_below(river: Hydrograph, at: Instant, high: Int, low: Int) {
+pub proof fn reaches_all_below(river: Hydrograph, at: Instant, high: Int, low: Int) {
   require river.reaches(at, high) and low <= high
   claim river.reaches(at, low) and high <= river.peak
 

@@ -1,0 +1,73 @@
+// Why a plan that follows from a true card is safe.
+part of plan
+
+proof fn shelter_is_dry(
+  chosen: Shelter,
+  card: Card,
+  village: Village,
+  survey: Survey,
+  river: Hydrograph,
+) {
+  require card.is_true_of(village, survey) and stays_dry(chosen, card, river)
+  claim is_dry_throughout(card.places[chosen.place].landmark, survey, river)
+
+  prove every at: Instant, reading: Reading {
+    if river.reaches(at, reading) { reading <= river.peak }
+  } by {
+    reaches_all_below(river, at, reading, reading)
+  }
+}
+
+proof fn way_is_dry(
+  plan: Plan,
+  chosen: Shelter,
+  landmark: Landmark,
+  start: Cell,
+  survey: Survey,
+  river: Hydrograph,
+  lead: Lead,
+) {
+  require is_route_to(chosen.route, landmark, start, survey)
+  require plan.suits(chosen, river, lead) and plan.status is :leave | :open
+  claim plan.has_dry_way(start, survey.frame.cell_at(landmark.point), survey, river, lead)
+
+  prove every at: Instant, reading: Reading {
+    if river.reaches(at, reading) and plan.allows_travel(at, lead) { reading < reach_of(chosen) }
+  } by {
+    reaches_all_below(river, at, reading, min(reading, reach_of(chosen)))
+  }
+}
+
+pub proof fn plan_is_safe(
+  plan: Plan,
+  card: Card,
+  village: Village,
+  survey: Survey,
+  river: Hydrograph,
+  lead: Lead,
+) {
+  require card.is_true_of(village, survey) and plan.follows_from(card, river, lead)
+  claim plan.is_safe_for(village, survey, river, lead)
+
+  prove every chosen in card.shelters {
+    if stays_dry(chosen, card, river)
+        and plan.shelter == card.places[chosen.place].landmark.name
+        and plan.suits(chosen, river, lead) {
+      plan.is_safe_for(village, survey, river, lead)
+    }
+  } by {
+    place_is_landmark(card, village, survey, chosen.place)
+    shelter_is_dry(chosen, card, village, survey, river)
+    if plan.status is :leave | :open {
+      way_is_dry(
+        plan,
+        chosen,
+        card.places[chosen.place].landmark,
+        survey.frame.cell_at(village.start),
+        survey,
+        river,
+        lead,
+      )
+    }
+  }
+}
