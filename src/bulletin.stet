@@ -1,7 +1,8 @@
 // The bulletin, which says what a forecast means for each village.
 import ./card { Card }
 import ./hydrograph { Hydrograph }
-import ./plan { Plan, make_plan }
+import ./plan { Plan, make_plan, plan_is_safe }
+import ./survey { Survey }
 import ./times { Lead, Time }
 
 pub data Entry { village: Text, plan: Plan, places: Tally }
@@ -11,17 +12,62 @@ data Tally { first: Flooding?, under: Size, unknown: Size, dry: Size }
 data Flooding { place: Text, time: Time }
 
 // The most urgent village is first, and ties keep the cards' order.
-pub fn make_entries(cards: [Card], river: Hydrograph, lead: Lead) -> List<Entry> {
+pub fn make_entries(
+  cards: [Card],
+  survey: ProofOnly<Survey>,
+  river: Hydrograph,
+  lead: Lead,
+) -> List<Entry> {
+  proved require cards.size == survey.villages.size
+  proved require every i, card in cards { card.is_true_of(survey.villages[i], survey) }
+
+  // Every village has exactly one entry, and nobody is sent into the water.
+  claim is_permutation(
+    result.map(entry => entry.village),
+    survey.villages.map(village => village.name),
+  )
+  claim every entry in result {
+    any i, village in survey.villages {
+      entry.village == village.name
+        and entry.plan.is_safe_for(village, survey, river, lead)
+        and entry.plan.follows_from(cards[i], river, lead)
+    }
+  }
+
+  claim every i in 1..result.size { is_as_urgent(result[i - 1].plan, result[i].plan) }
+
   entries = cards.map(card => Entry {
     village: card.village,
     plan: make_plan(card, river, lead),
     places: tally(card, river),
   })
 
-  entries.sorted_by(entry => (Int(entry.plan.status), entry.plan.leave_by else 0))
+  prove every i, entry in entries {
+    entry.plan.is_safe_for(survey.villages[i], survey, river, lead)
+  } by {
+    plan_is_safe(entry.plan, cards[i], survey.villages[i], survey, river, lead)
+  }
+
+  prove entries.map(entry => entry.village) == survey.villages.map(village => village.name)
+  spec unsorted = entries
+  in_order = entries.sorted_by(entry => (Int(entry.plan.status), entry.plan.leave_by else 0))
+  proof permutation_map(in_order, unsorted, entry => entry.village)
+  in_order
+}
+
+spec fn is_as_urgent(a: Plan, b: Plan) -> Bool {
+  if a.leave_by is some(first) and b.leave_by is some(second) { return first <= second }
+  Int(a.status) <= Int(b.status)
 }
 
 fn tally(card: Card, river: Hydrograph) -> Tally {
+  // A place counts as dry only if its height is known, and its threshold is above every reading.
+  claim result.dry == card.places.count(place => {
+    place.outlook.earliest is not :unknown and river.peak < place.outlook.earliest.rank()
+  })
+
+  claim result.under + result.unknown + result.dry == card.places.size
+
   floodings = card.places.filter_map(place => {
     if place.outlook.earliest is :unknown { return none }
     Flooding { place: place.landmark.name, time: try river.time_of(place.outlook.earliest) }

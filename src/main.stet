@@ -47,6 +47,11 @@ const not_written: u8 = 3
 
 // Returns the cards that it saved.
 fn save_results(survey: Survey, gauge: Gauge, map_readings: [Reading], out: Path) -> List<Card> {
+  claim if succeeds {
+    result.size == survey.villages.size
+      and every i, card in result { card.is_true_of(survey.villages[i], survey) }
+  }
+
   forecast = Forecast(survey.terrain)
   cards = make_cards(survey, forecast)
   names = file_names.for_cards(survey.villages.map(village => village.name))
@@ -130,7 +135,7 @@ fn main() -> u8 {
   }
 
   if expected is some(river) {
-    entries = bulletin.make_entries(cards, river, options.lead else 0)
+    entries = bulletin.make_entries(cards, proof_only(inputs), river, options.lead else 0)
     io.write_stdout(bulletin.write(entries)) catch e {
       say("the bulletin is incomplete: {e}")
       return not_written
