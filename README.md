@@ -2,7 +2,8 @@
 
 `river-cards` turns ground heights and a river gauge's relation to nearby river levels into a card
 for each village. A card gives the reading at which each shelter is cut off, lists the landmarks
-and paths in flooding order, and has small maps of the water.
+and paths in flooding order, and has small maps of the water. Given a forecast, it also prints a
+bulletin of who must leave, and by when.
 
     stet release -o out/river-cards
     out/river-cards example cards --gauge Bahadurabad
@@ -15,8 +16,50 @@ card gets up to four at which something changes in its village. The results are 
 - `thresholds.asc`, the lowest reading at which water can reach each cell. -9999 is unknown, 9999
   is dry up to the gauge table's highest reading, and the table's lowest reading means that or lower.
 
-Read the warnings before you hand out the cards. The exit code is 1 for a mistake in the survey, 2
-for one in the command, and 3 if the results couldn't all be written.
+Read the warnings before you hand out the cards. The exit code is 1 for a mistake in the survey or
+the forecast, 2 for one in the command, and 3 if the results couldn't all be written.
+
+## The bulletin
+A forecast is a CSV file of the gauge's readings, in meters to the centimeter. This is
+example/forecast.csv:
+
+    time,reading
+    2027-07-14 06:00,18.60
+    2027-07-15 06:00,19.90
+    2027-07-16 06:00,21.10
+    2027-07-17 06:00,20.70
+
+Times rise, from 1900 on, and have no zone. A reading may be below the gauge table, but for one
+above it you have to extend the table. `--lead` is the time that people need, from 0 to 1440 minutes,
+and is 0 if it isn't given. The run writes the cards as usual, and prints the bulletin if that worked.
+
+    out/river-cards example cards --gauge Bahadurabad --forecast example/forecast.csv --lead 120
+
+    village,status,leave_by,shelter,route,first_under,first_at,under,unknown,dry
+    Char Para,leave,2027-07-15 04:48,Raised school,School lane,Ferry ghat,2027-07-14 15:02,4,0,2
+    Uttar Gram,open,,High school,Upazila road,Seed beds,2027-07-15 13:24,3,1,2
+
+Of a village's shelters that stay dry through the whole forecast, `shelter` is the one with the
+highest cut-off, or the survey's first among equals. It may not be the card's first.
+
+| status | Meaning |
+|-|-|
+| no shelter | None is sure to stay dry. |
+| cut off | The shelter is cut off at the first row. |
+| unknown | Its cut-off is unknown, or it has no mapped path. |
+| leave | It's cut off later. `leave_by` is that time less the lead, even if that's before the first row. |
+| open | It stays in reach throughout. |
+
+Rows are in that order, then by `leave_by`, then in the survey's order. Only `leave` and `open` have
+a `route`. `first_under` is the first place of known height to go under, and `first_at` is its time,
+with no lead. The last three columns count the village's places, shelters included.
+
+The reading runs straight between rows, and times round down to the minute. Of two thresholds on a
+card, the earlier counts, and "or lower" counts as reached at the first row. Nothing comes back when
+the river falls, since water stays behind banks.
+
+**The bulletin knows of no water from before the first row.** If the river has been higher, a path or
+a shelter that it takes as dry may still be under. So start the forecast at that earlier peak.
 
 ## The survey
 A survey is a folder with these seven files, in UTF-8. Everything is in meters, in one projection and
@@ -91,22 +134,37 @@ A reading here is within the gauge table, and stands for everything short of the
 - A way may change between any paths that share a cell. Where it starts, ends or changes, it
   includes every section that lies wholly within that cell, but not the ground between them.
 
+The bulletin's proofs start from the forecast's rows too, and stop at the rows that are handed on to
+be printed. They cover the moments between whole minutes, and src/plan_rules.stet states them.
+
+- Every village has exactly one row, and rows are in order of status and then of `leave_by`.
+- The shelter that's named is one of the village's, and counts as dry throughout the forecast.
+- A way to it by the `route` counts as dry at every moment before `leave_by` plus the lead, or
+  throughout for `open`.
+- The shelter and the status are the ones that "The bulletin" gives, and `leave_by` plus the lead is
+  the minute in which the cut-off is first reached.
+- `dry` counts just the places of known height whose thresholds are never reached, and the three
+  counts add up to the village's places.
+
 The compiler checks that the program changes the disk only by making folders and saving whole files.
 
 ## What's only tested
 - Reading the files, rounding their numbers, and finding the cells that a point or a shape covers.
 - Carrying the results into the cards' words, the maps, the warnings and thresholds.asc.
+- Reading and writing times, refusing a forecast above the gauge table, and the bulletin's CSV. So are
+  `first_under`, `first_at`, which places count as `under` or `unknown`, and the order of rows that tie.
 - Finding the gaps and the buried sluices to warn of, which has its own model (src/lattice.tests).
 - Which paths a card lists, the order of its shelters and of ties, which path it says is cut first,
   and that a route is the shortest of those that last as long. So is whether a shelter that's never
   in reach is marked as unknown or as cut off already, and which route is named when every one has
   a part of unknown height.
 
-For these, the command is run on random surveys, and what it writes is read back and compared with
-a slow model (src/model.tests). Another test fills in the unknown heights at random, rounds nothing,
-and sees that nothing floods before it's said to. Those surveys have up to 12 by 9 cells, apart from
-a few long strips, and their lines keep to rows and columns. Slanting lines, areas and roads, and the
-length of routes, have random tests of their own.
+For these, the command is run on random surveys, and what it writes is read back and compared with a
+slow model (src/model.tests, and src/bulletin_check.tests for random forecasts of up to six rows).
+Another test fills in the unknown heights at random, rounds nothing, and sees that nothing floods
+before it's said to. Those surveys have up to 12 by 9 cells, apart from a few long strips, and their
+lines keep to rows and columns. Slanting lines, areas and roads, and the length of routes, have
+random tests of their own.
 
 That nothing is sure to be wet before it may be wet is checked at run time.
 

@@ -24,3 +24,17 @@ expect_text cards/card-uttar-gram.html "High school</td><td class='reading'>21.3
 "$PROGRAM" "$example" cards --gauge Bahadurabad --map 19.50 --map 20.50 2> warnings
 expect_text cards/card-char-para.html 'At <b>20.50 m</b>'
 test "$(grep -c '<figure>' cards/card-char-para.html)" = 2
+
+# README.md shows the example's forecast, and all of its bulletin.
+"$PROGRAM" "$example" cards --gauge Bahadurabad --forecast "$example/forecast.csv" --lead 120 > bulletin 2> warnings
+test "$(wc -l < bulletin)" -eq 3
+cat "$example/forecast.csv" bulletin > shown
+while read -r line; do expect_text "$example/../README.md" "    $line"; done < shown
+
+# A bulletin that can't be printed fails the run.
+if [ -w /dev/full ]; then
+  code=0
+  "$PROGRAM" "$example" cards --gauge Bahadurabad --forecast "$example/forecast.csv" > /dev/full 2> warnings || code=$?
+  test "$code" = 3
+  expect_text warnings 'the bulletin is incomplete'
+fi

@@ -40,9 +40,20 @@ awk 'BEGIN {
 }'
 
 cd ..
-"$PROGRAM" survey cards --gauge Large
+
+# Ten days of hourly readings, which rise by 2 cm an hour to 12 m, and then fall.
+awk 'BEGIN {
+  print "time,reading"
+  for (i = 0; i < 240; i++) printf "2027-07-%02d %02d:00,%.2f\n", 1 + i / 24, i % 24, 8 + (i < 200 ? i : 400 - i) / 50
+}' > forecast.csv
+
+"$PROGRAM" survey cards --gauge Large --forecast forecast.csv > bulletin.csv
 test "$(ls cards | grep -c '^card-')" = 400
 test "$(wc -l < cards/thresholds.asc)" -eq 2006
 
 # This shelter's village is behind the embankment, which the highest stretch tops at 11.77 m.
 grep -qF "Shelter</td><td class='reading'>11.77 m" cards/card-v10-1.html
+
+# The forecast gets there after 188.5 hours.
+grep -q '^V10-1,leave,2027-07-08 20:30,Shelter,' bulletin.csv
+test "$(wc -l < bulletin.csv)" -eq 401
