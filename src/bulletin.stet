@@ -49,10 +49,7 @@ pub fn make_entries(
   }
 
   prove entries.map(entry => entry.village) == survey.villages.map(village => village.name)
-  spec unsorted = entries
-  in_order = entries.sorted_by(entry => (Int(entry.plan.status), entry.plan.leave_by else 0))
-  proof permutation_map(in_order, unsorted, entry => entry.village)
-  in_order
+  entries.sorted_by(entry => (Int(entry.plan.status), entry.plan.leave_by else 0))
 }
 
 spec fn is_as_urgent(a: Plan, b: Plan) -> Bool {

@@ -105,14 +105,6 @@ pub fn Hydrograph.time_of(self, onset: Onset) -> Time? {
   }
 
   threshold = onset.rank()
-  prove every at: Instant, reading: Reading {
-    if @reaches(at, reading) and threshold <= reading {
-      @reaches(at, threshold) and threshold <= @peak
-    }
-  } by {
-    reaches_all_below(self, at, reading, threshold)
-  }
-
   i = try @rows.find_where(row => row.reading >= threshold)
   if i == 0 {
     prove @reaches(Instant { ticks: @start(), per_minute: 1 }, threshold)

@@ -4,7 +4,7 @@ part plan_rules, proofs/plan
 import ./card { Card, Shelter, Trip, is_dry_trip, is_route_to, is_trip, name_of, place_is_landmark }
 import ./gauge { Onset }
 import ./grid { Cell }
-import ./hydrograph { Hydrograph, Instant, reaches_all_below }
+import ./hydrograph { Hydrograph, Instant }
 import ./places { Landmark, Village }
 import ./survey { Survey }
 import ./times { Lead }

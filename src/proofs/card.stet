@@ -151,6 +151,4 @@ spec fn is_best_escape(
 pub proof fn place_is_landmark(card: Card, village: Village, survey: Survey, index: Size) {
   require card.is_true_of(village, survey) and index < card.places.size
   claim any landmark in village.landmarks { identical(landmark, card.places[index].landmark) }
-
-  prove identical(card.places.map(place => place.landmark)[index], card.places[index].landmark)
 }

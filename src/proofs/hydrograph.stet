@@ -8,27 +8,6 @@ spec fn rounds_down(from: Row, to: Row, reading: Int, time: Int) -> Bool {
   rise * (time - from.time) <= needed < rise * (time + 1 - from.time)
 }
 
-proof fn line_reaches_all_below(from: Row, to: Row, at: Instant, high: Int, low: Int) {
-  require from.time < to.time and at.per_minute > 0 and low <= high
-  require line_reaches(from, to, at, high)
-  claim line_reaches(from, to, at, low)
-  claim high <= max(from.reading, to.reading)
-}
-
-pub proof fn reaches_all_below(river: Hydrograph, at: Instant, high: Int, low: Int) {
-  require river.reaches(at, high) and low <= high
-  claim river.reaches(at, low) and high <= river.peak
-
-  rows = river.rows
-  prove every i in 1..rows.size {
-    if line_reaches(rows[i - 1], rows[i], at, high) {
-      line_reaches(rows[i - 1], rows[i], at, low) and high <= river.peak
-    }
-  } by {
-    line_reaches_all_below(rows[i - 1], rows[i], at, high, low)
-  }
-}
-
 proof fn rise_is_no_sooner(from: Row, to: Row, at: Instant, reading: Int, time: Int) {
   require from.reading < to.reading and at.per_minute > 0
   require rounds_down(from, to, reading, time) and line_reaches(from, to, at, reading)
@@ -42,13 +21,6 @@ proof fn crossing_is_never_late(river: Hydrograph, i: Int, at: Instant, reading:
 
   claim not at.is_before(time)
 
-  prove every j in 1..i { not line_reaches(rows[j - 1], rows[j], at, reading) } by {
-    if line_reaches(rows[j - 1], rows[j], at, reading) {
-      line_reaches_all_below(rows[j - 1], rows[j], at, reading, reading)
-    }
-  }
-
-  prove every j in i..rows.size { time * at.per_minute <= rows[j].time * at.per_minute }
   if line_reaches(rows[i - 1], rows[i], at, reading) {
     rise_is_no_sooner(rows[i - 1], rows[i], at, reading, time)
   }

@@ -10,12 +10,6 @@ proof fn shelter_is_dry(
 ) {
   require card.is_true_of(village, survey) and stays_dry(chosen, card, river)
   claim is_dry_throughout(card.places[chosen.place].landmark, survey, river)
-
-  prove every at: Instant, reading: Reading {
-    if river.reaches(at, reading) { reading <= river.peak }
-  } by {
-    reaches_all_below(river, at, reading, reading)
-  }
 }
 
 proof fn way_is_dry(
@@ -33,8 +27,6 @@ proof fn way_is_dry(
 
   prove every at: Instant, reading: Reading {
     if river.reaches(at, reading) and plan.allows_travel(at, lead) { reading < reach_of(chosen) }
-  } by {
-    reaches_all_below(river, at, reading, min(reading, reach_of(chosen)))
   }
 }
 
