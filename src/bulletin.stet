@@ -31,6 +31,7 @@ pub fn make_entries(
       entry.village == village.name
         and entry.plan.is_safe_for(village, survey, river, lead)
         and entry.plan.follows_from(cards[i], river, lead)
+        and entry.places == tally(cards[i], river)
     }
   }
 
