@@ -1,9 +1,10 @@
 # Notes
 
 ## Open questions
-- **Is a shelter that's cut off within the forecast's first minute `cut off`, or `leave`?** Its time
-  rounds down to the first row's, though that row's reading is below its cut-off. The bulletin says
-  `cut off`, so that nobody is sent along a path with less than a minute left.
+- **Should the ground that a join crosses count toward the cut-off?** The ticket has routes start or
+  end at the spot on the path. But the few steps to it may cross a ditch, a canal or unknown ground,
+  and rules 6 and 9 outrank the ticket, so that ground counts. A raised shelter on low ground is then
+  cut off with the ground, unless its raised path is drawn into its cell.
 
 ## Rules that must always hold
 1. A card never says that a place floods later than water can reach it, by the rules below.
@@ -17,6 +18,9 @@
 9. The bulletin's route is dry all the way at every moment of the forecast before `leave_by` plus
    the lead, or throughout for `open`.
 10. Every village has exactly one row in the bulletin.
+11. A join never links one path to another, and changes no place's or path's threshold.
+12. Where a village and its shelter each have a path in their cell, joins change neither the route
+    nor the cut-off.
 
 ## Other rules
 - Water that's exactly level with something covers it, and it passes cells' corners as well as sides.
@@ -66,7 +70,17 @@
 - Shelters are listed with the longest-lasting first, so one that's unknown or has no path is last.
 - A card lists every path that crosses its maps. A path goes under when any part does, even off the map.
 - A shelter is cut off when the longest-lasting route goes under, or the shelter itself does. Routes
-  start on the paths in the village's cell, and the shortest is chosen among equals.
+  start on the paths in the village's cell, or at its join, and the shortest is chosen among equals.
+- A village or a shelter that's on the grid, with no path in its cell, is joined to the nearest spot
+  on any path, if that's 8 m away or less:
+  - That's measured straight to the line as it's drawn, even off the grid. Among spots that are as
+    near, to a micrometer, it's the first row of paths.csv, and then the first along it.
+  - The join serves that village or shelter alone. Its routes start or end on that spot's own
+    section, even if another in the same cell lasts longer, and may change sections there as usual.
+  - The shelter is also cut off when the ground goes under in any cell that the join crosses, even
+    at a corner, and its cut-off is unknown if that ground is. The point's own cell counts, and the
+    spot's doesn't. The card blames that ground only if it goes before the paths and the shelter.
+  - A join isn't drawn, listed or named in a route, and moves no marker.
 - A shelter whose cut-off is unknown gets no reading, and its marker says unknown even where its
   only path is shown as cut.
 - If every route has a part of unknown height, the card names the one whose other parts last longest.
@@ -77,6 +91,7 @@
 - Each file is replaced whole. A card from an earlier run is never removed, but it gets a warning.
 - In the bulletin, a shelter's cut-off is the card's, so it's never above the shelter's own threshold.
   "Or lower" is higher than "Unknown", and "the survey's first" is the first in landmarks.csv.
+- A shelter that's cut off within the forecast's first minute is `cut off`, and not `leave`.
 - A forecast's time has every digit and one space, and no seconds. Midnight is 00:00, never 24:00.
   Every day has 24 hours.
 - The forecast is read after the survey and `--map` are checked, so their mistakes are reported first.
