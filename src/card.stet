@@ -7,7 +7,7 @@ import ./gauge { Onset, earlier }
 import ./grid { Cell }
 import ./outlook { Outlook, worst }
 import ./places { Footpath, Landmark, Section, Village }
-import ./routes { Network, Spot, Step, Walk, has_walk, is_same_layout, is_walk, lasts }
+import ./routes { End, Network, Spot, Step, Walk, has_walk, is_same_layout, is_walk, lasts }
 import ./survey { Survey }
 import ./window { Window }
 import ./units { Reading }
@@ -137,7 +137,7 @@ fn make_card(
     cell = frame.cell_at(place.landmark.point)
     cells_to_show.push(cell)
     if not place.landmark.is_shelter { continue }
-    escape = find_escape(network, hoped, start, cell, place.outlook)
+    escape = find_escape(network, hoped, End { cell: start }, End { cell }, place.outlook)
     if escape is some(found) {
       cells_to_show.extend(found.steps.map(id => network.steps[id].cell))
     }
@@ -207,8 +207,8 @@ data Escape { steps: List<Size>, cut_off: Onset }
 fn find_escape(
   network: Network,
   hoped: Network,
-  start: Cell,
-  door: Cell,
+  start: End,
+  door: End,
   shelter: Outlook,
 ) -> Escape? {
   proved require is_same_layout(hoped.steps, network.steps)

@@ -15,6 +15,13 @@ pub fn Spot.shares_section(self, other: Spot) -> Bool {
 // It's short if it's the whole of its section.
 pub data Step { spot: Spot, cell: Cell, outlook: Outlook, is_short: Bool }
 
+// Where a route starts or ends. That's on any path in the cell, unless it has to be at one spot.
+pub data End { cell: Cell, spot: Spot? = none }
+
+pub fn End.has(self, step: Step) -> Bool {
+  step.cell == @cell and (@spot is none or @spot == step.spot)
+}
+
 pub type Network {
   pub readonly steps: List<Step>,
   steps_in: Map<Cell, List<Size>>,
@@ -59,12 +66,12 @@ spec fn joins(steps: [Step], a: Int, b: Int) -> Bool {
       or (-1 <= a - b <= 1 and steps[a].spot.shares_section(steps[b].spot)))
 }
 
-// Whether `route` leads from one cell to the other with no gap.
-pub spec fn is_walk(steps: [Step], route: [Size], from: Cell, to: Cell) -> Bool {
+// Whether `route` leads from one end to the other with no gap.
+pub spec fn is_walk(steps: [Step], route: [Size], from: End, to: End) -> Bool {
   route.size > 0
     and every id in route { id < steps.size }
-    and steps[route[0]].cell == from
-    and steps[route[route.size - 1]].cell == to
+    and from.has(steps[route[0]])
+    and to.has(steps[route[route.size - 1]])
     and every i in 1..route.size { joins(steps, route[i - 1], route[i]) }
 }
 
@@ -102,7 +109,7 @@ spec fn leads(steps: [Step], a: Int, b: Int, rank: Int) -> Bool {
 
 pub spec data Walk { route: List<Size> }
 
-pub spec fn has_walk(steps: [Step], from: Cell, to: Cell, rank: Int) -> Bool {
+pub spec fn has_walk(steps: [Step], from: End, to: End, rank: Int) -> Bool {
   any walk: Walk {
     is_walk(steps, walk.route, from, to) and lasts(steps, walk.route, rank)
   }
@@ -172,19 +179,19 @@ fn Network.next_to(self, id: Size, rank: Int) -> List<Size> {
 }
 
 // Returns the shortest route that relies on nothing that goes under before `rank`.
-fn Network.shortest_route(self, from: Cell, to: Cell, rank: Int) -> List<Size>? {
+fn Network.shortest_route(self, from: End, to: End, rank: Int) -> List<Size>? {
   claim if result is some(route) {
     is_walk(@steps, route, from, to) and lasts(@steps, route, rank)
   }
 
   claim (result is not none) == has_walk(@steps, from, to, rank)
 
-  if @ids_in(from).is_empty() { return none }  // This saves searching the whole network.
-  if not @can_change_in(from, rank) or not @can_change_in(to, rank) { return none }
+  if @ids_in(from.cell).is_empty() { return none }  // This saves searching the whole network.
+  if not @can_change_in(from.cell, rank) or not @can_change_in(to.cell, rank) { return none }
 
   // The search starts at the far end, so each step that it finds points the way onward.
   var onward = Map<Size, Size>(), queue = Deque<(Size, Size)>()
-  ends = @ids_in(to)
+  ends = @ids_in(to.cell).filter(id => to.has(@steps[id]))
   for i, id in ends {
     invariant every done in ends[..i] { queue.items().has((done, done)) }
 
@@ -195,7 +202,7 @@ fn Network.shortest_route(self, from: Cell, to: Cell, rank: Int) -> List<Size>? 
     invariant every link in queue { leads(@steps, link.0, link.1, rank) }
     invariant every found, after in onward { leads(@steps, found, after, rank) }
     invariant every found, _ in onward {
-      @steps[found].outlook.earliest.rank() >= rank and @steps[found].cell != from
+      @steps[found].outlook.earliest.rank() >= rank and not from.has(@steps[found])
     }
 
     invariant every link in queue { link.0 == link.1 or onward.has(link.1) }
@@ -204,7 +211,7 @@ fn Network.shortest_route(self, from: Cell, to: Cell, rank: Int) -> List<Size>? 
 
     if onward.has(id) or @steps[id].outlook.earliest.rank() < rank { continue }
     onward[id] = next
-    if @steps[id].cell == from {
+    if from.has(@steps[id]) {
       route = @follow(onward, id, to)
 
       // These two steps make the proof much quicker.
@@ -236,14 +243,20 @@ fn Network.shortest_route(self, from: Cell, to: Cell, rank: Int) -> List<Size>? 
   none
 }
 
-fn Network.follow(self, onward: Map<Size, Size>, first: Size, to: Cell) -> List<Size> {
+fn Network.follow(self, onward: Map<Size, Size>, first: Size, to: End) -> List<Size> {
   proved require first < @steps.size and every id, next in onward { joins(@steps, id, next) }
-  claim is_walk(@steps, result, @steps[first].cell, to)
+  claim is_walk(@steps, result, End { cell: @steps[first].cell }, to)
   claim result[0] == first and every i in 1..result.size { onward.get(result[i - 1]) == result[i] }
 
   var route: List<Size> = [first], id = first
-  while @steps[id].cell != to {
-    invariant is_walk(@steps, route, @steps[first].cell, @steps[id].cell) and route.last() == id
+  while not to.has(@steps[id]) {
+    invariant is_walk(
+      @steps,
+      route,
+      End { cell: @steps[first].cell },
+      End { cell: @steps[id].cell },
+    )
+    invariant route.last() == id
 
     id = onward.get(id) else panic("each step points to one that was found before it")
     route.push(id)
@@ -252,9 +265,9 @@ fn Network.follow(self, onward: Map<Size, Size>, first: Size, to: Cell) -> List<
   route
 }
 
-// Returns the shortest of the routes that stay dry for longest, or none if no paths join the cells.
+// Returns the shortest of the routes that stay dry for longest, or none if no paths join the ends.
 // It relies on a step of unknown height only if every route does.
-pub fn Network.best_route(self, from: Cell, to: Cell) -> List<Size>? {
+pub fn Network.best_route(self, from: End, to: End) -> List<Size>? {
   claim if result is some(route) { is_walk(@steps, route, from, to) }
   claim every rank: Int {
     if has_walk(@steps, from, to, rank) { result is some(route) and lasts(@steps, route, rank) }

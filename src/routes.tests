@@ -9,7 +9,7 @@ fn network_of(sections: [List<(Int, Onset)>]) -> Network {
       outlook = Outlook { earliest, latest: :beyond }
       steps.push(Step {
         spot: Spot { path: section, section: 0, position },
-        cell: at(column),
+        cell: at(column).cell,
         outlook,
         is_short: pieces.size == 1,
       })
@@ -19,7 +19,9 @@ fn network_of(sections: [List<(Int, Onset)>]) -> Network {
   Network(steps)
 }
 
-fn at(column: Int) -> Cell { Cell { column, row: 0 } }
+fn at(column: Int) -> End { End { cell: Cell { column, row: 0 } } }
+
+fn Network.only(self, id: Size) -> End { End { cell: @steps[id].cell, spot: @steps[id].spot } }
 
 test "a long high way beats a short low one" {
   network = network_of([
@@ -58,6 +60,15 @@ test "a short section counts where a route starts, ends or changes, and not wher
     == expected
 }
 
+test "a route from or to one spot takes that step, though another in its cell lasts longer" {
+  network = network_of([[(0, :at(3)), (1, :at(2))], [(0, :at(9)), (1, :at(9))]])
+  expect network.best_route(at(0), at(1)) == [2, 3]
+  expect network.best_route(network.only(0), at(1)) == [0, 2, 3]
+  expect network.best_route(at(1), network.only(0)) == [3, 2, 0]
+  expect network.best_route(network.only(0), network.only(2)) == [0, 2]
+  expect network.best_route(network.only(0), network.only(0)) == [0]
+}
+
 test "paths that don't meet give no route" {
   expect network_of([[(0, :beyond)], [(1, :beyond)]]).best_route(at(0), at(1)) is none
   expect network_of([]).best_route(at(0), at(0)) is none
@@ -82,7 +93,7 @@ test "no way lasts longer than the route that's found" (
 
   // How long each step can be reached for, improved until nothing more can change.
   var lasts: List<Int?> =
-    steps.map(step => if step.cell == at(from) { step.outlook.earliest.rank() } else { none })
+    steps.map(step => if step.cell == at(from).cell { step.outlook.earliest.rank() } else { none })
   for _ in steps {
     for a, step in steps {
       for b, other in steps {
@@ -95,7 +106,7 @@ test "no way lasts longer than the route that's found" (
 
   var endings = List<Int>()
   for id, step in steps {
-    if step.cell == at(to) and lasts[id] is some(rank) { endings.push(rank) }
+    if step.cell == at(to).cell and lasts[id] is some(rank) { endings.push(rank) }
   }
 
   route = network.best_route(at(from), at(to)) else []
@@ -119,8 +130,8 @@ test "no way that lasts as long is shorter than the route that's found" (
   open =
     List.filled_by(steps.size, id => id).filter(id => steps[id].outlook.earliest.rank() >= lasts)
 
-  var reached = open.filter(id => steps[id].cell == at(from)), length = 1
-  while not reached.any(id => steps[id].cell == at(to)) {
+  var reached = open.filter(id => steps[id].cell == at(from).cell), length = 1
+  while not reached.any(id => steps[id].cell == at(to).cell) {
     reached = open.filter(b => {
       reached.any(a => steps[a].cell == steps[b].cell or (a / 3 == b / 3 and (a - b).abs() == 1))
     })

@@ -68,7 +68,8 @@ spec fn spots_of(steps: [Step], route: [Size]) -> [Spot] {
 }
 
 proof fn walk_is_trip(steps: [Step], survey: Survey, route: [Size], from: Cell, to: Cell) {
-  require are_steps_of(steps, survey) and is_walk(steps, route, from, to)
+  require are_steps_of(steps, survey)
+    and is_walk(steps, route, End { cell: from }, End { cell: to })
   claim is_trip(survey.paths, spots_of(steps, route), from, to)
   claim every reading: Reading {
     if lasts(steps, route, reading + 1) { is_dry_trip(survey, spots_of(steps, route), reading) }
@@ -82,14 +83,16 @@ spec fn id_of(steps: [Step], spot: Spot) -> Int {
 proof fn trip_is_walk(steps: [Step], survey: Survey, spots: [Spot], from: Cell, to: Cell) {
   require are_steps_of(steps, survey) and is_trip(survey.paths, spots, from, to)
   require steps.size <= 1 << 56
-  claim has_walk(steps, from, to, Int.min_value())
+  claim has_walk(steps, End { cell: from }, End { cell: to }, Int.min_value())
   claim every reading: Reading {
-    if is_dry_trip(survey, spots, reading) { has_walk(steps, from, to, reading + 1) }
+    if is_dry_trip(survey, spots, reading) {
+      has_walk(steps, End { cell: from }, End { cell: to }, reading + 1)
+    }
   }
 
   walk = Walk { route: spots.map(spot => Size(id_of(steps, spot))) }
   prove every i, id in walk.route { id < steps.size and steps[id].spot == spots[i] }
-  prove is_walk(steps, walk.route, from, to)
+  prove is_walk(steps, walk.route, End { cell: from }, End { cell: to })
   prove every reading: Reading {
     if is_dry_trip(survey, spots, reading) { lasts(steps, walk.route, reading + 1) }
   }
@@ -107,7 +110,7 @@ proof fn route_is_true(
 
   require are_steps_of(steps, survey) and steps.size <= 1 << 56
   require survey.terrain.foretells(door, place.landmark.elevation, place.outlook)
-  require is_best_escape(escape, steps, start, door, place.outlook)
+  require is_best_escape(escape, steps, End { cell: start }, End { cell: door }, place.outlook)
   require (route is none) == (escape is none)
   require if route is some(shown) and escape is some(found) {
     shown.cut_off == found.cut_off
@@ -119,9 +122,12 @@ proof fn route_is_true(
 
   prove every trip: Trip {
     if is_trip(survey.paths, trip.spots, start, door) {
-      has_walk(steps, start, door, Int.min_value()) and every reading: Reading {
-        if is_dry_trip(survey, trip.spots, reading) { has_walk(steps, start, door, reading + 1) }
-      }
+      has_walk(steps, End { cell: start }, End { cell: door }, Int.min_value())
+        and every reading: Reading {
+          if is_dry_trip(survey, trip.spots, reading) {
+            has_walk(steps, End { cell: start }, End { cell: door }, reading + 1)
+          }
+        }
     }
   } by {
     trip_is_walk(steps, survey, trip.spots, start, door)
@@ -133,8 +139,8 @@ proof fn route_is_true(
 spec fn is_best_escape(
   escape: Escape?,
   steps: [Step],
-  start: Cell,
-  door: Cell,
+  start: End,
+  door: End,
   shelter: Outlook,
 ) -> Bool {
   found = escape else return not has_walk(steps, start, door, Int.min_value())

@@ -10,12 +10,12 @@ spec fn Network.is_searched(
   self,
   onward: Map<Size, Size>,
   queue: [(Size, Size)],
-  to: Cell,
+  to: End,
   rank: Int,
 ) -> Bool {
   every id in 0..@steps.size {
     if @steps[id].outlook.earliest.rank() >= rank
-        and (@steps[id].cell == to or any found, _ in onward { leads(@steps, id, found, rank) }) {
+        and (to.has(@steps[id]) or any found, _ in onward { leads(@steps, id, found, rank) }) {
       is_met(id, onward, queue)
     }
   }
@@ -25,8 +25,8 @@ proof fn search_covers_route(
   network: Network,
   onward: Map<Size, Size>,
   route: [Size],
-  from: Cell,
-  to: Cell,
+  from: End,
+  to: End,
   rank: Int,
   i: Int,
 ) {
@@ -42,7 +42,7 @@ proof fn search_covers_route(
 }
 
 // A route lasts as long as some step does, so only the steps' own ranks have to be tried.
-proof fn no_walk_outlasts(network: Network, from: Cell, to: Cell, count: Int) {
+proof fn no_walk_outlasts(network: Network, from: End, to: End, count: Int) {
   require 0 <= count <= network.ranks.size
   require count == network.ranks.size or not has_walk(network.steps, from, to, network.ranks[count])
   claim every rank: Int {
