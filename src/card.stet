@@ -2,7 +2,7 @@
 part card_rules, proofs/card
 
 import ./forecast { Elevation, Forecast, Terrain }
-import ./frame { Point }
+import ./frame { Point, center_of }
 import ./gauge { Onset, earlier }
 import ./grid { Cell }
 import ./outlook { Outlook, worst }
@@ -184,8 +184,7 @@ fn paths_in(window: Window, network: Network, paths: [RatedPath]) -> List<PathEn
   for index, steps in network.steps
       .filter(step => window.has(step.cell))
       .group_by(step => step.spot.path) {
-    cell = steps[steps.size / 2].cell
-    middle = Point { x: F64(cell.column) + 0.5, y: F64(cell.row) + 0.5 }
+    middle = center_of(steps[steps.size / 2].cell)
     entries.push(PathEntry { path: paths[index].path, outlook: paths[index].outlook, middle })
   }
 

@@ -4,6 +4,9 @@ import ./grid { Cell }
 // Meters east or north in a projected system. No projection comes near this limit.
 const max_coordinate = 1e9
 
+// Locating a point rounds it, which mustn't decide a tie or a distance that's exactly at a limit.
+const rounding_meters = 1e-6
+
 pub data Point { x: F64, y: F64 }
 
 pub data Frame { west: F64, south: F64, cell_size: F64, width: Size, height: Size }
@@ -18,6 +21,9 @@ pub fn Frame.locate(self, point: Point) -> Point {
   Point { x: (point.x - @west) / @cell_size, y: F64(@height) - (point.y - @south) / @cell_size }
 }
 
+// In cell widths.
+pub fn Frame.rounding(self) -> F64 { rounding_meters / @cell_size }
+
 // These take a located point. All that's off the grid is unknown alike, so it's gathered into the
 // ring of cells just outside, which keeps a long line from costing more than the grid does.
 pub fn Frame.column_at(self, x: F64) -> Int { x.floor().to_int_clamped(-1, @width) }
@@ -29,10 +35,12 @@ pub fn Frame.cell_at(self, located: Point) -> Cell {
 
 pub fn Frame.has(self, cell: Cell) -> Bool { 0 <= cell.column < @width and 0 <= cell.row < @height }
 
-// Returns the map coordinates of a cell's center.
-pub fn Frame.describe(self, cell: Cell) -> Text {
-  @describe_point(Point { x: F64(cell.column) + 0.5, y: F64(cell.row) + 0.5 })
+pub fn center_of(cell: Cell) -> Point {
+  Point { x: F64(cell.column) + 0.5, y: F64(cell.row) + 0.5 }
 }
+
+// Returns the map coordinates of a cell's center.
+pub fn Frame.describe(self, cell: Cell) -> Text { @describe_point(center_of(cell)) }
 
 pub fn Frame.describe_point(self, located: Point) -> Text {
   x = @west + located.x * @cell_size

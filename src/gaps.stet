@@ -1,6 +1,6 @@
 // Finds where the grid joins two lines that don't meet. All points are located by the frame.
 import ./frame { Frame, Point }
-import ./grid { Cell }
+import ./grid { Cell, cells_around }
 import ./raster
 import ./segment { Segment, distance, separation }
 
@@ -9,9 +9,6 @@ const meeting_meters = 1.0
 
 // A line that meets another within this many cell widths of its end has only overshot it.
 const overshoot_cells = 3
-
-// Locating a point rounds it, which mustn't decide a tie or a distance that's exactly at a limit.
-const rounding_meters = 1e-6
 
 pub data Line { name: Text, points: List<Point> }
 
@@ -63,10 +60,9 @@ fn Drawing.new(frame: Frame, lines: [Line]) -> Drawing {
   Drawing { frame, lines, legs_in }
 }
 
-// These three are in cell widths.
-fn Drawing.rounding(self) -> F64 { rounding_meters / @frame.cell_size }
-fn Drawing.meeting(self) -> F64 { meeting_meters / @frame.cell_size + @rounding() }
-fn Drawing.overshoot(self) -> F64 { F64(overshoot_cells) + @rounding() }
+// These two are in cell widths.
+fn Drawing.meeting(self) -> F64 { meeting_meters / @frame.cell_size + @frame.rounding() }
+fn Drawing.overshoot(self) -> F64 { F64(overshoot_cells) + @frame.rounding() }
 
 // A line that ends where it starts has one end.
 fn Drawing.tips(self, line: Int) -> List<Tip> {
@@ -97,7 +93,7 @@ fn Drawing.pieces_near(self, end: Point, legs: [Leg]) -> List<Segment> {
     Segment { from: points[leg.position], to: points[leg.position + 1] }.inside(
       end,
       F64(overshoot_cells),
-      @rounding(),
+      @frame.rounding(),
     )
   })
 }
@@ -125,13 +121,5 @@ fn Drawing.missed_line(self, tip: Tip, contact: Contact) -> Int? {
   }
 
   (_, least) = try missed.min_by(((_, away)) => away)
-  missed.filter(((_, away)) => away <= least + @rounding()).map(((line, _)) => line).min()
-}
-
-fn cells_around(center: Cell, radius: Int) -> List<Cell> {
-  side = 2 * radius + 1
-  List.filled_by(side * side, i => Cell {
-    column: center.column - radius + i % side,
-    row: center.row - radius + i / side,
-  })
+  missed.filter(((_, away)) => away <= least + @frame.rounding()).map(((line, _)) => line).min()
 }

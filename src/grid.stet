@@ -3,6 +3,14 @@
 // A cell may lie outside the grid.
 pub data Cell { column: Int, row: Int }
 
+pub fn cells_around(center: Cell, radius: Int) -> List<Cell> {
+  side = 2 * radius + 1
+  List.filled_by(side * side, i => Cell {
+    column: center.column - radius + i % side,
+    row: center.row - radius + i / side,
+  })
+}
+
 pub type Grid<T> { pub readonly width: Size, pub readonly rows: List<List<T>> }
   claim every row in @rows { row.size == @width }
 

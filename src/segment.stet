@@ -26,8 +26,13 @@ fn Segment.side_of(self, point: Point) -> F64 {
   (@to.x - @from.x) * (point.y - @from.y) - (@to.y - @from.y) * (point.x - @from.x)
 }
 
-pub fn Segment.distance_to(self, point: Point) -> F64 {
-  distance(point, @at(@share_beside(point).clamp(0.0, 1.0)))
+pub fn Segment.nearest_to(self, point: Point) -> Point { @at(@share_beside(point).clamp(0.0, 1.0)) }
+
+pub fn Segment.distance_to(self, point: Point) -> F64 { distance(point, @nearest_to(point)) }
+
+// Whether it would touch an upright square, if it went on past both ends.
+pub fn Segment.aims_at(self, center: Point, half_width: F64) -> Bool {
+  @side_of(center).abs() <= half_width * ((@to.x - @from.x).abs() + (@to.y - @from.y).abs())
 }
 
 // Returns how close two segments come.
