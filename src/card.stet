@@ -5,7 +5,8 @@ import ./forecast { Elevation, Forecast, Terrain }
 import ./frame { Point, center_of }
 import ./gauge { Onset, earlier }
 import ./grid { Cell }
-import ./outlook { Outlook, worst }
+import ./joins { Join }
+import ./outlook { Outlook, always_dry, worst }
 import ./places { Footpath, Landmark, Section, Village }
 import ./routes { End, Network, Spot, Step, Walk, has_walk, is_same_layout, is_walk, lasts }
 import ./survey { Survey }
@@ -21,11 +22,10 @@ data RatedPath { path: Frozen<Footpath>, outlook: Outlook }
 // `place` is the shelter's position in the card's list. With no route, it counts as cut off.
 pub data Shelter { place: Size, route: Route? }
 
-pub data Route {
-  paths: List<Text>,
-  cut_off: Onset,
-  weakest_path: Text?,  // This is none if the shelter itself goes first.
-}
+pub data Route { paths: List<Text>, cut_off: Onset, weakest: Weakest }
+
+// What goes under first. Among equals, it's the first of these.
+pub type Weakest = path(Text) | shelter | village_join | shelter_join
 
 // Places and paths are in flooding order, and the shelter that lasts longest is first.
 pub data Card {
@@ -123,27 +123,30 @@ fn make_card(
   claim result.is_true_of(village, survey)
 
   frame = survey.frame
-  start = frame.cell_at(village.start)
+  start = end_at(village.start, village.join, survey)
   places = places_of(village, survey, forecast)
-  var shelters = List<Shelter>(), cells_to_show: List<Cell> = [start]
+  var shelters = List<Shelter>(), cells_to_show: List<Cell> = [frame.cell_at(village.start)]
   for index, place in places {
-    invariant every shelter in shelters { shelter.is_true_of(places, start, survey) }
+    invariant every shelter in shelters { shelter.is_true_of(places, village, survey) }
     invariant every done in 0..index {
       if places[done].landmark.is_shelter {
         any shelter in shelters { shelter.place == done }
       }
     }
 
-    cell = frame.cell_at(place.landmark.point)
-    cells_to_show.push(cell)
+    cells_to_show.push(frame.cell_at(place.landmark.point))
     if not place.landmark.is_shelter { continue }
-    escape = find_escape(network, hoped, End { cell: start }, End { cell }, place.outlook)
+    door = end_at(place.landmark.point, place.landmark.join, survey)
+    off_path = weakest_off_path(village, place, forecast)
+    escape = find_escape(network, hoped, start, door, off_path.outlook)
     if escape is some(found) {
       cells_to_show.extend(found.steps.map(id => network.steps[id].cell))
     }
 
-    route = escape.map(found => describe(found, network, paths))
-    proof route_is_true(route, escape, network.steps, place, start, survey)
+    route = escape.map(found => describe(found, network, paths, off_path.part))
+    proof route_is_true(
+      route, escape, network.steps, start, door, off_path.outlook, village, place.landmark, survey,
+    )
     shelters.push(Shelter { place: index, route })
   }
 
@@ -157,6 +160,30 @@ fn make_card(
     paths: paths_in(window, network, paths),
     shelters: shelters.reversed(),
   }
+}
+
+fn end_at(point: Point, join: Join?, survey: Survey) -> End {
+  claim is_end_for(result, point, join, survey)
+
+  spot = join?.spot else return End { cell: survey.frame.cell_at(point) }
+  End { cell: survey.paths[spot.path].sections[spot.section].cells[spot.position], spot }
+}
+
+data RatedPart { part: Weakest, outlook: Outlook }
+
+// Whichever paths they take, people need the shelter to be dry, and the ground that a join crosses.
+fn weakest_off_path(village: Village, shelter: Place, forecast: Forecast) -> RatedPart {
+  parts = [
+    RatedPart { part: :shelter, outlook: shelter.outlook },
+    RatedPart { part: :village_join, outlook: join_outlook(village.join, forecast) },
+    RatedPart { part: :shelter_join, outlook: join_outlook(shelter.landmark.join, forecast) },
+  ]
+  parts.min_by(each => each.outlook.earliest.rank()) else panic("there are three")
+}
+
+fn join_outlook(join: Join?, forecast: Forecast) -> Outlook {
+  crossed = join else return always_dry
+  worst(crossed.ground.map(cell => forecast.outlook(cell, :on_ground)))
 }
 
 fn places_of(village: Village, survey: Survey, forecast: Forecast) -> List<Place> {
@@ -208,16 +235,16 @@ fn find_escape(
   hoped: Network,
   start: End,
   door: End,
-  shelter: Outlook,
+  off_path: Outlook,
 ) -> Escape? {
   proved require is_same_layout(hoped.steps, network.steps)
-  claim is_best_escape(result, network.steps, start, door, shelter)
+  claim is_best_escape(result, network.steps, start, door, off_path)
 
-  // Below the cut-off, a path leads all the way there, and both it and the shelter are dry.
+  // Below the cut-off, a path leads all the way there, and both it and what's off it are dry.
   claim if result is some(escape) {
     is_walk(network.steps, escape.steps, start, door) and every reading: Reading {
       if reading < escape.cut_off.rank() {
-        shelter.state_at(reading) is :dry
+        off_path.state_at(reading) is :dry
           and every id in escape.steps { network.steps[id].outlook.state_at(reading) is :dry }
       }
     }
@@ -231,10 +258,10 @@ fn find_escape(
     return Escape { steps: likeliest, cut_off: :unknown }
   }
 
-  Escape { steps, cut_off: earlier(way.earliest, shelter.earliest) }
+  Escape { steps, cut_off: earlier(way.earliest, off_path.earliest) }
 }
 
-fn describe(escape: Escape, network: Network, paths: [RatedPath]) -> Route {
+fn describe(escape: Escape, network: Network, paths: [RatedPath], off_path: Weakest) -> Route {
   claim result.cut_off == escape.cut_off
   claim every survey: Survey {
     if are_rated(paths, survey) {
@@ -251,6 +278,7 @@ fn describe(escape: Escape, network: Network, paths: [RatedPath]) -> Route {
   Route {
     paths: names,
     cut_off: escape.cut_off,
-    weakest_path: weakest.map(id => paths[network.steps[id].spot.path].path.name),
+    weakest: weakest.map(id => Weakest.path(paths[network.steps[id].spot.path].path.name))
+      else off_path,
   }
 }

@@ -29,7 +29,7 @@ test "a dry shelter is cut off when its path goes under" {
   expect card.shelters.map(shelter => card.places[shelter.place].landmark.name)
     == ["School", "Clinic"]
   expect route_to(card, "School")
-    == Route { paths: ["School lane"], cut_off: :at(1010), weakest_path: "School lane" }
+    == Route { paths: ["School lane"], cut_off: :at(1010), weakest: :path("School lane") }
   expect route_to(card, "Clinic")?.cut_off == :unknown
 }
 
@@ -40,7 +40,7 @@ test "a raised path keeps a shelter in reach, until the shelter itself goes unde
   )
   expect route_to(card, "School")?.cut_off == :at(1150)
   expect route_to(card, "Mound")
-    == Route { paths: ["Causeway", "Spur"], cut_off: :at(1075), weakest_path: none }
+    == Route { paths: ["Causeway", "Spur"], cut_off: :at(1075), weakest: :shelter }
 }
 
 test "a shelter that no path reaches has no route" {
@@ -76,7 +76,7 @@ test "a route can't step over a low section that's shorter than a cell" {
       """,
   )
   expect route_to(card, "Mound")
-    == Route { paths: ["Dyke"], cut_off: expected, weakest_path: "Footbridge" }
+    == Route { paths: ["Dyke"], cut_off: expected, weakest: :path("Footbridge") }
 }
 
 test "when every way has a part of unknown height, the one that's otherwise highest is named" {
@@ -89,7 +89,7 @@ test "when every way has a part of unknown height, the one that's otherwise high
       """,
   )
   expect route_to(card, "Mound")
-    == Route { paths: ["Dyke", "Bridge"], cut_off: :unknown, weakest_path: "Bridge" }
+    == Route { paths: ["Dyke", "Bridge"], cut_off: :unknown, weakest: :path("Bridge") }
 }
 
 type Meters = Int where 1 <= it < 300

@@ -5,7 +5,7 @@ pub spec fn Card.is_true_of(self, village: Village, survey: Survey) -> Bool {
   @village == village.name
     and are_places_of(@places, village, survey)
     and are_paths_of(@paths, survey)
-    and are_shelters_of(@shelters, @places, survey.frame.cell_at(village.start), survey)
+    and are_shelters_of(@shelters, @places, village, survey)
 }
 
 // Every landmark is listed once, with the right outlook, in flooding order.
@@ -98,12 +98,20 @@ spec fn is_stride(paths: [Footpath], a: Spot, b: Spot) -> Bool {
 
 pub spec data Trip { spots: List<Spot> }
 
-// Whether `spots` lead along the survey's paths from one cell to the other, with no gap.
-pub spec fn is_trip(paths: [Footpath], spots: [Spot], from: Cell, to: Cell) -> Bool {
+// A point with a join is at that one spot. Any other is at every spot in its cell.
+spec fn is_at(survey: Survey, spot: Spot, point: Point, join: Join?) -> Bool {
+  if join is some(joined) { return spot == joined.spot }
+  cell_of(survey.paths, spot) == survey.frame.cell_at(point)
+}
+
+// Whether `spots` lead along the survey's paths from the village to the shelter, with no gap. No
+// stride is along a join, so a join never links one path to another.
+pub spec fn is_trip(survey: Survey, spots: [Spot], village: Village, shelter: Landmark) -> Bool {
+  paths = survey.paths
   spots.size > 0
     and every spot in spots { has_spot(paths, spot) }
-    and cell_of(paths, spots[0]) == from
-    and cell_of(paths, spots[spots.size - 1]) == to
+    and is_at(survey, spots[0], village.start, village.join)
+    and is_at(survey, spots[spots.size - 1], shelter.point, shelter.join)
     and every i in 1..spots.size { is_stride(paths, spots[i - 1], spots[i]) }
 }
 
@@ -136,17 +144,38 @@ pub spec fn is_dry_trip(survey: Survey, spots: [Spot], reading: Reading) -> Bool
   }
 }
 
-pub spec fn is_route_to(route: Route?, shelter: Landmark, start: Cell, survey: Survey) -> Bool {
-  door = survey.frame.cell_at(shelter.point)
-  shown = route else return every trip: Trip { not is_trip(survey.paths, trip.spots, start, door) }
+spec fn is_dry_join(join: Join?, terrain: Terrain, reading: Reading) -> Bool {
+  crossed = join else return true
+  every cell in crossed.ground { terrain.is_dry(cell, :on_ground, reading) }
+}
+
+// Whether the shelter is dry, and so is the ground that either join crosses.
+pub spec fn is_dry_off_path(
+  survey: Survey,
+  village: Village,
+  shelter: Landmark,
+  reading: Reading,
+) -> Bool {
+  survey.terrain.is_dry(survey.frame.cell_at(shelter.point), shelter.elevation, reading)
+    and is_dry_join(village.join, survey.terrain, reading)
+    and is_dry_join(shelter.join, survey.terrain, reading)
+}
+
+pub spec fn is_route_to(
+  route: Route?,
+  shelter: Landmark,
+  village: Village,
+  survey: Survey,
+) -> Bool {
+  shown = route else return every trip: Trip { not is_trip(survey, trip.spots, village, shelter) }
 
   // Below the cut-off, the shelter is dry, and so is a way to it by the paths that are named.
   is_safe = any trip: Trip {
-    is_trip(survey.paths, trip.spots, start, door)
+    is_trip(survey, trip.spots, village, shelter)
       and shown.paths == trip.spots.map(spot => name_of(survey.paths, spot)).deduped()
       and every reading: Reading {
         if reading < shown.cut_off.rank() {
-          survey.terrain.is_dry(door, shelter.elevation, reading)
+          is_dry_off_path(survey, village, shelter, reading)
             and is_dry_trip(survey, trip.spots, reading)
         }
       }
@@ -154,23 +183,28 @@ pub spec fn is_route_to(route: Route?, shelter: Landmark, start: Cell, survey: S
 
   // And it isn't cut off while any way is still open.
   is_safe and every trip: Trip, reading: Reading {
-    if is_trip(survey.paths, trip.spots, start, door)
+    if is_trip(survey, trip.spots, village, shelter)
         and is_dry_trip(survey, trip.spots, reading)
-        and survey.terrain.is_dry(door, shelter.elevation, reading) {
+        and is_dry_off_path(survey, village, shelter, reading) {
       reading < shown.cut_off.rank()
     }
   }
 }
 
-spec fn Shelter.is_true_of(self, places: [Place], start: Cell, survey: Survey) -> Bool {
+spec fn Shelter.is_true_of(self, places: [Place], village: Village, survey: Survey) -> Bool {
   @place < places.size
     and places[@place].landmark.is_shelter
-    and is_route_to(@route, places[@place].landmark, start, survey)
+    and is_route_to(@route, places[@place].landmark, village, survey)
 }
 
 // Every shelter is listed, with its true cut-off, and nothing else is.
-spec fn are_shelters_of(shelters: [Shelter], places: [Place], start: Cell, survey: Survey) -> Bool {
-  every shelter in shelters { shelter.is_true_of(places, start, survey) }
+spec fn are_shelters_of(
+  shelters: [Shelter],
+  places: [Place],
+  village: Village,
+  survey: Survey,
+) -> Bool {
+  every shelter in shelters { shelter.is_true_of(places, village, survey) }
     and every index, place in places {
       if place.landmark.is_shelter {
         any shelter in shelters { shelter.place == index }

@@ -2,7 +2,7 @@
 // frame.
 import ./frame { Frame, Point, center_of }
 import ./grid { Cell, cells_around }
-import ./places { Footpath }
+import ./places { Footpath, Village }
 import ./raster
 import ./routes { Spot }
 import ./segment { Segment, distance }
@@ -13,12 +13,23 @@ const max_join_meters = 8.0
 // to the spot's.
 pub data Join { spot: Spot, ground: List<Cell> }
 
+// Gives a join to each village and each shelter that should have one.
+pub fn add_joins(edit villages: List<Village>, frame: Frame, paths: [Footpath]) {
+  joiner = Joiner(frame, paths)
+  for edit village in villages {
+    village.join = joiner.join(village.start)
+    for edit landmark in village.landmarks {
+      if landmark.is_shelter { landmark.join = joiner.join(landmark.point) }
+    }
+  }
+}
+
 // A straight piece of a section. `first` and `last` are positions among the section's cells.
 data Leg { line: Segment, row: Size, path: Size, section: Size, first: Size, last: Size }
 
 // The legs are filed by square blocks of cells. A block is wider than a join is long, so a search
 // takes nine of them, whatever the cell size.
-pub type Joiner {
+type Joiner {
   frame: Frame,
   paths: [Footpath],
   path_cells: Set<Cell>,
@@ -27,7 +38,7 @@ pub type Joiner {
   legs_in: Map<Cell, List<Size>> = Map(),
 }
 
-pub fn Joiner.new(frame: Frame, paths: [Footpath]) -> Joiner {
+fn Joiner.new(frame: Frame, paths: [Footpath]) -> Joiner {
   var joiner = Joiner {
     frame,
     paths,
@@ -67,7 +78,7 @@ fn Joiner.add_legs(edit self, path: Size, section: Size) {
 }
 
 // Returns none if the point is off the grid, has a path in its cell, or has none within reach.
-pub fn Joiner.join(self, point: Point) -> Join? {
+fn Joiner.join(self, point: Point) -> Join? {
   home = @frame.cell_at(point)
   if not @frame.has(home) or @path_cells.has(home) { return none }
   leg = try @nearest_leg(point)

@@ -877,3 +877,65 @@ test "drawn forecasts lead to every status" with scenarios {
 
   expect statuses.filter(status => printed.count(",{status},") < 3) == []
 }
+
+// The village is 4 m north of a raised lane, and the school is 8 m east of its end. Cells are 2 m
+// wide, and the ground is at 15 m, except for a ditch from the river along one column.
+fn ditch_plot(column: Int, bed: Str) -> Plot {
+  land = List.filled_by(14, each => if each == column { "{bed}" } else { "15" }).join(" ")
+  Plot {
+    cell_size: 2,
+    ground: List.filled(5, land) + ["7 ".repeat(14)],
+    rivers: `River,"LINESTRING (3 5, 3 1, 27 1)"`,
+    villages: "Para,7,9",
+    landmarks: "Para,School,25,5,15,yes",
+    paths: `Lane,13,"LINESTRING (5 5, 17 5)"`,
+  }
+}
+
+test "a shelter is cut off when the ground that a join crosses goes under" with scenarios {
+  (column, stretch) = each(
+    (3, "from the village to the path"),
+    (9, "from the path to the shelter"),
+    (12, "from the path to the shelter"),
+  )
+  (bed, words) = each(
+    ("10", "10.00 m|Go by Lane. Water covers the ground {stretch} first."),
+    ("13", "13.00 m|Go by Lane. Water cuts Lane first."),
+    (
+      "-9999",
+      "Unknown|Go by Lane. The height of the ground {stretch} is unknown, so it may be under at any reading.",
+    ),
+  )
+  with_plot(ditch_plot(column, bed), outcome => {
+    expect outcome.rows == ["1|School|{words}", "1|School|Dry up to 14.00 m|", "A|Lane|13.00 m|"]
+  })
+}
+
+test "ground that's under the path itself, or beside a join, cuts nothing off" with scenarios {
+  with_plot(ditch_plot(each(2, 4, 8, 13), each("10", "-9999")), outcome => {
+    expect outcome.rows[0] == "1|School|13.00 m|Go by Lane. Water cuts Lane first."
+  })
+}
+
+test "the bulletin sends nobody across a canal by a join" with scenarios {
+  plot = Plot { ..ditch_plot(10, "15"), rivers: `River,"LINESTRING (3 5, 3 1, 21 1, 21 11)"` }
+
+  expect_bulletin(plot, "2027-07-14 06:00,8.00", "Para,unknown,,School,,,,0,0,1")
+}
+
+test "a route starts on the nearest path, though another in that cell lasts longer" with scenarios {
+  plot = Plot {
+    ground: ["7 15 15 15 15", "7 15 15 15 15", "7 9 9 9 9"],
+    villages: "Para,25,12",
+    landmarks: "Para,School,45,3,15,yes",
+    paths: """
+      Road,13,"LINESTRING (15 5, 45 5)"
+      Ditch path,10,"LINESTRING (15 9, 35 9)"
+      """,
+  }
+
+  with_plot(plot, outcome => {
+    expect outcome.rows[0]
+      == "1|School|10.00 m|Go by Ditch path, then Road. Water cuts Ditch path first."
+  })
+}

@@ -1,7 +1,9 @@
 // A slow model of the rules in NOTES.md, which lets water spread at each reading in turn. It must
 // share no code with the program.
 import ./drawn { Drawn, Fine, Floor, Home, River, Site }
+import ./frame { Point }
 import ./grid { Cell }
+import ./join_model { Dot, Scale, landing }
 
 // A reading in centimeters, or one of the three below. They compare in flooding order.
 pub type When = Int
@@ -193,6 +195,32 @@ pub fn Model.sites_of(self, home: Home) -> List<Site> {
     .sorted_by(site => @fate(site.cell, site.floor).may)
 }
 
+// Where a village or a shelter meets the paths. With a join, that's on one trail only, and `ground`
+// is when the ground on the way there may be under.
+pub data Access { cell: Cell, trail: Int? = none, ground: When = not_reached }
+
+pub fn Access.has(self, piece: Piece) -> Bool {
+  piece.cell == @cell and (@trail is none or @trail == piece.trail)
+}
+
+// Points are drawn at eighths of a cell.
+fn dot_of(point: Point) -> Dot {
+  Dot {
+    x: (8.0 * point.x).to_int() else panic("it's finite"),
+    y: (8.0 * point.y).to_int() else panic("it's finite"),
+  }
+}
+
+pub fn Model.access(self, cell: Cell, point: Point) -> Access {
+  trails = @drawn.lanes.flat_map(lane => lane.trails)
+  if not @drawn.has(cell) or trails.any(trail => trail.cells.has(cell)) { return Access { cell } }
+  lines = trails.map(trail => trail.corners.map(corner => dot_of(corner)))
+  join = landing(dot_of(point), lines, Scale { units: 8, meters: @drawn.cell_size })
+    else return Access { cell }
+  ground = soonest(join.ground.map(each => @fate(each, :ground))).may
+  Access { cell: join.cell, trail: join.line + 1, ground }
+}
+
 // Returns the cells with a short piece that may be under before `when`. One can only pass straight
 // through those.
 pub fn blocked_cells(pieces: [Piece], when: When) -> Set<Cell> {
@@ -200,9 +228,9 @@ pub fn blocked_cells(pieces: [Piece], when: When) -> Set<Cell> {
 }
 
 // Returns the pieces that one can walk to from `start`, on those that are `open`.
-pub fn walk(start: Cell, open: [Piece], blocked: Set<Cell>) -> List<Piece> {
-  if blocked.has(start) { return [] }
-  var reached = open.filter(piece => piece.cell == start), next = 0
+pub fn walk(start: Access, open: [Piece], blocked: Set<Cell>) -> List<Piece> {
+  if blocked.has(start.cell) { return [] }
+  var reached = open.filter(piece => start.has(piece)), next = 0
   while next < reached.size {
     from = reached[next]
     next += 1
@@ -215,14 +243,16 @@ pub fn walk(start: Cell, open: [Piece], blocked: Set<Cell>) -> List<Piece> {
   reached
 }
 
-// Returns when the last way from a village to a cell goes under, or none if there's no way.
-pub fn last_way(pieces: [Piece], home: Home, door: Cell) -> When? {
+// Returns when the last way from a village to a shelter goes under, or none if there's no way.
+pub fn last_way(pieces: [Piece], start: Access, door: Access) -> When? {
   Set.of(pieces.map(piece => piece.fate.may)).keys().sorted().last_where(when => {
     (open, blocked) = (pieces.filter(piece => piece.fate.may >= when), blocked_cells(pieces, when))
-    not blocked.has(door) and walk(home.cell, open, blocked).any(piece => piece.cell == door)
+    not blocked.has(door.cell) and walk(start, open, blocked).any(piece => door.has(piece))
   })
 }
 
 pub fn Model.cut_off(self, home: Home, shelter: Site) -> When? {
-  min(try last_way(@pieces(), home, shelter.cell), @fate(shelter.cell, shelter.floor).may)
+  (start, door) = (@access(home.cell, home.point), @access(shelter.cell, shelter.point))
+  way = try last_way(@pieces(), start, door)
+  [way, @fate(shelter.cell, shelter.floor).may, start.ground, door.ground].min()
 }

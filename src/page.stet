@@ -76,12 +76,16 @@ fn shelter_row(card: Card, shelter: Shelter, gauge: Gauge) -> Html {
   name = card.places[shelter.place].landmark.name
   route = shelter.route
     else return row(label, name, "No mapped path", "May be cut off at any reading.", true)
-  cause = match (route.cut_off, route.weakest_path) {
+  cause = match (route.cut_off, route.weakest) {
     (:beyond, _) => ""
-    (:unknown, some(path)) => " The height of {path} is unknown, so it may be cut at any reading."
-    (:unknown, none) => " The shelter's height is unknown, so it may be under at any reading."
-    (_, some(path)) => " Water cuts {path} first."
-    (_, none) => " The shelter itself goes under then."
+    (:unknown, :path(path)) => " The height of {path} is unknown, so it may be cut at any reading."
+    (:unknown, :shelter) => " The shelter's height is unknown, so it may be under at any reading."
+    (:unknown, :village_join) => " The height of the ground from the village to the path is unknown, so it may be under at any reading."
+    (:unknown, :shelter_join) => " The height of the ground from the path to the shelter is unknown, so it may be under at any reading."
+    (_, :path(path)) => " Water cuts {path} first."
+    (_, :shelter) => " The shelter itself goes under then."
+    (_, :village_join) => " Water covers the ground from the village to the path first."
+    (_, :shelter_join) => " Water covers the ground from the path to the shelter first."
   }
 
   way = "Go by {route.paths.join(", then ")}.{cause}"

@@ -2,6 +2,7 @@
 import ./forecast { Elevation }
 import ./frame { Frame, Point, parse_coordinate }
 import ./grid { Cell }
+import ./joins { Join }
 import ./problem { Problem }
 import ./raster
 import ./sheet { Record }
@@ -12,10 +13,17 @@ pub const landmarks_file = "landmarks.csv"
 pub const paths_file = "paths.csv"
 
 // `start` is where people set out from.
-pub data Village { name: Text, start: Point, landmarks: List<Landmark> }
+pub data Village { name: Text, start: Point, join: Join? = none, landmarks: List<Landmark> }
 
-// `row` is its position among the file's rows.
-pub data Landmark { row: Size, name: Text, point: Point, elevation: Elevation, is_shelter: Bool }
+// `row` is its position among the file's rows. Only a shelter may have a join.
+pub data Landmark {
+  row: Size,
+  name: Text,
+  point: Point,
+  elevation: Elevation,
+  is_shelter: Bool,
+  join: Join? = none,
+}
 
 // A path is made of all the rows that have its name, so each section may have its own height.
 pub data Footpath { name: Text, sections: List<Section> }

@@ -1,9 +1,11 @@
 // Decides where a village's people should go during a forecast, and by when.
 part plan_rules, proofs/plan
 
-import ./card { Card, Shelter, Trip, is_dry_trip, is_route_to, is_trip, name_of, place_is_landmark }
+import ./card {
+  Card, Shelter, Trip, is_dry_off_path, is_dry_trip, is_route_to, is_trip, name_of,
+  place_is_landmark,
+}
 import ./gauge { Onset }
-import ./grid { Cell }
 import ./hydrograph { Hydrograph, Instant }
 import ./places { Landmark, Village }
 import ./survey { Survey }

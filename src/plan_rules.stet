@@ -72,18 +72,19 @@ spec fn Plan.allows_travel(self, at: Instant, lead: Lead) -> Bool {
 
 spec fn Plan.has_dry_way(
   self,
-  from: Cell,
-  to: Cell,
+  village: Village,
+  shelter: Landmark,
   survey: Survey,
   river: Hydrograph,
   lead: Lead,
 ) -> Bool {
   any trip: Trip {
-    is_trip(survey.paths, trip.spots, from, to)
+    is_trip(survey, trip.spots, village, shelter)
       and @route == trip.spots.map(spot => name_of(survey.paths, spot)).deduped()
       and every at: Instant, reading: Reading {
         if river.reaches(at, reading) and @allows_travel(at, lead) {
           is_dry_trip(survey, trip.spots, reading)
+            and is_dry_off_path(survey, village, shelter, reading)
         }
       }
   }
@@ -99,10 +100,9 @@ pub spec fn Plan.is_safe_for(
 ) -> Bool {
   name = @shelter else return @status is :no_shelter
   any shelter in village.landmarks {
-    (start, door) = (survey.frame.cell_at(village.start), survey.frame.cell_at(shelter.point))
     shelter.is_shelter
       and shelter.name == name
       and is_dry_throughout(shelter, survey, river)
-      and if @status is :leave | :open { @has_dry_way(start, door, survey, river, lead) }
+      and if @status is :leave | :open { @has_dry_way(village, shelter, survey, river, lead) }
   }
 }

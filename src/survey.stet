@@ -4,6 +4,7 @@ import ./frame { Frame, Point }
 import ./gaps { Gap, Line }
 import ./grid { Cell }
 import ./ground
+import ./joins
 import ./places { Footpath, Section, Village }
 import ./units { Height, Reading }
 import ./waters
@@ -15,8 +16,10 @@ pub fn load<E>(read: fn(Str) -> Text fails E) -> Survey {
   ground.Ground { frame, heights } = ground.parse(read(ground.file_name))
   stretches = waters.parse_stretches(read(waters.rivers_file), read(waters.gauge_file), frame)
   embankments = waters.parse_embankments(read(waters.embankments_file), frame)
-  villages = places.parse_villages(read(places.villages_file), read(places.landmarks_file), frame)
+  var villages =
+    places.parse_villages(read(places.villages_file), read(places.landmarks_file), frame)
   paths = places.parse_paths(read(places.paths_file), frame)
+  joins.add_joins(edit villages, frame, paths)
   terrain = Terrain { heights, stretches, embankments, roadbeds: roadbeds_of(paths) }
   Survey { frame, terrain, villages, paths }
 }

@@ -1,7 +1,7 @@
 // Reads the tables of a written card, and compares them with the slow model.
 import ./drawn { Home, Site, decimal }
 import ./model {
-  Fate, Model, Piece, When, already, blocked_cells, last_way, not_reached, unknown, walk,
+  Access, Fate, Model, Piece, When, already, blocked_cells, last_way, not_reached, unknown, walk,
 }
 
 pub fn between(text: Str, start: Str, end: Str) -> Str {
@@ -96,11 +96,16 @@ fn check_shelter(reading: Str, note: Str, home: Home, shelter: Site, model: Mode
     == if cut_off == unknown { "Unknown" } else { model.goes_under(cut_off).replace("Dry", "Open") }
 
   (pieces, paths) = (model.pieces(), between(note, "Go by ", ".").split_text(", then ").list())
-  (way, met) = check_way(paths, pieces, home, shelter)
-  causes: List<Text> = if cut_off < way {
-    [own_cause(cut_off)]
-  } else {
+  (start, door) = (model.access(home.cell, home.point), model.access(shelter.cell, shelter.point))
+  (way, met) = check_way(paths, pieces, start, door)
+  causes: List<Text> = if cut_off == way {
     met.filter(piece => piece.fate.may == cut_off).map(piece => path_cause(piece.path, cut_off))
+  } else if cut_off == model.fate(shelter.cell, shelter.floor).may {
+    [own_cause(cut_off)]
+  } else if cut_off == start.ground {
+    [ground_cause("from the village to the path", cut_off)]
+  } else {
+    [ground_cause("from the path to the shelter", cut_off)]
   }
 
   expect causes.has(note.cut('.').1 else "")
@@ -114,24 +119,25 @@ fn check_shelter(reading: Str, note: Str, home: Home, shelter: Site, model: Mode
       piece
     })
 
-    _ = check_way(paths, hoped, home, shelter)
+    _ = check_way(paths, hoped, start, door)
   }
 }
 
 // Someone who takes the paths in turn gets there, on pieces that last as long as any way. Returns
 // how long that is, and the pieces that they may meet.
-fn check_way(paths: [Str], pieces: [Piece], home: Home, shelter: Site) -> (When, List<Piece>) {
-  way = last_way(pieces, home, shelter.cell) else panic("there's a cut-off")
+fn check_way(paths: [Str], pieces: [Piece], start: Access, door: Access) -> (When, List<Piece>) {
+  way = last_way(pieces, start, door) else panic("there's a cut-off")
   (open, blocked) = (pieces.filter(piece => piece.fate.may >= way), blocked_cells(pieces, way))
-  var cells = Set.of([home.cell]), met = List<Piece>()
+  var starts: List<Access> = [start], walked = List<Piece>(), met = List<Piece>()
   for path in paths {
     own = open.filter(piece => piece.path == path)
-    walked = cells.keys().flat_map(cell => walk(cell, own, blocked))
+    walked = starts.flat_map(each => walk(each, own, blocked))
     cells = Set.of(walked.map(piece => piece.cell))
+    starts = cells.keys().map(cell => Access { cell })
     met.append(walked + open.filter(piece => piece.is_short and cells.has(piece.cell)))
   }
 
-  expect cells.has(shelter.cell)
+  expect walked.any(piece => door.has(piece))
   (way, met)
 }
 
@@ -139,6 +145,11 @@ fn path_cause(path: Str, cut_off: When) -> Text {
   if cut_off == not_reached { return "" }
   if cut_off != unknown { return " Water cuts {path} first." }
   " The height of {path} is unknown, so it may be cut at any reading."
+}
+
+fn ground_cause(stretch: Str, cut_off: When) -> Text {
+  if cut_off != unknown { return " Water covers the ground {stretch} first." }
+  " The height of the ground {stretch} is unknown, so it may be under at any reading."
 }
 
 fn own_cause(cut_off: When) -> Text {

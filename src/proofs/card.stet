@@ -67,10 +67,35 @@ spec fn spots_of(steps: [Step], route: [Size]) -> [Spot] {
   route.map(id => steps.get(id)?.spot else Spot { path: 0, section: 0, position: 0 })
 }
 
-proof fn walk_is_trip(steps: [Step], survey: Survey, route: [Size], from: Cell, to: Cell) {
-  require are_steps_of(steps, survey)
-    and is_walk(steps, route, End { cell: from }, End { cell: to })
-  claim is_trip(survey.paths, spots_of(steps, route), from, to)
+// Whether `end` has the steps of just those spots that the point is at.
+spec fn is_end_for(end: End, point: Point, join: Join?, survey: Survey) -> Bool {
+  joined = join else return end.spot is none and end.cell == survey.frame.cell_at(point)
+  end.spot == joined.spot and cell_of(survey.paths, joined.spot) == end.cell
+}
+
+spec fn are_ends_for(
+  from: End,
+  to: End,
+  village: Village,
+  shelter: Landmark,
+  survey: Survey,
+) -> Bool {
+  is_end_for(from, village.start, village.join, survey)
+    and is_end_for(to, shelter.point, shelter.join, survey)
+}
+
+proof fn walk_is_trip(
+  steps: [Step],
+  survey: Survey,
+  route: [Size],
+  from: End,
+  to: End,
+  village: Village,
+  shelter: Landmark,
+) {
+  require are_steps_of(steps, survey) and is_walk(steps, route, from, to)
+  require are_ends_for(from, to, village, shelter, survey)
+  claim is_trip(survey, spots_of(steps, route), village, shelter)
   claim every reading: Reading {
     if lasts(steps, route, reading + 1) { is_dry_trip(survey, spots_of(steps, route), reading) }
   }
@@ -80,19 +105,26 @@ spec fn id_of(steps: [Step], spot: Spot) -> Int {
   steps.find_where(step => step.spot == spot) else 0
 }
 
-proof fn trip_is_walk(steps: [Step], survey: Survey, spots: [Spot], from: Cell, to: Cell) {
-  require are_steps_of(steps, survey) and is_trip(survey.paths, spots, from, to)
+proof fn trip_is_walk(
+  steps: [Step],
+  survey: Survey,
+  spots: [Spot],
+  from: End,
+  to: End,
+  village: Village,
+  shelter: Landmark,
+) {
+  require are_steps_of(steps, survey) and is_trip(survey, spots, village, shelter)
+  require are_ends_for(from, to, village, shelter, survey)
   require steps.size <= 1 << 56
-  claim has_walk(steps, End { cell: from }, End { cell: to }, Int.min_value())
+  claim has_walk(steps, from, to, Int.min_value())
   claim every reading: Reading {
-    if is_dry_trip(survey, spots, reading) {
-      has_walk(steps, End { cell: from }, End { cell: to }, reading + 1)
-    }
+    if is_dry_trip(survey, spots, reading) { has_walk(steps, from, to, reading + 1) }
   }
 
   walk = Walk { route: spots.map(spot => Size(id_of(steps, spot))) }
   prove every i, id in walk.route { id < steps.size and steps[id].spot == spots[i] }
-  prove is_walk(steps, walk.route, End { cell: from }, End { cell: to })
+  prove is_walk(steps, walk.route, from, to)
   prove every reading: Reading {
     if is_dry_trip(survey, spots, reading) { lasts(steps, walk.route, reading + 1) }
   }
@@ -102,15 +134,20 @@ proof fn route_is_true(
   route: Route?,
   escape: Escape?,
   steps: [Step],
-  place: Place,
-  start: Cell,
+  start: End,
+  door: End,
+  off_path: Outlook,
+  village: Village,
+  shelter: Landmark,
   survey: Survey,
 ) {
-  door = survey.frame.cell_at(place.landmark.point)
-
   require are_steps_of(steps, survey) and steps.size <= 1 << 56
-  require survey.terrain.foretells(door, place.landmark.elevation, place.outlook)
-  require is_best_escape(escape, steps, End { cell: start }, End { cell: door }, place.outlook)
+  require are_ends_for(start, door, village, shelter, survey)
+  require every reading: Reading {
+    (reading < off_path.earliest.rank()) == is_dry_off_path(survey, village, shelter, reading)
+  }
+
+  require is_best_escape(escape, steps, start, door, off_path)
   require (route is none) == (escape is none)
   require if route is some(shown) and escape is some(found) {
     shown.cut_off == found.cut_off
@@ -118,22 +155,21 @@ proof fn route_is_true(
         == spots_of(steps, found.steps).map(spot => name_of(survey.paths, spot)).deduped()
   }
 
-  claim is_route_to(route, place.landmark, start, survey)
+  claim is_route_to(route, shelter, village, survey)
 
   prove every trip: Trip {
-    if is_trip(survey.paths, trip.spots, start, door) {
-      has_walk(steps, End { cell: start }, End { cell: door }, Int.min_value())
-        and every reading: Reading {
-          if is_dry_trip(survey, trip.spots, reading) {
-            has_walk(steps, End { cell: start }, End { cell: door }, reading + 1)
-          }
-        }
+    if is_trip(survey, trip.spots, village, shelter) {
+      has_walk(steps, start, door, Int.min_value()) and every reading: Reading {
+        if is_dry_trip(survey, trip.spots, reading) { has_walk(steps, start, door, reading + 1) }
+      }
     }
   } by {
-    trip_is_walk(steps, survey, trip.spots, start, door)
+    trip_is_walk(steps, survey, trip.spots, start, door, village, shelter)
   }
 
-  if escape is some(found) { walk_is_trip(steps, survey, found.steps, start, door) }
+  if escape is some(found) {
+    walk_is_trip(steps, survey, found.steps, start, door, village, shelter)
+  }
 }
 
 spec fn is_best_escape(
@@ -141,14 +177,14 @@ spec fn is_best_escape(
   steps: [Step],
   start: End,
   door: End,
-  shelter: Outlook,
+  off_path: Outlook,
 ) -> Bool {
   found = escape else return not has_walk(steps, start, door, Int.min_value())
   is_walk(steps, found.steps, start, door)
     and lasts(steps, found.steps, found.cut_off.rank())
-    and found.cut_off.rank() <= shelter.earliest.rank()
+    and found.cut_off.rank() <= off_path.earliest.rank()
     and every rank: Int {
-      if has_walk(steps, start, door, rank) and rank <= shelter.earliest.rank() {
+      if has_walk(steps, start, door, rank) and rank <= off_path.earliest.rank() {
         rank <= found.cut_off.rank()
       }
     }

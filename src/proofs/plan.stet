@@ -16,14 +16,14 @@ proof fn way_is_dry(
   plan: Plan,
   chosen: Shelter,
   landmark: Landmark,
-  start: Cell,
+  village: Village,
   survey: Survey,
   river: Hydrograph,
   lead: Lead,
 ) {
-  require is_route_to(chosen.route, landmark, start, survey)
+  require is_route_to(chosen.route, landmark, village, survey)
   require plan.suits(chosen, river, lead) and plan.status is :leave | :open
-  claim plan.has_dry_way(start, survey.frame.cell_at(landmark.point), survey, river, lead)
+  claim plan.has_dry_way(village, landmark, survey, river, lead)
 
   prove every at: Instant, reading: Reading {
     if river.reaches(at, reading) and plan.allows_travel(at, lead) { reading < reach_of(chosen) }
@@ -51,15 +51,7 @@ pub proof fn plan_is_safe(
     place_is_landmark(card, village, survey, chosen.place)
     shelter_is_dry(chosen, card, village, survey, river)
     if plan.status is :leave | :open {
-      way_is_dry(
-        plan,
-        chosen,
-        card.places[chosen.place].landmark,
-        survey.frame.cell_at(village.start),
-        survey,
-        river,
-        lead,
-      )
+      way_is_dry(plan, chosen, card.places[chosen.place].landmark, village, survey, river, lead)
     }
   }
 }
