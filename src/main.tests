@@ -939,3 +939,204 @@ test "a route starts on the nearest path, though another in that cell lasts long
       == "1|School|10.00 m|Go by Ditch path, then Road. Water cuts Ditch path first."
   })
 }
+
+// The land is high in the west and the east. Between them it falls toward the river in the south.
+fn valley(villages: Str, landmarks: Str, paths: Str) -> Plot {
+  heights: List<Text> = ["12.5", "12", "11.5", "11", "10.5"]
+  slope = heights.map(height => "15 15 15 {height} {height} {height} {height} 15 15 15")
+  Plot {
+    ground: slope + ["7 ".repeat(10)],
+    rivers: `River,"LINESTRING (1 5, 99 5)"`,
+    villages,
+    landmarks,
+    paths,
+  }
+}
+
+const day_of_rise = "2027-07-14 06:00,10.00\n2027-07-15 06:00,12.00"
+
+test "a shelter is joined to the end of its path" with scenarios {
+  villages = "Para,15,25"
+  landmarks = """
+    Para,School,83,25,,yes
+    Para,Well,35,15,,
+    """
+  paths = `Lane,,"LINESTRING (15 25, 77 25)"`
+  expected = "Para,leave,2027-07-14 18:00,School,Lane,Well,2027-07-14 12:00,1,0,1"
+  expect_bulletin(valley(villages, landmarks, paths), day_of_rise, expected)
+}
+
+test "villages and shelters are joined along a path's length" with scenarios {
+  villages = """
+    Danga,75,32
+    Para,15,32
+    """
+  landmarks = """
+    Danga,School,85,33,,yes
+    Para,School,85,33,,yes
+    """
+  paths = """
+    Lane,,"LINESTRING (5 27, 55 27)"
+    Road,,"LINESTRING (55 27, 95 27)"
+    """
+  expected = """
+    Para,leave,2027-07-14 17:00,School,"Lane, then Road",,,0,0,1
+    Danga,open,,School,Road,,,0,0,1
+    """
+  expect_bulletin(valley(villages, landmarks, paths), day_of_rise, expected, " --lead 60")
+}
+
+test "a join reaches 8 m, and serves nobody else in its cell" with scenarios {
+  villages = """
+    Para,15,25
+    Char,15,25
+    Danga,15,25
+    """
+  landmarks = """
+    Para,School,83,25,,yes
+    Char,Madrasa,83.1,25,,yes
+    Danga,College,81,31,,yes
+    """
+  paths = `Lane,,"LINESTRING (15 25, 75 25)"`
+  expected = """
+    Char,unknown,,Madrasa,,,,0,0,1
+    Danga,unknown,,College,,,,0,0,1
+    Para,leave,2027-07-14 18:00,School,Lane,,,0,0,1
+    """
+  expect_bulletin(valley(villages, landmarks, paths), day_of_rise, expected)
+}
+
+test "the nearest path is joined, or the first row among equals" with scenarios {
+  villages = """
+    Danga,15,36
+    Char,15,35
+    Para,15,34
+    """
+  landmarks = """
+    Danga,School,85,35,,yes
+    Char,School,85,35,,yes
+    Para,School,85,35,,yes
+    """
+  paths = """
+    Low lane,,"LINESTRING (5 29, 85 29, 85 35)"
+    High road,,"LINESTRING (5 41, 85 41, 85 35)"
+    """
+  expected = """
+    Char,leave,2027-07-14 18:00,School,Low lane,,,0,0,1
+    Para,leave,2027-07-14 18:00,School,Low lane,,,0,0,1
+    Danga,leave,2027-07-15 06:00,School,High road,,,0,0,1
+    """
+  expect_bulletin(valley(villages, landmarks, paths), day_of_rise, expected)
+}
+
+test "a point that's off the grid, or has a path in its cell, isn't joined" with scenarios {
+  villages = """
+    Para,15,29
+    Char,-3,21
+    Danga,15,41
+    """
+  landmarks = """
+    Para,School,85,25,,yes
+    Char,School,85,25,,yes
+    Danga,School,85,25,,yes
+    """
+  paths = """
+    High road,,"LINESTRING (2 34, 85 34, 85 25)"
+    Low lane,,"LINESTRING (2 21, 85 21, 85 25)"
+    """
+  expected = """
+    Char,unknown,,School,,,,0,0,1
+    Para,leave,2027-07-14 18:00,School,Low lane,,,0,0,1
+    Danga,leave,2027-07-15 00:00,School,High road,,,0,0,1
+    """
+  expect_bulletin(valley(villages, landmarks, paths), day_of_rise, expected)
+}
+
+test "a join doesn't link one path to another" with scenarios {
+  villages = """
+    Para,75,25
+    Char,83,25
+    Danga,87,25
+    """
+  landmarks = """
+    Para,College,92,45,,yes
+    Char,College,92,45,,yes
+    Danga,College,92,45,,yes
+    """
+  paths = """
+    West road,,"LINESTRING (15 25, 78 25)"
+    East road,,"LINESTRING (92 25, 92 45)"
+    """
+  expected = """
+    Para,unknown,,College,,,,0,0,1
+    Char,unknown,,College,,,,0,0,1
+    Danga,open,,College,East road,,,0,0,1
+    """
+  expect_bulletin(valley(villages, landmarks, paths), day_of_rise, expected)
+}
+
+test "a join crosses several small cells, to a better shelter" with scenarios {
+  villages = "Para,6,10"
+  landmarks = """
+    Para,Hall,30,10,,yes
+    Para,School,37.5,22,,yes
+    """
+  paths = """
+    Lane,,"LINESTRING (6 10, 30 10)"
+    High road,,"LINESTRING (6 10, 6 22, 30 22)"
+    """
+  expected = "Para,open,,School,High road,,,0,0,2"
+  plot = Plot {
+    ..valley(villages, landmarks, paths),
+    cell_size: 4,
+    rivers: `River,"LINESTRING (1 2, 39 2)"`,
+  }
+
+  expect_bulletin(plot, day_of_rise, expected)
+}
+
+test "a shelter is cut off within the first minute, and a joined one after it" with scenarios {
+  villages = """
+    Danga,15,35
+    Para,15,25
+    """
+  landmarks = """
+    Danga,College,83,35,,yes
+    Para,School,75,25,,yes
+    """
+  paths = """
+    Lane,,"LINESTRING (15 25, 77 25)"
+    Road,,"LINESTRING (15 35, 77 35)"
+    """
+  expected = """
+    Para,cut off,,School,,,,0,0,1
+    Danga,leave,2027-07-14 06:30,College,Road,,,0,0,1
+    """
+  expect_bulletin(
+    valley(villages, landmarks, paths),
+    "2027-07-14 06:00,10.99\n2027-07-14 07:00,12.00",
+    expected,
+  )
+}
+
+test "only a shelter that still has no route is warned of, and a join gets no row" with scenarios {
+  plot = valley(
+    "Para,15,25",
+    "Para,School,83,25,,yes\nPara,Madrasa,83.1,25,,yes",
+    `Lane,,"LINESTRING (15 25, 75 25)"`,
+  )
+  scenarios.run(main, autostart: false, () => {
+    for (name, text) in plot.files() { write_file("in/{name}", text) }
+    expect generate() == CommandResult {
+      stderr: "river-cards: warning: Para: no path joins the village's cell to the cell of \"Madrasa\"\n",
+    }
+
+    expect table_rows(output("card-para.html")) == [
+      "1|School|11.00 m|Go by Lane. Water cuts Lane first.",
+      "2|Madrasa|No mapped path|May be cut off at any reading.",
+      "1|School|Dry up to 14.00 m|",
+      "2|Madrasa|Dry up to 14.00 m|",
+      "A|Lane|11.00 m|",
+    ]
+  })
+}
