@@ -53,8 +53,26 @@ fn pick<T: Copy>(edit rng: Rng, choices: [T]) -> T { rng.choice(choices) else pa
 
 pub fn small_survey(edit rng: Rng) -> Drawn {
   (width, height) = (1 + rng.below(12), 1 + rng.below(9))
-  cell_size = pick(edit rng, [25, 100, 300])
+  cell_size = pick(edit rng, [3, 10, 25, 100, 300])
   survey_of(edit rng, width, height, cell_size)
+}
+
+// Its villages and shelters are anywhere, and its cells are small, so many of them get a join.
+pub fn scattered_survey(edit rng: Rng) -> Drawn {
+  (width, height) = (4 + rng.below(9), 4 + rng.below(6))
+  cell_size = pick(edit rng, [2, 4, 8, 10])
+  var drawn = survey_of(edit rng, width, height, cell_size)
+  for i in 0..drawn.homes.size {
+    cell = drawn.some_cell(edit rng)
+    drawn.homes[i] = Home { ..drawn.homes[i], cell, point: point_in(edit rng, cell) }
+  }
+
+  for i in 0..drawn.sites.size {
+    cell = drawn.some_cell(edit rng)
+    drawn.sites[i] = Site { ..drawn.sites[i], cell, point: point_in(edit rng, cell) }
+  }
+
+  drawn
 }
 
 pub fn survey_of(edit rng: Rng, width: Int, height: Int, cell_size: Int) -> Drawn {

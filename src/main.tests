@@ -5,7 +5,7 @@ import server/scenarios {
 }
 import sim
 import ./bulletin_check { Prediction, expected_rows, some_prediction, statuses }
-import ./drawn { Drawn, Home, decimal, small_survey, survey_of }
+import ./drawn { Drawn, Home, decimal, scattered_survey, small_survey, survey_of }
 import ./maps_check { check_maps }
 import ./model { Model, When, already, not_reached, unknown }
 import ./sample { Plot, buried_warning, gap_warning, survey_files }
@@ -855,7 +855,10 @@ test "a run that can't write its cards prints no bulletin" with scenarios {
 fn checked_bulletin(seed: u32) -> Text {
   var rng = random.new(seed)
   drawn = small_survey(edit rng)
-  prediction = some_prediction(edit rng, drawn)
+  check_bulletin(drawn, some_prediction(edit rng, drawn))
+}
+
+fn check_bulletin(drawn: Drawn, prediction: Prediction) -> Text {
   write_survey(drawn)
   write_file("f.csv", prediction.file())
   run = run_command("in out --gauge G --forecast f.csv --lead {prediction.lead}")
@@ -1139,4 +1142,41 @@ test "only a shelter that still has no route is warned of, and a join gets no ro
       "A|Lane|11.00 m|",
     ]
   })
+}
+
+// Runs the command on a survey with many joins, and returns its cards once all that it wrote has
+// been checked.
+fn checked_joins(seed: u32) -> Text {
+  var rng = random.new(seed)
+  drawn = scattered_survey(edit rng)
+  model = Model(drawn)
+  _ = check_bulletin(drawn, some_prediction(edit rng, drawn))
+  check_thresholds(output("thresholds.asc"), model)
+  for home in drawn.homes {
+    check_tables(card_of(home), home, model)
+    _ = check_maps(card_of(home), home, model)
+  }
+
+  drawn.homes.map(home => card_of(home)).join("")
+}
+
+test "a survey with many joins matches the slow model" (seed: u32) with scenarios {
+  scenarios.run(main, autostart: false, () => { _ = checked_joins(seed) })
+}
+
+test "surveys with many joins lead to everything that a card can say of one" with scenarios {
+  var written = ""
+  scenarios.run(main, autostart: false, () => {
+    for seed in 0..100 { written.add(checked_joins(u32(seed))) }
+  })
+
+  wanted: List<Text> = [
+    "covers the ground from the village",
+    "covers the ground from the path",
+    "height of the ground from the village",
+    "height of the ground from the path",
+    "Water cuts",
+    "No mapped path",
+  ]
+  expect wanted.filter(words => not written.contains(words)) == []
 }
