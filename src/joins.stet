@@ -15,13 +15,29 @@ pub data Join { spot: Spot, ground: List<Cell> }
 
 // Gives a join to each village and each shelter that should have one.
 pub fn add_joins(edit villages: List<Village>, frame: Frame, paths: [Footpath]) {
+  claim every village in villages { is_joined_only_if_apart(village, frame, paths) }
+
   joiner = Joiner(frame, paths)
   for edit village in villages {
     village.join = joiner.join(village.start)
     for edit landmark in village.landmarks {
-      if landmark.is_shelter { landmark.join = joiner.join(landmark.point) }
+      landmark.join = if landmark.is_shelter { joiner.join(landmark.point) } else { none }
     }
   }
+}
+
+// Whether a point is on the grid, with no path in its cell.
+spec fn is_apart(point: Point, frame: Frame, paths: [Footpath]) -> Bool {
+  frame.has(frame.cell_at(point)) and every path in paths {
+    every section in path.sections { not section.cells.has(frame.cell_at(point)) }
+  }
+}
+
+pub spec fn is_joined_only_if_apart(village: Village, frame: Frame, paths: [Footpath]) -> Bool {
+  (village.join is none or is_apart(village.start, frame, paths))
+    and every landmark in village.landmarks {
+      landmark.join is none or is_apart(landmark.point, frame, paths)
+    }
 }
 
 // A straight piece of a section. `first` and `last` are positions among the section's cells.
@@ -37,8 +53,15 @@ type Joiner {
   legs: List<Leg> = [],
   legs_in: Map<Cell, List<Size>> = Map(),
 }
+  claim every path in @paths {
+    every section in path.sections {
+      every cell in section.cells { @path_cells.has(cell) }
+    }
+  }
 
 fn Joiner.new(frame: Frame, paths: [Footpath]) -> Joiner {
+  claim identical(result.frame, frame) and identical(result.paths, paths)
+
   var joiner = Joiner {
     frame,
     paths,
@@ -79,6 +102,8 @@ fn Joiner.add_legs(edit self, path: Size, section: Size) {
 
 // Returns none if the point is off the grid, has a path in its cell, or has none within reach.
 fn Joiner.join(self, point: Point) -> Join? {
+  claim result is none or is_apart(point, @frame, @paths)
+
   home = @frame.cell_at(point)
   if not @frame.has(home) or @path_cells.has(home) { return none }
   leg = try @nearest_leg(point)

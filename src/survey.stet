@@ -13,6 +13,12 @@ pub data Survey { frame: Frame, terrain: Terrain, villages: List<Village>, paths
 
 // `read` returns the text of the file with a given name.
 pub fn load<E>(read: fn(Str) -> Text fails E) -> Survey {
+  claim if succeeds {
+    every village in result.villages {
+      joins.is_joined_only_if_apart(village, result.frame, result.paths)
+    }
+  }
+
   ground.Ground { frame, heights } = ground.parse(read(ground.file_name))
   stretches = waters.parse_stretches(read(waters.rivers_file), read(waters.gauge_file), frame)
   embankments = waters.parse_embankments(read(waters.embankments_file), frame)
