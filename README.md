@@ -71,12 +71,18 @@ above one datum. Columns may be in any order, and others are ignored, except in 
 | rivers.csv | name, wkt | Each stretch of river, as a POINT, LINESTRING or POLYGON inside its banks. |
 | gauge.csv | reading, and one named for each stretch | Each stretch's level at each reading. Readings rise, and levels never fall. |
 | embankments.csv | name, crest, wkt | A LINESTRING and its crest height, which is blank if it's unknown. |
-| villages.csv | name, x, y | Where the village's people set out from. Put it on a path. |
+| villages.csv | name, x, y | Where the village's people set out from. Put it on a path, or within 8 m of one. |
 | landmarks.csv | village, name, x, y, height, shelter | `shelter` is yes, no or blank. List a shared shelter once for each village. |
 | paths.csv | name, height, wkt | A LINESTRING. Rows with the same name are one path. |
 
 The `height` of a landmark or a path is that of its floor or surface. Leave it blank to use the
 ground's, or write `unknown`. MULTILINESTRING and MULTIPOLYGON work too.
+
+A village or a shelter with no path in its cell is joined to the nearest spot on any path, if that's
+8 m away or less, and its routes start or end there. The join serves nobody else, and isn't listed or
+drawn. People still have to cross that ground, so the shelter is also cut off when it goes under, and
+the cut-off is unknown if its height is. The card says when that's the cause. If the last few steps
+are raised, draw them as a path with its own height.
 
 The results are only as fine as the grid, so:
 - Give each sluice, culvert or breach in an embankment its own row, with its own low crest. A gap
@@ -88,7 +94,7 @@ The results are only as fine as the grid, so:
 - Give a path in a cutting its own height, and water follows it. It's taken to ramp over any
   embankment, so where it really cuts through one, give the cut a row in embankments.csv.
 - Give a bridge a height, and carry it on to a cell of land at each end.
-- Take paths right up to the shelters. Things are joined exactly when they share a cell, even if
+- Take paths to within 8 m of the shelters. Paths meet exactly when they share a cell, even if
   they don't touch. So give a washed-out piece of path its own row, with its own low height.
 - Keep a cell of land between a canal and the river. Stretches whose cells touch are one river, and
   water stops at its own river's other stretches. So a canal that's drawn joined to the river still
@@ -107,8 +113,8 @@ landmarks take longer: a minute or two if every card lists a shelter in one corn
 
 ## What's proved
 The proofs start from the survey once it has been read, as heights, levels and the cells that each
-shape covers. They stop at the thresholds and routes that are handed on to be written out. They
-cover any survey, on a run that finishes. src/water_rules.stet and src/card_rules.stet state them.
+shape or join covers. They stop at the thresholds and routes that are handed on to be written out.
+They cover any survey, on a run that finishes. src/water_rules.stet and src/card_rules.stet state them.
 A reading here is within the gauge table, and stands for everything short of the next centimeter.
 
 - A cell or a place counts as dry at a reading exactly when its height is known, and no stretch of
@@ -133,6 +139,11 @@ A reading here is within the gauge table, and stands for everything short of the
   part of every way doesn't count as dry. It has no route only if no paths lead there.
 - A way may change between any paths that share a cell. Where it starts, ends or changes, it
   includes every section that lies wholly within that cell, but not the ground between them.
+- A village or a shelter that's off the grid, or has a path in its cell, gets no join, and its ways
+  start or end on any path in that cell.
+- With a join, a way starts or ends at that join's spot, and is dry only while the ground that the
+  join crosses is. No way goes along a join from one path to another, and no threshold of a cell, a
+  place or a path depends on one. Finding the spot and that ground is only tested.
 
 The bulletin's proofs start from the forecast's rows too, and stop at the rows that are handed on to
 be printed. They cover the moments between whole minutes, and src/plan_rules.stet states them.
@@ -150,11 +161,13 @@ The compiler checks that the program changes the disk only by making folders and
 
 ## What's only tested
 - Reading the files, rounding their numbers, and finding the cells that a point or a shape covers.
+- That a point within 8 m of a path gets a join, which spot that goes to and which cells it crosses.
+  Those have their own model, in exact fractions (src/join_model.tests).
 - Carrying the results into the cards' words, the maps, the warnings and thresholds.asc.
 - Reading and writing times, refusing a forecast above the gauge table, and the bulletin's CSV. So are
   `first_under`, `first_at`, which places count as `under` or `unknown`, and the order of rows that tie.
 - Finding the gaps and the buried sluices to warn of, which has its own model (src/lattice.tests).
-- Which paths a card lists, the order of its shelters and of ties, which path it says is cut first,
+- Which paths a card lists, the order of its shelters and of ties, what it says is cut first,
   and that a route is the shortest of those that last as long. So is whether a shelter that's never
   in reach is marked as unknown or as cut off already, and which route is named when every one has
   a part of unknown height.
