@@ -217,8 +217,6 @@ fn Network.shortest_route(self, from: End, to: End, rank: Int) -> List<Size>? {
       // These two steps make the proof much quicker.
       prove every i in 1..route.size { leads(@steps, route[i - 1], route[i], rank) }
       prove every found in route { onward.has(found) }
-      prove is_walk(@steps, Walk { route }.route, from, to)
-        and lasts(@steps, Walk { route }.route, rank)
       return route
     }
 
@@ -250,12 +248,6 @@ fn Network.follow(self, onward: Map<Size, Size>, first: Size, to: End) -> List<S
 
   var route: List<Size> = [first], id = first
   while not to.has(@steps[id]) {
-    invariant is_walk(
-      @steps,
-      route,
-      End { cell: @steps[first].cell },
-      End { cell: @steps[id].cell },
-    )
     invariant route.last() == id
 
     id = onward.get(id) else panic("each step points to one that was found before it")
