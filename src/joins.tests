@@ -96,7 +96,7 @@ test "a join that ends on a corner doesn't cross the cells beyond it" {
 // In whole meters, so that ties, edges and corners are common. Some are off the grid.
 fn some_dot(edit rng: Rng) -> Dot { Dot { x: rng.between(-5, 65), y: rng.between(-5, 65) } }
 
-test "joins to slanting paths match the slow model" (seed: u32) {
+fn check_drawn_joins(seed: u32) {
   var rng = random.new(seed)
   meters = rng.choice([1, 2, 3, 4, 6, 10, 15, 30]) else panic("it has some")
   side = Size(60 / meters)
@@ -134,4 +134,11 @@ test "joins to slanting paths match the slow model" (seed: u32) {
       expect (cell, join.ground) == (wanted.cell, wanted.ground)
     }
   }
+}
+
+test "joins to slanting paths match the slow model" (seed: u32) { check_drawn_joins(seed) }
+
+// Few drawings have a spot where its path is traced on the far side of a corner. These do.
+test "joins to a spot on a corner match the slow model" {
+  check_drawn_joins(each(4_048_484_032, 2_912_110_013, 3_823_857_364))
 }
