@@ -58,11 +58,11 @@ grep -qF "Shelter</td><td class='reading'>11.77 m" cards/card-v10-1.html
 grep -q '^V10-1,leave,2027-07-08 20:30,Shelter,' bulletin.csv
 test "$(wc -l < bulletin.csv)" -eq 401
 
-# Each village and shelter now moves to the next cell, 6 m from the paths, and is joined to them.
+# Each village and shelter now moves to the next cell, which has no path, and is joined to one.
 mkdir apart
 cp survey/* apart
-awk -F, -v OFS=, 'NR > 1 { $2 += 6; $3 += 6 } 1' survey/villages.csv > apart/villages.csv
-awk -F, -v OFS=, '$6 == "yes" { $3 += 6; $4 += 6 } 1' survey/landmarks.csv > apart/landmarks.csv
+awk -F, -v OFS=, 'NR > 1 { $2 += 5.5; $3 += 5.5 } 1' survey/villages.csv > apart/villages.csv
+awk -F, -v OFS=, '$6 == "yes" { $3 += 5.5; $4 += 5.5 } 1' survey/landmarks.csv > apart/landmarks.csv
 "$PROGRAM" apart joined --gauge Large --forecast forecast.csv > bulletin.csv 2> warnings
 test "$(grep -c 'no path joins' warnings)" = 0
 cmp cards/thresholds.asc joined/thresholds.asc
