@@ -117,14 +117,14 @@ shape or join covers. They stop at the thresholds and routes that are handed on 
 They cover any survey, on a run that finishes. src/water_rules.stet and src/card_rules.stet state them.
 A reading here is within the gauge table, and stands for everything short of the next centimeter.
 
-- A cell or a place counts as dry at a reading exactly when its height is known, and no stretch of
-  river is both high enough to cover it and has a connected way in. That follows NOTES.md's rules
-  for crests, breaches and cuttings, lets water through wherever the ground or a crest is unknown,
-  and stops it at its own river's other stretches, but at no other river. Which stretches are one
-  river is proved too.
-- It counts as sure to be wet exactly when there's still such a way in with water stopped wherever
-  a height is unknown, except along a path that has its own height over unknown ground. A river's own
-  cells are always wet.
+- A cell or a place counts as dry at a reading exactly when its height is known, and no river water
+  that's high enough to cover it has a connected way in across the grid. Water follows NOTES.md's
+  rules for crests, breaches and cuttings, and passes wherever the ground or a crest is unknown. It
+  stops at its own river's other stretches, but at no other river. Which stretches are one river is
+  proved too.
+- It counts as sure to be wet exactly when water would cover it even if unknown ground and unknown
+  crests held water back. A path with its own height still carries water over unknown ground. A
+  river's own cells are always wet.
 - Listing a path, or a stretch that touches no other, makes no cell or place count as dry at a
   reading at which it didn't before.
 - Thresholds round down to whole centimeters, and whatever is wet at one reading is wet at every
@@ -136,24 +136,38 @@ A reading here is within the gauge table, and stands for everything short of the
   own height. If any is unknown, so is the path. Paths are in flooding order too.
 - Each of a village's shelters is on its card. Below the cut-off, the shelter is dry, and so is a
   way to it from the village, by the paths that are named. From the cut-off on, the shelter or some
-  part of every way doesn't count as dry. It has no route only if no paths lead there.
-- A way may change between any paths that share a cell. Where it starts, ends or changes, it
-  includes every section that lies wholly within that cell, but not the ground between them.
-- A village or a shelter that's off the grid, or has a path in its cell, gets no join, and its ways
+  part of every way doesn't count as dry. It has no route only if there's no way at all.
+- A village or a shelter that's off the grid, or has a path in its cell, gets no join. Its ways
   start or end on any path in that cell.
-- With a join, a way starts or ends at that join's spot, and is dry only while the ground that the
-  join crosses is. No way goes along a join from one path to another, and no threshold of a cell, a
-  place or a path depends on one. Finding the spot and that ground is only tested.
+- With a join, a way starts or ends at that join's spot. A join never links one path to another, and
+  changes no threshold of a cell, a place or a path.
+
+A way to a shelter follows paths, and may change between any two that share a cell. That can link
+paths that don't touch, and it can miss a junction that's exactly on a cell's corner.
+
+**A way should be dry from end to end, but only these parts of it are proved to be,** on a card or in
+the bulletin:
+
+- The paths that it follows.
+- Any section that lies wholly within a cell where it starts, ends or changes sections, such as a
+  footbridge.
+- The ground that a join crosses before it enters the spot's cell. Finding that ground is only tested.
+
+The walk to a path within that path's cell isn't checked at all, with or without a join. Nor is the
+walk between two paths in one cell. Beside a raised road or a bridge, those steps may be under water,
+or in a river, while the shelter is shown as open.
 
 The bulletin's proofs start from the forecast's rows too, and stop at the rows that are handed on to
 be printed. They cover the moments between whole minutes, and src/plan_rules.stet states them.
 
-- Every village has exactly one row, and rows are in order of status and then of `leave_by`.
+- Every village has exactly one row. Rows are grouped by status, and `leave` rows are in order of
+  `leave_by`. Which status comes first is only tested.
 - The shelter that's named is one of the village's, and counts as dry throughout the forecast.
 - A way to it by the `route` counts as dry at every moment before `leave_by` plus the lead, or
   throughout for `open`.
-- The shelter and the status are the ones that "The bulletin" gives, and `leave_by` plus the lead is
-  the minute in which the cut-off is first reached.
+- The shelter and the status follow from the card's cut-offs, as "The bulletin" says. For a shelter
+  that's in reach at no reading, whether it's `unknown` or `cut off` is only tested.
+- `leave_by` plus the lead is the minute in which the cut-off is first reached.
 - `dry` counts just the places of known height whose thresholds are never reached, and the three
   counts add up to the village's places.
 
@@ -167,10 +181,11 @@ The compiler checks that the program changes the disk only by making folders and
 - Reading and writing times, refusing a forecast above the gauge table, and the bulletin's CSV. So are
   `first_under`, `first_at`, which places count as `under` or `unknown`, and the order of rows that tie.
 - Finding the gaps and the buried sluices to warn of, which has its own model (src/lattice.tests).
-- Which paths a card lists, the order of its shelters and of ties, what it says is cut first,
-  and that a route is the shortest of those that last as long. So is whether a shelter that's never
-  in reach is marked as unknown or as cut off already, and which route is named when every one has
-  a part of unknown height.
+- Which paths a card lists, the order of its shelters and of ties, and what it says is cut first.
+  So is whether a shelter that's never in reach is marked as unknown or as cut off already, and which
+  route is named when every one has a part of unknown height.
+- That a route is the shortest of those whose paths last as long. The tests count cells and not
+  meters, and REVIEWS.md has a case where a much longer route is named.
 
 For these, the command is run on random surveys, and what it writes is read back and compared with a
 slow model (src/model.tests, and src/bulletin_check.tests for random forecasts of up to six rows).
