@@ -64,3 +64,73 @@ Each was run. The first two matter most, and belong with NOTES.md's open questio
    stops on the slope. A place where two parts of a river's MULTIPOLYGON overlap can be shown as dry.
 8. **Should these be refused?** A ground.asc that's a link to another folder gives "access is
    denied", and two ignored columns with one heading are a mistake. README.md mentions neither.
+
+## 2027-01-08, a second look, at bb959d1
+**Tried, with nothing wrong:** 1,200 random surveys of up to four stretches, against a separate model.
+Every bulletin row and thresholds.asc agreed, with forecasts of up to 30 rows over a leap day. On
+their 3,594 maps, no cell or marker that's wet, cut off or unknown was drawn as dry. Also odd ways to
+write a number, CR LF, repeated rows, the index's links, the survey's folder as OUT, eight runs at
+once, a restart after a kill, a river 7 km wide, 200,000 points of embankment and 18,000 paths off the
+grid. There's no browser here, so the maps were checked as SVG text, and still no card has been seen.
+
+The cases start from the survey above, but **all ground is at 9 m**. School's floor is at 15 m unless
+a case says otherwise.
+
+### Bugs, worst first
+**4. A sluice or a breach at a bend in its bank can let no water in, with no warning.** The village is
+at (45 55), School is at (65 55), and a lane joins them. School and the lane have blank heights.
+
+    name,crest,wkt
+    West,13,"LINESTRING (3 78, 53 28)"
+    Sluice,9.5,"LINESTRING (53 28, 57 28)"
+    East,13,"LINESTRING (57 28, 107 78)"
+
+- Right: School goes under at 9.50 m, and the bulletin says `no shelter`. The sluice has its own row,
+  as README.md asks, with low ground on both sides. That's the answer if the bank is moved 1 m south.
+- Seen: 13.00 m, and `open`. People are sent to a shelter that will be under 3 m of water.
+- With the bank placed at random, a 4 m sluice was sealed at 110 of 400 right-angled bends, 27 of 400
+  bends of 45°, 41 of 500 places 5 m from a spur, and none of 500 on a plain straight bank. With 30 m
+  cells, so were 71 of 400 that were drawn 20 m long, right through a corner. None got a warning.
+
+**5. A route can skip a low or unknown footbridge that's its only link, with no warning.** School is
+at (77 55).
+
+    name,height,wkt
+    Lane,13,"LINESTRING (15 25, 46 25)"
+    Bridge,9.5,"LINESTRING (46 25, 52 25)"
+    Road,13,"LINESTRING (32 1, 52 25, 77 55)"
+
+- Right: School is cut off at 9.50 m, and the bulletin says `cut off` (NOTES.md's rules 6 and 9).
+  That's the answer if the paths and points are moved 4 m east. README.md does say that paths meet
+  when they share a cell, but its remedy is to give the low piece its own row, as here.
+- Seen: 13.00 m, and `open` by "Lane, then Road", with Bridge under from the forecast's first row.
+  It's the same if Bridge's height is `unknown`, though that should give "Unknown".
+- Where a lane meets a straight road squarely by a 4 m bridge, placed at random, that happened at 114
+  of 400 junctions. With an 8 m bridge it was 40 of 400, or 127 with 30 m cells. None got a warning.
+
+### For the owner to decide
+Each was run, and none gets a warning. Road is `LINESTRING (15 25, 85 25)` at 13 m, and School is at
+(85 25). The first two matter most.
+
+9. **Should a washed-out piece that's drawn over its road cut it?** Add a second row for Road, at 9 m,
+   `LINESTRING (35 25, 65 25)`. The card says that Road goes under at 9.00 m, yet School is `open`
+   by Road until 13.00 m. README.md says to give the piece its own row, but not to cut it out of the
+   old one. For embankments, the lowest row counts.
+10. **Should a breach cut the road on its bank?** Put Road on a 13 m embankment, with a row for a
+    30 m breach at 9 m. Road stays 13.00 m, and School is `open`. That suits a road over a sluice, but
+    nothing tells staff to enter a breach in paths.csv too.
+11. **Should a forecast that's cut short be noticed?** With Road at 11 m, a file that stops at the "1"
+    of its last "12.00", with no line feed, is read as 1.00 m. School is `open`, and not `leave`.
+12. **Should a grid's lines have to match `ncols`?** With `ncols` and `nrows` swapped, the heights are
+    wrapped anew. With six rows of `9 9 15 15 15 15 15 15 15 15`, a house at (15 45) goes from 9.00 m
+    to "Dry up to 14.00 m".
+13. **Should NODATA match as a 32-bit float?** With `NODATA_value -99.9`, a cell of
+    `-99.900001525878906` is taken as a height. Amid 15 m ground, a place on it is "Dry up to 14.00 m".
+    There was no GIS here to show whether one writes such a file.
+14. **Should a stretch that's wholly inside another count?** The river is a polygon from (1 1) to
+    (39 59). A second stretch, 1 m higher, is `POINT (15 45)`. Its water never gets out, so a 10 m floor
+    at (45 45) is 10.00 m, against 9.00 m with that stretch alone.
+15. **May two of a village's shelters share a name?** Add a nearer School at (45 25), at 10.5 m. The
+    bulletin names School as both `shelter` and `first_under`, and nothing tells them apart.
+16. **Should README.md say that stretches cost time?** With test/large.sh's river in 40 stretches of
+    500 m, a release build took 112 s and 1.4 GB, against 17 s here with four. It gives only the memory.
