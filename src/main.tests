@@ -1180,3 +1180,45 @@ test "surveys with many joins lead to everything that a card can say of one" wit
   ]
   expect wanted.filter(words => not written.contains(words)) == []
 }
+
+// All of the ground is at 9 m, and the river is in the southwest corner.
+fn lowland(villages: Str, landmarks: Str, paths: Str) -> Plot {
+  Plot {
+    ground: List.filled(6, "9 ".repeat(10)),
+    rivers: "River,POINT (5 5)",
+    villages,
+    landmarks,
+    paths,
+  }
+}
+
+const rise_from_dry = "2027-07-14 06:00,8.00\n2027-07-15 06:00,12.00"
+
+test "a sluice at a bend lets water in" with scenarios {
+  plot = Plot {
+    ..lowland("Para,45,55", "Para,School,65,55,,yes", `Lane,,"LINESTRING (45 55, 65 55)"`),
+    embankments: """
+      West,13,"LINESTRING (3 78, 53 28)"
+      Sluice,9.5,"LINESTRING (53 28, 57 28)"
+      East,13,"LINESTRING (57 28, 107 78)"
+      """,
+  }
+
+  expect_bulletin(plot, rise_from_dry, "Para,no shelter,,,,School,2027-07-14 15:00,1,0,0")
+}
+
+test "a sluice beside a spur lets water in" with scenarios {
+  plot = Plot {
+    ..lowland("Para,5,85", "Para,School,25,85,,yes", `Lane,,"LINESTRING (5 85, 25 85)"`),
+    ground: List.filled(10, "9 ".repeat(10)),
+    rivers: "River,POINT (85 5)",
+    embankments: """
+      West,13,"LINESTRING (-15 -1, 41 41)"
+      Sluice,9.5,"LINESTRING (41 41, 45 44)"
+      East,13,"LINESTRING (45 44, 113 95)"
+      Spur,13,"LINESTRING (49 47, 37 63)"
+      """,
+  }
+
+  expect_bulletin(plot, rise_from_dry, "Para,no shelter,,,,School,2027-07-14 15:00,1,0,0")
+}
