@@ -3,9 +3,7 @@ import ./frame { Frame, Point }
 import ./grid { Cell, cells_around }
 import ./raster
 import ./segment { Segment, distance, separation }
-
-// Lines meet where they come this close.
-const meeting_meters = 1.0
+import ./tracing { meeting_reach }
 
 // A line that meets another within this many cell widths of its end has only overshot it.
 const overshoot_cells = 3
@@ -61,7 +59,7 @@ fn Drawing.new(frame: Frame, lines: [Line]) -> Drawing {
 }
 
 // These two are in cell widths.
-fn Drawing.meeting(self) -> F64 { meeting_meters / @frame.cell_size + @frame.rounding() }
+fn Drawing.meeting(self) -> F64 { meeting_reach(@frame) }
 fn Drawing.overshoot(self) -> F64 { F64(overshoot_cells) + @frame.rounding() }
 
 // A line that ends where it starts has one end.

@@ -6,10 +6,10 @@ pub data Segment { from: Point, to: Point }
 
 pub fn distance(a: Point, b: Point) -> F64 { ((a.x - b.x).powi(2) + (a.y - b.y).powi(2)).sqrt() }
 
-fn Segment.length(self) -> F64 { distance(@from, @to) }
+pub fn Segment.length(self) -> F64 { distance(@from, @to) }
 
 // Returns the point that's this share of the way along.
-fn Segment.at(self, share: F64) -> Point {
+pub fn Segment.at(self, share: F64) -> Point {
   Point { x: @from.x + share * (@to.x - @from.x), y: @from.y + share * (@to.y - @from.y) }
 }
 
