@@ -21,6 +21,9 @@
 11. A join never links one path to another, and changes no place's or path's threshold.
 12. Where a village and its shelter each have a path in their cell, joins change neither the route
     nor the cut-off.
+13. A card never shows a place flooding later than water can reach it through a listed sluice or
+    breach, within README.md's limits.
+14. Opening a bank around a sluice makes no place or path go under later.
 
 ## Other rules
 - Water that's exactly level with something covers it, and it passes cells' corners as well as sides.
@@ -46,6 +49,10 @@
   cross that cell at the path's height. The ground keeps its height. A path never holds water back,
   and one marked unknown changes nothing. Nor does any path in an embankment's or a river's cells.
 - A crest replaces the grid's height as a barrier. Where embankments share a cell, the lowest counts.
+- An embankment row joins another where they share a cell or come within 1 m. If its crest is the
+  lower, or either is unknown, it's a sluice there. For two cells around, water then crosses every
+  row that's joined to it in those cells, directly or through others, at the sluice's crest. Their
+  ground keeps its height, and a separate bank still holds.
 - An embankment doesn't raise or protect what's in its own cells, which flood from either side. A
   crest that's below the ground lowers the ground there, and an unknown one makes it unknown.
 - An embankment is open wherever it shares a cell with a river, and the run warns of it.

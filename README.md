@@ -87,6 +87,11 @@ are raised, draw them as a path with its own height.
 The results are only as fine as the grid, so:
 - Give each sluice, culvert or breach in an embankment its own row, with its own low crest. A gap
   that's merely left between two lines can vanish, even if it's nearly two cells wide.
+- A sluice opens its bank, and any spur on it, for two cells around, so that the grid can't seal it.
+  That's enough at a bend of 60 degrees or wider. At a sharper one, or in as narrow an angle between
+  two banks, the land behind can be shown as dry for too long, with no warning. There, draw the row
+  on into open ground, a cell clear of both banks. A sluice that gets a "gap" warning can be
+  sealed too.
 - If the grid shows the embankment too, draw that row right through it, from low ground to low
   ground. The run warns of a row that ends in a higher crest's cell, more than 0.5 m below the
   ground. One that crosses the crest but stops on the bank's slope gets no warning, and the land

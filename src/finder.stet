@@ -54,7 +54,8 @@ pub fn Finder.new(segments: [Segment]) -> Finder {
   Finder { order, levels }
 }
 
-// Returns the positions, rising, of every segment that comes within `reach`, and of some that don't.
+// Returns the positions, rising, of every segment that comes within `reach`, and of some that
+// don't.
 pub fn Finder.around(self, segment: Segment, reach: F64) -> List<Int> {
   var found = List<Int>()
   @search(Bounds.around(segment, reach), @levels.size - 1, 0, edit found)

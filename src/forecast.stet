@@ -15,6 +15,9 @@ pub data Stretch { name: Text, relation: Relation, cells: List<Cell> }
 // The crest is none if it's unknown.
 pub data Embankment { name: Text, crest: Height?, lines: List<List<Point>>, cells: List<Cell> }
 
+// The cells of a bank around a sluice or a breach, which water crosses at that crest.
+pub data Opening { crest: Height?, cells: List<Cell> }
+
 // A section of path that has a height of its own. Some of its cells may be off the grid.
 pub data Roadbed { height: Height, cells: List<Cell> }
 
@@ -22,6 +25,7 @@ pub data Terrain {
   heights: Grid<Height?>,
   stretches: List<Stretch>,
   embankments: List<Embankment>,
+  openings: List<Opening>,
   roadbeds: List<Roadbed>,
 }
 
@@ -159,25 +163,18 @@ fn ground_sills(terrain: Terrain, assumption: Assumption) -> Grid<Level> {
   claim are_ground_sills(result, terrain.heights, terrain.roadbeds, assumption)
 
   var sills = terrain.heights.map(height => sill_of(height, assumption))
-  for bed in terrain.roadbeds {
-    spec before = sills
-    for i, cell in bed.cells {
-      invariant every each: Cell {
-        if sills.has(each) {
-          sills.at(each)
-            == if bed.cells[..i].has(each) {
-              min(before.at(each), Level(bed.height))
-            } else {
-              before.at(each)
-            }
-        }
-      }
-
-      if sills.has(cell) { sills.set(cell, min(sills.at(cell), Level(bed.height))) }
-    }
-  }
-
+  for bed in terrain.roadbeds { lower_sills(edit sills, bed.cells, Level(bed.height)) }
   sills
+}
+
+fn lower_sills(edit sills: Grid<Level>, cells: [Cell], level: Level) {
+  claim is_lowered(sills, old sills, cells, level)
+
+  for i, cell in cells {
+    invariant is_lowered(sills, old sills, cells[..i], level)
+
+    if sills.has(cell) { sills.set(cell, min(sills.at(cell), level)) }
+  }
 }
 
 // Where embankments share a cell the lowest counts, so that a short low section isn't sealed by its
@@ -231,6 +228,18 @@ fn sills_of(terrain: Terrain, assumption: Assumption) -> Grid<Level> {
     }
 
     sills.set(cell, sill)
+  }
+
+  spec closed = sills
+  for i, opening in terrain.openings {
+    invariant is_same_size(sills, closed) and every cell: Cell, level: Height {
+      if sills.has(cell) {
+        (sills.at(cell) <= level)
+          == (closed.at(cell) <= level or is_opened(terrain.openings[..i], cell, level, assumption))
+      }
+    }
+
+    lower_sills(edit sills, opening.cells, sill_of(opening.crest, assumption))
   }
 
   // Water crosses any river but its own, whatever the ground or crest there.

@@ -121,7 +121,7 @@ fn Model.terrain(self) -> Terrain {
     Stretch { name: "", relation: Relation([low, high]), cells: [cell_of(river.place)] }
   })
 
-  Terrain { heights, stretches, embankments, roadbeds: [] }
+  Terrain { heights, stretches, embankments, openings: [], roadbeds: [] }
 }
 
 // Thresholds round down, so a reading stands for everything short of the next centimeter.

@@ -4,6 +4,7 @@ import ./drawn { Drawn, Fine, Floor, Home, River, Site }
 import ./frame { Point }
 import ./grid { Cell }
 import ./join_model { Dot, Scale, landing }
+import ./line_model { bits_of }
 
 // A reading in centimeters, or one of the three below. They compare in flooding order.
 pub type When = Int
@@ -23,6 +24,7 @@ pub type Model {
   rivers_in: Map<Cell, List<Int>> = Map(),
   joined: Set<(Int, Int)> = Set(),  // each pair of stretches that are one river
   crests_in: Map<Cell, List<Fine?>> = Map(),
+  opened_in: Map<Cell, List<Fine?>> = Map(),  // the crests of the sluices nearby
   floors_in: Map<Cell, List<Fine?>> = Map(),  // of the paths that were measured
   leaky: List<Water> = [],
   sealed: List<Water> = [],
@@ -53,6 +55,8 @@ pub fn Model.exact(take drawn: Drawn) -> Model {
     for cell in bank.trail.cells { model.crests_in.get_or_insert(cell, []).push(bank.crest) }
   }
 
+  for (cell, crest) in opened_cells(drawn) { model.opened_in.get_or_insert(cell, []).push(crest) }
+
   for lane in drawn.lanes {
     :measured(height) = lane.floor else continue
     for cell in lane.trails.flat_map(trail => trail.cells) {
@@ -70,6 +74,40 @@ pub fn Model.exact(take drawn: Drawn) -> Model {
   }
 
   model
+}
+
+// Where a row joins one that may be higher, it opens all that's joined to it, for two cells around.
+fn opened_cells(drawn: Drawn) -> List<(Cell, Fine?)> {
+  bits = bits_of(drawn.banks.map(bank => bank.trail), drawn.cell_size)
+  var joints = Set<(Cell, Int, Int)>(), opened = List<(Cell, Fine?)>()
+  for a in bits.filter(bit => drawn.has(bit.cell)) {
+    for b in bits {
+      if a.trail != b.trail and (a.cell == b.cell or a.meets(b)) {
+        joints.add((a.cell, a.trail, b.trail))
+      }
+    }
+  }
+
+  for (center, sluice, bank) in joints {
+    crest = drawn.banks[sluice].crest
+    if crest is some(low) and drawn.banks[bank].crest is some(high) and low >= high { continue }
+    around = drawn.cells().filter(cell => {
+      (cell.column - center.column).abs() <= 2 and (cell.row - center.row).abs() <= 2
+    })
+
+    var joined = Set.of([sluice])
+    for _ in drawn.banks {
+      for (cell, a, b) in joints {
+        if joined.has(a) and around.has(cell) { joined.add(b) }
+      }
+    }
+
+    for bit in bits {
+      if joined.has(bit.trail) and around.has(bit.cell) { opened.push((bit.cell, crest)) }
+    }
+  }
+
+  opened
 }
 
 // Heights round down to millimeters, and levels round up.
@@ -112,7 +150,8 @@ fn Model.lets_through(self, cell: Cell, river: Int, when: When, is_leaky: Bool) 
     return rivers.has(river) or rivers.all(other => not @joined.has((river, other)))
   }
 
-  barriers = @crests_in.get(cell) else ((@floors_in.get(cell) else []) + [@drawn.ground.get(cell)])
+  own = @crests_in.get(cell) else ((@floors_in.get(cell) else []) + [@drawn.ground.get(cell)])
+  barriers = own + (@opened_in.get(cell) else [])
   barriers.any(barrier => barrier.map(height => @tops(river, when, height)) else is_leaky)
 }
 

@@ -30,5 +30,5 @@ pub fn sketch(rows: [Str]) -> Terrain {
     }
   }
 
-  Terrain { heights, stretches, embankments: [], roadbeds: [] }
+  Terrain { heights, stretches, embankments: [], openings: [], roadbeds: [] }
 }

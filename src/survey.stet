@@ -6,6 +6,7 @@ import ./grid { Cell }
 import ./ground
 import ./joins
 import ./places { Footpath, Section, Village }
+import ./sluices
 import ./units { Height, Reading }
 import ./waters
 
@@ -26,7 +27,8 @@ pub fn load<E>(read: fn(Str) -> Text fails E) -> Survey {
     places.parse_villages(read(places.villages_file), read(places.landmarks_file), frame)
   paths = places.parse_paths(read(places.paths_file), frame)
   joins.add_joins(edit villages, frame, paths)
-  terrain = Terrain { heights, stretches, embankments, roadbeds: roadbeds_of(paths) }
+  openings = sluices.openings(frame, embankments)
+  terrain = Terrain { heights, stretches, embankments, openings, roadbeds: roadbeds_of(paths) }
   Survey { frame, terrain, villages, paths }
 }
 

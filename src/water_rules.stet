@@ -44,10 +44,16 @@ spec fn is_same_river(stretches: [Stretch], source: [Cell], cell: Cell) -> Bool 
   }
 }
 
+spec fn is_opened(openings: [Opening], cell: Cell, level: Height, assumption: Assumption) -> Bool {
+  any opening in openings {
+    opening.cells.has(cell) and runs_over(opening.crest, level, assumption)
+  }
+}
+
 // Whether water at `level` runs across a cell that's outside its own river.
 spec fn Terrain.lets_across(self, cell: Cell, level: Height, assumption: Assumption) -> Bool {
   if not @heights.has(cell) { return false }
-  if @is_river(cell) { return true }
+  if @is_river(cell) or is_opened(@openings, cell, level, assumption) { return true }
   if every bank in @embankments { not bank.cells.has(cell) } {
     return runs_over(@heights.at(cell), level, assumption)
       or any bed in @roadbeds { bed.cells.has(cell) and bed.height <= level }
@@ -214,6 +220,14 @@ pub spec fn adds_roadbeds(terrain: Terrain, more: Terrain) -> Bool {
 
 pub proof fn paths_delay_nothing(terrain: Terrain, more: Terrain) {
   require adds_roadbeds(terrain, more)
+  claim floods_no_later(more, terrain)
+
+  more_ways_delay_nothing(terrain, more)
+}
+
+pub proof fn openings_delay_nothing(terrain: Terrain, more: Terrain) {
+  require terrain.openings.is_empty()
+    and identical(more, Terrain { ..terrain, openings: more.openings })
   claim floods_no_later(more, terrain)
 
   more_ways_delay_nothing(terrain, more)

@@ -13,6 +13,14 @@ spec fn are_sills_of(sills: Grid<Level>, terrain: Terrain, assumption: Assumptio
   }
 }
 
+spec fn is_lowered(after: Grid<Level>, before: Grid<Level>, cells: [Cell], level: Level) -> Bool {
+  is_same_size(after, before) and every cell: Cell {
+    if after.has(cell) {
+      after.at(cell) == if cells.has(cell) { min(before.at(cell), level) } else { before.at(cell) }
+    }
+  }
+}
+
 spec fn are_ground_sills(
   sills: Grid<Level>,
   ground: Grid<Height?>,

@@ -1,0 +1,55 @@
+// Keeps the grid from sealing a sluice or a breach. At a bend or beside a spur, every cell on one
+// side of it can be the bank's, so it opens those too.
+import graph
+import ./forecast { Embankment, Opening }
+import ./frame { Frame }
+import ./grid { Cell, cells_around }
+import ./tracing { Tracing }
+import ./units { Height }
+
+// This leaves a way through at any bend of 60 degrees or wider.
+const opened_cells = 2
+
+// Any row is taken as a sluice wherever it joins one that may be higher. It opens the rows that are
+// joined to it nearby, directly or through others, so a separate bank behind it still holds.
+pub fn openings(frame: Frame, banks: [Embankment]) -> List<Opening> {
+  tracing = Tracing(frame, banks.map(bank => bank.lines))
+  joints = joints_of(tracing)
+  var found = List<Opening>()
+  for cell, here in joints {
+    for joint in here {
+      crest = banks[joint.row].crest
+      if not may_be_below(crest, banks[joint.other].crest) { continue }
+      around = cells_around(cell, opened_cells).filter(each => frame.has(each))
+      nearby = around.flat_map(each => joints.get(each) else [])
+      joined = graph.reachable([joint.row], row => {
+        nearby.filter(each => each.row == row).map(each => each.other)
+      })
+
+      cells = around.filter(each => tracing.inside(each).any(piece => joined.has(piece.line.owner)))
+      found.push(Opening { crest, cells })
+    }
+  }
+
+  found
+}
+
+fn may_be_below(crest: Height?, other: Height?) -> Bool {
+  if crest is some(low) and other is some(high) { low < high } else { true }
+}
+
+data Joint { row: Size, other: Size }
+
+// Returns, for each cell of the grid, the rows in it that share it with another or meet another.
+fn joints_of(tracing: Tracing) -> Map<Cell, List<Joint>> {
+  var joints = Map<Cell, List<Joint>>()
+  for piece in tracing.pieces {
+    if not tracing.frame.has(piece.cell) { continue }
+    for other in tracing.inside(piece.cell) + tracing.meeting(piece.line, piece.segment) {
+      joint = Joint { row: piece.line.owner, other: other.line.owner }
+      if joint.row != joint.other { joints.get_or_insert(piece.cell, []).push_unique(joint) }
+    }
+  }
+
+  joints
+}
