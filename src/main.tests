@@ -1222,3 +1222,22 @@ test "a sluice beside a spur lets water in" with scenarios {
 
   expect_bulletin(plot, rise_from_dry, "Para,no shelter,,,,School,2027-07-14 15:00,1,0,0")
 }
+
+test "the last steps to a shelter count, in the cell where its road stops" with scenarios {
+  plot = Plot {
+    ground: List.filled(6, "9 9 9 9 9 9 9 9 15 15"),
+    rivers: `River,"LINESTRING (75 41, 75 59)"`,
+    villages: "Para,15,25\nDanga,15,45",
+    landmarks: "Para,School,80.5,25,15,yes\nDanga,College,80.5,45,15,yes",
+    paths: """
+      Road,13,"LINESTRING (15 25, 73 25)"
+      Dyke,13,"LINESTRING (15 45, 73 45)"
+      """,
+  }
+
+  expected = """
+    Danga,unknown,,College,,,,0,0,1
+    Para,leave,2027-07-14 12:00,School,Road,,,0,0,1
+    """
+  expect_bulletin(plot, rise_from_dry, expected)
+}
