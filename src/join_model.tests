@@ -8,7 +8,7 @@ pub data Dot { x: Int, y: Int }
 // A cell is `units` wide, which is `meters` on the ground.
 pub data Scale { units: Int, meters: Int }
 
-// `ground` has the cells that the join touches on its way to `cell`. `is_on_corner` means that
+// `ground` has the cells that the join touches, and `cell` is the spot's. `is_on_corner` means that
 // the spot is where a leg runs exactly through a cell's corner.
 pub data Landing { line: Int, cell: Cell, ground: List<Cell>, is_on_corner: Bool }
 
@@ -69,5 +69,5 @@ pub fn landing(from: Dot, lines: [List<Dot>], scale: Scale) -> Landing? {
   }
 
   is_on_corner = foot.over > 1 and foot.x % width == 0 and foot.y % width == 0
-  Landing { line: foot.line, cell, ground: ground.filter(each => each != cell), is_on_corner }
+  Landing { line: foot.line, cell, ground, is_on_corner }
 }

@@ -122,6 +122,7 @@ fn check_drawn_joins(seed: u32) {
 
     (join, wanted) = (found else continue, expected else continue)
     cell = paths[join.spot.path].sections[0].cells[join.spot.position]
+    expect join.ground.has(home) and join.ground.has(cell)
     if not frame.has(cell) and not frame.has(wanted.cell) { continue }  // All that's unknown alike.
     if wanted.is_on_corner and cell != wanted.cell {
       // Rounding decides on which side of the corner a path is traced, and the spot is on that
