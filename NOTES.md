@@ -1,10 +1,7 @@
 # Notes
 
 ## Open questions
-- **Should the ground that a join crosses count toward the cut-off?** The ticket has routes start or
-  end at the spot on the path. But the few steps to it may cross a ditch, a canal or unknown ground,
-  and rules 6 and 9 outrank the ticket, so that ground counts. A raised shelter on low ground is then
-  cut off with the ground, unless its raised path is drawn into its cell.
+None.
 
 ## Rules that must always hold
 1. A card never says that a place floods later than water can reach it, by the rules below.
@@ -85,8 +82,8 @@
   - The join serves that village or shelter alone. Its routes start or end on that spot's own
     section, even if another in the same cell lasts longer, and may change sections there as usual.
   - The shelter is also cut off when the ground goes under in any cell that the join crosses, even
-    at a corner, and its cut-off is unknown if that ground is. The point's own cell counts, and the
-    spot's doesn't. The card blames that ground only if it goes before the paths and the shelter.
+    at a corner, and its cut-off is unknown if that ground is. The point's own cell counts, and so
+    does the spot's. The card blames that ground only if it goes before the paths and the shelter.
   - A join isn't drawn, listed or named in a route, and moves no marker.
 - A shelter whose cut-off is unknown gets no reading, and its marker says unknown even where its
   only path is shown as cut.

@@ -81,8 +81,9 @@ ground's, or write `unknown`. MULTILINESTRING and MULTIPOLYGON work too.
 A village or a shelter with no path in its cell is joined to the nearest spot on any path, if that's
 8 m away or less, and its routes start or end there. The join serves nobody else, and isn't listed or
 drawn. People still have to cross that ground, so the shelter is also cut off when it goes under, and
-the cut-off is unknown if its height is. The card says when that's the cause. If the last few steps
-are raised, draw them as a path with its own height.
+the cut-off is unknown if its height is. That goes for every cell on the way, including the one where
+they step on to a raised road. The card says when that's the cause. If the last few steps are raised,
+draw them as a path with its own height.
 
 The results are only as fine as the grid, so:
 - Give each sluice, culvert or breach in an embankment its own row, with its own low crest. A gap
@@ -156,7 +157,7 @@ the bulletin:
 - The paths that it follows.
 - Any section that lies wholly within a cell where it starts, ends or changes sections, such as a
   footbridge.
-- The ground that a join crosses before it enters the spot's cell. Finding that ground is only tested.
+- The ground that a join crosses, in every cell. Finding that ground is only tested.
 
 The walk to a path within that path's cell isn't checked at all, with or without a join. Nor is the
 walk between two paths in one cell. Beside a raised road or a bridge, those steps may be under water,

@@ -9,8 +9,8 @@ import ./segment { Segment, distance }
 
 const max_join_meters = 8.0
 
-// A join isn't a path, so nobody else can use it. `ground` has the cells that it crosses on the way
-// to the spot's.
+// A join isn't a path, so nobody else can use it. `ground` has the cells that it crosses, including
+// the point's and the spot's.
 pub data Join { spot: Spot, ground: List<Cell> }
 
 // Gives a join to each village and each shelter that should have one.
@@ -132,16 +132,14 @@ fn Joiner.nearest_leg(self, point: Point) -> Leg? {
   @legs[nearest]
 }
 
-// Returns the cells that a line touches, from `first` up to `last`, which is left out. Unlike a
-// traced line's, they include both sides of a corner, so that rounding doesn't pick one.
+// Returns the cells that a line touches, from `first` to `last`. Unlike a traced line's, they
+// include both sides of a corner, so that rounding doesn't pick one.
 fn Joiner.cells_on_way(self, line: Segment, first: Cell, last: Cell) -> List<Cell> {
   var cells = List<Cell>()
   for row in min(first.row, last.row)..=max(first.row, last.row) {
     for column in min(first.column, last.column)..=max(first.column, last.column) {
       cell = Cell { column, row }
-      if cell != last and line.aims_at(center_of(cell), 0.5 + @frame.rounding()) {
-        cells.push(cell)
-      }
+      if line.aims_at(center_of(cell), 0.5 + @frame.rounding()) { cells.push(cell) }
     }
   }
 

@@ -33,7 +33,8 @@ test "a join may be 8 m long, and no longer, whatever the cell size" {
 }
 
 test "a point is joined anywhere along a line" {
-  expect join_at(44.0, 31.0, [lane]) == Join { spot: spot(0, 0, 3), ground: cells([(4, 2)]) }
+  expect join_at(44.0, 31.0, [lane])
+    == Join { spot: spot(0, 0, 3), ground: cells([(4, 2), (4, 3)]) }
   expect join_at(44.0, 31.0, [`Lane,,"LINESTRING (15 5, 15 25, 35 25, 35 25, 75 25)"`])?.spot
     == spot(0, 0, 5)
 }
@@ -48,7 +49,7 @@ test "the nearest spot may be off the grid" {
   expect join_at(3.0, 25.0, [
     `Out,,"LINESTRING (-4 5, -4 55)"`,
     `Lane,,"LINESTRING (10.5 25, 75 25)"`,
-  ]) == Join { spot: spot(0, 0, 2), ground: cells([(0, 3)]) }
+  ]) == Join { spot: spot(0, 0, 2), ground: cells([(-1, 3), (0, 3)]) }
 }
 
 test "among spots that are as near, the file's first row is taken" {
@@ -73,24 +74,26 @@ test "among spots that are as near on one row, the first along it is taken" {
 test "a spot on a cell's edge is in the same cell as any other point there" {
   (west, column) = (each(0..10), each(2..9))
   expect join_at(F64(10 * column), 33.0, ["Lane,,\"LINESTRING (0.{west} 27, 97.3 27)\""])
-    == Join { spot: spot(0, 0, Size(column)), ground: cells([(column, 2)]) }
+    == Join { spot: spot(0, 0, Size(column)), ground: cells([(column, 2), (column, 3)]) }
 }
 
 test "a join crosses each cell on its way, and both sides of a corner" {
-  expect join_at(82.0, 25.0, [lane], 2.0)?.ground == cells([(38, 17), (39, 17), (40, 17), (41, 17)])
+  expect join_at(82.0, 25.0, [lane], 2.0)?.ground
+    == cells([(37, 17), (38, 17), (39, 17), (40, 17), (41, 17)])
   expect join_at(81.0, 32.0, [`Lane,,"LINESTRING (15 25, 77 27)"`])?.ground
-    == cells([(7, 2), (8, 2)])
+    == cells([(7, 2), (8, 2), (7, 3)])
   expect join_at(82.0, 32.0, [`Lane,,"LINESTRING (15 25, 77 27)"`])?.ground
-    == cells([(7, 2), (8, 2), (8, 3)])
+    == cells([(7, 2), (8, 2), (7, 3), (8, 3)])
 }
 
 test "a point on a corner that its path only grazes is joined to it" {
-  expect join_at(18.0, 36.0, [`Lane,,"LINESTRING (1 24, 35 48)"`], 3.0)?.ground == cells([(6, 8)])
+  expect join_at(18.0, 36.0, [`Lane,,"LINESTRING (1 24, 35 48)"`], 3.0)?.ground
+    == cells([(5, 8), (6, 8)])
 }
 
 test "a join that ends on a corner doesn't cross the cells beyond it" {
   expect join_at(11.0, 31.0, [`Lane,,"LINESTRING (19 37, 15 9)"`], 6.0)?.ground
-    == cells([(1, 4), (2, 4)])
+    == cells([(1, 4), (2, 4), (3, 4)])
 }
 
 // In whole meters, so that ties, edges and corners are common. Some are off the grid.
@@ -122,8 +125,8 @@ fn check_drawn_joins(seed: u32) {
 
     (join, wanted) = (found else continue, expected else continue)
     cell = paths[join.spot.path].sections[0].cells[join.spot.position]
-    expect join.ground.has(home) and join.ground.has(cell)
     if not frame.has(cell) and not frame.has(wanted.cell) { continue }  // All that's unknown alike.
+    expect join.ground.has(home) and join.ground.has(cell)
     if wanted.is_on_corner and cell != wanted.cell {
       // Rounding decides on which side of the corner a path is traced, and the spot is on that
       // side.

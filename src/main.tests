@@ -898,6 +898,7 @@ fn ditch_plot(column: Int, bed: Str) -> Plot {
 test "a shelter is cut off when the ground that a join crosses goes under" with scenarios {
   (column, stretch) = each(
     (3, "from the village to the path"),
+    (8, "from the path to the shelter"),
     (9, "from the path to the shelter"),
     (12, "from the path to the shelter"),
   )
@@ -915,7 +916,7 @@ test "a shelter is cut off when the ground that a join crosses goes under" with 
 }
 
 test "ground that's under the path itself, or beside a join, cuts nothing off" with scenarios {
-  with_plot(ditch_plot(each(2, 4, 8, 13), each("10", "-9999")), outcome => {
+  with_plot(ditch_plot(each(2, 4, 7, 13), each("10", "-9999")), outcome => {
     expect outcome.rows[0] == "1|School|13.00 m|Go by Lane. Water cuts Lane first."
   })
 }
@@ -928,7 +929,7 @@ test "the bulletin sends nobody across a canal by a join" with scenarios {
 
 test "a route starts on the nearest path, though another in that cell lasts longer" with scenarios {
   plot = Plot {
-    ground: ["7 15 15 15 15", "7 15 15 15 15", "7 9 9 9 9"],
+    ground: ["7 15 15 15 15", "7 15 15 15 15", "7 9 15 9 9"],
     villages: "Para,25,12",
     landmarks: "Para,School,45,3,15,yes",
     paths: """
