@@ -1242,3 +1242,30 @@ test "the last steps to a shelter count, in the cell where its road stops" with 
     """
   expect_bulletin(plot, rise_from_dry, expected)
 }
+
+const lane_and_road = "Danga,37,7\nPara,15,25"
+const shared_school = "Danga,School,77,55,15,yes\nPara,School,77,55,15,yes"
+
+test "a route can't skip the low footbridge that's its only link" with scenarios {
+  paths = """
+    Lane,13,"LINESTRING (15 25, 46 25)"
+    Bridge,9.5,"LINESTRING (46 25, 52 25)"
+    Road,13,"LINESTRING (32 1, 52 25, 77 55)"
+    """
+  expected = "Para,cut off,,School,,,,0,0,1\nDanga,open,,School,Road,,,0,0,1"
+  expect_bulletin(lowland(lane_and_road, shared_school, paths), day_of_rise, expected)
+}
+
+test "a route can't skip a footbridge of unknown height" with scenarios {
+  paths = """
+    Lane,13,"LINESTRING (15 25, 46 25)"
+    Bridge,unknown,"LINESTRING (46 25, 52 25)"
+    South road,13,"LINESTRING (32 1, 52 25)"
+    North road,13,"LINESTRING (52 25, 77 55)"
+    """
+  expected = """
+    Para,unknown,,School,,,,0,0,1
+    Danga,open,,School,"South road, then North road",,,0,0,1
+    """
+  expect_bulletin(lowland(lane_and_road, shared_school, paths), day_of_rise, expected)
+}
