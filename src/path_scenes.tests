@@ -1,0 +1,63 @@
+// A route follows the paths as they're drawn, however the grid lies.
+import random { Rng }
+import ./card { Route }
+import ./frame { Point }
+import ./gauge { Onset }
+import ./sample { Plot }
+import ./scenes { Row, Scene, at, card_of, some_number, toward }
+
+const origin = Point { x: 0.0, y: 0.0 }
+
+fn some_scene(edit rng: Rng) -> Scene { Scene(edit rng, [4, 10, 30][rng.below(3)], 150) }
+
+// The village is at one of the two points, and its shelter is at the other.
+fn route_of(edit rng: Rng, scene: Scene, paths: List<Row>, a: Point, b: Point) -> Route? {
+  (from, to) = if rng.chance(0.5) { (a, b) } else { (b, a) }
+  card_of(Plot {
+    ..scene.plot(),
+    villages: "Para,{scene.position(from)}",
+    landmarks: "Para,School,{scene.position(to)},15,yes",
+    paths: scene.rows(edit rng, paths),
+  }).shelters[0].route
+}
+
+// Returns a height for something low, and when it goes under.
+fn some_dip(edit rng: Rng) -> (Text, Onset) {
+  if rng.chance(0.7) { ("9.5", :at(950)) } else { ("unknown", :unknown) }
+}
+
+// A road at 13 m along the x axis, in one row or in two that meet at `joint`.
+fn some_road(edit rng: Rng, joint: F64) -> List<Row> {
+  (west, middle, east) = (at(-150.0, 0.0), at(joint, 0.0), at(150.0, 0.0))
+  if rng.chance(0.5) { return [Row("Road", "13", [west, east])] }
+  [Row("Road", "13", [west, middle]), Row("Road", "13", [middle, east])]
+}
+
+const by_road = Route { paths: ["Road"], cut_off: :at(1300), weakest: :path("Road") }
+
+test "a bridge cuts off the lane that it links to a road, but not the road" (seed: u32) {
+  var rng = random.new(seed)
+  scene = some_scene(edit rng)
+  (degrees, (height, onset)) = (some_number(edit rng, 45.0, 135.0), some_dip(edit rng))
+  landing = toward(origin, degrees, some_number(edit rng, 1.5, 9.0))
+  home = toward(origin, degrees, 150.0)
+  paths = some_road(edit rng, 0.0)
+    + [Row("Bridge", height, [origin, landing]), Row("Lane", "13", [landing, home])]
+  route = route_of(edit rng, scene, paths, home, at(150.0, 0.0))
+  expect route?.cut_off == onset and route?.weakest == :path("Bridge")
+
+  // A section within one cell counts for those who change rows in that cell.
+  if paths.size == 3 {
+    expect route_of(edit rng, scene, paths, at(-150.0, 0.0), at(150.0, 0.0)) == by_road
+  }
+}
+
+test "a route changes to a lane that bends close by only if that comes within 1 m" (seed: u32) {
+  var rng = random.new(seed)
+  scene = some_scene(edit rng)
+  apart = [-0.5, 0.0, 1.0, 1.001, rng.float(), some_number(edit rng, 1.001, 9.0)][rng.below(6)]
+  paths = some_road(edit rng, 60.0)
+    + [Row("Lane", "13", [at(-90.0, 100.0), at(0.0, apart), at(90.0, 100.0)])]
+  route = route_of(edit rng, scene, paths, at(-90.0, 100.0), at(150.0, 0.0))
+  expect (route is not none) == (apart <= 1.0)
+}
