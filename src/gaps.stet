@@ -3,15 +3,13 @@ import ./frame { Frame, Point }
 import ./grid { Cell, cells_around }
 import ./raster
 import ./segment { Segment, distance, separation }
-import ./tracing { meeting_reach }
+import ./tracing { Line, LineId, meeting_reach }
 
 // A line that meets another within this many cell widths of its end has only overshot it.
 const overshoot_cells = 3
 
-pub data Line { name: Text, points: List<Point> }
-
-// The line called `name` ends short of the one called `other`.
-pub data Gap { name: Text, end: Point, other: Text }
+// `line` ends short of `other`.
+pub data Gap { line: LineId, end: Point, other: LineId }
 
 // Where the grid joins two lines.
 pub table Contact | cells_apart: Int {
@@ -27,7 +25,7 @@ pub fn find(frame: Frame, lines: [Line], contact: Contact) -> List<Gap> {
   for index, line in lines {
     for tip in drawing.tips(index) {
       other = drawing.missed_line(tip, contact) else continue
-      gaps.push(Gap { name: line.name, end: tip.end, other: lines[other].name })
+      gaps.push(Gap { line: line.id, end: tip.end, other: lines[other].id })
     }
   }
 

@@ -35,17 +35,32 @@ pub fn Segment.aims_at(self, center: Point, half_width: F64) -> Bool {
   @side_of(center).abs() <= half_width * ((@to.x - @from.x).abs() + (@to.y - @from.y).abs())
 }
 
+// Returns pairs of a point on each segment, one of which is as close as they come.
+fn approaches(a: Segment, b: Segment) -> [(Point, Point); 5] {
+  // The crossing is measured too, since rounding can make segments that are in line seem to cross.
+  (before, after) = (a.side_of(b.from), a.side_of(b.to))
+  crossing = if (before < 0.0) == (after < 0.0) { b.from } else { b.at(before / (before - after)) }
+  [
+    (a.from, b.nearest_to(a.from)),
+    (a.to, b.nearest_to(a.to)),
+    (a.nearest_to(b.from), b.from),
+    (a.nearest_to(b.to), b.to),
+    (a.nearest_to(crossing), crossing),
+  ]
+}
+
 // Returns how close two segments come.
 pub fn separation(a: Segment, b: Segment) -> F64 {
-  at_ends = min(
-    min(a.distance_to(b.from), a.distance_to(b.to)),
-    min(b.distance_to(a.from), b.distance_to(a.to)),
-  )
-  (before, after) = (a.side_of(b.from), a.side_of(b.to))
-  if (before < 0.0) == (after < 0.0) { return at_ends }
+  var least = F64.infinity()
+  for (here, there) in approaches(a, b) { least = min(least, distance(here, there)) }
+  least
+}
 
-  // The crossing is measured, since rounding can make segments that are in line seem to cross.
-  min(at_ends, a.distance_to(b.at(before / (before - after))))
+// Returns where two segments come closest, to within `margin`. If they run side by side, that's at
+// both ends of that stretch.
+pub fn closest_points(a: Segment, b: Segment, margin: F64) -> List<(Point, Point)> {
+  least = separation(a, b)
+  approaches(a, b).filter(((here, there)) => distance(here, there) <= least + margin)
 }
 
 // Returns the part that's inside a circle, or the nearest point if that's no more than `margin`

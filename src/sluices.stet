@@ -4,7 +4,7 @@ import graph
 import ./forecast { Embankment, Opening }
 import ./frame { Frame }
 import ./grid { Cell, cells_around }
-import ./tracing { Tracing }
+import ./tracing { Tracing, lines_of }
 import ./units { Height }
 
 // This leaves a way through at any bend of 60 degrees or wider.
@@ -13,7 +13,7 @@ const opened_cells = 2
 // Any row is taken as a sluice wherever it joins one that may be higher. It opens the rows that are
 // joined to it nearby, directly or through others, so a separate bank behind it still holds.
 pub fn openings(frame: Frame, banks: [Embankment]) -> List<Opening> {
-  tracing = Tracing(frame, banks.map(bank => bank.lines))
+  tracing = Tracing(frame, lines_of(banks.map(bank => bank.lines)))
   joints = joints_of(tracing)
   var found = List<Opening>()
   for cell, here in joints {
@@ -43,11 +43,13 @@ data Joint { row: Size, other: Size }
 // Returns, for each cell of the grid, the rows in it that share it with another or meet another.
 fn joints_of(tracing: Tracing) -> Map<Cell, List<Joint>> {
   var joints = Map<Cell, List<Joint>>()
-  for piece in tracing.pieces {
-    if not tracing.frame.has(piece.cell) { continue }
-    for other in tracing.inside(piece.cell) + tracing.meeting(piece.line, piece.segment) {
-      joint = Joint { row: piece.line.owner, other: other.line.owner }
-      if joint.row != joint.other { joints.get_or_insert(piece.cell, []).push_unique(joint) }
+  for visit in tracing.pieces.chunks_by(piece => piece.visit()) {
+    (row, cell) = (visit[0].line.owner, visit[0].cell)
+    if not tracing.frame.has(cell) { continue }
+    met = visit.flat_map(piece => tracing.meeting(piece.segment, other => other.line.owner != row))
+    for piece in tracing.inside(cell) + met {
+      other = piece.line.owner
+      if other != row { joints.get_or_insert(cell, []).push_unique(Joint { row, other }) }
     }
   }
 

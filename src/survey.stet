@@ -1,12 +1,13 @@
 // Everything that the forecasting center supplies.
 import ./forecast { Embankment, Roadbed, Terrain }
 import ./frame { Frame, Point }
-import ./gaps { Gap, Line }
+import ./gaps { Gap }
 import ./grid { Cell }
 import ./ground
 import ./joins
 import ./places { Footpath, Section, Village }
 import ./sluices
+import ./tracing { Line, lines_of }
 import ./units { Height, Reading }
 import ./waters
 
@@ -87,13 +88,14 @@ pub fn Survey.warnings(self) -> List<Text> {
     }
   }
 
-  for gap in @hidden_gaps() {
-    warnings.push(
-      "\"{gap.name}\" ends at {@frame.describe_point(gap.end)}, short of \"{gap.other}\", but the grid closes that gap. Join them, or give what's between them its own row"
-    )
-  }
-
+  banks = @terrain.embankments
   warnings
+    + gaps_in_banks(@frame, banks).map(gap => @describe(gap, row => banks[row].name))
+    + gaps_in_paths(@frame, @paths).map(gap => @describe(gap, path => @paths[path].name))
+}
+
+fn Survey.describe(self, gap: Gap, name_of: fn(Size) -> Text) -> Text {
+  "\"{name_of(gap.line.owner)}\" ends at {@frame.describe_point(gap.end)}, short of \"{name_of(gap.other.owner)}\", but the grid closes that gap. Join them, or give what's between them its own row"
 }
 
 // Returns the highest known crest in each cell that has one.
@@ -122,17 +124,15 @@ fn Survey.buried_end(self, embankment: Embankment, highest: Map<Cell, Height>) -
   })
 }
 
-fn Survey.hidden_gaps(self) -> List<Gap> {
-  banks = @terrain.embankments.flat_map(bank => bank.lines.map(points => Line {
-    name: bank.name,
-    points,
-  }))
+fn gaps_in_banks(frame: Frame, banks: [Embankment]) -> List<Gap> {
+  gaps.find(frame, lines_of(banks.map(bank => bank.lines)), :touching_cells)
+}
 
-  sections = @paths.flat_map(
-    path => path.sections.map(
-      section => (section.row, Line { name: path.name, points: section.points })
-    )
-  )
-  paths = sections.sorted_by(((row, _)) => row).map(((_, line)) => line)
-  gaps.find(@frame, banks, :touching_cells) + gaps.find(@frame, paths, :same_cell)
+fn path_lines(paths: [Footpath]) -> List<Line> {
+  lines_of(paths.map(path => path.sections.map(section => section.points)))
+}
+
+fn gaps_in_paths(frame: Frame, paths: [Footpath]) -> List<Gap> {
+  lines = path_lines(paths).sorted_by(line => paths[line.id.owner].sections[line.id.part].row)
+  gaps.find(frame, lines, :same_cell)
 }

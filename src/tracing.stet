@@ -1,10 +1,10 @@
 // Cuts one file's lines into straight pieces that each keep to one cell, and finds which of them
 // meet. All points are located by the frame, and all lengths are in cell widths.
 import ./finder { Finder }
-import ./frame { Frame, Point }
+import ./frame { Frame, Point, center_of }
 import ./grid { Cell }
 import ./raster
-import ./segment { Segment, separation }
+import ./segment { Segment, distance, separation }
 
 // Lines meet where they come this close.
 const meeting_meters = 1.0
@@ -13,10 +13,26 @@ pub fn meeting_reach(frame: Frame) -> F64 { meeting_meters / frame.cell_size + f
 
 // Picks out an embankment or a path, and one of its lines.
 pub data LineId { owner: Size, part: Size }
+pub data Line { id: LineId, points: List<Point> }
+
+// `owners` has the lines of each embankment, or of each path.
+pub fn lines_of(owners: [List<List<Point>>]) -> List<Line> {
+  var lines = List<Line>()
+  for owner, parts in owners {
+    for part, points in parts { lines.push(Line { id: LineId { owner, part }, points }) }
+  }
+
+  lines
+}
 
 // `position` is that of its cell among those that the line passes through, and `start` is the
 // length of the line before it.
 pub data Piece { line: LineId, position: Size, cell: Cell, start: F64, segment: Segment }
+
+// This is the same for all of a line's pieces from where it enters a cell to where it next leaves.
+pub fn Piece.visit(self) -> (Size, Size, Size) { (@line.owner, @line.part, @position) }
+
+pub data Mark { piece: Piece, point: Point }
 
 // Pieces are always listed by line, and then in order along it.
 pub type Tracing {
@@ -26,13 +42,9 @@ pub type Tracing {
   finder: Finder,
 }
 
-// `owners` has the lines of each embankment, or of each path.
-pub fn Tracing.new(frame: Frame, owners: [List<List<Point>>]) -> Tracing {
-  var pieces = List<Piece>(), pieces_in = Map<Cell, List<Size>>()
-  for owner, lines in owners {
-    for part, points in lines { pieces.append(cut(frame, LineId { owner, part }, points)) }
-  }
-
+pub fn Tracing.new(frame: Frame, lines: [Line]) -> Tracing {
+  pieces = lines.flat_map(line => cut(frame, line.id, line.points))
+  var pieces_in = Map<Cell, List<Size>>()
   for id, piece in pieces { pieces_in.get_or_insert(piece.cell, []).push(id) }
   finder = Finder(pieces.map(piece => piece.segment))
   Tracing { frame, pieces, pieces_in, finder }
@@ -75,10 +87,34 @@ pub fn Tracing.inside(self, cell: Cell) -> List<Piece> {
   ids.map(id => @pieces[id])
 }
 
-// Returns the pieces of other lines that meet this part of `line`.
-pub fn Tracing.meeting(self, line: LineId, segment: Segment) -> List<Piece> {
+pub fn Tracing.passes(self, line: LineId, cell: Cell) -> Bool {
+  @pieces_in.get(cell) is some(ids) and ids.any(id => @pieces[id].line == line)
+}
+
+// Returns those of the wanted pieces that meet a segment.
+pub fn Tracing.meeting(self, segment: Segment, is_wanted: fn(Piece) -> Bool) -> List<Piece> {
   reach = meeting_reach(@frame)
   @finder.around(segment, reach)
-    .filter(id => @pieces[id].line != line and separation(segment, @pieces[id].segment) <= reach)
+    .filter(id => is_wanted(@pieces[id]) and separation(segment, @pieces[id].segment) <= reach)
     .map(id => @pieces[id])
+}
+
+// Returns the nearest point on any of these pieces.
+pub fn Tracing.nearest(self, pieces: [Piece], point: Point) -> Mark {
+  marks = pieces.map(piece => Mark { piece, point: piece.segment.nearest_to(point) })
+  first = marks.min_by(mark => distance(mark.point, point)) else panic("there's a piece")
+
+  // A point on a cell's edge belongs to the cell east or south of it, however it was rounded.
+  rounding = @frame.rounding()
+  inside = Point { x: first.point.x + rounding, y: first.point.y + rounding }
+  marks
+      .filter(mark => distance(mark.point, first.point) <= rounding)
+      .min_by(mark => distance(center_of(mark.piece.cell), inside))
+    else panic("the first is among them")
+}
+
+// Returns the nearest point of each visit that a line makes to this point's cell.
+pub fn Tracing.beside(self, point: Point) -> List<Mark> {
+  pieces = @inside(@frame.cell_at(point))
+  pieces.chunks_by(piece => piece.visit()).map(visit => @nearest(visit, point))
 }

@@ -13,7 +13,8 @@ test "a line's pieces follow it from end to end, and each is in its own cell" (
   corners: [(Meters, Meters); 4],
 ) {
   points = points_of(corners)
-  (pieces, cells) = (Tracing(square, [[points]]).pieces, raster.trace_line(square, points))
+  (pieces, cells) =
+    (Tracing(square, lines_of([[points]])).pieces, raster.trace_line(square, points))
   var end = points[0], length = 0.0
   for piece in pieces {
     expect piece.segment.from == end and piece.start == length
@@ -29,16 +30,18 @@ test "a line's pieces follow it from end to end, and each is in its own cell" (
 
 test "a line along the edge of a row doesn't double back" {
   points = [Point { x: 0.5, y: 4.999999999999999 }, Point { x: 6.5, y: 5.0 }]
-  expect (Tracing(square, [[points]]).pieces.sum(piece => piece.segment.length()) - 6.0).abs()
-    < 1e-9
+  expect (
+    Tracing(square, lines_of([[points]])).pieces.sum(piece => piece.segment.length()) - 6.0
+  ).abs() < 1e-9
 }
 
 test "every piece of another line that comes within 1 m is found" (
   lines: [[(Meters, Meters); 3]; 8],
 ) {
-  tracing = Tracing(square, [lines.map(corners => points_of(corners))])
+  tracing = Tracing(square, lines_of([lines.map(corners => points_of(corners))]))
   for piece in tracing.pieces {
-    expect tracing.meeting(piece.line, piece.segment) == tracing.pieces.filter(other => {
+    found = tracing.meeting(piece.segment, other => other.line != piece.line)
+    expect found == tracing.pieces.filter(other => {
       other.line != piece.line and 4.0 * separation(piece.segment, other.segment) <= 1.000001
     })
   }
