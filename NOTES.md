@@ -75,12 +75,14 @@ None.
 - A card lists every path that crosses its maps. A path goes under when any part does, even off the map.
 - A shelter is cut off when the longest-lasting route goes under, or the shelter itself does. Routes
   start on the paths in the village's cell, or at its join, and the shortest is chosen among equals.
-- A village or a shelter that's on the grid, with no path in its cell, is joined to the nearest spot
+- A route changes between two lines where they come within 1 m, even across a cell's edge or off the
+  grid. It also crosses each gap that gets a warning, from the loose end to the line that's named.
+ no path in its cell, is joined to the nearest spot
   on any path, if that's 8 m away or less:
   - That's measured straight to the line as it's drawn, even off the grid. Among spots that are as
     near, to a micrometer, it's the first row of paths.csv, and then the first along it.
   - The join serves that village or shelter alone. Its routes start or end on that spot's own
-    section, even if another in the same cell lasts longer, and may change sections there as usual.
+    section, even if another in the same cell lasts longer, and change sections as usual.
   - The shelter is also cut off when the ground goes under in any cell that the join crosses, even
     at a corner, and its cut-off is unknown if that ground is. The point's own cell counts, and so
     does the spot's. The card blames that ground only if it goes before the paths and the shelter.
@@ -89,7 +91,8 @@ None.
   only path is shown as cut.
 - If every route has a part of unknown height, the card names the one whose other parts last longest.
 - A section that lies wholly within one cell, such as a footbridge, counts as part of every route
-  that starts, ends or changes sections in that cell.
+  that starts, ends or changes sections in that cell. It doesn't count at a change between two lines
+  that meet, unless they meet within that cell and share none that touches it.
 - A card's own words are English. Names are printed as they're written, in any script.
 - A large map is drawn in blocks, and each shows the worst of its cells.
 - Each file is replaced whole. A card from an earlier run is never removed, but it gets a warning.

@@ -100,8 +100,8 @@ The results are only as fine as the grid, so:
 - Give a path in a cutting its own height, and water follows it. It's taken to ramp over any
   embankment, so where it really cuts through one, give the cut a row in embankments.csv.
 - Give a bridge a height, and carry it on to a cell of land at each end.
-- Take paths to within 8 m of the shelters. Paths meet exactly when they share a cell, even if
-  they don't touch. So give a washed-out piece of path its own row, with its own low height.
+- Take paths to within 8 m of the shelters. A route changes between two lines only where they come
+  within 1 m, or across a gap that the run warns of.
 - Keep a cell of land between a canal and the river. Stretches whose cells touch are one river, and
   water stops at its own river's other stretches. So a canal that's drawn joined to the river still
   stops its water, with no warning, and the land beyond can be shown as dry for too long.
@@ -148,8 +148,8 @@ A reading here is within the gauge table, and stands for everything short of the
 - With a join, a way starts or ends at that join's spot. A join never links one path to another, and
   changes no threshold of a cell, a place or a path.
 
-A way to a shelter follows paths, and may change between any two that share a cell. That can link
-paths that don't touch, and it can miss a junction that's exactly on a cell's corner.
+A way to a shelter follows paths, and changes between them only at junctions. Finding those is only
+tested.
 
 **A way should be dry from end to end, but only these parts of it are proved to be,** on a card or in
 the bulletin:

@@ -8,7 +8,7 @@ import ./grid { Cell }
 import ./joins { Join }
 import ./outlook { Outlook, always_dry, worst }
 import ./places { Footpath, Landmark, Section, Village }
-import ./routes { End, Network, Spot, Step, Walk, has_walk, is_same_layout, is_walk, lasts }
+import ./routes { End, Network, Spot, Step, Stop, Walk, has_walk, is_same_layout, is_walk, lasts }
 import ./survey { Survey }
 import ./window { Window }
 import ./units { Reading }
@@ -89,25 +89,11 @@ fn steps_of(survey: Survey, forecast: Forecast) -> List<Step> {
   proved require identical(forecast.terrain, survey.terrain)
   claim are_steps_of(result, survey)
 
-  var steps = List<Step>()
-  for path, footpath in survey.paths {
-    for section, Section { cells, elevation, .. } in footpath.sections {
-      // So far there's one step for each cell of each earlier section, and no other.
-      invariant are_steps_before(steps, survey, path, section)
-
-      more = List.filled_by(cells.size, position => Step {
-        spot: Spot { path, section, position },
-        cell: cells[position],
-        outlook: forecast.outlook(cells[position], elevation),
-        is_short: cells.size == 1,
-      })
-
-      proof section_follows(steps, more, survey, path, section)
-      steps.append(more)
-    }
-  }
-
-  steps
+  survey.stops.map(stop => {
+    Section { cells, elevation, .. } = survey.paths[stop.spot.path].sections[stop.spot.section]
+    cell = cells[stop.spot.position]
+    Step { stop, cell, outlook: forecast.outlook(cell, elevation), is_short: cells.size == 1 }
+  })
 }
 
 fn make_card(
@@ -210,8 +196,9 @@ fn paths_in(window: Window, network: Network, paths: [RatedPath]) -> List<PathEn
   var entries = List<PathEntry>()
   for index, steps in network.steps
       .filter(step => window.has(step.cell))
-      .group_by(step => step.spot.path) {
-    middle = center_of(steps[steps.size / 2].cell)
+      .group_by(step => step.stop.spot.path) {
+    cells = steps.chunks_by(step => (step.stop.spot.section, step.stop.spot.position))
+    middle = center_of(cells[cells.size / 2][0].cell)
     entries.push(PathEntry { path: paths[index].path, outlook: paths[index].outlook, middle })
   }
 
@@ -264,21 +251,19 @@ fn find_escape(
 fn describe(escape: Escape, network: Network, paths: [RatedPath], off_path: Weakest) -> Route {
   claim result.cut_off == escape.cut_off
   claim every survey: Survey {
-    if are_rated(paths, survey) {
-      result.paths
-        == spots_of(network.steps, escape.steps).map(spot => name_of(survey.paths, spot)).deduped()
+    if are_rated(paths, survey) and are_steps_of(network.steps, survey) {
+      result.paths == names_of(survey, escape.steps)
     }
   }
 
-  steps = escape.steps.map(id => network.steps[id])
-  var names: List<Text> = steps.map(step => paths[step.spot.path].path.name)
+  var names: List<Text> = escape.steps.map(id => paths[network.steps[id].stop.spot.path].path.name)
   names.dedup()
   weakest = network.relied_on(escape.steps)
     .first_where(id => network.steps[id].outlook.earliest == escape.cut_off)
   Route {
     paths: names,
     cut_off: escape.cut_off,
-    weakest: weakest.map(id => Weakest.path(paths[network.steps[id].spot.path].path.name))
+    weakest: weakest.map(id => Weakest.path(paths[network.steps[id].stop.spot.path].path.name))
       else off_path,
   }
 }

@@ -75,8 +75,11 @@ test "a route can't step over a low section that's shorter than a cell" {
       Dyke,12,"LINESTRING (450 40, 350 40)"
       """,
   )
-  expect route_to(card, "Mound")
-    == Route { paths: ["Dyke"], cut_off: expected, weakest: :path("Footbridge") }
+  expect route_to(card, "Mound") == Route {
+    paths: ["Dyke", "Footbridge", "Dyke"],
+    cut_off: expected,
+    weakest: :path("Footbridge"),
+  }
 }
 
 test "when every way has a part of unknown height, the one that's otherwise highest is named" {

@@ -86,17 +86,36 @@ spec fn elevation_of(paths: [Footpath], spot: Spot) -> Elevation {
   if has_spot(paths, spot) { paths[spot.path].sections[spot.section].elevation } else { :unknown }
 }
 
-pub spec fn name_of(paths: [Footpath], spot: Spot) -> Text {
-  if spot.path < paths.size { paths[spot.path].name } else { "" }
+spec fn name_of(survey: Survey, stop: Size) -> Text {
+  path = survey.stops.get(stop)?.spot.path else return ""
+  if path < survey.paths.size { survey.paths[path].name } else { "" }
 }
 
-// One can go on to the next cell of a section, or change to another section in the same cell.
-spec fn is_stride(paths: [Footpath], a: Spot, b: Spot) -> Bool {
-  cell_of(paths, a) == cell_of(paths, b)
-    or (a.path == b.path and a.section == b.section and -1 <= a.position - b.position <= 1)
+pub spec fn names_of(survey: Survey, trip: [Size]) -> [Text] {
+  trip.map(stop => name_of(survey, stop)).deduped()
 }
 
-pub spec data Trip { spots: List<Spot> }
+// Whether one stop is the next along its section from the other, and no cell is skipped.
+spec fn is_next(stops: [Stop], a: Size, b: Size) -> Bool {
+  if not (a < stops.size and b < stops.size and (a == b + 1 or b == a + 1)) { return false }
+  (here, there) = (stops[a].spot, stops[b].spot)
+  here.path == there.path
+    and here.section == there.section
+    and -1 <= here.position - there.position <= 1
+}
+
+// One can go on along a section, or change to another at a junction.
+spec fn is_stride(stops: [Stop], a: Size, b: Size) -> Bool {
+  is_next(stops, a, b) or (b < stops.size and any link in stops[b].links { link.to == a })
+}
+
+spec fn avoids_shorts(stops: [Stop], a: Size, b: Size) -> Bool {
+  is_next(stops, a, b)
+    or (b < stops.size and any link in stops[b].links { link.to == a and not link.counts_shorts })
+}
+
+// It has positions among the survey's stops.
+pub spec data Trip { stops: List<Size> }
 
 // A point with a join is at that one spot. Any other is at every spot in its cell.
 spec fn is_at(survey: Survey, spot: Spot, point: Point, join: Join?) -> Bool {
@@ -104,15 +123,15 @@ spec fn is_at(survey: Survey, spot: Spot, point: Point, join: Join?) -> Bool {
   cell_of(survey.paths, spot) == survey.frame.cell_at(point)
 }
 
-// Whether `spots` lead along the survey's paths from the village to the shelter, with no gap. No
+// Whether `trip` leads along the survey's paths from the village to the shelter, with no gap. No
 // stride is along a join, so a join never links one path to another.
-pub spec fn is_trip(survey: Survey, spots: [Spot], village: Village, shelter: Landmark) -> Bool {
-  paths = survey.paths
-  spots.size > 0
-    and every spot in spots { has_spot(paths, spot) }
-    and is_at(survey, spots[0], village.start, village.join)
-    and is_at(survey, spots[spots.size - 1], shelter.point, shelter.join)
-    and every i in 1..spots.size { is_stride(paths, spots[i - 1], spots[i]) }
+pub spec fn is_trip(survey: Survey, trip: [Size], village: Village, shelter: Landmark) -> Bool {
+  stops = survey.stops
+  trip.size > 0
+    and every stop in trip { stop < stops.size }
+    and is_at(survey, stops[trip[0]].spot, village.start, village.join)
+    and is_at(survey, stops[trip[trip.size - 1]].spot, shelter.point, shelter.join)
+    and every i in 1..trip.size { is_stride(stops, trip[i - 1], trip[i]) }
 }
 
 spec fn is_dry_spot(survey: Survey, spot: Spot, reading: Reading) -> Bool {
@@ -126,21 +145,22 @@ spec fn is_short(paths: [Footpath], spot: Spot) -> Bool {
 }
 
 spec fn are_short_sections_dry(survey: Survey, cell: Cell?, reading: Reading) -> Bool {
-  every spot: Spot {
-    if is_short(survey.paths, spot) and cell_of(survey.paths, spot) == cell {
-      is_dry_spot(survey, spot, reading)
+  every stop in survey.stops {
+    if is_short(survey.paths, stop.spot) and cell_of(survey.paths, stop.spot) == cell {
+      is_dry_spot(survey, stop.spot, reading)
     }
   }
 }
 
 // Where a trip starts, ends or changes sections, it may have to cross any short section in the
 // cell.
-pub spec fn is_dry_trip(survey: Survey, spots: [Spot], reading: Reading) -> Bool {
-  every spot in spots { is_dry_spot(survey, spot, reading) } and every i in 0..spots.size {
-    cell = cell_of(survey.paths, spots[i])
-    if i == 0 or i == spots.size - 1 or cell_of(survey.paths, spots[i - 1]) == cell {
-      are_short_sections_dry(survey, cell, reading)
-    }
+pub spec fn is_dry_trip(survey: Survey, trip: [Size], reading: Reading) -> Bool {
+  every stop in trip { stop < survey.stops.size } and every i in 0..trip.size {
+    stop = survey.stops[trip[i]]
+    is_dry_spot(survey, stop.spot, reading)
+      and if i == 0 or i == trip.size - 1 or not avoids_shorts(survey.stops, trip[i - 1], trip[i]) {
+        are_short_sections_dry(survey, cell_of(survey.paths, stop.spot), reading)
+      }
   }
 }
 
@@ -167,24 +187,24 @@ pub spec fn is_route_to(
   village: Village,
   survey: Survey,
 ) -> Bool {
-  shown = route else return every trip: Trip { not is_trip(survey, trip.spots, village, shelter) }
+  shown = route else return every trip: Trip { not is_trip(survey, trip.stops, village, shelter) }
 
   // Below the cut-off, the shelter is dry, and so is a way to it by the paths that are named.
   is_safe = any trip: Trip {
-    is_trip(survey, trip.spots, village, shelter)
-      and shown.paths == trip.spots.map(spot => name_of(survey.paths, spot)).deduped()
+    is_trip(survey, trip.stops, village, shelter)
+      and shown.paths == names_of(survey, trip.stops)
       and every reading: Reading {
         if reading < shown.cut_off.rank() {
           is_dry_off_path(survey, village, shelter, reading)
-            and is_dry_trip(survey, trip.spots, reading)
+            and is_dry_trip(survey, trip.stops, reading)
         }
       }
   }
 
   // And it isn't cut off while any way is still open.
   is_safe and every trip: Trip, reading: Reading {
-    if is_trip(survey, trip.spots, village, shelter)
-        and is_dry_trip(survey, trip.spots, reading)
+    if is_trip(survey, trip.stops, village, shelter)
+        and is_dry_trip(survey, trip.stops, reading)
         and is_dry_off_path(survey, village, shelter, reading) {
       reading < shown.cut_off.rank()
     }

@@ -46,6 +46,8 @@ pub fn Drawn.cells(self) -> List<Cell> {
   List.filled_by(@width * @height, i => Cell { column: i % @width, row: i / @width })
 }
 
+pub fn Drawn.trails(self) -> List<Trail> { @lanes.flat_map(lane => lane.trails) }
+
 pub fn Drawn.lowest(self) -> Int { @readings[0] }
 pub fn Drawn.highest(self) -> Int { @readings[@readings.size - 1] }
 

@@ -24,6 +24,11 @@ pub fn Frame.locate(self, point: Point) -> Point {
 // In cell widths.
 pub fn Frame.rounding(self) -> F64 { rounding_meters / @cell_size }
 
+// This takes a length in cell widths.
+pub fn Frame.millimeters(self, length: F64) -> Int {
+  (1000.0 * length * @cell_size).round().to_int() else panic("coordinates have a limit")
+}
+
 // These take a located point. All that's off the grid is unknown alike, so it's gathered into the
 // ring of cells just outside, which keeps a long line from costing more than the grid does.
 pub fn Frame.column_at(self, x: F64) -> Int { x.floor().to_int_clamped(-1, @width) }

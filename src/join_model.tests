@@ -10,7 +10,7 @@ pub data Scale { units: Int, meters: Int }
 
 // `ground` has the cells that the join touches, and `cell` is the spot's. `is_on_corner` means that
 // the spot is where a leg runs exactly through a cell's corner.
-pub data Landing { line: Int, cell: Cell, ground: List<Cell>, is_on_corner: Bool }
+pub data Landing { line: Int, leg: Int, cell: Cell, ground: List<Cell>, is_on_corner: Bool }
 
 // The nearest spot on one leg. The other three numbers are all to be divided by `over`.
 data Foot { line: Int, x: Int, y: Int, squared_distance: Int, over: Int }
@@ -31,7 +31,7 @@ fn foot_on(line: Int, a: Dot, b: Dot, from: Dot) -> Foot {
 
 // `lines` are in the file's order. Returns none unless one comes within 8 m.
 pub fn landing(from: Dot, lines: [List<Dot>], scale: Scale) -> Landing? {
-  var best: Foot? = none
+  var best: Foot? = none, leg = 0
   for line, dots in lines {
     for i in 1..dots.size {
       foot = foot_on(line, dots[i - 1], dots[i], from)
@@ -45,6 +45,7 @@ pub fn landing(from: Dot, lines: [List<Dot>], scale: Scale) -> Landing? {
       }
 
       best = foot
+      leg = i - 1
     }
   }
 
@@ -69,5 +70,5 @@ pub fn landing(from: Dot, lines: [List<Dot>], scale: Scale) -> Landing? {
   }
 
   is_on_corner = foot.over > 1 and foot.x % width == 0 and foot.y % width == 0
-  Landing { line: foot.line, cell, ground, is_on_corner }
+  Landing { line: foot.line, leg, cell, ground, is_on_corner }
 }

@@ -26,6 +26,13 @@ pub fn add_joins(edit villages: List<Village>, frame: Frame, paths: [Footpath]) 
   }
 }
 
+// Returns every spot at which a route may start or end.
+pub fn ends_of(villages: [Village]) -> List<Spot> {
+  villages
+    .flat_map(village => village.landmarks.map(landmark => landmark.join) + [village.join])
+    .filter_map(join => join?.spot)
+}
+
 // Whether a point is on the grid, with no path in its cell.
 spec fn is_apart(point: Point, frame: Frame, paths: [Footpath]) -> Bool {
   frame.has(frame.cell_at(point)) and every path in paths {
@@ -40,8 +47,17 @@ pub spec fn is_joined_only_if_apart(village: Village, frame: Frame, paths: [Foot
     }
 }
 
-// A straight piece of a section. `first` and `last` are positions among the section's cells.
-data Leg { line: Segment, row: Size, path: Size, section: Size, first: Size, last: Size }
+// A straight piece of a section. `first` and `last` are positions among the section's cells, and
+// `start` is the length of the section before it.
+data Leg {
+  line: Segment,
+  row: Size,
+  path: Size,
+  section: Size,
+  first: Size,
+  last: Size,
+  start: F64,
+}
 
 // The legs are filed by square blocks of cells. A block is wider than a join is long, so a search
 // takes nine of them, whatever the cell size.
@@ -85,7 +101,7 @@ fn Joiner.block_of(self, cell: Cell) -> Cell {
 
 fn Joiner.add_legs(edit self, path: Size, section: Size) {
   drawn = @paths[path].sections[section]
-  var first: Size = 0
+  var first: Size = 0, start = 0.0
   for i in 1..drawn.points.size {
     cells = raster.trace_line(@frame, drawn.points[i - 1..i + 1])
     for block in Set.of(cells.map(cell => @block_of(cell))) {
@@ -95,8 +111,9 @@ fn Joiner.add_legs(edit self, path: Size, section: Size) {
     // Each leg starts in the cell where the one before it ends.
     last = Size(first + cells.size - 1)
     line = Segment { from: drawn.points[i - 1], to: drawn.points[i] }
-    @legs.push(Leg { line, row: drawn.row, path, section, first, last })
+    @legs.push(Leg { line, row: drawn.row, path, section, first, last, start })
     first = last
+    start += line.length()
   }
 }
 
@@ -112,10 +129,11 @@ fn Joiner.join(self, point: Point) -> Join? {
   // A spot on a cell's edge belongs to the cell east or south of it, however it was rounded.
   inside = Point { x: foot.x + @frame.rounding(), y: foot.y + @frame.rounding() }
   cells = @paths[leg.path].sections[leg.section].cells[leg.first..leg.last + 1]
-  along = cells.find_min_by(cell => distance(center_of(cell), inside)) else panic("it has a cell")
+  index = cells.find_min_by(cell => distance(center_of(cell), inside)) else panic("it has a cell")
+  along = @frame.millimeters(leg.start + distance(leg.line.from, foot))
   Join {
-    spot: Spot { path: leg.path, section: leg.section, position: leg.first + along },
-    ground: @cells_on_way(Segment { from: point, to: foot }, home, cells[along]),
+    spot: Spot { path: leg.path, section: leg.section, position: leg.first + index, along },
+    ground: @cells_on_way(Segment { from: point, to: foot }, home, cells[index]),
   }
 }
 

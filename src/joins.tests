@@ -15,7 +15,9 @@ fn cells_in(meters: F64, cell_size: F64) -> Size {
   Size((meters / cell_size).round().to_int() else panic("it's finite"))
 }
 
-fn spot(path: Size, section: Size, position: Size) -> Spot { Spot { path, section, position } }
+fn spot(path: Size, section: Size, position: Size, along: Int) -> Spot {
+  Spot { path, section, position, along }
+}
 
 fn cells(pairs: [(Int, Int)]) -> List<Cell> { pairs.map(((column, row)) => Cell { column, row }) }
 
@@ -34,9 +36,9 @@ test "a join may be 8 m long, and no longer, whatever the cell size" {
 
 test "a point is joined anywhere along a line" {
   expect join_at(44.0, 31.0, [lane])
-    == Join { spot: spot(0, 0, 3), ground: cells([(4, 2), (4, 3)]) }
+    == Join { spot: spot(0, 0, 3, 29_000), ground: cells([(4, 2), (4, 3)]) }
   expect join_at(44.0, 31.0, [`Lane,,"LINESTRING (15 5, 15 25, 35 25, 35 25, 75 25)"`])?.spot
-    == spot(0, 0, 5)
+    == spot(0, 0, 5, 49_000)
 }
 
 test "a point that's off the grid, or has a path in its cell, isn't joined" {
@@ -49,7 +51,7 @@ test "the nearest spot may be off the grid" {
   expect join_at(3.0, 25.0, [
     `Out,,"LINESTRING (-4 5, -4 55)"`,
     `Lane,,"LINESTRING (10.5 25, 75 25)"`,
-  ]) == Join { spot: spot(0, 0, 2), ground: cells([(-1, 3), (0, 3)]) }
+  ]) == Join { spot: spot(0, 0, 2, 20_000), ground: cells([(-1, 3), (0, 3)]) }
 }
 
 test "among spots that are as near, the file's first row is taken" {
@@ -58,23 +60,25 @@ test "among spots that are as near, the file's first row is taken" {
     `North,,"LINESTRING (5 42.3, 95 42.3)"`,
     `South,,"LINESTRING (5 27.9, 95 27.9)"`,
   ]
-  expect join_at(45.0, 35.1, rows)?.spot == spot(1, 0, 4)
-  expect join_at(45.0, 35.099, rows)?.spot == spot(0, 1, 4)
+  expect join_at(45.0, 35.1, rows)?.spot == spot(1, 0, 4, 40_000)
+  expect join_at(45.0, 35.099, rows)?.spot == spot(0, 1, 4, 40_000)
 }
 
 test "among spots that are as near on one row, the first along it is taken" {
   (wkt, expected) = each(
-    ("LINESTRING (5 41, 95 41, 95 29, 5 29)", spot(0, 0, 4)),
-    ("LINESTRING (95 29, 5 29, 5 41, 95 41)", spot(0, 0, 5)),
-    ("MULTILINESTRING ((5 5, 9 5), (95 41, 5 41), (5 29, 95 29))", spot(0, 1, 5)),
+    ("LINESTRING (5 41, 95 41, 95 29, 5 29)", spot(0, 0, 4, 40_000)),
+    ("LINESTRING (95 29, 5 29, 5 41, 95 41)", spot(0, 0, 5, 50_000)),
+    ("MULTILINESTRING ((5 5, 9 5), (95 41, 5 41), (5 29, 95 29))", spot(0, 1, 5, 50_000)),
   )
   expect join_at(45.0, 35.0, ["Loop,,\"{wkt}\""])?.spot == expected
 }
 
 test "a spot on a cell's edge is in the same cell as any other point there" {
   (west, column) = (each(0..10), each(2..9))
-  expect join_at(F64(10 * column), 33.0, ["Lane,,\"LINESTRING (0.{west} 27, 97.3 27)\""])
-    == Join { spot: spot(0, 0, Size(column)), ground: cells([(column, 2), (column, 3)]) }
+  expect join_at(F64(10 * column), 33.0, ["Lane,,\"LINESTRING (0.{west} 27, 97.3 27)\""]) == Join {
+    spot: spot(0, 0, Size(column), 10_000 * column - 100 * west),
+    ground: cells([(column, 2), (column, 3)]),
+  }
 }
 
 test "a join crosses each cell on its way, and both sides of a corner" {

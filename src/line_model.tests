@@ -8,7 +8,15 @@ import ./grid { Cell }
 pub const reach = 1.000001
 
 // A straight part of a trail that's in one cell. `before` is the length of the trail up to it.
-pub data Bit { trail: Int, position: Int, cell: Cell, from: Point, to: Point, before: F64 }
+pub data Bit {
+  trail: Int,
+  leg: Int,
+  position: Int,
+  cell: Cell,
+  from: Point,
+  to: Point,
+  before: F64,
+}
 
 pub fn apart(a: Point, b: Point) -> F64 { (a.x - b.x).hypot(a.y - b.y) }
 
@@ -40,7 +48,7 @@ pub fn bits_of(trails: [Trail], cell_size: Int) -> List<Bit> {
       for k in 1..ends.size {
         if k > 1 { position += 1 }
         (from, to) = (ends[k - 1], ends[k])
-        bits.push(Bit { trail, position, cell: cells[position], from, to, before })
+        bits.push(Bit { trail, leg: i - 1, position, cell: cells[position], from, to, before })
         before += apart(from, to)
       }
     }

@@ -1269,3 +1269,31 @@ test "a route can't skip a footbridge of unknown height" with scenarios {
     """
   expect_bulletin(lowland(lane_and_road, shared_school, paths), day_of_rise, expected)
 }
+
+fn expect_route(plot: Plot, expected: Str) {
+  with_plot(plot, outcome => { expect outcome.rows[0] == "1|School|{expected}" })
+}
+
+// The lines also share the cell to the west, where routes could once change clear of the steps.
+test "a route that has to change beside low steps is cut no sooner for that" with scenarios {
+  paths = """
+    Lane,13,"LINESTRING (15 25, 52 25)"
+    Road,13,"LINESTRING (32 1, 52 25, 77 55)"
+    Steps,9.5,"LINESTRING (52 25, 57 21)"
+    """
+  plot = lowland("Para,15,25", "Para,School,77,55,15,yes", paths)
+  expect_route(plot, "13.00 m|Go by Lane, then Road. Water cuts Lane first.")
+}
+
+test "a gap beside a short footbridge doesn't let a route avoid it" with scenarios {
+  paths = """
+    Lane,13,"LINESTRING (15 25, 52 25)"
+    Bridge,9.5,"LINESTRING (52 25, 56 25)"
+    Road,13,"LINESTRING (56 22, 56 55)"
+    """
+  plot = lowland("Para,15,25", "Para,School,56,55,15,yes", paths)
+  with_plot(plot, outcome => {
+    expect outcome.warnings == [gap_warning("Road", "56 22", "Lane")]
+    expect outcome.rows[0].starts_with("1|School|9.50 m|")
+  })
+}

@@ -105,7 +105,7 @@ fn check_water(map: Str, view: View, reading: Int, model: Model) {
 }
 
 fn check_paths(map: Str, view: View, reading: Int, listed: [Text], model: Model) {
-  crossing = model.pieces().filter(piece => view.shows(piece.cell)).map(piece => piece.path)
+  crossing = model.pieces.filter(piece => view.shows(piece.post.cell)).map(piece => piece.path)
   expect Set.of(listed) == Set.of(crossing)
 
   ways = map.lines().filter(line => line.starts_with("<path class='way "))
@@ -168,8 +168,8 @@ fn check_markers(map: Str, view: View, reading: Int, home: Home, listed: [Text],
 
   for i, path in listed {
     (x, y) = (leaders[expected.size][0], leaders[expected.size][1])
-    expect model.pieces().any(piece => {
-      center = Point { x: F64(piece.cell.column) + 0.5, y: F64(piece.cell.row) + 0.5 }
+    expect model.pieces.any(piece => {
+      center = Point { x: F64(piece.post.cell.column) + 0.5, y: F64(piece.post.cell.row) + 0.5 }
       piece.path == path and view.is_at(center, x, y)
     })
 

@@ -3,8 +3,8 @@
 import ./drawn { Drawn, Fine, Floor, Home, River, Site }
 import ./frame { Point }
 import ./grid { Cell }
-import ./join_model { Dot, Scale, landing }
 import ./line_model { bits_of }
+import ./route_model { Post, ends_of, posts_of }
 
 // A reading in centimeters, or one of the three below. They compare in flooding order.
 pub type When = Int
@@ -28,6 +28,7 @@ pub type Model {
   floors_in: Map<Cell, List<Fine?>> = Map(),  // of the paths that were measured
   leaky: List<Water> = [],
   sealed: List<Water> = [],
+  pub readonly pieces: List<Piece> = [],
 }
 
 // Takes the heights as they're written, with no rounding.
@@ -73,6 +74,7 @@ pub fn Model.exact(take drawn: Drawn) -> Model {
     }
   }
 
+  model.pieces = model.find_pieces()
   model
 }
 
@@ -197,22 +199,23 @@ pub fn Model.ground_fate(self, cell: Cell) -> Fate {
   if @is_river(cell) { Fate { may: already, sure: already } } else { @fate(cell, :ground) }
 }
 
-// The part of one trail that's in one cell. It's short if it's the whole trail.
-pub data Piece { path: Text, trail: Int, position: Int, cell: Cell, fate: Fate, is_short: Bool }
+// One of the posts along a trail. It's short if the trail has only one cell.
+pub data Piece { id: Int, path: Text, post: Post, fate: Fate, is_short: Bool }
 
-pub fn Model.pieces(self) -> List<Piece> {
-  var pieces = List<Piece>(), trail = 0
-  for lane in @drawn.lanes {
-    for each in lane.trails {
-      trail += 1
-      for position, cell in each.cells {
-        (fate, is_short) = (@fate(cell, lane.floor), each.cells.size == 1)
-        pieces.push(Piece { path: lane.path, trail, position, cell, fate, is_short })
-      }
+fn Model.find_pieces(self) -> List<Piece> {
+  (trails, posts) = (@drawn.trails(), posts_of(@drawn))
+  lanes = @drawn.lanes.flat_map(lane => lane.trails.map(_ => lane))
+  List.filled_by(posts.size, id => {
+    Post { trail, cell, .. } = posts[id]
+    fate = @fate(cell, lanes[trail].floor)
+    Piece {
+      id,
+      path: lanes[trail].path,
+      post: posts[id],
+      fate,
+      is_short: trails[trail].cells.size == 1,
     }
-  }
-
-  pieces
+  })
 }
 
 // The fate of a whole that's under as soon as one of its parts is.
@@ -224,7 +227,7 @@ pub fn soonest(fates: [Fate]) -> Fate {
 }
 
 pub fn Model.path_fate(self, path: Str) -> Fate {
-  soonest(@pieces().filter(piece => piece.path == path).map(piece => piece.fate))
+  soonest(@pieces.filter(piece => piece.path == path).map(piece => piece.fate))
 }
 
 // Returns a village's landmarks in flooding order.
@@ -234,49 +237,46 @@ pub fn Model.sites_of(self, home: Home) -> List<Site> {
     .sorted_by(site => @fate(site.cell, site.floor).may)
 }
 
-// Where a village or a shelter meets the paths. With a join, that's on one trail only, and `ground`
-// is when the ground on the way there may be under.
-pub data Access { cell: Cell, trail: Int? = none, ground: When = not_reached }
+// The pieces at which a village or a shelter meets the paths. With a join, `ground` is when the
+// ground on the way there may be under.
+pub data Access { ids: List<Int>, ground: When }
 
-pub fn Access.has(self, piece: Piece) -> Bool {
-  piece.cell == @cell and (@trail is none or @trail == piece.trail)
-}
-
-// Points are drawn at eighths of a cell.
-fn dot_of(point: Point) -> Dot {
-  Dot {
-    x: (8.0 * point.x).to_int() else panic("it's finite"),
-    y: (8.0 * point.y).to_int() else panic("it's finite"),
+pub fn Model.access(self, cell: Cell, point: Point) -> Access {
+  (places, ground) = ends_of(@drawn, cell, point)
+  Access {
+    ids: @pieces.filter(piece => places.has(piece.post.place())).map(piece => piece.id),
+    ground: soonest(ground.map(each => @fate(each, :ground))).may,
   }
 }
 
-pub fn Model.access(self, cell: Cell, point: Point) -> Access {
-  trails = @drawn.lanes.flat_map(lane => lane.trails)
-  if not @drawn.has(cell) or trails.any(trail => trail.cells.has(cell)) { return Access { cell } }
-  lines = trails.map(trail => trail.corners.map(corner => dot_of(corner)))
-  join = landing(dot_of(point), lines, Scale { units: 8, meters: @drawn.cell_size })
-    else return Access { cell }
-  ground = soonest(join.ground.map(each => @fate(each, :ground))).may
-  Access { cell: join.cell, trail: join.line + 1, ground }
+// The paths just before one reading. A cell is blocked if it has a short piece that may be under.
+pub type Ways { pieces: [Piece], when: When, blocked: Set<Cell> }
+
+pub fn Ways.new(pieces: [Piece], when: When) -> Ways {
+  lost = pieces.filter(piece => piece.is_short and piece.fate.may < when)
+  Ways { pieces, when, blocked: Set.of(lost.map(piece => piece.post.cell)) }
 }
 
-// Returns the cells with a short piece that may be under before `when`. One can only pass straight
-// through those.
-pub fn blocked_cells(pieces: [Piece], when: When) -> Set<Cell> {
-  Set.of(pieces.filter(piece => piece.is_short and piece.fate.may < when).map(piece => piece.cell))
+fn Ways.is_blocked(self, id: Int) -> Bool { @blocked.has(@pieces[id].post.cell) }
+
+pub fn Ways.ends(self, access: Access) -> List<Int> { access.ids.filter(id => not @is_blocked(id)) }
+
+pub fn Ways.next_to(self, id: Int) -> List<Int> {
+  post = @pieces[id].post
+  [id - 1, id + 1].filter(next => @pieces.get(next)?.post.trail == post.trail)
+    + post.changes
+      .filter(change => not (change.counts_shorts and @is_blocked(id)))
+      .map(change => change.to)
 }
 
-// Returns the pieces that one can walk to from `start`, on those that are `open`.
-pub fn walk(start: Access, open: [Piece], blocked: Set<Cell>) -> List<Piece> {
-  if blocked.has(start.cell) { return [] }
-  var reached = open.filter(piece => start.has(piece)), next = 0
-  while next < reached.size {
-    from = reached[next]
-    next += 1
-    for to in open {
-      is_along = to.trail == from.trail and (to.position - from.position).abs() == 1
-      if is_along or (to.cell == from.cell and not blocked.has(to.cell)) { reached.push_unique(to) }
-    }
+// Returns the pieces that one can walk to from `starts`, by one path or by any.
+pub fn Ways.walk(self, starts: [Int], path: Str? = none) -> Set<Int> {
+  var reached = Set<Int>(), waiting = copy starts
+  while waiting.pop() is some(id) {
+    if reached.has(id) or (path is some(name) and @pieces[id].path != name) { continue }
+    if @pieces[id].fate.may < @when { continue }
+    reached.add(id)
+    waiting.append(@next_to(id))
   }
 
   reached
@@ -285,13 +285,14 @@ pub fn walk(start: Access, open: [Piece], blocked: Set<Cell>) -> List<Piece> {
 // Returns when the last way from a village to a shelter goes under, or none if there's no way.
 pub fn last_way(pieces: [Piece], start: Access, door: Access) -> When? {
   Set.of(pieces.map(piece => piece.fate.may)).keys().sorted().last_where(when => {
-    (open, blocked) = (pieces.filter(piece => piece.fate.may >= when), blocked_cells(pieces, when))
-    not blocked.has(door.cell) and walk(start, open, blocked).any(piece => door.has(piece))
+    ways = Ways(pieces, when)
+    reached = ways.walk(ways.ends(start))
+    ways.ends(door).any(id => reached.has(id))
   })
 }
 
 pub fn Model.cut_off(self, home: Home, shelter: Site) -> When? {
   (start, door) = (@access(home.cell, home.point), @access(shelter.cell, shelter.point))
-  way = try last_way(@pieces(), start, door)
+  way = try last_way(@pieces, start, door)
   [way, @fate(shelter.cell, shelter.floor).may, start.ground, door.ground].min()
 }

@@ -2,7 +2,7 @@
 part plan_rules, proofs/plan
 
 import ./card {
-  Card, Shelter, Trip, is_dry_off_path, is_dry_trip, is_route_to, is_trip, name_of,
+  Card, Shelter, Trip, is_dry_off_path, is_dry_trip, is_route_to, is_trip, names_of,
   place_is_landmark,
 }
 import ./gauge { Onset }

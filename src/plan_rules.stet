@@ -79,11 +79,11 @@ spec fn Plan.has_dry_way(
   lead: Lead,
 ) -> Bool {
   any trip: Trip {
-    is_trip(survey, trip.spots, village, shelter)
-      and @route == trip.spots.map(spot => name_of(survey.paths, spot)).deduped()
+    is_trip(survey, trip.stops, village, shelter)
+      and @route == names_of(survey, trip.stops)
       and every at: Instant, reading: Reading {
         if river.reaches(at, reading) and @allows_travel(at, lead) {
-          is_dry_trip(survey, trip.spots, reading)
+          is_dry_trip(survey, trip.stops, reading)
             and is_dry_off_path(survey, village, shelter, reading)
         }
       }

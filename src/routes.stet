@@ -5,21 +5,31 @@ import ./grid { Cell }
 import ./outlook { Outlook, always_dry }
 
 // Picks out one of the survey's paths, one of its sections, and one of that section's cells.
-pub data Spot { path: Size, section: Size, position: Size }
+// `along` is the millimeters from the start of the section.
+pub data Spot { path: Size, section: Size, position: Size, along: Int }
+
+pub Spot is Ordered
 
 pub fn Spot.shares_section(self, other: Spot) -> Bool {
   @path == other.path and @section == other.section
 }
 
-// The piece of a path that's in one cell. A section's steps are listed one after another.
-// It's short if it's the whole of its section.
-pub data Step { spot: Spot, cell: Cell, outlook: Outlook, is_short: Bool }
+// One can change here to the stop at `to`. If `counts_shorts`, that relies on every section that's
+// wholly within the cell.
+pub data Link { to: Size, counts_shorts: Bool }
+
+// A section's stops are listed one after another, in order along it.
+pub data Stop { spot: Spot, links: List<Link> }
+
+// A stop, with the outlook for its section in that cell. It's short if that's the section's only
+// cell.
+pub data Step { stop: Stop, cell: Cell, outlook: Outlook, is_short: Bool }
 
 // Where a route starts or ends. That's on any path in the cell, unless it has to be at one spot.
 pub data End { cell: Cell, spot: Spot? = none }
 
 pub fn End.has(self, step: Step) -> Bool {
-  step.cell == @cell and (@spot is none or @spot == step.spot)
+  step.cell == @cell and (@spot is none or @spot == step.stop.spot)
 }
 
 pub type Network {
@@ -33,8 +43,15 @@ pub type Network {
   claim every id, step in @steps { @steps_in.get(step.cell) is some(ids) and ids.has(id) }
   claim every step in @steps { @ranks.has(step.outlook.earliest.rank()) }
   claim @ranks.is_sorted()
+  claim every step in @steps {
+    every link in step.stop.links { link.to < @steps.size }
+  }
 
 pub fn Network.new(take steps: List<Step>) -> Network {
+  require every step in steps {
+    every link in step.stop.links { link.to < steps.size }
+  }
+
   claim result.steps == old steps
 
   var steps_in = Map<Cell, List<Size>>()
@@ -55,15 +72,30 @@ pub fn Network.hoped_for(self) -> Network {
 
 pub spec fn is_same_layout(a: [Step], b: [Step]) -> Bool {
   a.size == b.size
-    and every id in 0..a.size { a[id].spot == b[id].spot and a[id].cell == b[id].cell }
+    and every id in 0..a.size { a[id].stop == b[id].stop and a[id].cell == b[id].cell }
 }
 
-// One can walk along a section, or change to another path in the same cell.
+// Whether one step is the next along its section from the other, and no cell is skipped.
+spec fn is_along(steps: [Step], a: Int, b: Int) -> Bool {
+  0 <= a < steps.size
+    and 0 <= b < steps.size
+    and (a == b + 1 or b == a + 1)
+    and steps[a].stop.spot.shares_section(steps[b].stop.spot)
+    and -1 <= steps[a].stop.spot.position - steps[b].stop.spot.position <= 1
+}
+
+// One can walk along a section, or change to another where they're linked.
 spec fn joins(steps: [Step], a: Int, b: Int) -> Bool {
   0 <= a < steps.size
     and 0 <= b < steps.size
-    and (steps[a].cell == steps[b].cell
-      or (-1 <= a - b <= 1 and steps[a].spot.shares_section(steps[b].spot)))
+    and (is_along(steps, a, b) or any link in steps[b].stop.links { link.to == a })
+}
+
+// Whether one can go from one step to the other without relying on the short steps there.
+spec fn is_direct(steps: [Step], a: Int, b: Int) -> Bool {
+  0 <= b < steps.size
+    and (is_along(steps, a, b)
+      or any link in steps[b].stop.links { link.to == a and not link.counts_shorts })
 }
 
 // Whether `route` leads from one end to the other with no gap.
@@ -92,7 +124,7 @@ pub spec fn lasts(steps: [Step], route: [Size], rank: Int) -> Bool {
 spec fn lasts_at(steps: [Step], route: [Size], i: Int, rank: Int) -> Bool {
   if not (0 <= i < route.size and every id in route { id < steps.size }) { return false }
   step = steps[route[i]]
-  is_junction = i == 0 or i == route.size - 1 or steps[route[i - 1]].cell == step.cell
+  is_junction = i == 0 or i == route.size - 1 or not is_direct(steps, route[i - 1], route[i])
   step.outlook.earliest.rank() >= rank and (not is_junction or is_clear(steps, step.cell, rank))
 }
 
@@ -104,7 +136,7 @@ spec fn all_last(steps: [Step], ids: [Size], rank: Int) -> Bool {
 
 // Whether one can go from one step to the other until `rank`.
 spec fn leads(steps: [Step], a: Int, b: Int, rank: Int) -> Bool {
-  joins(steps, a, b) and (steps[a].cell != steps[b].cell or is_clear(steps, steps[a].cell, rank))
+  joins(steps, a, b) and (is_direct(steps, a, b) or is_clear(steps, steps[b].cell, rank))
 }
 
 pub spec data Walk { route: List<Size> }
@@ -139,9 +171,23 @@ fn Network.can_change_in(self, cell: Cell, rank: Int) -> Bool {
   @short_ids_in(cell).all(id => @steps[id].outlook.earliest.rank() >= rank)
 }
 
-// Returns the steps of `route`, and the short ones in each cell where it starts, ends or changes
-// sections. Cells don't show which sections really meet, so a short one, such as a footbridge, may
-// be all that links the others.
+fn Network.goes_along(self, a: Size, b: Size) -> Bool {
+  claim result == is_along(@steps, a, b)
+
+  if (a - b).abs() != 1 or max(a, b) >= @steps.size { return false }
+  (here, there) = (@steps[a].stop.spot, @steps[b].stop.spot)
+  here.shares_section(there) and (here.position - there.position).abs() <= 1
+}
+
+fn Network.goes_directly(self, a: Size, b: Size) -> Bool {
+  require b < @steps.size
+  claim result == is_direct(@steps, a, b)
+
+  @goes_along(a, b) or @steps[b].stop.links.any(link => link.to == a and not link.counts_shorts)
+}
+
+// Returns the steps of `route`, and the short ones in each cell where it starts, ends or takes a
+// link that counts them. A short one, such as a footbridge, may be the only way across that cell.
 pub fn Network.relied_on(self, route: [Size]) -> List<Size> {
   require every id in route { id < @steps.size }
   claim every id in result { id < @steps.size }
@@ -155,7 +201,7 @@ pub fn Network.relied_on(self, route: [Size]) -> List<Size> {
 
     ids.push(id)
     cell = @steps[id].cell
-    if i == 0 or i == route.size - 1 or @steps[route[i - 1]].cell == cell {
+    if i == 0 or i == route.size - 1 or not @goes_directly(route[i - 1], id) {
       ids.append(@short_ids_in(cell))
     }
   }
@@ -171,10 +217,10 @@ fn Network.next_to(self, id: Size, rank: Int) -> List<Size> {
   }
 
   step = @steps[id]
-  var ids = @ids_in(step.cell)
-  if id > 0 and @steps[id - 1].spot.shares_section(step.spot) { ids.push(id - 1) }
-  if id + 1 < @steps.size and @steps[id + 1].spot.shares_section(step.spot) { ids.push(id + 1) }
-  if not @can_change_in(step.cell, rank) { ids.retain(next => @steps[next].cell != step.cell) }
+  var ids = step.stop.links.map(link => link.to)
+  if id > 0 and @goes_along(id - 1, id) { ids.push(id - 1) }
+  if @goes_along(id + 1, id) { ids.push(id + 1) }
+  ids.retain(next => @goes_directly(next, id) or @can_change_in(step.cell, rank))
   ids
 }
 

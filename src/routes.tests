@@ -1,19 +1,25 @@
 import ./gauge { Onset }
 import ./units { Reading }
 
-// Each section is a list of steps, given by a column and an onset. All are in row 0.
-fn network_of(sections: [List<(Int, Onset)>]) -> Network {
-  var steps = List<Step>()
+// Each section is a list of steps, given by a column and an onset. All are in row 0, and those in
+// one cell are linked.
+fn network_of(sections: [List<(Int, Onset)>], counts_shorts: Bool = true) -> Network {
+  var steps = List<Step>(), ids_in = Map<Int, List<Size>>()
   for section, pieces in sections {
     for position, (column, earliest) in pieces {
-      outlook = Outlook { earliest, latest: :beyond }
+      spot = Spot { path: section, section: 0, position, along: 10 * position }
+      ids_in.get_or_insert(column, []).push(steps.size)
       steps.push(Step {
-        spot: Spot { path: section, section: 0, position },
+        stop: Stop { spot, links: [] },
         cell: at(column).cell,
-        outlook,
+        outlook: Outlook { earliest, latest: :beyond },
         is_short: pieces.size == 1,
       })
     }
+  }
+
+  for edit step in steps {
+    step.stop.links = ids_in[step.cell.column].map(to => Link { to, counts_shorts })
   }
 
   Network(steps)
@@ -21,7 +27,7 @@ fn network_of(sections: [List<(Int, Onset)>]) -> Network {
 
 fn at(column: Int) -> End { End { cell: Cell { column, row: 0 } } }
 
-fn Network.only(self, id: Size) -> End { End { cell: @steps[id].cell, spot: @steps[id].spot } }
+fn Network.only(self, id: Size) -> End { End { cell: @steps[id].cell, spot: @steps[id].stop.spot } }
 
 test "a long high way beats a short low one" {
   network = network_of([
@@ -58,6 +64,12 @@ test "a short section counts where a route starts, ends or changes, and not wher
   expect route == [0, 1, 2, 3, 4, 5]
   expect network.relied_on(route).map(id => network.steps[id].outlook.earliest.rank()).min()
     == expected
+}
+
+test "a short section is passed by at a link that doesn't count it" {
+  network =
+    network_of([[(0, :at(9)), (1, :at(9))], [(1, :at(9)), (2, :at(9))], [(1, :at(3))]], false)
+  expect network.best_route(at(0), at(2)).map(route => network.relied_on(route)) == [0, 1, 2, 3]
 }
 
 test "a route from or to one spot takes that step, though another in its cell lasts longer" {

@@ -49,7 +49,9 @@ fn joints_of(tracing: Tracing) -> Map<Cell, List<Joint>> {
     met = visit.flat_map(piece => tracing.meeting(piece.segment, other => other.line.owner != row))
     for piece in tracing.inside(cell) + met {
       other = piece.line.owner
-      if other != row { joints.get_or_insert(cell, []).push_unique(Joint { row, other }) }
+      if other != row {
+        joints.get_or_insert(cell, []).push_unique(Joint { row, other })
+      }
     }
   }
 

@@ -5,13 +5,22 @@ import ./gaps { Gap }
 import ./grid { Cell }
 import ./ground
 import ./joins
+import ./junctions
 import ./places { Footpath, Section, Village }
+import ./routes { Stop }
 import ./sluices
-import ./tracing { Line, lines_of }
+import ./stops
+import ./tracing { Line, Tracing, lines_of }
 import ./units { Height, Reading }
 import ./waters
 
-pub data Survey { frame: Frame, terrain: Terrain, villages: List<Village>, paths: List<Footpath> }
+pub data Survey {
+  frame: Frame,
+  terrain: Terrain,
+  villages: List<Village>,
+  paths: List<Footpath>,
+  stops: List<Stop>,
+}
 
 // `read` returns the text of the file with a given name.
 pub fn load<E>(read: fn(Str) -> Text fails E) -> Survey {
@@ -28,9 +37,17 @@ pub fn load<E>(read: fn(Str) -> Text fails E) -> Survey {
     places.parse_villages(read(places.villages_file), read(places.landmarks_file), frame)
   paths = places.parse_paths(read(places.paths_file), frame)
   joins.add_joins(edit villages, frame, paths)
+  tracing = Tracing(frame, path_lines(paths))
+  changes = junctions.find(tracing, gaps_in_paths(frame, paths))
   openings = sluices.openings(frame, embankments)
   terrain = Terrain { heights, stretches, embankments, openings, roadbeds: roadbeds_of(paths) }
-  Survey { frame, terrain, villages, paths }
+  Survey {
+    frame,
+    terrain,
+    villages,
+    paths,
+    stops: stops.lay_out(paths, tracing, changes, joins.ends_of(villages)),
+  }
 }
 
 fn roadbeds_of(paths: [Footpath]) -> List<Roadbed> {

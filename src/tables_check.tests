@@ -1,8 +1,6 @@
 // Reads the tables of a written card, and compares them with the slow model.
 import ./drawn { Home, Site, decimal }
-import ./model {
-  Access, Fate, Model, Piece, When, already, blocked_cells, last_way, not_reached, unknown, walk,
-}
+import ./model { Access, Fate, Model, Piece, Ways, When, already, last_way, not_reached, unknown }
 
 pub fn between(text: Str, start: Str, end: Str) -> Str {
   rest = text.cut_text(start).1 else panic("there's no {start} in {text}")
@@ -95,7 +93,7 @@ fn check_shelter(reading: Str, note: Str, home: Home, shelter: Site, model: Mode
   expect reading
     == if cut_off == unknown { "Unknown" } else { model.goes_under(cut_off).replace("Dry", "Open") }
 
-  (pieces, paths) = (model.pieces(), between(note, "Go by ", ".").split_text(", then ").list())
+  (pieces, paths) = (model.pieces, between(note, "Go by ", ".").split_text(", then ").list())
   (start, door) = (model.access(home.cell, home.point), model.access(shelter.cell, shelter.point))
   (way, met) = check_way(paths, pieces, start, door)
   causes: List<Text> = if cut_off == way {
@@ -127,17 +125,17 @@ fn check_shelter(reading: Str, note: Str, home: Home, shelter: Site, model: Mode
 // how long that is, and the pieces that they may meet.
 fn check_way(paths: [Str], pieces: [Piece], start: Access, door: Access) -> (When, List<Piece>) {
   way = last_way(pieces, start, door) else panic("there's a cut-off")
-  (open, blocked) = (pieces.filter(piece => piece.fate.may >= way), blocked_cells(pieces, way))
-  var starts: List<Access> = [start], walked = List<Piece>(), met = List<Piece>()
+  ways = Ways(pieces, way)
+  var starts = ways.ends(start), walked = List<Int>(), met = List<Piece>()
   for path in paths {
-    own = open.filter(piece => piece.path == path)
-    walked = starts.flat_map(each => walk(each, own, blocked))
-    cells = Set.of(walked.map(piece => piece.cell))
-    starts = cells.keys().map(cell => Access { cell })
-    met.append(walked + open.filter(piece => piece.is_short and cells.has(piece.cell)))
+    walked = ways.walk(starts, path).keys()
+    starts = walked.flat_map(id => ways.next_to(id))
+    cells = Set.of(walked.map(id => pieces[id].post.cell))
+    met.append(walked.map(id => pieces[id]))
+    met.append(pieces.filter(piece => piece.is_short and cells.has(piece.post.cell)))
   }
 
-  expect walked.any(piece => door.has(piece))
+  expect ways.ends(door).any(id => walked.has(id))
   (way, met)
 }
 

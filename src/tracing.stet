@@ -4,6 +4,7 @@ import ./finder { Finder }
 import ./frame { Frame, Point, center_of }
 import ./grid { Cell }
 import ./raster
+import ./routes { Spot }
 import ./segment { Segment, distance, separation }
 
 // Lines meet where they come this close.
@@ -117,4 +118,11 @@ pub fn Tracing.nearest(self, pieces: [Piece], point: Point) -> Mark {
 pub fn Tracing.beside(self, point: Point) -> List<Mark> {
   pieces = @inside(@frame.cell_at(point))
   pieces.chunks_by(piece => piece.visit()).map(visit => @nearest(visit, point))
+}
+
+// This is for a tracing of the paths.
+pub fn Tracing.spot_of(self, mark: Mark) -> Spot {
+  Piece { line, position, start, segment, .. } = mark.piece
+  along = @frame.millimeters(start + distance(segment.from, mark.point))
+  Spot { path: line.owner, section: line.part, position, along }
 }

@@ -1,0 +1,48 @@
+// Lists the spots on the paths that matter to a route, and how they're linked.
+import ./junctions { Junction }
+import ./places { Footpath }
+import ./routes { Link, Spot, Stop }
+import ./tracing { Tracing }
+
+// Returns a stop wherever a section enters a cell, at each junction, and at each of `ends`. They're
+// in order along each section.
+pub fn lay_out(
+  paths: [Footpath],
+  tracing: Tracing,
+  junctions: [Junction],
+  ends: [Spot],
+) -> List<Stop> {
+  var spots = entries(paths, tracing) + ends
+  for Junction { a, b, .. } in junctions { spots.extend([tracing.spot_of(a), tracing.spot_of(b)]) }
+  spots.sort()
+  spots.dedup()
+
+  var links = List.filled(spots.size, List<Link>())
+  for Junction { a, b, counts_shorts } in junctions {
+    (here, there) = (id_of(spots, tracing.spot_of(a)), id_of(spots, tracing.spot_of(b)))
+    links[here].push_unique(Link { to: there, counts_shorts })
+    links[there].push_unique(Link { to: here, counts_shorts })
+  }
+
+  List.filled_by(spots.size, id => Stop { spot: spots[id], links: links[id] })
+}
+
+// Returns each spot where a section starts, or enters a cell.
+fn entries(paths: [Footpath], tracing: Tracing) -> List<Spot> {
+  starts = Map.of(tracing.pieces.chunks_by(piece => piece.visit()), visit => {
+    (visit[0].visit(), tracing.frame.millimeters(visit[0].start))
+  })
+
+  var spots = List<Spot>()
+  for path, footpath in paths {
+    for section, drawn in footpath.sections {
+      spots.append(List.filled_by(drawn.cells.size, position => {
+        Spot { path, section, position, along: starts[(path, section, Size(position))] }
+      }))
+    }
+  }
+
+  spots
+}
+
+fn id_of(spots: [Spot], spot: Spot) -> Size { Size(spots.partition_point(each => each < spot)) }
