@@ -1297,3 +1297,15 @@ test "a gap beside a short footbridge doesn't let a route avoid it" with scenari
     expect outcome.rows[0].starts_with("1|School|9.50 m|")
   })
 }
+
+test "of two roads that last as long, the shorter in meters is named" with scenarios {
+  round = `Round road,13,"LINESTRING (15 25, 315 25, 315 275)"`
+  straight = `Straight road,13,"LINESTRING (15 25, 315 275)"`
+  paths = each("{round}\n{straight}", "{straight}\n{round}")
+  plot = Plot {
+    ..lowland("Para,15,25", "Para,School,315,275,15,yes", paths),
+    ground: List.filled(28, "9 ".repeat(32)),
+  }
+
+  expect_bulletin(plot, day_of_rise, "Para,open,,School,Straight road,,,0,0,1")
+}
