@@ -61,3 +61,43 @@ test "a route changes to a lane that bends close by only if that comes within 1 
   route = route_of(edit rng, scene, paths, at(-90.0, 100.0), at(150.0, 0.0))
   expect (route is not none) == (apart <= 1.0)
 }
+
+fn length_of(points: [Point]) -> F64 {
+  List
+    .filled_by(
+      points.size - 1,
+      i => (points[i + 1].x - points[i].x).hypot(points[i + 1].y - points[i].y),
+    )
+    .sum()
+}
+
+test "of two roads that last as long, the shorter is named, whatever their shapes" (seed: u32) {
+  var rng = random.new(seed)
+  scene = some_scene(edit rng)
+  (from, to) = (at(-130.0, 0.0), at(130.0, 0.0))
+  var paths = List<Row>(), lengths = List<F64>()
+  for (name, side) in [("North road", 1.0), ("South road", -1.0)] {
+    width = some_number(edit rng, 20.0, 90.0)
+    bends = List.filled_by(5, i => at(50.0 * F64(i - 2), side * some_number(edit rng, 20.0, width)))
+    points: List<Point> = [from] + bends + [to]
+    joint = 1 + rng.below(5)
+    paths.extend([Row(name, "13", points[..joint + 1]), Row(name, "13", points[joint..])])
+    lengths.push(length_of(points))
+  }
+
+  if (lengths[0] - lengths[1]).abs() < 0.01 { return }
+  shorter = if lengths[0] < lengths[1] { "North road" } else { "South road" }
+  expect route_of(edit rng, scene, paths, from, to)?.paths == [shorter]
+}
+
+test "a route along a road names none of the lanes that it passes" (seed: u32) {
+  var rng = random.new(seed)
+  scene = some_scene(edit rng)
+  var paths = some_road(edit rng, 60.0)
+  for _ in 0..3 {
+    mouth = at(some_number(edit rng, -150.0, -120.0), 0.0)
+    paths.push(Row("Lane", "13", [mouth, toward(mouth, 360.0 * rng.float(), 50.0)]))
+  }
+
+  expect route_of(edit rng, scene, paths, at(-150.0, 0.0), at(150.0, 0.0)) == by_road
+}
