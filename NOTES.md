@@ -74,7 +74,9 @@ None.
 - Shelters are listed with the longest-lasting first, so one that's unknown or has no path is last.
 - A card lists every path that crosses its maps. A path goes under when any part does, even off the map.
 - A shelter is cut off when the longest-lasting route goes under, or the shelter itself does. Routes
-  start on the paths in the village's cell, or at its join, and the shortest is chosen among equals.
+  start at the village's join, or at the nearest spot of any path in its cell, and end likewise.
+- Among routes whose paths last as long, the card names the shortest along the lines as drawn. The
+  steps to a path, or between two, count too, and a change of name counts as half a cell width.
 - A route changes between two lines where they come within 1 m, even across a cell's edge or off the
   grid. It also crosses each gap that gets a warning, from the loose end to the line that's named.
  no path in its cell, is joined to the nearest spot

@@ -144,7 +144,7 @@ A reading here is within the gauge table, and stands for everything short of the
   way to it from the village, by the paths that are named. From the cut-off on, the shelter or some
   part of every way doesn't count as dry. It has no route only if there's no way at all.
 - A village or a shelter that's off the grid, or has a path in its cell, gets no join. Its ways
-  start or end on any path in that cell.
+  start or end in that cell, at the spots that were found to be each path's nearest.
 - With a join, a way starts or ends at that join's spot. A join never links one path to another, and
   changes no threshold of a cell, a place or a path.
 
@@ -190,8 +190,8 @@ The compiler checks that the program changes the disk only by making folders and
 - Which paths a card lists, the order of its shelters and of ties, and what it says is cut first.
   So is whether a shelter that's never in reach is marked as unknown or as cut off already, and which
   route is named when every one has a part of unknown height.
-- That a route is the shortest of those whose paths last as long. The tests count cells and not
-  meters, and REVIEWS.md has a case where a much longer route is named.
+- That a route is the shortest of those whose paths last as long, in meters along the lines. It may
+  be out by two cell widths at each end and each change of line.
 
 For these, the command is run on random surveys, and what it writes is read back and compared with a
 slow model (src/model.tests, and src/bulletin_check.tests for random forecasts of up to six rows).

@@ -8,7 +8,9 @@ import ./grid { Cell }
 import ./joins { Join }
 import ./outlook { Outlook, always_dry, worst }
 import ./places { Footpath, Landmark, Section, Village }
-import ./routes { End, Network, Spot, Step, Stop, Walk, has_walk, is_same_layout, is_walk, lasts }
+import ./routes {
+  Approach, End, Network, Spot, Step, Stop, Walk, has_walk, is_same_layout, is_walk, lasts,
+}
 import ./survey { Survey }
 import ./window { Window }
 import ./units { Reading }
@@ -109,7 +111,7 @@ fn make_card(
   claim result.is_true_of(village, survey)
 
   frame = survey.frame
-  start = end_at(village.start, village.join, survey)
+  start = end_at(village.start, village.join, village.approaches, survey)
   places = places_of(village, survey, forecast)
   var shelters = List<Shelter>(), cells_to_show: List<Cell> = [frame.cell_at(village.start)]
   for index, place in places {
@@ -122,7 +124,7 @@ fn make_card(
 
     cells_to_show.push(frame.cell_at(place.landmark.point))
     if not place.landmark.is_shelter { continue }
-    door = end_at(place.landmark.point, place.landmark.join, survey)
+    door = end_at(place.landmark.point, place.landmark.join, place.landmark.approaches, survey)
     off_path = weakest_off_path(village, place, forecast)
     escape = find_escape(network, hoped, start, door, off_path.outlook)
     if escape is some(found) {
@@ -148,11 +150,12 @@ fn make_card(
   }
 }
 
-fn end_at(point: Point, join: Join?, survey: Survey) -> End {
-  claim is_end_for(result, point, join, survey)
+fn end_at(point: Point, join: Join?, approaches: [Approach], survey: Survey) -> End {
+  claim is_end_for(result, point, join, approaches, survey)
 
-  spot = join?.spot else return End { cell: survey.frame.cell_at(point) }
-  End { cell: survey.paths[spot.path].sections[spot.section].cells[spot.position], spot }
+  spot = join?.spot else return End { cell: survey.frame.cell_at(point), approaches }
+  cell = survey.paths[spot.path].sections[spot.section].cells[spot.position]
+  End { cell, approaches: [Approach { spot, length: 0 }] }
 }
 
 data RatedPart { part: Weakest, outlook: Outlook }

@@ -117,10 +117,17 @@ spec fn avoids_shorts(stops: [Stop], a: Size, b: Size) -> Bool {
 // It has positions among the survey's stops.
 pub spec data Trip { stops: List<Size> }
 
-// A point with a join is at that one spot. Any other is at every spot in its cell.
-spec fn is_at(survey: Survey, spot: Spot, point: Point, join: Join?) -> Bool {
+// A point with a join is at that one spot. Any other is at each of its approaches, within its cell.
+spec fn is_at(
+  survey: Survey,
+  spot: Spot,
+  point: Point,
+  join: Join?,
+  approaches: [Approach],
+) -> Bool {
   if join is some(joined) { return spot == joined.spot }
   cell_of(survey.paths, spot) == survey.frame.cell_at(point)
+    and any approach in approaches { approach.spot == spot }
 }
 
 // Whether `trip` leads along the survey's paths from the village to the shelter, with no gap. No
@@ -129,8 +136,14 @@ pub spec fn is_trip(survey: Survey, trip: [Size], village: Village, shelter: Lan
   stops = survey.stops
   trip.size > 0
     and every stop in trip { stop < stops.size }
-    and is_at(survey, stops[trip[0]].spot, village.start, village.join)
-    and is_at(survey, stops[trip[trip.size - 1]].spot, shelter.point, shelter.join)
+    and is_at(survey, stops[trip[0]].spot, village.start, village.join, village.approaches)
+    and is_at(
+      survey,
+      stops[trip[trip.size - 1]].spot,
+      shelter.point,
+      shelter.join,
+      shelter.approaches,
+    )
     and every i in 1..trip.size { is_stride(stops, trip[i - 1], trip[i]) }
 }
 

@@ -4,8 +4,9 @@ import ./frame { Frame, Point, center_of }
 import ./grid { Cell, cells_around }
 import ./places { Footpath, Village }
 import ./raster
-import ./routes { Spot }
+import ./routes { Approach, Spot }
 import ./segment { Segment, distance }
+import ./tracing { Tracing }
 
 const max_join_meters = 8.0
 
@@ -26,11 +27,32 @@ pub fn add_joins(edit villages: List<Village>, frame: Frame, paths: [Footpath]) 
   }
 }
 
+pub fn add_approaches(edit villages: List<Village>, paths: Tracing) {
+  for edit village in villages {
+    village.approaches = approaches_to(village.start, paths)
+    for edit landmark in village.landmarks {
+      if landmark.is_shelter { landmark.approaches = approaches_to(landmark.point, paths) }
+    }
+  }
+}
+
+fn approaches_to(point: Point, paths: Tracing) -> List<Approach> {
+  paths.beside(point).map(mark => Approach {
+    spot: paths.spot_of(mark),
+    length: paths.frame.millimeters(distance(point, mark.point)),
+  })
+}
+
 // Returns every spot at which a route may start or end.
 pub fn ends_of(villages: [Village]) -> List<Spot> {
-  villages
-    .flat_map(village => village.landmarks.map(landmark => landmark.join) + [village.join])
-    .filter_map(join => join?.spot)
+  villages.flat_map(village => {
+    spots_of(village.join, village.approaches)
+      + village.landmarks.flat_map(landmark => spots_of(landmark.join, landmark.approaches))
+  })
+}
+
+fn spots_of(join: Join?, approaches: [Approach]) -> List<Spot> {
+  if join is some(joined) { [joined.spot] } else { approaches.map(approach => approach.spot) }
 }
 
 // Whether a point is on the grid, with no path in its cell.

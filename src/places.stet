@@ -5,6 +5,7 @@ import ./grid { Cell }
 import ./joins { Join }
 import ./problem { Problem }
 import ./raster
+import ./routes { Approach }
 import ./sheet { Record }
 import ./units
 
@@ -12,10 +13,17 @@ pub const villages_file = "villages.csv"
 pub const landmarks_file = "landmarks.csv"
 pub const paths_file = "paths.csv"
 
-// `start` is where people set out from.
-pub data Village { name: Text, start: Point, join: Join? = none, landmarks: List<Landmark> }
+// `start` is where people set out from. Their routes start at its join, or else at one of its
+// `approaches`, which are the nearest spots of the paths in its cell.
+pub data Village {
+  name: Text,
+  start: Point,
+  join: Join? = none,
+  approaches: List<Approach> = [],
+  landmarks: List<Landmark>,
+}
 
-// `row` is its position among the file's rows. Only a shelter may have a join.
+// `row` is its position among the file's rows. Only a shelter may have a join or approaches.
 pub data Landmark {
   row: Size,
   name: Text,
@@ -23,6 +31,7 @@ pub data Landmark {
   elevation: Elevation,
   is_shelter: Bool,
   join: Join? = none,
+  approaches: List<Approach> = [],
 }
 
 // A path is made of all the rows that have its name, so each section may have its own height.

@@ -14,9 +14,9 @@ pub fn Spot.shares_section(self, other: Spot) -> Bool {
   @path == other.path and @section == other.section
 }
 
-// One can change here to the stop at `to`. If `counts_shorts`, that relies on every section that's
-// wholly within the cell.
-pub data Link { to: Size, counts_shorts: Bool }
+// One can change here to the stop at `to`, which counts as `length` millimeters. If
+// `counts_shorts`, that relies on every section that's wholly within the cell.
+pub data Link { to: Size, length: Int, counts_shorts: Bool }
 
 // A section's stops are listed one after another, in order along it.
 pub data Stop { spot: Spot, links: List<Link> }
@@ -25,11 +25,19 @@ pub data Stop { spot: Spot, links: List<Link> }
 // cell.
 pub data Step { stop: Stop, cell: Cell, outlook: Outlook, is_short: Bool }
 
-// Where a route starts or ends. That's on any path in the cell, unless it has to be at one spot.
-pub data End { cell: Cell, spot: Spot? = none }
+// A spot that people can walk straight to, and the millimeters to it.
+pub data Approach { spot: Spot, length: Int }
+
+// Where a route starts or ends. That's at any of these spots, which are all in the cell.
+pub data End { cell: Cell, approaches: List<Approach> }
 
 pub fn End.has(self, step: Step) -> Bool {
-  step.cell == @cell and (@spot is none or @spot == step.stop.spot)
+  step.cell == @cell and @approaches.any(approach => approach.spot == step.stop.spot)
+}
+
+// Returns 0 for a step that's not at this end.
+fn End.length_to(self, step: Step) -> Int {
+  @approaches.first_where(approach => approach.spot == step.stop.spot)?.length else 0
 }
 
 pub type Network {
@@ -224,6 +232,20 @@ fn Network.next_to(self, id: Size, rank: Int) -> List<Size> {
   ids
 }
 
+// The two steps are next to each other, or linked.
+fn Network.length_between(self, a: Size, b: Size) -> Int {
+  if @goes_along(a, b) {
+    return (@steps[a].stop.spot.along - @steps[b].stop.spot.along).abs()
+  }
+
+  @steps[b].stop.links.first_where(link => link.to == a)?.length else panic("they're linked")
+}
+
+// From the step at `id`, by way of `next`, the far end is `length` millimeters away.
+data Lead { id: Size, next: Size, length: Int }
+
+fn is_shorter(a: Lead, b: Lead) -> Bool { (a.length, a.id, a.next) < (b.length, b.id, b.next) }
+
 // Returns the shortest route that relies on nothing that goes under before `rank`.
 fn Network.shortest_route(self, from: End, to: End, rank: Int) -> List<Size>? {
   claim if result is some(route) {
@@ -232,27 +254,35 @@ fn Network.shortest_route(self, from: End, to: End, rank: Int) -> List<Size>? {
 
   claim (result is not none) == has_walk(@steps, from, to, rank)
 
-  if @ids_in(from.cell).is_empty() { return none }  // This saves searching the whole network.
+  if from.approaches.is_empty() { return none }  // This saves searching the whole network.
   if not @can_change_in(from.cell, rank) or not @can_change_in(to.cell, rank) { return none }
 
   // The search starts at the far end, so each step that it finds points the way onward.
-  var onward = Map<Size, Size>(), queue = Deque<(Size, Size)>()
+  var onward = Map<Size, Size>(), queue = Heap<Lead>()
   ends = @ids_in(to.cell).filter(id => to.has(@steps[id]))
   for i, id in ends {
-    invariant every done in ends[..i] { queue.items().has((done, done)) }
+    invariant every lead in queue.items() { lead.id == lead.next and ends.has(lead.id) }
+    invariant every done in ends[..i] { is_met(done, onward, queue.items()) }
 
-    queue.push_back((id, id))
+    queue.push(Lead { id, next: id, length: to.length_to(@steps[id]) }, is_shorter)
   }
 
-  while queue.pop_front() is some((id, next)) {
-    invariant every link in queue { leads(@steps, link.0, link.1, rank) }
-    invariant every found, after in onward { leads(@steps, found, after, rank) }
+  while queue.pop(is_shorter) is some(Lead { id, next, length }) {
+    invariant every lead in queue.items() {
+      max(lead.id, lead.next) < @steps.size
+        and (to.has(@steps[lead.id])
+          or (leads(@steps, lead.id, lead.next, rank) and onward.has(lead.next)))
+    }
+
+    invariant every found, after in onward {
+      max(found, after) < @steps.size
+        and (to.has(@steps[found]) or (leads(@steps, found, after, rank) and onward.has(after)))
+    }
+
     invariant every found, _ in onward {
       @steps[found].outlook.earliest.rank() >= rank and not from.has(@steps[found])
     }
 
-    invariant every link in queue { link.0 == link.1 or onward.has(link.1) }
-    invariant every _, after in onward { onward.has(after) }
     invariant @is_searched(onward, queue.items(), to, rank)
 
     if onward.has(id) or @steps[id].outlook.earliest.rank() < rank { continue }
@@ -269,10 +299,12 @@ fn Network.shortest_route(self, from: End, to: End, rank: Int) -> List<Size>? {
     spec waiting = queue.items()
     around = @next_to(id, rank)
     for i, before in around {
-      invariant every link in waiting { queue.items().has(link) }
-      invariant every done in around[..i] { queue.items().has((done, id)) }
+      invariant every lead in waiting { queue.items().has(lead) }
+      invariant every done in around[..i] { is_met(done, onward, queue.items()) }
 
-      queue.push_back((before, id))
+      if onward.has(before) { continue }
+      further = @length_between(before, id) + from.length_to(@steps[before])
+      queue.push(Lead { id: before, next: id, length: length + further }, is_shorter)
     }
   }
 
@@ -288,9 +320,12 @@ fn Network.shortest_route(self, from: End, to: End, rank: Int) -> List<Size>? {
 }
 
 fn Network.follow(self, onward: Map<Size, Size>, first: Size, to: End) -> List<Size> {
-  proved require first < @steps.size and every id, next in onward { joins(@steps, id, next) }
-  claim is_walk(@steps, result, End { cell: @steps[first].cell }, to)
-  claim result[0] == first and every i in 1..result.size { onward.get(result[i - 1]) == result[i] }
+  proved require first < @steps.size and every _, next in onward { next < @steps.size }
+  claim result.size > 0 and result[0] == first and every id in result { id < @steps.size }
+  claim to.has(@steps[result[result.size - 1]])
+  claim every i in 1..result.size {
+    onward.get(result[i - 1]) == result[i] and not to.has(@steps[result[i - 1]])
+  }
 
   var route: List<Size> = [first], id = first
   while not to.has(@steps[id]) {

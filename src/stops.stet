@@ -2,7 +2,12 @@
 import ./junctions { Junction }
 import ./places { Footpath }
 import ./routes { Link, Spot, Stop }
+import ./segment { distance }
 import ./tracing { Tracing }
+
+// A change to a path with another name counts as this many cell widths more than it is, so that no
+// route gains a name just to save a few steps.
+const change_cells = 0.5
 
 // Returns a stop wherever a section enters a cell, at each junction, and at each of `ends`. They're
 // in order along each section.
@@ -20,8 +25,10 @@ pub fn lay_out(
   var links = List.filled(spots.size, List<Link>())
   for Junction { a, b, counts_shorts } in junctions {
     (here, there) = (id_of(spots, tracing.spot_of(a)), id_of(spots, tracing.spot_of(b)))
-    links[here].push_unique(Link { to: there, counts_shorts })
-    links[there].push_unique(Link { to: here, counts_shorts })
+    penalty = if a.piece.line.owner == b.piece.line.owner { 0.0 } else { change_cells }
+    length = tracing.frame.millimeters(distance(a.point, b.point) + penalty)
+    links[here].push_unique(Link { to: there, length, counts_shorts })
+    links[there].push_unique(Link { to: here, length, counts_shorts })
   }
 
   List.filled_by(spots.size, id => Stop { spot: spots[id], links: links[id] })

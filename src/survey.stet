@@ -36,8 +36,9 @@ pub fn load<E>(read: fn(Str) -> Text fails E) -> Survey {
   var villages =
     places.parse_villages(read(places.villages_file), read(places.landmarks_file), frame)
   paths = places.parse_paths(read(places.paths_file), frame)
-  joins.add_joins(edit villages, frame, paths)
   tracing = Tracing(frame, path_lines(paths))
+  joins.add_approaches(edit villages, tracing)
+  joins.add_joins(edit villages, frame, paths)
   changes = junctions.find(tracing, gaps_in_paths(frame, paths))
   openings = sluices.openings(frame, embankments)
   terrain = Terrain { heights, stretches, embankments, openings, roadbeds: roadbeds_of(paths) }

@@ -15,9 +15,17 @@ spec fn are_steps_of(steps: [Step], survey: Survey) -> Bool {
 }
 
 // Whether `end` has the steps of just those spots that the point is at.
-spec fn is_end_for(end: End, point: Point, join: Join?, survey: Survey) -> Bool {
-  joined = join else return end.spot is none and end.cell == survey.frame.cell_at(point)
-  end.spot == joined.spot and cell_of(survey.paths, joined.spot) == end.cell
+spec fn is_end_for(
+  end: End,
+  point: Point,
+  join: Join?,
+  approaches: [Approach],
+  survey: Survey,
+) -> Bool {
+  joined = join else return end.approaches == approaches and end.cell == survey.frame.cell_at(point)
+  end.approaches.size == 1
+    and end.approaches[0].spot == joined.spot
+    and cell_of(survey.paths, joined.spot) == end.cell
 }
 
 spec fn are_ends_for(
@@ -27,8 +35,8 @@ spec fn are_ends_for(
   shelter: Landmark,
   survey: Survey,
 ) -> Bool {
-  is_end_for(from, village.start, village.join, survey)
-    and is_end_for(to, shelter.point, shelter.join, survey)
+  is_end_for(from, village.start, village.join, village.approaches, survey)
+    and is_end_for(to, shelter.point, shelter.join, shelter.approaches, survey)
 }
 
 proof fn walk_is_trip(

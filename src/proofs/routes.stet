@@ -1,15 +1,15 @@
 // Why no route is missed: when the search runs out, it has found all that joins what it has found.
 part of routes
 
-spec fn is_met(id: Size, onward: Map<Size, Size>, queue: [(Size, Size)]) -> Bool {
-  onward.has(id) or any link in queue { link.0 == id }
+spec fn is_met(id: Size, onward: Map<Size, Size>, queue: [Lead]) -> Bool {
+  onward.has(id) or any lead in queue { lead.id == id }
 }
 
 // Each step that lasts, and is at the far end or joins one that's been found, is found or queued.
 spec fn Network.is_searched(
   self,
   onward: Map<Size, Size>,
-  queue: [(Size, Size)],
+  queue: [Lead],
   to: End,
   rank: Int,
 ) -> Bool {
