@@ -1309,3 +1309,30 @@ test "of two roads that last as long, the shorter in meters is named" with scena
 
   expect_bulletin(plot, day_of_rise, "Para,open,,School,Straight road,,,0,0,1")
 }
+
+test "a washed-out piece that's drawn over its road cuts it" with scenarios {
+  paths = """
+    Road,13,"LINESTRING (15 25, 85 25)"
+    Road,9,"LINESTRING (35 25, 65 25)"
+    """
+  landmarks = "Danga,School,85,25,15,yes\nPara,School,85,25,15,yes"
+  expected = """
+    Para,leave,2027-07-14 12:00,School,Road,,,0,0,1
+    Danga,open,,School,Road,,,0,0,1
+    """
+  expect_bulletin(lowland("Danga,75,25\nPara,15,25", landmarks, paths), rise_from_dry, expected)
+}
+
+test "a bridge that's drawn over its longer, lower lane carries the route" with scenarios {
+  lane = "Lane,,\"LINESTRING (15 25, 85 25)\"\n"
+  plot = Plot {
+    ground: List.filled(6, "11.5 ".repeat(10)),
+    rivers: `River,"LINESTRING (55 1, 55 59)"`,
+    villages: "Para,15,25",
+    landmarks: "Para,School,85,25,15,yes",
+    paths: lane.repeat(each(1, 2)) + `Bridge,12.5,"LINESTRING (45 25, 65 25)"`,
+  }
+
+  expected = `Para,leave,2027-07-15 00:00,School,"Lane, then Bridge, then Lane",,,0,0,1`
+  expect_bulletin(plot, day_of_rise, expected)
+}
