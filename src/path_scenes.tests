@@ -101,3 +101,38 @@ test "a route along a road names none of the lanes that it passes" (seed: u32) {
 
   expect route_of(edit rng, scene, paths, at(-150.0, 0.0), at(150.0, 0.0)) == by_road
 }
+
+// It lies along the x axis, and may stray up to 1 m from it.
+fn some_washout(edit rng: Rng, height: Str, west: F64, east: F64) -> Row {
+  stray = [0.0, 1.0][rng.below(2)]
+  points = [west, (west + east) / 2.0, east].map(x => at(x, some_number(edit rng, -stray, stray)))
+  Row("Washout", height, points)
+}
+
+test "a washed-out piece of any length cuts every route along it" (seed: u32) {
+  var rng = random.new(seed)
+  scene = some_scene(edit rng)
+  (length, (height, onset)) = ([1.0, 5.0, 60.0][rng.below(3)] * rng.float(), some_dip(edit rng))
+  var paths = some_road(edit rng, some_number(edit rng, -2.0, length + 2.0))
+  paths.push(some_washout(edit rng, height, 0.0, length))
+  if length > 2.0 and rng.chance(0.3) {
+    paths.push(Row("Bus road", "13", [at(-90.0, 50.0), at(-40.0, 0.0), at(100.0, 0.0)]))
+  }
+
+  // It may start on the washed-out piece itself.
+  start = if paths.size == 2 and length > 2.0 and rng.chance(0.5) { length - 1.0 } else { -150.0 }
+  route = route_of(edit rng, scene, paths, at(start, 0.0), at(150.0, 0.0))
+  expect route?.cut_off == onset and route?.weakest == :path("Washout")
+}
+
+test "a washed-out piece cuts no route that turns off before it, or crosses it" (seed: u32) {
+  var rng = random.new(seed)
+  scene = some_scene(edit rng)
+  (degrees, (height, _)) = (some_number(edit rng, 20.0, 160.0), some_dip(edit rng))
+  crossing = at([0.0, some_number(edit rng, -5.0, 5.0), 25.0][rng.below(3)], 0.0)
+  (north, south) = (toward(crossing, degrees, 125.0), toward(crossing, degrees, -125.0))
+  paths = some_road(edit rng, 100.0)
+    + [some_washout(edit rng, height, 0.0, 50.0), Row("Lane", "13", [south, north])]
+  start = if crossing.x <= 0.0 { at(-150.0, 0.0) } else { south }
+  expect route_of(edit rng, scene, paths, start, north)?.cut_off == :at(1300)
+}
