@@ -1,7 +1,12 @@
 # Notes
 
 ## Open questions
-None.
+- **Which counts, where a bridge and its lower lane each stay within 1 m of others throughout?** The
+  ticket has the lower line count, but also has a bridge carry the route. A lane that's barely longer
+  than its bridge looks just like a washed-out piece over a short row of road, so it counts, for rule
+  6's sake. A lane that runs on for more than 2 m beyond its bridge, clear of other paths, doesn't.
+- **Should a route be long when that gains nothing?** The card names the shortest of the routes whose
+  paths last longest, even if a join's ground or the shelter goes under well before they do.
 
 ## Rules that must always hold
 1. A card never says that a place floods later than water can reach it, by the rules below.
@@ -9,7 +14,8 @@ None.
 3. Anything that's wet at one reading stays wet at higher ones.
 4. Thresholds round down to whole centimeters.
 5. A place or path with unknown height is never shown as dry.
-6. A shelter is shown as reachable only while a path to it is dry all the way.
+6. A shelter is shown as reachable only while a path to it is dry all the way, including each
+   bridge, washed-out piece and join.
 7. Listing a path never makes a place flood later. Nor does listing a stretch that touches no other.
 8. The bulletin never names a shelter to go to that may itself go under during the forecast.
 9. The bulletin's route is dry all the way at every moment of the forecast before `leave_by` plus
@@ -79,7 +85,14 @@ None.
   steps to a path, or between two, count too, and a change of name counts as half a cell width.
 - A route changes between two lines where they come within 1 m, even across a cell's edge or off the
   grid. It also crosses each gap that gets a warning, from the loose end to the line that's named.
- no path in its cell, is joined to the nearest spot
+- A path's line that stays within 1 m of others for its whole length is drawn over them. It counts
+  against a route that goes along any of the part beside it, but not one that turns off at its end:
+  - It's over any line that it's wholly within 1 m of, even if it lies straight across that.
+  - Otherwise, it isn't over one that it's near for just 2 m or less.
+  - Where it's over one line, it isn't also over a shorter one that lies wholly on it, as a bridge
+    does. Nor is it over one that crosses or forks at more than 10 degrees to both, and is near for
+    no more than 11.5 m.
+- A village or a shelter that's on the grid, with no path in its cell, is joined to the nearest spot
   on any path, if that's 8 m away or less:
   - That's measured straight to the line as it's drawn, even off the grid. Among spots that are as
     near, to a micrometer, it's the first row of paths.csv, and then the first along it.

@@ -102,6 +102,11 @@ The results are only as fine as the grid, so:
 - Give a bridge a height, and carry it on to a cell of land at each end.
 - Take paths to within 8 m of the shelters. A route changes between two lines only where they come
   within 1 m, or across a gap that the run warns of.
+- Give a washed-out piece of path its own row, with its own low height or `unknown`. If you draw it
+  over its road, keep all of it within 1 m of the road's line. Then it cuts every route along that
+  piece. If it strays further it's a separate path, and the road stays open, with no warning.
+- A bridge may be drawn over its lower lane, if the lane's line runs on well beyond it. Of two rows
+  for the same line, the lower counts.
 - Keep a cell of land between a canal and the river. Stretches whose cells touch are one river, and
   water stops at its own river's other stretches. So a canal that's drawn joined to the river still
   stops its water, with no warning, and the land beyond can be shown as dry for too long.
@@ -154,9 +159,11 @@ tested.
 **A way should be dry from end to end, but only these parts of it are proved to be,** on a card or in
 the bulletin:
 
-- The paths that it follows.
-- Any section that lies wholly within a cell where it starts, ends or changes sections, such as a
-  footbridge.
+- The paths that it follows, with no cell skipped.
+- The lines that were found to be drawn over them, such as a washed-out piece. Finding them is only
+  tested.
+- Any section that lies wholly within a cell where it starts or ends, such as a footbridge. That goes
+  for most junctions too, but which ones is only tested.
 - The ground that a join crosses, in every cell. Finding that ground is only tested.
 
 The walk to a path within that path's cell isn't checked at all, with or without a join. Nor is the

@@ -36,11 +36,16 @@ test "a dry shelter is cut off when its path goes under" {
 test "a raised path keeps a shelter in reach, until the shelter itself goes under" {
   card = card_with(
     "Char Para,Mound,550,50,,yes",
-    "Causeway,11,\"LINESTRING (450 150, 550 150)\"\nSpur,11.2,\"LINESTRING (550 150, 550 50)\"",
+    "Causeway,11,\"LINESTRING (450 150, 500 160, 550 150)\"\nSpur,11.2,\"LINESTRING (550 150, 550 50)\"",
   )
   expect route_to(card, "School")?.cut_off == :at(1150)
   expect route_to(card, "Mound")
     == Route { paths: ["Causeway", "Spur"], cut_off: :at(1075), weakest: :shelter }
+}
+
+test "of two rows for the same line, the lower counts" {
+  card = card_with(paths: `Causeway,11,"LINESTRING (450 150, 550 150)"`)
+  expect route_to(card, "School")?.cut_off == :at(1010)
 }
 
 test "a shelter that no path reaches has no route" {

@@ -165,12 +165,20 @@ spec fn are_short_sections_dry(survey: Survey, cell: Cell?, reading: Reading) ->
   }
 }
 
+// Whether all that's drawn over a stop is dry, such as a washed-out piece.
+spec fn are_overlays_dry(survey: Survey, stop: Stop, reading: Reading) -> Bool {
+  every above in stop.overlays {
+    above < survey.stops.size and is_dry_spot(survey, survey.stops[above].spot, reading)
+  }
+}
+
 // Where a trip starts, ends or changes sections, it may have to cross any short section in the
 // cell.
 pub spec fn is_dry_trip(survey: Survey, trip: [Size], reading: Reading) -> Bool {
   every stop in trip { stop < survey.stops.size } and every i in 0..trip.size {
     stop = survey.stops[trip[i]]
     is_dry_spot(survey, stop.spot, reading)
+      and are_overlays_dry(survey, stop, reading)
       and if i == 0 or i == trip.size - 1 or not avoids_shorts(survey.stops, trip[i - 1], trip[i]) {
         are_short_sections_dry(survey, cell_of(survey.paths, stop.spot), reading)
       }

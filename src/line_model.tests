@@ -87,3 +87,10 @@ pub fn Bit.meets(self, other: Bit) -> Bool {
   apart(@from, other.from) <= @length() + reach + other.length()
     and other.away_from(@at(@closest_to(other))) <= reach
 }
+
+// A trail, a position among its cells, and the millimeters along it.
+pub type Place = (Int, Int, Int)
+
+pub fn place_at(bit: Bit, meters: F64) -> Place {
+  (bit.trail, bit.position, whole(1000.0 * (bit.before + meters) + 0.5))
+}

@@ -1336,3 +1336,24 @@ test "a bridge that's drawn over its longer, lower lane carries the route" with 
   expected = `Para,leave,2027-07-15 00:00,School,"Lane, then Bridge, then Lane",,,0,0,1`
   expect_bulletin(plot, day_of_rise, expected)
 }
+
+test "a short, crooked washout cuts both roads under it, though one changes rows there"
+    with scenarios {
+  paths = """
+    Road,13,"MULTILINESTRING ((15 25, 49.4 25), (49.4 25, 85 25))"
+    Bus road,13,"LINESTRING (5 55, 35 25, 65 25, 95 55)"
+    Washout,9.5,"LINESTRING (48.5 25.7, 52 24.4)"
+    """
+  plot = lowland("Para,15,25", "Para,School,85,25,15,yes", paths)
+  expect_route(plot, "9.50 m|Go by Road. Water cuts Washout first.")
+}
+
+test "a washed-out lane doesn't cut the road that it leads from" with scenarios {
+  paths = """
+    Road,13,"LINESTRING (15 25, 85 25)"
+    Lane,13,"LINESTRING (17 25, 77 55)"
+    Washout,{each("9", "unknown")},"LINESTRING (17 25, 57 45)"
+    """
+  plot = lowland("Para,15,25", "Para,School,85,25,15,yes", paths)
+  expect_route(plot, "13.00 m|Go by Road. Water cuts Road first.")
+}

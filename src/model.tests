@@ -274,7 +274,7 @@ pub fn Ways.walk(self, starts: [Int], path: Str? = none) -> Set<Int> {
   var reached = Set<Int>(), waiting = copy starts
   while waiting.pop() is some(id) {
     if reached.has(id) or (path is some(name) and @pieces[id].path != name) { continue }
-    if @pieces[id].fate.may < @when { continue }
+    if (@pieces[id].post.above + [id]).any(each => @pieces[each].fate.may < @when) { continue }
     reached.add(id)
     waiting.append(@next_to(id))
   }

@@ -5,23 +5,24 @@ import ./frame { Frame, Point }
 import ./gaps
 import ./grid { Cell }
 import ./join_model { Dot, Scale, landing }
-import ./line_model { Bit, bits_of, in_meters, reach }
+import ./line_model { Bit, Place, bits_of, in_meters, place_at, reach }
+import ./overlay_model { covers_of }
 import ./tracing { lines_of }
-
-// A trail, a position among its cells, and the millimeters along it.
-pub type Place = (Int, Int, Int)
 
 pub data Change { to: Int, counts_shorts: Bool }
 
-// A place where a trail enters a cell, or where a route may start, end or change trails.
-pub data Post { trail: Int, position: Int, along: Int, cell: Cell, changes: List<Change> = [] }
+// A place where a trail enters a cell, or where a route may start, end or change trails. `above`
+// has the posts of the trails that are drawn over it.
+pub data Post {
+  trail: Int,
+  position: Int,
+  along: Int,
+  cell: Cell,
+  changes: List<Change> = [],
+  above: List<Int> = [],
+}
 
 pub fn Post.place(self) -> Place { (@trail, @position, @along) }
-
-fn place_at(bit: Bit, meters: F64) -> Place {
-  along = (1000.0 * (bit.before + meters)).round().to_int() else panic("it's finite")
-  (bit.trail, bit.position, along)
-}
 
 fn nearest(bits: [Bit], point: Point) -> Place {
   bit = bits.min_by(each => each.away_from(point)) else panic("there's one")
@@ -110,6 +111,8 @@ pub fn posts_of(drawn: Drawn) -> List<Post> {
   meetings = meetings_of(bits) + warned_gaps(drawn, bits)
   var places = Set.of(bits.map(bit => place_at(bit, 0.0)))
   for meeting in meetings { places.extend([meeting.a, meeting.b]) }
+  covers = covers_of(bits)
+  for cover in covers { places.add((cover.trail, cover.position, cover.from + 1)) }
   for home in drawn.homes { places.extend(ends_of(drawn, home.cell, home.point).0) }
   for site in drawn.sites { places.extend(ends_of(drawn, site.cell, site.point).0) }
 
@@ -129,6 +132,15 @@ pub fn posts_of(drawn: Drawn) -> List<Post> {
     counts_shorts = is_gap or (posts[ids[b]].cell == cell and shared_cells.is_empty())
     posts[ids[a]].changes.push_unique(Change { to: ids[b], counts_shorts })
     posts[ids[b]].changes.push_unique(Change { to: ids[a], counts_shorts })
+  }
+
+  for cover in covers {
+    for edit post in posts {
+      if (post.trail, post.position) == (cover.trail, cover.position)
+          and cover.from < post.along < cover.to {
+        post.above.push(ids[cover.by])
+      }
+    }
   }
 
   posts

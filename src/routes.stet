@@ -18,8 +18,13 @@ pub fn Spot.shares_section(self, other: Spot) -> Bool {
 // `counts_shorts`, that relies on every section that's wholly within the cell.
 pub data Link { to: Size, length: Int, counts_shorts: Bool }
 
-// A section's stops are listed one after another, in order along it.
-pub data Stop { spot: Spot, links: List<Link> }
+// A section's stops are listed one after another, in order along it. `overlays` are the stops of
+// the lines that are drawn over this one here, such as a washed-out piece.
+pub data Stop { spot: Spot, links: List<Link>, overlays: List<Size> }
+
+pub fn Stop.stays_within(self, count: Int) -> Bool {
+  @links.all(link => link.to < count) and @overlays.all(id => id < count)
+}
 
 // A stop, with the outlook for its section in that cell. It's short if that's the section's only
 // cell.
@@ -51,15 +56,10 @@ pub type Network {
   claim every id, step in @steps { @steps_in.get(step.cell) is some(ids) and ids.has(id) }
   claim every step in @steps { @ranks.has(step.outlook.earliest.rank()) }
   claim @ranks.is_sorted()
-  claim every step in @steps {
-    every link in step.stop.links { link.to < @steps.size }
-  }
+  claim every step in @steps { step.stop.stays_within(@steps.size) }
 
 pub fn Network.new(take steps: List<Step>) -> Network {
-  require every step in steps {
-    every link in step.stop.links { link.to < steps.size }
-  }
-
+  require every step in steps { step.stop.stays_within(steps.size) }
   claim result.steps == old steps
 
   var steps_in = Map<Cell, List<Size>>()
@@ -133,7 +133,14 @@ spec fn lasts_at(steps: [Step], route: [Size], i: Int, rank: Int) -> Bool {
   if not (0 <= i < route.size and every id in route { id < steps.size }) { return false }
   step = steps[route[i]]
   is_junction = i == 0 or i == route.size - 1 or not is_direct(steps, route[i - 1], route[i])
-  step.outlook.earliest.rank() >= rank and (not is_junction or is_clear(steps, step.cell, rank))
+  is_open(steps, route[i], rank) and (not is_junction or is_clear(steps, step.cell, rank))
+}
+
+// Whether a step lasts, and so does all that's drawn over it.
+spec fn is_open(steps: [Step], id: Int, rank: Int) -> Bool {
+  0 <= id < steps.size
+    and steps[id].outlook.earliest.rank() >= rank
+    and all_last(steps, steps[id].stop.overlays, rank)
 }
 
 spec fn all_last(steps: [Step], ids: [Size], rank: Int) -> Bool {
@@ -179,6 +186,14 @@ fn Network.can_change_in(self, cell: Cell, rank: Int) -> Bool {
   @short_ids_in(cell).all(id => @steps[id].outlook.earliest.rank() >= rank)
 }
 
+fn Network.can_pass(self, id: Size, rank: Int) -> Bool {
+  require id < @steps.size
+  claim result == is_open(@steps, id, rank)
+
+  @steps[id].outlook.earliest.rank() >= rank
+    and @steps[id].stop.overlays.all(above => @steps[above].outlook.earliest.rank() >= rank)
+}
+
 fn Network.goes_along(self, a: Size, b: Size) -> Bool {
   claim result == is_along(@steps, a, b)
 
@@ -194,8 +209,9 @@ fn Network.goes_directly(self, a: Size, b: Size) -> Bool {
   @goes_along(a, b) or @steps[b].stop.links.any(link => link.to == a and not link.counts_shorts)
 }
 
-// Returns the steps of `route`, and the short ones in each cell where it starts, ends or takes a
-// link that counts them. A short one, such as a footbridge, may be the only way across that cell.
+// Returns the steps of `route`, those that are drawn over them, and the short ones in each cell
+// where it starts, ends or takes a link that counts them. A short one, such as a footbridge, may be
+// the only way across that cell.
 pub fn Network.relied_on(self, route: [Size]) -> List<Size> {
   require every id in route { id < @steps.size }
   claim every id in result { id < @steps.size }
@@ -208,6 +224,7 @@ pub fn Network.relied_on(self, route: [Size]) -> List<Size> {
     }
 
     ids.push(id)
+    ids.extend(@steps[id].stop.overlays)
     cell = @steps[id].cell
     if i == 0 or i == route.size - 1 or not @goes_directly(route[i - 1], id) {
       ids.append(@short_ids_in(cell))
@@ -280,12 +297,12 @@ fn Network.shortest_route(self, from: End, to: End, rank: Int) -> List<Size>? {
     }
 
     invariant every found, _ in onward {
-      @steps[found].outlook.earliest.rank() >= rank and not from.has(@steps[found])
+      is_open(@steps, found, rank) and not from.has(@steps[found])
     }
 
     invariant @is_searched(onward, queue.items(), to, rank)
 
-    if onward.has(id) or @steps[id].outlook.earliest.rank() < rank { continue }
+    if onward.has(id) or not @can_pass(id, rank) { continue }
     onward[id] = next
     if from.has(@steps[id]) {
       route = @follow(onward, id, to)

@@ -10,7 +10,7 @@ fn network_of(sections: [List<(Int, Onset)>], counts_shorts: Bool = true) -> Net
       spot = Spot { path: section, section: 0, position, along: 10 * position }
       ids_in.get_or_insert(column, []).push(steps.size)
       steps.push(Step {
-        stop: Stop { spot, links: [] },
+        stop: Stop { spot, links: [], overlays: [] },
         cell: cell_of(column),
         outlook: Outlook { earliest, latest: :beyond },
         is_short: pieces.size == 1,

@@ -35,9 +35,10 @@ pub fn Scene.new(edit rng: Rng, cell_size: Int, meters: Int) -> Scene {
   Scene { cell_size, side: Size(2 * half + 1), origin, degrees }
 }
 
+// It's rounded, so that a point on a line along a cell's edge is in the same cell as that line.
 pub fn Scene.position(self, point: Point, separator: Str = ",") -> Text {
   placed = toward(toward(@origin, @degrees, point.x), @degrees + 90.0, point.y)
-  "{placed.x}{separator}{placed.y}"
+  "{placed.x.to_fixed(9)}{separator}{placed.y.to_fixed(9)}"
 }
 
 // A row of embankments.csv or paths.csv.

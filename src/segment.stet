@@ -72,3 +72,36 @@ pub fn Segment.inside(self, center: Point, radius: F64, margin: F64) -> Segment?
   half = max(radius.powi(2) - distance(center, @at(middle)).powi(2), 0.0).sqrt() / @length()
   Segment { from: @at((middle - half).clamp(0.0, 1.0)), to: @at((middle + half).clamp(0.0, 1.0)) }
 }
+
+// Returns the part that's within `reach` of the other segment.
+pub fn Segment.within(self, reach: F64, other: Segment) -> Segment? {
+  ends = [other.from, other.to].map(end => @inside(end, reach, 0.0))
+  shares = (ends + [@alongside(reach, other)])
+    .filter_map(part => part)
+    .flat_map(part => [@share_beside(part.from), @share_beside(part.to)])
+    .sorted_by(share => share)
+  Segment { from: @at(try shares.first()), to: @at(try shares.last()) }
+}
+
+// Returns the part that's within `reach` of the other segment, and not beyond either of its ends.
+fn Segment.alongside(self, reach: F64, other: Segment) -> Segment? {
+  if other.length() == 0.0 { return none }
+  abreast = try @part_between(0.0, 1.0, point => other.share_beside(point))
+  abreast.part_between(-reach, reach, point => other.side_of(point) / other.length())
+}
+
+// Returns the part where a measure that changes evenly along it is from `low` to `high`.
+fn Segment.part_between(self, low: F64, high: F64, measure: fn(Point) -> F64) -> Segment? {
+  (start, end) = (measure(@from), measure(@to))
+  if max(start, end) < low or min(start, end) > high { return none }
+  if start == end { return self }
+  Segment {
+    from: @at((start.clamp(low, high) - start) / (end - start)),
+    to: @at((end.clamp(low, high) - start) / (end - start)),
+  }
+}
+
+// Whether the sine of the angle between them is `sine` or less, whichever way each runs.
+pub fn Segment.is_parallel(self, other: Segment, sine: F64) -> Bool {
+  (@side_of(other.to) - @side_of(other.from)).abs() <= sine * @length() * other.length()
+}

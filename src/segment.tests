@@ -51,6 +51,19 @@ test "a circle keeps just the points that are inside it" (
   }
 }
 
+test "a segment keeps just the points that are within reach of another" (
+  first: [[Tenths; 2]; 2],
+  second: [[Tenths; 2]; 2],
+) {
+  (whole, other) = (segment_of(first), segment_of(second))
+  kept = whole.within(0.7, other)
+  for point in whole.samples() {
+    if (other.distance_to(point) - 0.7).abs() < 1e-9 { continue }
+    expect (kept is some(piece) and piece.distance_to(point) < 1e-12)
+      == (other.distance_to(point) < 0.7)
+  }
+}
+
 test "slanting segments that are in line don't cross" (start: [Tenths; 2], stride: [Tenths; 2]) {
   (origin, step) = (point_of(start), point_of(stride))
   points =

@@ -1,5 +1,6 @@
 // Lists the spots on the paths that matter to a route, and how they're linked.
 import ./junctions { Junction }
+import ./overlays { Overlay }
 import ./places { Footpath }
 import ./routes { Link, Spot, Stop }
 import ./segment { distance }
@@ -9,15 +10,17 @@ import ./tracing { Tracing }
 // route gains a name just to save a few steps.
 const change_cells = 0.5
 
-// Returns a stop wherever a section enters a cell, at each junction, and at each of `ends`. They're
-// in order along each section.
+// Returns a stop wherever a section enters a cell, at each junction, under each overlay, and at
+// each of `ends`. They're in order along each section.
 pub fn lay_out(
   paths: [Footpath],
   tracing: Tracing,
   junctions: [Junction],
+  overlays: [Overlay],
   ends: [Spot],
 ) -> List<Stop> {
-  var spots = entries(paths, tracing) + ends
+  var spots =
+    entries(paths, tracing) + ends + overlays.flat_map(overlay => [overlay.middle, overlay.by])
   for Junction { a, b, .. } in junctions { spots.extend([tracing.spot_of(a), tracing.spot_of(b)]) }
   spots.sort()
   spots.dedup()
@@ -31,7 +34,15 @@ pub fn lay_out(
     links[there].push_unique(Link { to: here, length, counts_shorts })
   }
 
-  List.filled_by(spots.size, id => Stop { spot: spots[id], links: links[id] })
+  var above = List.filled(spots.size, List<Size>())
+  for Overlay { from, middle, to, by } in overlays {
+    first = id_of(spots, Spot { ..middle, along: from + 1 })
+    for id in first..id_of(spots, Spot { ..middle, along: to }) {
+      above[id].push_unique(id_of(spots, by))
+    }
+  }
+
+  List.filled_by(spots.size, id => Stop { spot: spots[id], links: links[id], overlays: above[id] })
 }
 
 // Returns each spot where a section starts, or enters a cell.
@@ -52,4 +63,5 @@ fn entries(paths: [Footpath], tracing: Tracing) -> List<Spot> {
   spots
 }
 
+// Returns the position of the first that isn't before `spot`.
 fn id_of(spots: [Spot], spot: Spot) -> Size { Size(spots.partition_point(each => each < spot)) }

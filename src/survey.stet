@@ -6,6 +6,7 @@ import ./grid { Cell }
 import ./ground
 import ./joins
 import ./junctions
+import ./overlays
 import ./places { Footpath, Section, Village }
 import ./routes { Stop }
 import ./sluices
@@ -47,7 +48,7 @@ pub fn load<E>(read: fn(Str) -> Text fails E) -> Survey {
     terrain,
     villages,
     paths,
-    stops: stops.lay_out(paths, tracing, changes, joins.ends_of(villages)),
+    stops: stops.lay_out(paths, tracing, changes, overlays.find(tracing), joins.ends_of(villages)),
   }
 }
 

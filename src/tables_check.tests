@@ -131,7 +131,7 @@ fn check_way(paths: [Str], pieces: [Piece], start: Access, door: Access) -> (Whe
     walked = ways.walk(starts, path).keys()
     starts = walked.flat_map(id => ways.next_to(id))
     cells = Set.of(walked.map(id => pieces[id].post.cell))
-    met.append(walked.map(id => pieces[id]))
+    met.append(walked.flat_map(id => pieces[id].post.above + [id]).map(id => pieces[id]))
     met.append(pieces.filter(piece => piece.is_short and cells.has(piece.post.cell)))
   }
 

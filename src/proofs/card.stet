@@ -67,6 +67,7 @@ proof fn trip_is_walk(
 ) {
   require are_steps_of(steps, survey) and is_trip(survey, trip, village, shelter)
   require are_ends_for(from, to, village, shelter, survey)
+  require every step in steps { step.stop.stays_within(steps.size) }
   claim has_walk(steps, from, to, Int.min_value())
   claim every reading: Reading {
     if is_dry_trip(survey, trip, reading) { has_walk(steps, from, to, reading + 1) }
@@ -90,7 +91,7 @@ proof fn route_is_true(
   shelter: Landmark,
   survey: Survey,
 ) {
-  require are_steps_of(steps, survey)
+  require are_steps_of(steps, survey) and every step in steps { step.stop.stays_within(steps.size) }
   require are_ends_for(start, door, village, shelter, survey)
   require every reading: Reading {
     (reading < off_path.earliest.rank()) == is_dry_off_path(survey, village, shelter, reading)

@@ -14,7 +14,7 @@ spec fn Network.is_searched(
   rank: Int,
 ) -> Bool {
   every id in 0..@steps.size {
-    if @steps[id].outlook.earliest.rank() >= rank
+    if is_open(@steps, id, rank)
         and (to.has(@steps[id]) or any found, _ in onward { leads(@steps, id, found, rank) }) {
       is_met(id, onward, queue)
     }
