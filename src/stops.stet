@@ -19,11 +19,11 @@ pub fn lay_out(
   overlays: [Overlay],
   ends: [Spot],
 ) -> List<Stop> {
-  var spots =
-    entries(paths, tracing) + ends + overlays.flat_map(overlay => [overlay.middle, overlay.by])
-  for Junction { a, b, .. } in junctions { spots.extend([tracing.spot_of(a), tracing.spot_of(b)]) }
-  spots.sort()
-  spots.dedup()
+  claim are_laid_along(result, paths)
+
+  var wanted = overlays.flat_map(overlay => [overlay.middle, overlay.by]) + ends
+  for Junction { a, b, .. } in junctions { wanted.extend([tracing.spot_of(a), tracing.spot_of(b)]) }
+  spots = with_entries(wanted, paths, tracing)
 
   var links = List.filled(spots.size, List<Link>())
   for Junction { a, b, counts_shorts } in junctions {
@@ -42,11 +42,50 @@ pub fn lay_out(
     }
   }
 
-  List.filled_by(spots.size, id => Stop { spot: spots[id], links: links[id], overlays: above[id] })
+  stops = List.filled_by(spots.size, id => Stop {
+    spot: spots[id],
+    links: links[id],
+    overlays: above[id],
+  })
+
+  prove stops.map(stop => stop.spot) == spots
+  stops
+}
+
+// Whether each cell of each section has a stop, and they're in order, so one can walk all of it.
+pub spec fn are_laid_along(stops: [Stop], paths: [Footpath]) -> Bool {
+  spots = stops.map(stop => stop.spot)
+  spots.is_sorted() and has_every_visit(spots, paths)
+}
+
+spec fn has_every_visit(spots: [Spot], paths: [Footpath]) -> Bool {
+  every spot: Spot {
+    if is_on(spot, paths) { has_visit(spots, spot) }
+  }
+}
+
+spec fn is_on(spot: Spot, paths: [Footpath]) -> Bool {
+  spot.path < paths.size
+    and spot.section < paths[spot.path].sections.size
+    and spot.position < paths[spot.path].sections[spot.section].cells.size
+}
+
+spec fn has_visit(spots: [Spot], spot: Spot) -> Bool {
+  any each in spots { each.shares_section(spot) and each.position == spot.position }
+}
+
+fn with_entries(wanted: [Spot], paths: [Footpath], tracing: Tracing) -> List<Spot> {
+  claim result.is_sorted() and has_every_visit(result, paths)
+
+  var spots = (entries(paths, tracing) + wanted).sorted()
+  spots.dedup()
+  spots
 }
 
 // Returns each spot where a section starts, or enters a cell.
 fn entries(paths: [Footpath], tracing: Tracing) -> List<Spot> {
+  claim has_every_visit(result, paths)
+
   starts = Map.of(tracing.pieces.chunks_by(piece => piece.visit()), visit => {
     (visit[0].visit(), tracing.frame.millimeters(visit[0].start))
   })
@@ -54,9 +93,25 @@ fn entries(paths: [Footpath], tracing: Tracing) -> List<Spot> {
   var spots = List<Spot>()
   for path, footpath in paths {
     for section, drawn in footpath.sections {
-      spots.append(List.filled_by(drawn.cells.size, position => {
+      invariant every spot: Spot {
+        if is_on(spot, paths)
+            and (spot.path < path or (spot.path == path and spot.section < section)) {
+          has_visit(spots, spot)
+        }
+      }
+
+      more = List.filled_by(drawn.cells.size, position => {
         Spot { path, section, position, along: starts[(path, section, Size(position))] }
-      }))
+      })
+
+      prove every spot: Spot {
+        if is_on(spot, paths) and spot.path == path and spot.section == section {
+          (spots + more)[spots.size + spot.position].position == spot.position
+            and has_visit(spots + more, spot)
+        }
+      }
+
+      spots.append(more)
     }
   }
 

@@ -31,6 +31,8 @@ pub fn load<E>(read: fn(Str) -> Text fails E) -> Survey {
     }
   }
 
+  claim if succeeds { stops.are_laid_along(result.stops, result.paths) }
+
   ground.Ground { frame, heights } = ground.parse(read(ground.file_name))
   stretches = waters.parse_stretches(read(waters.rivers_file), read(waters.gauge_file), frame)
   embankments = waters.parse_embankments(read(waters.embankments_file), frame)
