@@ -118,13 +118,33 @@ A gap whose ends each meet a third line, as when two banks each turn into a spur
 The grid can still close it, and the land behind it can then be shown as dry for too long.
 
 Water spreads level from each stretch, wherever it has a way in. Rain, waves, seepage and the time
-that water takes to travel aren't modeled. Four million cells with four stretches and 400 villages
-take about 7 seconds and 240 MB, and each further stretch adds up to 8 bytes a cell. Distant
-landmarks take longer: a minute or two if every card lists a shelter in one corner of that grid.
+that water takes to travel aren't modeled.
+
+### What else can make a card late
+None of these gets a warning.
+- A village or a shelter with a path in its cell gets no join, and may use any path in that cell. The
+  walk to it isn't checked, and may cross low ground or a river, or skip a bridge that leaves the cell.
+- A breach doesn't cut a road on its bank, if that has its own height. Give it a row in paths.csv too.
+- Where two parts of a river's MULTIPOLYGON overlap, the overlap is land. Give them a row each.
+- A stretch that's wholly inside another lets no water out, even if it's the higher.
+- The lines of ground.asc needn't match `ncols`. If that's swapped with `nrows`, heights are misplaced.
+- NODATA has to match exactly. With a `NODATA_value` of -99.9, -99.900001525878906 is a height.
+- A forecast that's cut short within its last number is read as it stands, so 12.00 may become 1.
+- Two shelters with one name can't be told apart in the bulletin, though one may go under.
+
+### What can make a run slow
+Four million cells with four stretches, 400 villages and 800 km of paths take about 8 seconds and
+260 MB. On that grid:
+- Each further stretch adds time, and up to 8 bytes a cell. Forty take a minute or two, and 1.4 GB.
+- It takes a minute or two if every card lists a shelter in one corner.
+- If the villages' lanes flood before the main roads do, each shelter costs several searches of all
+  the roads. That's 20 seconds with one shelter a village, or 90 with 3,000 km of roads.
+- It takes 30 seconds and 450 MB if every path is drawn twice.
 
 ## What's proved
-The proofs start from the survey once it has been read, as heights, levels and the cells that each
-shape or join covers. They stop at the thresholds and routes that are handed on to be written out.
+The proofs start from the survey once it has been read, as heights, levels, the cells that each shape
+or join covers or each sluice opens, and the spots where paths meet or lie over one another. They
+stop at the thresholds and routes that are handed on to be written out.
 They cover any survey, on a run that finishes. src/water_rules.stet and src/card_rules.stet state them.
 A reading here is within the gauge table, and stands for everything short of the next centimeter.
 
@@ -137,7 +157,7 @@ A reading here is within the gauge table, and stands for everything short of the
   crests held water back. A path with its own height still carries water over unknown ground. A
   river's own cells are always wet.
 - Listing a path, or a stretch that touches no other, makes no cell or place count as dry at a
-  reading at which it didn't before.
+  reading at which it didn't before. Nor does opening the banks around the sluices.
 - Thresholds round down to whole centimeters, and whatever is wet at one reading is wet at every
   higher one.
 - A place that's off the grid or marked unknown gets no threshold, and never counts as dry. Nor does
@@ -154,7 +174,7 @@ A reading here is within the gauge table, and stands for everything short of the
   changes no threshold of a cell, a place or a path.
 
 A way to a shelter follows paths, and changes between them only at junctions. Finding those is only
-tested.
+tested. So is that a line's spots are measured rightly, though every cell of it is proved to have one.
 
 **A way should be dry from end to end, but only these parts of it are proved to be,** on a card or in
 the bulletin:
@@ -166,9 +186,9 @@ the bulletin:
   for most junctions too, but which ones is only tested.
 - The ground that a join crosses, in every cell. Finding that ground is only tested.
 
-The walk to a path within that path's cell isn't checked at all, with or without a join. Nor is the
-walk between two paths in one cell. Beside a raised road or a bridge, those steps may be under water,
-or in a river, while the shelter is shown as open.
+Without a join, the walk to a path in the point's own cell isn't checked at all. Nor is the step
+between two lines, of up to 1 m or across a gap that the run warns of. Beside a raised road or a
+bridge, those steps may be under water, or in a river, while the shelter is shown as open.
 
 The bulletin's proofs start from the forecast's rows too, and stop at the rows that are handed on to
 be printed. They cover the moments between whole minutes, and src/plan_rules.stet states them.
@@ -190,6 +210,10 @@ The compiler checks that the program changes the disk only by making folders and
 - Reading the files, rounding their numbers, and finding the cells that a point or a shape covers.
 - That a point within 8 m of a path gets a join, which spot that goes to and which cells it crosses.
   Those have their own model, in exact fractions (src/join_model.tests).
+- Which cells a sluice opens, and that those let its water through. So are where a route may change
+  lines, that it may start on each path in its cell, and which routes a washed-out piece cuts. Besides
+  the slow model, these have drawings whose answers are known, with a grid laid under them at random
+  (src/bank_scenes.tests and src/path_scenes.tests).
 - Carrying the results into the cards' words, the maps, the warnings and thresholds.asc.
 - Reading and writing times, refusing a forecast above the gauge table, and the bulletin's CSV. So are
   `first_under`, `first_at`, which places count as `under` or `unknown`, and the order of rows that tie.

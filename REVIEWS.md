@@ -1,4 +1,6 @@
 # Reviews
+Bugs 2 to 5 have been mended since, and questions 1, 2, 6 and 9 are settled. README.md gives as limits
+the other findings that can make a card late or a run slow.
 
 ## 2027-01-08, at 5b3cabc
 **Tried, with nothing wrong:** 3,000 random surveys against a separate model in exact fractions, with
