@@ -172,8 +172,8 @@ spec fn are_overlays_dry(survey: Survey, stop: Stop, reading: Reading) -> Bool {
   }
 }
 
-// Where a trip starts, ends or changes sections, it may have to cross any short section in the
-// cell.
+// Where a trip starts, ends or takes a link that counts them, it may have to cross any short
+// section in the cell.
 pub spec fn is_dry_trip(survey: Survey, trip: [Size], reading: Reading) -> Bool {
   every stop in trip { stop < survey.stops.size } and every i in 0..trip.size {
     stop = survey.stops[trip[i]]

@@ -170,9 +170,7 @@ fn ground_sills(terrain: Terrain, assumption: Assumption) -> Grid<Level> {
 fn lower_sills(edit sills: Grid<Level>, cells: [Cell], level: Level) {
   claim is_lowered(sills, old sills, cells, level)
 
-  for i, cell in cells {
-    invariant is_lowered(sills, old sills, cells[..i], level)
-
+  for cell in cells {
     if sills.has(cell) { sills.set(cell, min(sills.at(cell), level)) }
   }
 }

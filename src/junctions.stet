@@ -64,7 +64,8 @@ fn meetings_at(tracing: Tracing, corner: Mark) -> List<(Mark, Mark)> {
   near.chunks_by(other => other.line).map(others => (corner, tracing.nearest(others, point)))
 }
 
-// Whether two pieces are in one cell, and their lines share none that touches it.
+// Whether two pieces are in one cell, and their lines share none that touches it. Only there can a
+// low side path within the cell count against a change between lines that meet.
 fn is_only_shared_cell(tracing: Tracing, a: Piece, b: Piece) -> Bool {
   a.cell == b.cell and cells_around(a.cell, 1).all(cell => {
     cell == a.cell or not (tracing.passes(a.line, cell) and tracing.passes(b.line, cell))

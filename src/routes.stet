@@ -278,7 +278,6 @@ fn Network.shortest_route(self, from: End, to: End, rank: Int) -> List<Size>? {
   var onward = Map<Size, Size>(), queue = Heap<Lead>()
   ends = @ids_in(to.cell).filter(id => to.has(@steps[id]))
   for i, id in ends {
-    invariant every lead in queue.items() { lead.id == lead.next and ends.has(lead.id) }
     invariant every done in ends[..i] { is_met(done, onward, queue.items()) }
 
     queue.push(Lead { id, next: id, length: to.length_to(@steps[id]) }, is_shorter)

@@ -42,14 +42,7 @@ pub fn lay_out(
     }
   }
 
-  stops = List.filled_by(spots.size, id => Stop {
-    spot: spots[id],
-    links: links[id],
-    overlays: above[id],
-  })
-
-  prove stops.map(stop => stop.spot) == spots
-  stops
+  List.filled_by(spots.size, id => Stop { spot: spots[id], links: links[id], overlays: above[id] })
 }
 
 // Whether each cell of each section has a stop, and they're in order, so one can walk all of it.

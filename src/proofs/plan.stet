@@ -49,6 +49,8 @@ pub proof fn plan_is_safe(
     }
   } by {
     place_is_landmark(card, village, survey, chosen.place)
+
+    // A safe plan has two halves: the shelter, and the way to it.
     shelter_is_dry(chosen, card, village, survey, river)
     if plan.status is :leave | :open {
       way_is_dry(plan, chosen, card.places[chosen.place].landmark, village, survey, river, lead)
