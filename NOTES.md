@@ -1,32 +1,24 @@
 # Notes
 
 ## Open questions
-- **Which counts, where a bridge and its lower lane each stay within 1 m of others throughout?** The
-  ticket has the lower line count, but also has a bridge carry the route. A lane that's barely longer
-  than its bridge looks just like a washed-out piece over a short row of road, so it counts, for rule
-  6's sake. A lane that runs on for more than 2 m beyond its bridge, clear of other paths, doesn't.
-- **Should a route be long when that gains nothing?** The card names the shortest of the routes whose
-  paths last longest, even if a join's ground or the shelter goes under well before they do.
+None.
 
 ## Rules that must always hold
-1. A card never says that a place floods later than water can reach it, by the rules below.
+1. A card never says that a place floods later than water can reach it, by the rules here and in
+   README.md. That includes water through a listed sluice or breach, within README.md's limits.
 2. Low ground floods only when water has a connected way in.
 3. Anything that's wet at one reading stays wet at higher ones.
 4. Thresholds round down to whole centimeters.
 5. A place or path with unknown height is never shown as dry.
-6. A shelter is shown as reachable only while a path to it is dry all the way, including each
-   bridge, washed-out piece and join.
-7. Listing a path never makes a place flood later. Nor does listing a stretch that touches no other.
+6. Nobody is sent along a way that's under water, at any bridge, washed-out piece or join. A card's
+   way is dry at every reading below the cut-off. The bulletin's is dry at every moment before
+   `leave_by` plus the lead, or throughout for `open`.
+7. Nothing floods later because a path is listed, or a stretch that touches no other, or because a
+   bank is opened around a sluice.
 8. The bulletin never names a shelter to go to that may itself go under during the forecast.
-9. The bulletin's route is dry all the way at every moment of the forecast before `leave_by` plus
-   the lead, or throughout for `open`.
-10. Every village has exactly one row in the bulletin.
-11. A join never links one path to another, and changes no place's or path's threshold.
-12. Where a village and its shelter each have a path in their cell, joins change neither the route
-    nor the cut-off.
-13. A card never shows a place flooding later than water can reach it through a listed sluice or
-    breach, within README.md's limits.
-14. Opening a bank around a sluice makes no place or path go under later.
+9. Every village has exactly one row in the bulletin.
+10. A join serves only its own village or shelter, and only one with no path in its cell. It never
+    links one path to another, and changes no place's or path's threshold.
 
 ## Other rules
 - Water that's exactly level with something covers it, and it passes cells' corners as well as sides.
@@ -83,6 +75,7 @@
   start at the village's join, or at the nearest spot of any path in its cell, and end likewise.
 - Among routes whose paths last as long, the card names the shortest along the lines as drawn. The
   steps to a path, or between two, count too, and a change of name counts as half a cell width.
+- The card names the route whose paths last longest, even if a join or the shelter goes under first.
 - A route changes between two lines where they come within 1 m, even across a cell's edge or off the
   grid. It also crosses each gap that gets a warning, from the loose end to the line that's named.
 - A path's line that stays within 1 m of others for its whole length is drawn over them. It counts
@@ -92,6 +85,8 @@
   - Where it's over one line, it isn't also over a shorter one that lies wholly on it, as a bridge
     does. Nor is it over one that crosses or forks at more than 10 degrees to both, and is near for
     no more than 11.5 m.
+  - Where two lines each stay within 1 m of others throughout, the lower counts. So a bridge carries
+    a route only if its lower lane runs on for more than 2 m beyond it, clear of other paths.
 - A village or a shelter that's on the grid, with no path in its cell, is joined to the nearest spot
   on any path, if that's 8 m away or less:
   - That's measured straight to the line as it's drawn, even off the grid. Among spots that are as
@@ -108,6 +103,8 @@
 - A section that lies wholly within one cell, such as a footbridge, counts as part of every route
   that starts, ends or changes sections in that cell. It doesn't count at a change between two lines
   that meet, unless they meet within that cell and share none that touches it.
+- A survey's file can't be a link to another folder. No two columns of a file may have one heading,
+  even if they're ignored.
 - A card's own words are English. Names are printed as they're written, in any script.
 - A large map is drawn in blocks, and each shows the worst of its cells.
 - Each file is replaced whole. A card from an earlier run is never removed, but it gets a warning.
