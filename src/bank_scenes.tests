@@ -2,8 +2,8 @@
 import random { Rng }
 import ./frame { Point }
 import ./outlook { Outlook }
-import ./sample { Plot }
-import ./scenes { Row, Scene, at, card_of, some_number, toward }
+import ./sample { Plot, first_card }
+import ./scenes { Row, Scene, at, some_number, toward }
 
 fn some_scene(edit rng: Rng) -> Scene {
   cell_size = [2, 10, 30][rng.below(3)]
@@ -13,12 +13,14 @@ fn some_scene(edit rng: Rng) -> Scene {
 // The river is north or south of the origin, and a house is on the other side.
 fn house_behind(edit rng: Rng, scene: Scene, banks: List<Row>) -> Outlook {
   north = F64(scene.cell_size) * [-7.0, 7.0][rng.below(2)]
-  card_of(Plot {
+  plot = Plot {
     ..scene.plot(),
     rivers: "River,POINT ({scene.position(at(0.0, north), " ")})",
     embankments: scene.rows(edit rng, banks),
     landmarks: "Para,House,{scene.position(at(0.0, -north))},,",
-  }).places[0].outlook
+  }
+
+  first_card(plot.files()).places[0].outlook
 }
 
 // It runs off the grid. Its first few meters may have their own row, and it may have a spur there.

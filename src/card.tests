@@ -1,8 +1,7 @@
-import ./sample { sample_survey, survey_files }
+import ./sample { first_card, sample_files }
 
 fn card_with(landmarks: Str = "", paths: Str = "") -> Card {
-  inputs = sample_survey(landmarks, paths)
-  make_cards(inputs, Forecast(inputs.terrain))[0]
+  first_card(sample_files(landmarks, paths))
 }
 
 fn route_to(card: Card, name: Str) -> Route? {
@@ -121,17 +120,14 @@ test "a shelter at the end of a straight road is cut off as soon as any section 
     "Road {i},{height},\"LINESTRING ({points[i]}, {points[i + 1]})\""
   })
 
-  files = Map.of_pairs(survey_files)
-  inputs = survey.load(name => match name {
-    "ground.asc" => "ncols 6\nnrows 3\nxllcorner 0\nyllcorner 0\ncellsize 100\n{"1 ".repeat(18)}"
-    "embankments.csv" => "name,crest,wkt"
-    "villages.csv" => "name,x,y\nChar,{from.0},{from.1}"
-    "landmarks.csv" => "village,name,x,y,height,shelter\nChar,Mound,{to.0},{to.1},20,yes"
-    "paths.csv" => "name,height,wkt\n{sections.join("\n")}"
-    else => files[name]
-  })
-
-  card = make_cards(inputs, Forecast(inputs.terrain))[0]
+  var files = sample_files()
+  files["ground.asc"] =
+    "ncols 6\nnrows 3\nxllcorner 0\nyllcorner 0\ncellsize 100\n{"1 ".repeat(18)}"
+  files["embankments.csv"] = "name,crest,wkt"
+  files["villages.csv"] = "name,x,y\nChar,{from.0},{from.1}"
+  files["landmarks.csv"] = "village,name,x,y,height,shelter\nChar,Mound,{to.0},{to.1},20,yes"
+  files["paths.csv"] = "name,height,wkt\n{sections.join("\n")}"
+  card = first_card(files)
   expect route_to(card, "Mound")?.cut_off == card.paths[0].outlook.earliest
 }
 
@@ -144,15 +140,12 @@ test "a route doesn't jump from the end of one line to the start of the next" {
 }
 
 test "the maps show the whole of a route, however far round it goes" {
-  files = Map.of_pairs(survey_files)
-  inputs = survey.load(name => match name {
-    "ground.asc" => "ncols 30\nnrows 3\nxllcorner 0\nyllcorner 0\ncellsize 100\n{"12 ".repeat(90)}"
-    "paths.csv" =>
-      "name,height,wkt\nLoop,,\"LINESTRING (450 150, 450 50, 2950 50, 2950 150, 550 150)\""
-    else => files[name]
-  })
-
-  card = make_cards(inputs, Forecast(inputs.terrain))[0]
+  var files = sample_files()
+  files["ground.asc"] =
+    "ncols 30\nnrows 3\nxllcorner 0\nyllcorner 0\ncellsize 100\n{"12 ".repeat(90)}"
+  files["paths.csv"] =
+    "name,height,wkt\nLoop,,\"LINESTRING (450 150, 450 50, 2950 50, 2950 150, 550 150)\""
+  card = first_card(files)
   expect route_to(card, "School")?.cut_off == :beyond
   expect card.window.has(Cell { column: 29, row: 1 })
 }

@@ -8,13 +8,13 @@ import ./bulletin_check { Prediction, expected_rows, some_prediction, statuses }
 import ./drawn { Drawn, Home, decimal, scattered_survey, small_survey, survey_of }
 import ./maps_check { check_maps }
 import ./model { Model, When, already, not_reached, unknown }
-import ./sample { Plot, buried_warning, gap_warning, survey_files }
+import ./sample { Plot, buried_warning, gap_warning, sample_files }
 import ./tables_check { between, check_tables, rows_under, table_rows }
 import ./thresholds_check { check_thresholds }
 
 fn with_survey(scene: fn()) {
   scenarios.run(main, autostart: false, () => {
-    for (name, text) in survey_files { write_file("in/{name}", text) }
+    for name, text in sample_files() { write_file("in/{name}", text) }
     scene()
   })
 }
@@ -123,7 +123,7 @@ test "a threshold that a gap in the survey makes doubtful is given at its earlie
 
 test "a breach of unknown depth isn't closed by the old embankment in the grid" with scenarios {
   with_survey(() => {
-    write_file("in/ground.asc", Map.of_pairs(survey_files)["ground.asc"].replace(" 8.2 ", " 13 "))
+    write_file("in/ground.asc", sample_files()["ground.asc"].replace(" 8.2 ", " 13 "))
     write_file(
       "in/embankments.csv",
       "name,crest,wkt\nBund,13,\"LINESTRING (250 0, 250 300)\"\nBreach,,\"LINESTRING (250 140, 250 160)\"",
@@ -174,7 +174,7 @@ data Outcome { rows: List<Text>, warnings: List<Text> }
 
 fn with_plot(plot: Plot, check: fn(Outcome)) {
   scenarios.run(main, autostart: false, () => {
-    for (name, text) in plot.files() { write_file("in/{name}", text) }
+    for name, text in plot.files() { write_file("in/{name}", text) }
     run = generate()
     expect run.exit_code == 0 and run.stdout == ""
     warnings: List<Text> =
@@ -401,7 +401,7 @@ test "a disk that fails leaves each file whole, and the run says so" with scenar
 
 test "two runs at once leave each file as one of them wrote it" with scenarios {
   with_survey(() => {
-    for (name, text) in survey_files {
+    for name, text in sample_files() {
       write_file("other/{name}", text.replace("12,11.5", "13,11.5"))
     }
 
@@ -649,7 +649,7 @@ fn plain(rows: Size, villages: Str, landmarks: Str, paths: Str) -> Plot {
 // `readings` and `expected` are the rows of the forecast and of the bulletin.
 fn expect_bulletin(plot: Plot, readings: Str, expected: Str, options: Str = "") {
   scenarios.run(main, autostart: false, () => {
-    for (name, text) in plot.files() { write_file("in/{name}", text) }
+    for name, text in plot.files() { write_file("in/{name}", text) }
     write_file("f.csv", "time,reading\n{readings}\n")
     run = run_command("in out --gauge G --forecast f.csv{options}")
     expect run.exit_code == 0 and run.stdout == "{bulletin_heading}\n{expected}\n"
@@ -1130,7 +1130,7 @@ test "only a shelter that still has no route is warned of, and a join gets no ro
     `Lane,,"LINESTRING (15 25, 75 25)"`,
   )
   scenarios.run(main, autostart: false, () => {
-    for (name, text) in plot.files() { write_file("in/{name}", text) }
+    for name, text in plot.files() { write_file("in/{name}", text) }
     expect generate() == CommandResult {
       stderr: "river-cards: warning: Para: no path joins the village's cell to the cell of \"Madrasa\"\n",
     }

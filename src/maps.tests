@@ -1,17 +1,14 @@
-import ./card { make_cards }
-import ./sample { sample_survey }
-
-fn card_of(inputs: Survey) -> Card { make_cards(inputs, Forecast(inputs.terrain))[0] }
+import ./sample { first_card, loaded, sample_files }
 
 test "maps are drawn where something changes" {
-  expect telling_readings(card_of(sample_survey()), 1200) == [1010, 1040, 1052, 1200]
+  expect telling_readings(first_card(sample_files()), 1200) == [1010, 1040, 1052, 1200]
   more = "Char Para,Well,150,50,,\nChar Para,Pond,150,250,,\nChar Para,Tree,550,50,,\nChar Para,Mill,350,50,,"
-  expect telling_readings(card_of(sample_survey(more)), 1200) == [850, 1000, 1040, 1075]
+  expect telling_readings(first_card(sample_files(more)), 1200) == [850, 1000, 1040, 1075]
 }
 
 // Returns the states of the Clinic, the Ghat, the Mosque, the Market, the School and the two lanes.
 fn states_at(reading: Reading) -> Text {
-  markers_of(card_of(sample_survey()), reading)[1..].map(marker => marker.state.name).join(" ")
+  markers_of(first_card(sample_files()), reading)[1..].map(marker => marker.state.name).join(" ")
 }
 
 test "markers change at the readings that the tables give" {
@@ -21,8 +18,9 @@ test "markers change at the readings that the tables give" {
 }
 
 test "a map has its water, its paths and its markers" {
-  inputs = sample_survey("Char Para,Far away,9000,9000,,")
-  drawn = draw(card_of(inputs), inputs, Forecast(inputs.terrain), [850]).into_text()
+  files = sample_files("Char Para,Far away,9000,9000,,")
+  inputs = loaded(files)
+  drawn = draw(first_card(files), inputs, Forecast(inputs.terrain), [850]).into_text()
   expect drawn.contains("At <b>8.50 m</b>")
   expect drawn.contains("'land wet' d='M53.3 0.0H106.7V53.3H53.3zM53.3 53.3H106.7V106.7H53.3z'")
   expect drawn.contains("'land unknown' d='M266.7 0.0H320.0V53.3H266.7z'")

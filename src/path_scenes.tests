@@ -3,8 +3,8 @@ import random { Rng }
 import ./card { Route }
 import ./frame { Point }
 import ./gauge { Onset }
-import ./sample { Plot }
-import ./scenes { Row, Scene, at, card_of, some_number, toward }
+import ./sample { Plot, first_card }
+import ./scenes { Row, Scene, at, some_number, toward }
 
 const origin = Point { x: 0.0, y: 0.0 }
 
@@ -13,12 +13,14 @@ fn some_scene(edit rng: Rng) -> Scene { Scene(edit rng, [4, 10, 30][rng.below(3)
 // The village is at one of the two points, and its shelter is at the other.
 fn route_of(edit rng: Rng, scene: Scene, paths: List<Row>, a: Point, b: Point) -> Route? {
   (from, to) = if rng.chance(0.5) { (a, b) } else { (b, a) }
-  card_of(Plot {
+  plot = Plot {
     ..scene.plot(),
     villages: "Para,{scene.position(from)}",
     landmarks: "Para,School,{scene.position(to)},15,yes",
     paths: scene.rows(edit rng, paths),
-  }).shelters[0].route
+  }
+
+  first_card(plot.files()).shelters[0].route
 }
 
 // Returns a height for something low, and when it goes under.

@@ -1,5 +1,4 @@
-import ./forecast { Forecast }
-import ./sample { Plot }
+import ./sample { Plot, first_card }
 
 // The village has a shelter at the end of each road. Each text is a height, and a road with an
 // empty one isn't mapped.
@@ -16,11 +15,9 @@ fn plan_for(roads: Roads, first: Str = "10", lead: Lead = 0) -> Plan {
       .join("\n"),
   }
 
-  files = Map.of_pairs(plot.files())
-  inputs = survey.load(name => files[name])
   river =
     hydrograph.parse("f.csv", "time,reading\n1900-01-01 00:00,{first}\n1900-01-01 03:20,12", 1400)
-  make_plan(card.make_cards(inputs, Forecast(inputs.terrain))[0], river, lead)
+  make_plan(first_card(plot.files()), river, lead)
 }
 
 test "a shelter that goes under at the peak is passed over, though it's in reach for longest" {

@@ -1,8 +1,20 @@
-// A small survey, whose thresholds can be worked out by hand.
+// Small surveys, whose thresholds can be worked out by hand, and the way from one to its card.
+import ./card { Card, make_cards }
+import ./forecast { Forecast }
 import ./survey { Survey }
 
+// The text of each of a survey's files, by its name.
+pub type Files = Map<Text, Text>
+
+pub fn loaded(files: Files) -> Survey { survey.load(name => files[name]) }
+
+pub fn first_card(files: Files) -> Card {
+  inputs = loaded(files)
+  make_cards(inputs, Forecast(inputs.terrain))[0]
+}
+
 // The river runs down the west side, 50 cm below the gauge, and an embankment runs down the middle.
-pub const survey_files: List<(Text, Text)> = [
+const sample_texts: List<(Text, Text)> = [
   (
     "ground.asc",
     """
@@ -42,16 +54,11 @@ pub const survey_files: List<(Text, Text)> = [
 ]
 
 // Returns the sample, with these rows added to two of its files.
-pub fn sample_survey(landmarks: Str = "", paths: Str = "") -> Survey {
-  files = Map.of_pairs(survey_files)
-  survey.load(name => {
-    text = files.get(name) else panic("the sample has every file")
-    match name {
-      "landmarks.csv" => "{text}\n{landmarks}"
-      "paths.csv" => "{text}\n{paths}"
-      else => text
-    }
-  })
+pub fn sample_files(landmarks: Str = "", paths: Str = "") -> Files {
+  var files = Map.of_pairs(sample_texts)
+  files["landmarks.csv"].add("\n{landmarks}")
+  files["paths.csv"].add("\n{paths}")
+  files
 }
 
 // A survey of one village, Para, for a test to fill in. Each text is a file's rows.
@@ -66,9 +73,9 @@ pub data Plot {
   paths: Text = "",
 }
 
-pub fn Plot.files(self) -> List<(Text, Text)> {
+pub fn Plot.files(self) -> Files {
   size = "ncols {@ground[0].words().count()}\nnrows {@ground.size}\ncellsize {@cell_size}"
-  [
+  Map.of_pairs([
     ("ground.asc", "{size}\nxllcorner 0\nyllcorner 0\n{@ground.join("\n")}"),
     ("rivers.csv", "name,wkt\n{@rivers}"),
     ("gauge.csv", @gauge),
@@ -76,7 +83,7 @@ pub fn Plot.files(self) -> List<(Text, Text)> {
     ("villages.csv", "name,x,y\n{@villages}"),
     ("landmarks.csv", "village,name,x,y,height,shelter\n{@landmarks}"),
     ("paths.csv", "name,height,wkt\n{@paths}"),
-  ]
+  ])
 }
 
 // `place` is an x and a y, as in "75 85".

@@ -2,11 +2,8 @@
 // to be the same however the grid lies.
 import math { pi }
 import random { Rng }
-import ./card { Card, make_cards }
-import ./forecast { Forecast }
 import ./frame { Point }
 import ./sample { Plot }
-import ./survey
 
 // The drawing is turned about its origin, which is in the middle of the grid.
 pub data Scene { cell_size: Int, side: Size, origin: Point, degrees: F64 }
@@ -67,10 +64,4 @@ pub fn Scene.plot(self) -> Plot {
     rivers: "River,POINT (0.5 0.5)",
     landmarks: "",
   }
-}
-
-pub fn card_of(plot: Plot) -> Card {
-  files = Map.of_pairs(plot.files())
-  inputs = survey.load(name => files[name])
-  make_cards(inputs, Forecast(inputs.terrain))[0]
 }

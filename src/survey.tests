@@ -1,11 +1,10 @@
 import random
 import ./lattice { Lattice, side }
-import ./sample { Plot, gap_warning }
+import ./sample { Plot, gap_warning, loaded }
 
 // Returns those of a plot's warnings that have this word.
 fn warnings_with(word: Str, plot: Plot) -> List<Text> {
-  files = Map.of_pairs(plot.files())
-  load(name => files[name]).warnings().filter(warning => warning.contains(word))
+  loaded(plot.files()).warnings().filter(warning => warning.contains(word))
 }
 
 fn level_plot(cell_size: Int) -> Plot {
