@@ -308,7 +308,7 @@ fn Floor.text(self) -> Text {
   }
 }
 
-pub fn Drawn.files(self) -> List<(Text, Text)> {
+pub fn Drawn.files(self) -> Map<Text, Text> {
   header =
     "ncols {@width}\nnrows {@height}\nxllcorner {west}\nyllcorner {south}\ncellsize {@cell_size}"
   heights = @cells().map(cell => fine_text(@ground.get(cell), "-9999"))
@@ -325,7 +325,7 @@ pub fn Drawn.files(self) -> List<(Text, Text)> {
   })
 
   lanes = @lanes.map(lane => "{lane.path},{lane.floor.text()},\"{@lines(lane.trails)}\"")
-  [
+  Map.of_pairs([
     file("ground.asc", header, heights.chunks(@width).map(row => row.join(" "))),
     file("rivers.csv", "name,wkt", rivers),
     file("gauge.csv", "reading,{@rivers.map(river => river.name).join(",")}", levels),
@@ -333,7 +333,7 @@ pub fn Drawn.files(self) -> List<(Text, Text)> {
     file("villages.csv", "name,x,y", homes),
     file("landmarks.csv", "village,name,x,y,height,shelter", sites),
     file("paths.csv", "name,height,wkt", lanes),
-  ]
+  ])
 }
 
 fn file(name: Str, heading: Str, rows: [Text]) -> (Text, Text) {

@@ -1,30 +1,89 @@
 // These tests run the real main on a simulated machine.
-import random
+import random { Rng }
 import server/scenarios {
   CommandResult, read_file, run_command, set_disk_fault, start_command, write_file,
 }
 import sim
 import ./bulletin_check { Prediction, expected_rows, some_prediction, statuses }
-import ./drawn { Drawn, Home, decimal, scattered_survey, small_survey, survey_of }
+import ./drawn { Drawn, decimal, scattered_survey, small_survey, survey_of }
 import ./maps_check { check_maps }
 import ./model { Model, When, already, not_reached, unknown }
-import ./sample { Plot, buried_warning, gap_warning, sample_files }
+import ./sample { Files, Plot, buried_warning, gap_warning, lowland, sample_files }
 import ./tables_check { between, check_tables, rows_under, table_rows }
 import ./thresholds_check { check_thresholds }
 
-fn with_survey(scene: fn()) {
+// Runs `scene` on a machine that has the program, and this survey in the folder `in`.
+fn with_survey(files: Files, scene: fn()) {
   scenarios.run(main, autostart: false, () => {
-    for name, text in sample_files() { write_file("in/{name}", text) }
+    write_survey("in", files)
     scene()
   })
 }
 
-fn generate() -> CommandResult { run_command("in out --gauge Bahadurabad") }
+fn write_survey(folder: Str, files: Files) {
+  for name, text in files { write_file("{folder}/{name}", text) }
+}
+
+fn generate(options: Str = "") -> CommandResult {
+  run_command("in out --gauge Bahadurabad {options}".trim())
+}
 
 fn output(name: Str) -> Text { read_file("out/{name}") else panic("it wasn't written") }
 
+// What a run that worked gave. `cards` has those that the index links to, by their villages.
+data Results { stdout: Text = "", stderr: Text = "", thresholds: Text = "", cards: Map<Text, Text> }
+
+// `forecast` is the text of a forecast's file.
+fn results_of(files: Files, options: Str = "", forecast: Str? = none) -> Results {
+  var results = Results { cards: Map() }
+  with_survey(files, () => {
+    if forecast is some(text) { write_file("f.csv", text) }
+    run = generate(if forecast is none { "{options}" } else { "--forecast f.csv {options}" })
+    expect run.exit_code == 0 and (run.stdout == "") == (forecast is none)
+
+    links = output("index.html").lines().filter(line => line.ends_with("</a></li>"))
+    results = Results {
+      stdout: run.stdout,
+      stderr: run.stderr,
+      thresholds: output("thresholds.asc"),
+      cards: Map.of(links, link => {
+        (between(link, "'>", "</a>"), output(between(link, "href='./", "'")))
+      }),
+    }
+  })
+
+  results
+}
+
+const bulletin_heading =
+  "village,status,leave_by,shelter,route,first_under,first_at,under,unknown,dry"
+
+// Returns the rows below the heading.
+fn Results.bulletin(self) -> Text {
+  rows = @stdout.strip_prefix("{bulletin_heading}\n") else panic("it starts with its heading")
+  rows.strip_suffix("\n") else panic("its last row is whole")
+}
+
+// `readings` are the rows of the forecast.
+fn bulletin_of(plot: Plot, readings: Str, options: Str = "") -> Text {
+  results_of(plot.files(), options, "time,reading\n{readings}\n").bulletin()
+}
+
+// The rows of Para's card, and the warnings about the survey, without those about the village.
+data Outcome { rows: List<Text>, warnings: List<Text> }
+
+fn outcome_of(plot: Plot) -> Outcome {
+  results = results_of(plot.files())
+  warnings: List<Text> =
+    results.stderr.lines().map(line => line.trim_prefix("river-cards: warning: "))
+  Outcome {
+    rows: table_rows(results.cards["Para"]),
+    warnings: warnings.filter(line => not line.starts_with("Para: ")),
+  }
+}
+
 test "each cell's threshold is written" with scenarios {
-  with_survey(() => {
+  with_survey(sample_files(), () => {
     expect generate().exit_code == 0
     expect output("thresholds.asc") == """
       ncols 6
@@ -42,7 +101,7 @@ test "each cell's threshold is written" with scenarios {
 }
 
 test "an embankment in the river's own cells is open, with a warning" with scenarios {
-  with_survey(() => {
+  with_survey(sample_files(), () => {
     write_file("in/embankments.csv", "name,crest,wkt\nBund,9.5,\"LINESTRING (90 0, 90 300)\"\n")
     expect generate().stderr.contains(`warning: "Bund" shares a cell with a river near (50 50)`)
     expect output("thresholds.asc").contains("8.00 8.50 8.70 8.70 10.25")
@@ -50,14 +109,14 @@ test "an embankment in the river's own cells is open, with a warning" with scena
 }
 
 test "an embankment that's off the grid is pointed out" with scenarios {
-  with_survey(() => {
+  with_survey(sample_files(), () => {
     write_file("in/embankments.csv", "name,crest,wkt\nSluice,8,\"LINESTRING (2500 140, 2500 160)\"")
     expect generate().stderr.contains(`warning: "Sluice" is off the grid, so it's left out`)
   })
 }
 
 test "a mistake in the survey is reported, and nothing is written" with scenarios {
-  with_survey(() => {
+  with_survey(sample_files(), () => {
     write_file("in/gauge.csv", "reading,Jamuna\n8,7.5\n12,7.4\n")
     expect generate() == CommandResult {
       exit_code: 1,
@@ -70,7 +129,7 @@ test "a mistake in the survey is reported, and nothing is written" with scenario
 
 test "a missing survey, a wrong command and an unwritable folder each have an exit code"
     with scenarios {
-  with_survey(() => {
+  with_survey(sample_files(), () => {
     expect run_command("nowhere out --gauge G").exit_code == 1
     expect run_command("in out").exit_code == 2
     write_file("out", "a file")
@@ -79,7 +138,7 @@ test "a missing survey, a wrong command and an unwritable folder each have an ex
 }
 
 test "the card lists shelters, places and paths" with scenarios {
-  with_survey(() => {
+  with_survey(sample_files(), () => {
     expect generate() == CommandResult {
       stderr: "river-cards: warning: Char Para: the height of \"Clinic\" is unknown, or it's off the grid\n",
     }
@@ -106,7 +165,7 @@ test "the card lists shelters, places and paths" with scenarios {
 
 // At worst the embankment holds nothing back, and at best it holds everything back.
 test "a threshold that a gap in the survey makes doubtful is given at its earliest" with scenarios {
-  with_survey(() => {
+  with_survey(sample_files(), () => {
     write_file("in/embankments.csv", "name,crest,wkt\nBund,,\"LINESTRING (250 0, 250 300)\"\n")
     expect run_command("in out --gauge G --map 10.09 --map 10.10").exit_code == 0
     expect output("thresholds.asc").contains("8.00 8.00 -9999 8.50 10.10 9999")
@@ -122,7 +181,7 @@ test "a threshold that a gap in the survey makes doubtful is given at its earlie
 }
 
 test "a breach of unknown depth isn't closed by the old embankment in the grid" with scenarios {
-  with_survey(() => {
+  with_survey(sample_files(), () => {
     write_file("in/ground.asc", sample_files()["ground.asc"].replace(" 8.2 ", " 13 "))
     write_file(
       "in/embankments.csv",
@@ -138,7 +197,7 @@ test "a breach of unknown depth isn't closed by the old embankment in the grid" 
 }
 
 test "a village off the grid has no dry way to its shelter" with scenarios {
-  with_survey(() => {
+  with_survey(sample_files(), () => {
     write_file("in/villages.csv", "name,x,y\nChar Para,9000,150\n")
     write_file("in/paths.csv", "name,height,wkt\nDyke,13,\"LINESTRING (9000 150, 550 150)\"\n")
     expect generate().exit_code == 0
@@ -149,7 +208,7 @@ test "a village off the grid has no dry way to its shelter" with scenarios {
 }
 
 test "a shelter without a path, and a village without a shelter, are pointed out" with scenarios {
-  with_survey(() => {
+  with_survey(sample_files(), () => {
     write_file("in/villages.csv", "name,x,y\nChar Para,450,150\n<b>চর</b>,150,50\n")
     write_file("in/paths.csv", "name,height,wkt\n")
     warnings = generate().stderr
@@ -162,27 +221,10 @@ test "a shelter without a path, and a village without a shelter, are pointed out
 }
 
 test "an old card is pointed out, and left alone" with scenarios {
-  with_survey(() => {
+  with_survey(sample_files(), () => {
     write_file("out/card-old.html", "old")
     expect generate().stderr.contains("card-old.html wasn't written by this run")
     expect output("card-old.html") == "old"
-  })
-}
-
-// The rows of a plot's card, and the warnings about its survey, without those about its village.
-data Outcome { rows: List<Text>, warnings: List<Text> }
-
-fn with_plot(plot: Plot, check: fn(Outcome)) {
-  scenarios.run(main, autostart: false, () => {
-    for name, text in plot.files() { write_file("in/{name}", text) }
-    run = generate()
-    expect run.exit_code == 0 and run.stdout == ""
-    warnings: List<Text> =
-      run.stderr.lines().map(line => line.trim_prefix("river-cards: warning: "))
-    check(Outcome {
-      rows: table_rows(output("card-para.html")),
-      warnings: warnings.filter(line => not line.starts_with("Para: ")),
-    })
   })
 }
 
@@ -198,9 +240,7 @@ test "floodwater crosses a low canal, whatever its bed" with scenarios {
     landmarks: "Para,House,65,15,,",
   }
 
-  with_plot(plot, outcome => {
-    expect outcome == Outcome { rows: ["1|House|11.00 m|"], warnings: [] }
-  })
+  expect outcome_of(plot) == Outcome { rows: ["1|House|11.00 m|"], warnings: [] }
 }
 
 test "water stops at its own river's other stretches, even those that it doesn't touch"
@@ -219,9 +259,8 @@ test "water stops at its own river's other stretches, even those that it doesn't
 
   // A low west bank lets the upper stretch's water go round the middle one.
   west = each("15", "7")
-  with_plot(Plot { ..plot, ground: plot.ground.map(row => west + row[2..]) }, outcome => {
-    expect outcome == Outcome { rows: ["1|House|10.00 m|"], warnings: [] }
-  })
+  expect outcome_of(Plot { ..plot, ground: plot.ground.map(row => west + row[2..]) })
+    == Outcome { rows: ["1|House|10.00 m|"], warnings: [] }
 }
 
 test "a cutting lets water through a ridge, which keeps its height" with scenarios {
@@ -243,11 +282,10 @@ test "a cutting lets water through a ridge, which keeps its height" with scenari
     paths: "Cutting,{road},\"LINESTRING (15 15, 65 15)\"",
   }
 
-  with_plot(plot, outcome => {
-    expect outcome.rows[..2].map(row => row[2..]).sorted().join("\n")
-      == "House|{house}\nTemple|{temple}"
-    expect outcome.warnings == []
-  })
+  outcome = outcome_of(plot)
+  expect outcome.rows[..2].map(row => row[2..]).sorted().join("\n")
+    == "House|{house}\nTemple|{temple}"
+  expect outcome.warnings == []
 }
 
 test "a low road ramps over an embankment" with scenarios {
@@ -258,9 +296,7 @@ test "a low road ramps over an embankment" with scenarios {
     paths: `Road,9.5,"LINESTRING (15 15, 65 15)"`,
   }
 
-  with_plot(plot, outcome => {
-    expect outcome == Outcome { rows: ["1|House|12.00 m|", "A|Road|9.50 m|"], warnings: [] }
-  })
+  expect outcome_of(plot) == Outcome { rows: ["1|House|12.00 m|", "A|Road|9.50 m|"], warnings: [] }
 }
 
 test "a gap between two banks holds water, with a warning" with scenarios {
@@ -276,13 +312,12 @@ test "a gap between two banks holds water, with a warning" with scenarios {
     landmarks: "Para,House,135,45,,",
   }
 
-  with_plot(plot, outcome => {
-    expect outcome.rows == ["1|House|12.00 m|"]
-    expect outcome.warnings == [
-      gap_warning("North bank", "75 85", "South bank"),
-      gap_warning("South bank", "75 35", "North bank"),
-    ]
-  })
+  outcome = outcome_of(plot)
+  expect outcome.rows == ["1|House|12.00 m|"]
+  expect outcome.warnings == [
+    gap_warning("North bank", "75 85", "South bank"),
+    gap_warning("South bank", "75 35", "North bank"),
+  ]
 }
 
 test "a gap between two roads is a dry way, with a warning" with scenarios {
@@ -298,13 +333,12 @@ test "a gap between two roads is a dry way, with a warning" with scenarios {
       """,
   }
 
-  with_plot(plot, outcome => {
-    expect outcome.rows[0].starts_with("1|School|12.00 m|Go by West road, then East road.")
-    expect outcome.warnings == [
-      gap_warning("West road", "91 45", "East road"),
-      gap_warning("East road", "119 45", "West road"),
-    ]
-  })
+  outcome = outcome_of(plot)
+  expect outcome.rows[0].starts_with("1|School|12.00 m|Go by West road, then East road.")
+  expect outcome.warnings == [
+    gap_warning("West road", "91 45", "East road"),
+    gap_warning("East road", "119 45", "West road"),
+  ]
 }
 
 test "a ring bank that's drawn short is closed, with a warning" with scenarios {
@@ -317,13 +351,12 @@ test "a ring bank that's drawn short is closed, with a warning" with scenarios {
     landmarks: "Para,House,135,105,,",
   }
 
-  with_plot(plot, outcome => {
-    expect outcome.rows == ["1|House|12.00 m|"]
-    expect outcome.warnings == [
-      gap_warning("Ring bank", "75 115", "Ring bank"),
-      gap_warning("Ring bank", "75 95", "Ring bank"),
-    ]
-  })
+  outcome = outcome_of(plot)
+  expect outcome.rows == ["1|House|12.00 m|"]
+  expect outcome.warnings == [
+    gap_warning("Ring bank", "75 115", "Ring bank"),
+    gap_warning("Ring bank", "75 95", "Ring bank"),
+  ]
 }
 
 test "a sluice along a wide bank gets a warning, and one through it lets water in" with scenarios {
@@ -344,7 +377,7 @@ test "a sluice along a wide bank gets a warning, and one through it lets water i
     landmarks: "Para,House,55,15,,",
   }
 
-  with_plot(plot, outcome => { expect outcome == expected })
+  expect outcome_of(plot) == expected
 }
 
 test "a sluice that stops on a wide bank's slope gets no warning" with scenarios {
@@ -357,9 +390,7 @@ test "a sluice that stops on a wide bank's slope gets no warning" with scenarios
     landmarks: "Para,House,65,15,,",
   }
 
-  with_plot(plot, outcome => {
-    expect outcome == Outcome { rows: ["1|House|11.00 m|"], warnings: [] }
-  })
+  expect outcome_of(plot) == Outcome { rows: ["1|House|11.00 m|"], warnings: [] }
 }
 
 test "a gap whose ends each meet a spur gets no warning" with scenarios {
@@ -377,38 +408,36 @@ test "a gap whose ends each meet a spur gets no warning" with scenarios {
     landmarks: "Para,House,135,45,,",
   }
 
-  with_plot(plot, outcome => {
-    expect outcome == Outcome { rows: ["1|House|12.00 m|"], warnings: [] }
-  })
+  expect outcome_of(plot) == Outcome { rows: ["1|House|12.00 m|"], warnings: [] }
 }
 
 const result_names: List<Text> = ["card-char-para.html", "thresholds.asc", "index.html"]
 
-fn results() -> List<Text> { result_names.map(name => output(name)) }
+fn result_files() -> List<Text> { result_names.map(name => output(name)) }
 
 test "a disk that fails leaves each file whole, and the run says so" with scenarios {
-  with_survey(() => {
+  with_survey(sample_files(), () => {
     expect generate().exit_code == 0
-    fresh = results()
+    fresh = result_files()
     for name in result_names { write_file("out/{name}", "old") }
 
     set_disk_fault(each(:full, :error_after(each(0..6))))
     failed = generate()
     expect failed.exit_code == 3 and failed.stderr.contains("the results are incomplete")
-    for i, file in results() { expect file == "old" or file == fresh[i] }
+    for i, file in result_files() { expect file == "old" or file == fresh[i] }
   })
 }
 
 test "two runs at once leave each file as one of them wrote it" with scenarios {
-  with_survey(() => {
-    for name, text in sample_files() {
-      write_file("other/{name}", text.replace("12,11.5", "13,11.5"))
-    }
+  with_survey(sample_files(), () => {
+    var other = sample_files()
+    other["gauge.csv"] = other["gauge.csv"].replace("12,11.5", "13,11.5")
+    write_survey("other", other)
 
     commands = ["in out --gauge A", "other out --gauge B"]
     alone = commands.map(command => {
       expect run_command(command).exit_code == 0
-      results()
+      result_files()
     })
 
     simulate(only: [], () => {
@@ -419,12 +448,12 @@ test "two runs at once leave each file as one of them wrote it" with scenarios {
       }
     })
 
-    for i, file in results() { expect file == alone[0][i] or file == alone[1][i] }
+    for i, file in result_files() { expect file == alone[0][i] or file == alone[1][i] }
   })
 }
 
 test "maps are drawn at the readings that are asked for" with scenarios {
-  with_survey(() => {
+  with_survey(sample_files(), () => {
     expect run_command("in out --gauge G --map 12 --map 8.25").exit_code == 0
     captions = output("card-char-para.html").lines().filter(line => line.contains("<figcaption>"))
     expect captions.size == 2 and captions[0].contains("8.25 m") and captions[1].contains("12.00 m")
@@ -432,99 +461,73 @@ test "maps are drawn at the readings that are asked for" with scenarios {
 }
 
 test "no map is drawn for a reading that the table doesn't cover" with scenarios {
-  with_survey(() => {
+  with_survey(sample_files(), () => {
     expect run_command("in out --gauge G --map {each("7.99", "12.01", "9.005", "high")}").exit_code
       == 2
     expect read_file("out/index.html") is none
   })
 }
 
-fn write_survey(drawn: Drawn) {
-  for (name, text) in drawn.files() { write_file("in/{name}", text) }
-}
-
-// Runs the command on a drawn survey, and then lets `check` read the results.
-fn with_results(drawn: Drawn, maps: [Int], check: fn()) {
-  scenarios.run(main, autostart: false, () => {
-    write_survey(drawn)
-    options = maps.map(reading => " --map={decimal(reading, 2)}").join("")
-    expect run_command("in out --gauge G{options}").exit_code == 0
-    check()
-  })
-}
-
 test "a drawn survey's thresholds match the slow model" (seed: u32) with scenarios {
   var rng = random.new(seed)
   drawn = small_survey(edit rng)
-  with_results(drawn, [], () => check_thresholds(output("thresholds.asc"), Model(drawn)))
-}
-
-// Follows the index's link to a village's card.
-fn card_of(home: Home) -> Text {
-  link = output("index.html").lines().first_where(line => line.ends_with(">{home.name}</a></li>"))
-    else panic("the index lists every village")
-  output(between(link, "href='./", "'"))
+  check_thresholds(results_of(drawn.files()).thresholds, Model(drawn))
 }
 
 test "a drawn survey's cards match the slow model" (seed: u32) with scenarios {
   var rng = random.new(seed)
   drawn = small_survey(edit rng)
-  model = Model(drawn)
-  with_results(drawn, [], () => {
-    for home in drawn.homes { check_tables(card_of(home), home, model) }
-  })
+  (model, results) = (Model(drawn), results_of(drawn.files()))
+  for home in drawn.homes { check_tables(results.cards[home.name], home, model) }
 }
 
-test "a drawn survey's gaps are all pointed out to the staff" (seed: u32) with scenarios {
+test "a drawn survey's stray banks, unknown places and missing ways to shelter are warned of" (
+  seed: u32,
+) with scenarios {
   var rng = random.new(seed)
   drawn = small_survey(edit rng)
-  model = Model(drawn)
-  scenarios.run(main, autostart: false, () => {
-    write_survey(drawn)
-    warnings = generate().stderr
-    expect warnings.count("shares a cell with a river")
-      == drawn.banks.count(bank => bank.trail.cells.any(cell => model.is_river(cell)))
-    expect warnings.count("is off the grid, so it's left out")
-      == drawn.banks.count(bank => not bank.trail.cells.any(cell => drawn.has(cell)))
-    for home in drawn.homes {
-      sites = model.sites_of(home)
-      expect warnings.contains("{home.name}: no shelter") == sites.all(site => not site.is_shelter)
-      for site in sites {
-        expect warnings.contains("{home.name}: the height of \"{site.name}\" is unknown")
-          == (model.fate(site.cell, site.floor).may == unknown)
-        expect warnings.contains("to the cell of \"{site.name}\"")
-          == (site.is_shelter and model.cut_off(home, site) is none)
-      }
+  (model, warnings) = (Model(drawn), results_of(drawn.files()).stderr)
+  expect warnings.count("shares a cell with a river")
+    == drawn.banks.count(bank => bank.trail.cells.any(cell => model.is_river(cell)))
+  expect warnings.count("is off the grid, so it's left out")
+    == drawn.banks.count(bank => not bank.trail.cells.any(cell => drawn.has(cell)))
+  for home in drawn.homes {
+    sites = model.sites_of(home)
+    expect warnings.contains("{home.name}: no shelter") == sites.all(site => not site.is_shelter)
+    for site in sites {
+      expect warnings.contains("{home.name}: the height of \"{site.name}\" is unknown")
+        == (model.fate(site.cell, site.floor).may == unknown)
+      expect warnings.contains("to the cell of \"{site.name}\"")
+        == (site.is_shelter and model.cut_off(home, site) is none)
     }
-  })
+  }
 }
 
 test "a drawn survey's maps match the slow model" (seed: u32) with scenarios {
   var rng = random.new(seed)
   drawn = small_survey(edit rng)
-  model = Model(drawn)
   asked = List.filled_by(rng.below(4), _ => rng.between(drawn.lowest(), drawn.highest()))
-  with_results(drawn, asked, () => {
-    for home in drawn.homes {
-      readings = check_maps(card_of(home), home, model)
-      if asked.is_empty() {
-        expect 1 <= readings.size <= 4
-      } else {
-        expect readings == asked.sorted()
-      }
+  options = asked.map(reading => "--map={decimal(reading, 2)}").join(" ")
+  (model, results) = (Model(drawn), results_of(drawn.files(), options))
+  for home in drawn.homes {
+    readings = check_maps(results.cards[home.name], home, model)
+    if asked.is_empty() {
+      expect 1 <= readings.size <= 4
+    } else {
+      expect readings == asked.sorted()
     }
-  })
+  }
 }
 
 test "a survey whose maps are drawn in blocks matches the slow model" with scenarios {
   var rng = random.new(each(0..6))
   (width, height) = (151 + rng.below(170), 3 + rng.below(3))
   drawn = survey_of(edit rng, width, height, 1)
-  model = Model(drawn)
-  with_results(drawn, [], () => {
-    check_thresholds(output("thresholds.asc"), model)
-    for home in drawn.homes { expect check_maps(card_of(home), home, model).size > 0 }
-  })
+  (model, results) = (Model(drawn), results_of(drawn.files()))
+  check_thresholds(results.thresholds, model)
+  for home in drawn.homes {
+    expect check_maps(results.cards[home.name], home, model).size > 0
+  }
 }
 
 // Returns the first reading at which a card's words, or a mark in thresholds.asc, stop promising
@@ -542,44 +545,41 @@ test "nothing goes under before it's said to, whatever the unknown heights turn 
   var rng = random.new(seed)
   drawn = small_survey(edit rng)
   truth = Model.exact(drawn.completed(edit rng))
-  with_results(drawn, [], () => {
-    marks = output("thresholds.asc").words().list()[12..]
-    for i, cell in drawn.cells() {
-      expect first_warning(marks[i], drawn) <= max(truth.ground_fate(cell).may, already)
-    }
+  results = results_of(drawn.files())
+  marks = results.thresholds.words().list()[12..]
+  for i, cell in drawn.cells() {
+    expect first_warning(marks[i], drawn) <= max(truth.ground_fate(cell).may, already)
+  }
 
-    for home in drawn.homes {
-      for heading in ["Shelters", "Places", "Paths"] {
-        for row in rows_under(card_of(home), heading) {
-          [_, name, words, _] = row.split('|').list() else panic("a row has four cells")
-          under = match drawn.sites.first_where(site => site.name == name) {
-            none => truth.path_fate(name).may
-            some(site) if heading == "Places" => truth.fate(site.cell, site.floor).may
-            some(site) => truth.cut_off(home, site) else already
-          }
-
-          expect first_warning(words, drawn) <= max(under, already)
+  for home in drawn.homes {
+    for heading in ["Shelters", "Places", "Paths"] {
+      for row in rows_under(results.cards[home.name], heading) {
+        [_, name, words, _] = row.split('|').list() else panic("a row has four cells")
+        under = match drawn.sites.first_where(site => site.name == name) {
+          none => truth.path_fate(name).may
+          some(site) if heading == "Places" => truth.fate(site.cell, site.floor).may
+          some(site) => truth.cut_off(home, site) else already
         }
+
+        expect first_warning(words, drawn) <= max(under, already)
       }
     }
-  })
+  }
 }
 
 // Returns the first warning that the command gives for each cell and each place.
 fn first_warnings(drawn: Drawn) -> List<When> {
-  write_survey(drawn)
-  expect generate().exit_code == 0
-  var words: List<Text> = output("thresholds.asc").words().list()[12..].map(mark => mark)
-  cards = drawn.homes.map(home => rows_under(card_of(home), "Places").join("\n")).join("\n")
+  results = results_of(drawn.files())
+  var words: List<Text> = results.thresholds.words().list()[12..].map(mark => mark)
+  cards =
+    drawn.homes.map(home => rows_under(results.cards[home.name], "Places").join("\n")).join("\n")
   for site in drawn.sites { words.push(between(cards, "|{site.name}|", "|")) }
   words.map(each => first_warning(each, drawn))
 }
 
 fn check_nothing_is_later(more: Drawn, less: Drawn) {
-  scenarios.run(main, autostart: false, () => {
-    before = first_warnings(less)
-    for i, after in first_warnings(more) { expect after <= before[i] }
-  })
+  before = first_warnings(less)
+  for i, after in first_warnings(more) { expect after <= before[i] }
 }
 
 test "listing a stretch that touches no other makes nothing flood later" (seed: u32)
@@ -598,15 +598,10 @@ test "listing a path makes nothing flood later" (seed: u32) with scenarios {
 // A change to the drawing could leave the tests above passing on surveys where nothing happens.
 test "drawn surveys lead to everything that a card can say" with scenarios {
   var written = ""
-  scenarios.run(main, autostart: false, () => {
-    for seed in 0..100 {
-      var rng = random.new(seed)
-      drawn = small_survey(edit rng)
-      write_survey(drawn)
-      expect generate().exit_code == 0
-      for home in drawn.homes { written.add(card_of(home)) }
-    }
-  })
+  for seed in 0..100 {
+    var rng = random.new(seed)
+    written.add(results_of(small_survey(edit rng).files()).cards.values().join(""))
+  }
 
   wanted: List<Text> = [
     "m or lower",
@@ -632,30 +627,6 @@ test "drawn surveys lead to everything that a card can say" with scenarios {
   expect wanted.filter(words => not written.contains(words)) == []
 }
 
-const bulletin_heading =
-  "village,status,leave_by,shelter,route,first_under,first_at,under,unknown,dry"
-
-// A survey whose land is all at 9 m, with the river down its west side.
-fn plain(rows: Size, villages: Str, landmarks: Str, paths: Str) -> Plot {
-  Plot {
-    ground: List.filled(rows, "7 9 9 9 9 9 9 9 9 9"),
-    rivers: "River,\"LINESTRING (5 1, 5 {10 * rows - 1})\"",
-    villages,
-    landmarks,
-    paths,
-  }
-}
-
-// `readings` and `expected` are the rows of the forecast and of the bulletin.
-fn expect_bulletin(plot: Plot, readings: Str, expected: Str, options: Str = "") {
-  scenarios.run(main, autostart: false, () => {
-    for name, text in plot.files() { write_file("in/{name}", text) }
-    write_file("f.csv", "time,reading\n{readings}\n")
-    run = run_command("in out --gauge G --forecast f.csv{options}")
-    expect run.exit_code == 0 and run.stdout == "{bulletin_heading}\n{expected}\n"
-  })
-}
-
 test "the bulletin lists who has to leave first" with scenarios {
   villages = "Danga,55,5\nPara,55,15\nChar,55,25"
   landmarks = """
@@ -679,7 +650,7 @@ test "the bulletin lists who has to leave first" with scenarios {
     Para,leave,2027-07-15 20:46,School,"Lane, then Road",Well,2027-07-14 09:25,2,0,1
     Danga,open,,College,High road,,,0,0,2
     """
-  expect_bulletin(plain(3, villages, landmarks, paths), readings, expected)
+  expect bulletin_of(lowland(villages, landmarks, paths), readings) == expected
 }
 
 test "the bulletin names no shelter that goes under at the peak" with scenarios {
@@ -708,7 +679,7 @@ test "the bulletin names no shelter that goes under at the peak" with scenarios 
     Char,leave,2027-07-14 18:00,Madrasa,Dyke,,,0,0,2
     Danga,open,,Office,High road,,,0,0,2
     """
-  expect_bulletin(plain(4, villages, landmarks, paths), readings, expected)
+  expect bulletin_of(lowland(villages, landmarks, paths), readings) == expected
 }
 
 test "the lead comes off a deadline, and nothing comes back when the river falls" with scenarios {
@@ -728,7 +699,7 @@ test "the lead comes off a deadline, and nothing comes back when the river falls
     Para,cut off,,School,,House,2028-02-28 18:00,1,0,1
     Danga,leave,2028-02-29 23:06,College,High road,Bazar,2028-03-01 00:00,1,0,1
     """
-  expect_bulletin(plain(2, villages, landmarks, paths), readings, expected, " --lead 90")
+  expect bulletin_of(lowland(villages, landmarks, paths), readings, "--lead 90") == expected
 }
 
 test "the bulletin promises nothing about what's unknown" with scenarios {
@@ -756,7 +727,7 @@ test "the bulletin promises nothing about what's unknown" with scenarios {
     Char,unknown,,Madrasa,,,,0,0,1
     Danga,open,,College,High road,,,0,0,2
     """
-  expect_bulletin(plain(5, villages, landmarks, paths), readings, expected)
+  expect bulletin_of(lowland(villages, landmarks, paths), readings) == expected
 }
 
 test "the bulletin takes the earlier threshold, and \"or lower\" as reached at the first row"
@@ -778,33 +749,33 @@ test "the bulletin takes the earlier threshold, and \"or lower\" as reached at t
     Para,leave,2027-07-14 14:20,School,Lane,House,2027-07-14 13:20,1,0,1
     """
   plot = Plot {
-    ..plain(2, villages, landmarks, paths),
+    ..lowland(villages, landmarks, paths),
     gauge: "reading,River\n10,10\n14,14",
-    embankments: `Bank,,"LINESTRING (25 -5, 25 25)"`,
+    embankments: `Bank,,"LINESTRING (25 -5, 25 65)"`,
   }
 
-  expect_bulletin(plot, readings, expected)
+  expect bulletin_of(plot, readings) == expected
 }
 
 const rising_forecast = "time,reading\n2027-07-14 06:00,10.00\n2027-07-14 16:00,11.00\n"
 
 test "a forecast changes no file and no warning" with scenarios {
-  with_survey(() => {
+  with_survey(sample_files(), () => {
     without = generate()
-    files = results()
+    files = result_files()
     for name in result_names { write_file("out/{name}", "old") }
 
     write_file("f.csv", rising_forecast)
     row = "Char Para,leave,2027-07-13 07:00,School,School lane,Ghat,2027-07-14 06:00,3,1,1"
     expect run_command("in out --gauge Bahadurabad --forecast f.csv --lead 1440")
       == CommandResult { ..without, stdout: "{bulletin_heading}\n{row}\n" }
-    expect results() == files
+    expect result_files() == files
   })
 }
 
 test "a mistake in the forecast is reported, and nothing is written" with scenarios {
   (row, words) = each(("2027-07-15 06:00,12.01", "extend"), ("2027-07-14 16:00,10.50", "later"))
-  with_survey(() => {
+  with_survey(sample_files(), () => {
     write_file("f.csv", rising_forecast + row)
     run = run_command("in out --gauge G --forecast f.csv")
     expect run.exit_code == 1 and run.stdout == ""
@@ -814,7 +785,7 @@ test "a mistake in the forecast is reported, and nothing is written" with scenar
 }
 
 test "a forecast that can't be read is named, and nothing is written" with scenarios {
-  with_survey(() => {
+  with_survey(sample_files(), () => {
     write_file("latin.csv", concat([rising_forecast, [u8(0xe9)]]))
     write_file("folder/f.csv", rising_forecast)
     file = each("missing.csv", "latin.csv", "folder")
@@ -834,7 +805,7 @@ test "the lead has to be whole minutes within a day, and needs a forecast" with 
     "--forecast f.csv --lead 1h",
     "--forecast f.csv --lead=",
   )
-  with_survey(() => {
+  with_survey(sample_files(), () => {
     write_file("f.csv", rising_forecast)
     run = run_command("in out --gauge G {options}")
     expect run.exit_code == 2 and run.stdout == "" and run.stderr.contains("--lead")
@@ -843,7 +814,7 @@ test "the lead has to be whole minutes within a day, and needs a forecast" with 
 }
 
 test "a run that can't write its cards prints no bulletin" with scenarios {
-  with_survey(() => {
+  with_survey(sample_files(), () => {
     write_file("f.csv", rising_forecast)
     write_file("out/{each(result_names)}/kept", "a folder is in the way")
     run = run_command("in out --gauge G --forecast f.csv")
@@ -851,32 +822,28 @@ test "a run that can't write its cards prints no bulletin" with scenarios {
   })
 }
 
-// Runs the command on a drawn survey and forecast, and returns the bulletin once it's checked.
+// Runs the command with a random forecast, and returns its results once the bulletin is checked.
+fn run_with_forecast(edit rng: Rng, drawn: Drawn, model: Model) -> Results {
+  prediction = some_prediction(edit rng, drawn)
+  results = results_of(drawn.files(), "--lead {prediction.lead}", prediction.file())
+  cards = drawn.homes.map(home => results.cards[home.name])
+  expect results.bulletin() == expected_rows(cards, model, prediction).join("\n")
+  results
+}
+
 fn checked_bulletin(seed: u32) -> Text {
   var rng = random.new(seed)
   drawn = small_survey(edit rng)
-  check_bulletin(drawn, some_prediction(edit rng, drawn))
-}
-
-fn check_bulletin(drawn: Drawn, prediction: Prediction) -> Text {
-  write_survey(drawn)
-  write_file("f.csv", prediction.file())
-  run = run_command("in out --gauge G --forecast f.csv --lead {prediction.lead}")
-  expect run.exit_code == 0
-  expect run.stdout.lines()[1..].join("\n")
-    == expected_rows(drawn.homes.map(home => card_of(home)), Model(drawn), prediction).join("\n")
-  run.stdout
+  run_with_forecast(edit rng, drawn, Model(drawn)).bulletin()
 }
 
 test "a drawn survey's bulletin matches the slow model" (seed: u32) with scenarios {
-  scenarios.run(main, autostart: false, () => { _ = checked_bulletin(seed) })
+  _ = checked_bulletin(seed)
 }
 
 test "drawn forecasts lead to every status" with scenarios {
   var printed = ""
-  scenarios.run(main, autostart: false, () => {
-    for seed in 0..100 { printed.add(checked_bulletin(u32(seed))) }
-  })
+  for seed in 0..100 { printed.add(checked_bulletin(u32(seed))) }
 
   expect statuses.filter(status => printed.count(",{status},") < 3) == []
 }
@@ -910,21 +877,19 @@ test "a shelter is cut off when the ground that a join crosses goes under" with 
       "Unknown|Go by Lane. The height of the ground {stretch} is unknown, so it may be under at any reading.",
     ),
   )
-  with_plot(ditch_plot(column, bed), outcome => {
-    expect outcome.rows == ["1|School|{words}", "1|School|Dry up to 14.00 m|", "A|Lane|13.00 m|"]
-  })
+  expect outcome_of(ditch_plot(column, bed)).rows
+    == ["1|School|{words}", "1|School|Dry up to 14.00 m|", "A|Lane|13.00 m|"]
 }
 
 test "ground that's under the path itself, or beside a join, cuts nothing off" with scenarios {
-  with_plot(ditch_plot(each(2, 4, 7, 13), each("10", "-9999")), outcome => {
-    expect outcome.rows[0] == "1|School|13.00 m|Go by Lane. Water cuts Lane first."
-  })
+  expect outcome_of(ditch_plot(each(2, 4, 7, 13), each("10", "-9999"))).rows[0]
+    == "1|School|13.00 m|Go by Lane. Water cuts Lane first."
 }
 
 test "the bulletin sends nobody across a canal by a join" with scenarios {
   plot = Plot { ..ditch_plot(10, "15"), rivers: `River,"LINESTRING (3 5, 3 1, 21 1, 21 11)"` }
 
-  expect_bulletin(plot, "2027-07-14 06:00,8.00", "Para,unknown,,School,,,,0,0,1")
+  expect bulletin_of(plot, "2027-07-14 06:00,8.00") == "Para,unknown,,School,,,,0,0,1"
 }
 
 test "a route starts on the nearest path, though another in that cell lasts longer" with scenarios {
@@ -938,10 +903,8 @@ test "a route starts on the nearest path, though another in that cell lasts long
       """,
   }
 
-  with_plot(plot, outcome => {
-    expect outcome.rows[0]
-      == "1|School|10.00 m|Go by Ditch path, then Road. Water cuts Ditch path first."
-  })
+  expect outcome_of(plot).rows[0]
+    == "1|School|10.00 m|Go by Ditch path, then Road. Water cuts Ditch path first."
 }
 
 // The land is high in the west and the east. Between them it falls toward the river in the south.
@@ -967,7 +930,7 @@ test "a shelter is joined to the end of its path" with scenarios {
     """
   paths = `Lane,,"LINESTRING (15 25, 77 25)"`
   expected = "Para,leave,2027-07-14 18:00,School,Lane,Well,2027-07-14 12:00,1,0,1"
-  expect_bulletin(valley(villages, landmarks, paths), day_of_rise, expected)
+  expect bulletin_of(valley(villages, landmarks, paths), day_of_rise) == expected
 }
 
 test "villages and shelters are joined along a path's length" with scenarios {
@@ -987,7 +950,7 @@ test "villages and shelters are joined along a path's length" with scenarios {
     Para,leave,2027-07-14 17:00,School,"Lane, then Road",,,0,0,1
     Danga,open,,School,Road,,,0,0,1
     """
-  expect_bulletin(valley(villages, landmarks, paths), day_of_rise, expected, " --lead 60")
+  expect bulletin_of(valley(villages, landmarks, paths), day_of_rise, "--lead 60") == expected
 }
 
 test "a join reaches 8 m, and serves nobody else in its cell" with scenarios {
@@ -1007,7 +970,7 @@ test "a join reaches 8 m, and serves nobody else in its cell" with scenarios {
     Danga,unknown,,College,,,,0,0,1
     Para,leave,2027-07-14 18:00,School,Lane,,,0,0,1
     """
-  expect_bulletin(valley(villages, landmarks, paths), day_of_rise, expected)
+  expect bulletin_of(valley(villages, landmarks, paths), day_of_rise) == expected
 }
 
 test "the nearest path is joined, or the first row among equals" with scenarios {
@@ -1030,7 +993,7 @@ test "the nearest path is joined, or the first row among equals" with scenarios 
     Para,leave,2027-07-14 18:00,School,Low lane,,,0,0,1
     Danga,leave,2027-07-15 06:00,School,High road,,,0,0,1
     """
-  expect_bulletin(valley(villages, landmarks, paths), day_of_rise, expected)
+  expect bulletin_of(valley(villages, landmarks, paths), day_of_rise) == expected
 }
 
 test "a point that's off the grid, or has a path in its cell, isn't joined" with scenarios {
@@ -1053,7 +1016,7 @@ test "a point that's off the grid, or has a path in its cell, isn't joined" with
     Para,leave,2027-07-14 18:00,School,Low lane,,,0,0,1
     Danga,leave,2027-07-15 00:00,School,High road,,,0,0,1
     """
-  expect_bulletin(valley(villages, landmarks, paths), day_of_rise, expected)
+  expect bulletin_of(valley(villages, landmarks, paths), day_of_rise) == expected
 }
 
 test "a join doesn't link one path to another" with scenarios {
@@ -1076,7 +1039,7 @@ test "a join doesn't link one path to another" with scenarios {
     Char,unknown,,College,,,,0,0,1
     Danga,open,,College,East road,,,0,0,1
     """
-  expect_bulletin(valley(villages, landmarks, paths), day_of_rise, expected)
+  expect bulletin_of(valley(villages, landmarks, paths), day_of_rise) == expected
 }
 
 test "a join crosses several small cells, to a better shelter" with scenarios {
@@ -1096,7 +1059,7 @@ test "a join crosses several small cells, to a better shelter" with scenarios {
     rivers: `River,"LINESTRING (1 2, 39 2)"`,
   }
 
-  expect_bulletin(plot, day_of_rise, expected)
+  expect bulletin_of(plot, day_of_rise) == expected
 }
 
 test "a shelter is cut off within the first minute, and a joined one after it" with scenarios {
@@ -1116,11 +1079,8 @@ test "a shelter is cut off within the first minute, and a joined one after it" w
     Para,cut off,,School,,,,0,0,1
     Danga,leave,2027-07-14 06:30,College,Road,,,0,0,1
     """
-  expect_bulletin(
-    valley(villages, landmarks, paths),
-    "2027-07-14 06:00,10.99\n2027-07-14 07:00,12.00",
-    expected,
-  )
+  readings = "2027-07-14 06:00,10.99\n2027-07-14 07:00,12.00"
+  expect bulletin_of(valley(villages, landmarks, paths), readings) == expected
 }
 
 test "only a shelter that still has no route is warned of, and a join gets no row" with scenarios {
@@ -1129,20 +1089,16 @@ test "only a shelter that still has no route is warned of, and a join gets no ro
     "Para,School,83,25,,yes\nPara,Madrasa,83.1,25,,yes",
     `Lane,,"LINESTRING (15 25, 75 25)"`,
   )
-  scenarios.run(main, autostart: false, () => {
-    for name, text in plot.files() { write_file("in/{name}", text) }
-    expect generate() == CommandResult {
-      stderr: "river-cards: warning: Para: no path joins the village's cell to the cell of \"Madrasa\"\n",
-    }
-
-    expect table_rows(output("card-para.html")) == [
-      "1|School|11.00 m|Go by Lane. Water cuts Lane first.",
-      "2|Madrasa|No mapped path|May be cut off at any reading.",
-      "1|School|Dry up to 14.00 m|",
-      "2|Madrasa|Dry up to 14.00 m|",
-      "A|Lane|11.00 m|",
-    ]
-  })
+  results = results_of(plot.files())
+  expect results.stderr
+    == "river-cards: warning: Para: no path joins the village's cell to the cell of \"Madrasa\"\n"
+  expect table_rows(results.cards["Para"]) == [
+    "1|School|11.00 m|Go by Lane. Water cuts Lane first.",
+    "2|Madrasa|No mapped path|May be cut off at any reading.",
+    "1|School|Dry up to 14.00 m|",
+    "2|Madrasa|Dry up to 14.00 m|",
+    "A|Lane|11.00 m|",
+  ]
 }
 
 // Runs the command on a survey with many joins, and returns its cards once all that it wrote has
@@ -1151,25 +1107,23 @@ fn checked_joins(seed: u32) -> Text {
   var rng = random.new(seed)
   drawn = scattered_survey(edit rng)
   model = Model(drawn)
-  _ = check_bulletin(drawn, some_prediction(edit rng, drawn))
-  check_thresholds(output("thresholds.asc"), model)
+  results = run_with_forecast(edit rng, drawn, model)
+  check_thresholds(results.thresholds, model)
   for home in drawn.homes {
-    check_tables(card_of(home), home, model)
-    _ = check_maps(card_of(home), home, model)
+    check_tables(results.cards[home.name], home, model)
+    _ = check_maps(results.cards[home.name], home, model)
   }
 
-  drawn.homes.map(home => card_of(home)).join("")
+  results.cards.values().join("")
 }
 
 test "a survey with many joins matches the slow model" (seed: u32) with scenarios {
-  scenarios.run(main, autostart: false, () => { _ = checked_joins(seed) })
+  _ = checked_joins(seed)
 }
 
 test "surveys with many joins lead to everything that a card can say of one" with scenarios {
   var written = ""
-  scenarios.run(main, autostart: false, () => {
-    for seed in 0..100 { written.add(checked_joins(u32(seed))) }
-  })
+  for seed in 0..100 { written.add(checked_joins(u32(seed))) }
 
   wanted: List<Text> = [
     "covers the ground from the village",
@@ -1180,17 +1134,6 @@ test "surveys with many joins lead to everything that a card can say of one" wit
     "No mapped path",
   ]
   expect wanted.filter(words => not written.contains(words)) == []
-}
-
-// All of the ground is at 9 m, and the river is in the southwest corner.
-fn lowland(villages: Str, landmarks: Str, paths: Str) -> Plot {
-  Plot {
-    ground: List.filled(6, "9 ".repeat(10)),
-    rivers: "River,POINT (5 5)",
-    villages,
-    landmarks,
-    paths,
-  }
 }
 
 const rise_from_dry = "2027-07-14 06:00,8.00\n2027-07-15 06:00,12.00"
@@ -1205,7 +1148,7 @@ test "a sluice at a bend lets water in" with scenarios {
       """,
   }
 
-  expect_bulletin(plot, rise_from_dry, "Para,no shelter,,,,School,2027-07-14 15:00,1,0,0")
+  expect bulletin_of(plot, rise_from_dry) == "Para,no shelter,,,,School,2027-07-14 15:00,1,0,0"
 }
 
 test "a sluice beside a spur lets water in" with scenarios {
@@ -1221,7 +1164,7 @@ test "a sluice beside a spur lets water in" with scenarios {
       """,
   }
 
-  expect_bulletin(plot, rise_from_dry, "Para,no shelter,,,,School,2027-07-14 15:00,1,0,0")
+  expect bulletin_of(plot, rise_from_dry) == "Para,no shelter,,,,School,2027-07-14 15:00,1,0,0"
 }
 
 test "the last steps to a shelter count, in the cell where its road stops" with scenarios {
@@ -1240,7 +1183,7 @@ test "the last steps to a shelter count, in the cell where its road stops" with 
     Danga,unknown,,College,,,,0,0,1
     Para,leave,2027-07-14 12:00,School,Road,,,0,0,1
     """
-  expect_bulletin(plot, rise_from_dry, expected)
+  expect bulletin_of(plot, rise_from_dry) == expected
 }
 
 const lane_and_road = "Danga,37,7\nPara,15,25"
@@ -1253,7 +1196,7 @@ test "a route can't skip the low footbridge that's its only link" with scenarios
     Road,13,"LINESTRING (32 1, 52 25, 77 55)"
     """
   expected = "Para,cut off,,School,,,,0,0,1\nDanga,open,,School,Road,,,0,0,1"
-  expect_bulletin(lowland(lane_and_road, shared_school, paths), day_of_rise, expected)
+  expect bulletin_of(lowland(lane_and_road, shared_school, paths), day_of_rise) == expected
 }
 
 test "a route can't skip a footbridge of unknown height" with scenarios {
@@ -1267,22 +1210,22 @@ test "a route can't skip a footbridge of unknown height" with scenarios {
     Para,unknown,,School,,,,0,0,1
     Danga,open,,School,"South road, then North road",,,0,0,1
     """
-  expect_bulletin(lowland(lane_and_road, shared_school, paths), day_of_rise, expected)
+  expect bulletin_of(lowland(lane_and_road, shared_school, paths), day_of_rise) == expected
 }
 
-fn expect_route(plot: Plot, expected: Str) {
-  with_plot(plot, outcome => { expect outcome.rows[0] == "1|School|{expected}" })
-}
+// Returns the card's first row, which is its best shelter's.
+fn shelter_row(plot: Plot) -> Text { outcome_of(plot).rows[0] }
 
-// The lines also share the cell to the west, where routes could once change clear of the steps.
-test "a route that has to change beside low steps is cut no sooner for that" with scenarios {
+// The lane and the road also share the cell to the west, so the steps aren't counted at the change.
+test "low steps beside a junction don't cut a route whose lines share a second cell"
+    with scenarios {
   paths = """
     Lane,13,"LINESTRING (15 25, 52 25)"
     Road,13,"LINESTRING (32 1, 52 25, 77 55)"
     Steps,9.5,"LINESTRING (52 25, 57 21)"
     """
   plot = lowland("Para,15,25", "Para,School,77,55,15,yes", paths)
-  expect_route(plot, "13.00 m|Go by Lane, then Road. Water cuts Lane first.")
+  expect shelter_row(plot) == "1|School|13.00 m|Go by Lane, then Road. Water cuts Lane first."
 }
 
 test "a gap beside a short footbridge doesn't let a route avoid it" with scenarios {
@@ -1292,10 +1235,9 @@ test "a gap beside a short footbridge doesn't let a route avoid it" with scenari
     Road,13,"LINESTRING (56 22, 56 55)"
     """
   plot = lowland("Para,15,25", "Para,School,56,55,15,yes", paths)
-  with_plot(plot, outcome => {
-    expect outcome.warnings == [gap_warning("Road", "56 22", "Lane")]
-    expect outcome.rows[0].starts_with("1|School|9.50 m|")
-  })
+  outcome = outcome_of(plot)
+  expect outcome.warnings == [gap_warning("Road", "56 22", "Lane")]
+  expect outcome.rows[0].starts_with("1|School|9.50 m|")
 }
 
 test "of two roads that last as long, the shorter in meters is named" with scenarios {
@@ -1307,7 +1249,7 @@ test "of two roads that last as long, the shorter in meters is named" with scena
     ground: List.filled(28, "9 ".repeat(32)),
   }
 
-  expect_bulletin(plot, day_of_rise, "Para,open,,School,Straight road,,,0,0,1")
+  expect bulletin_of(plot, day_of_rise) == "Para,open,,School,Straight road,,,0,0,1"
 }
 
 test "a washed-out piece that's drawn over its road cuts it" with scenarios {
@@ -1320,7 +1262,8 @@ test "a washed-out piece that's drawn over its road cuts it" with scenarios {
     Para,leave,2027-07-14 12:00,School,Road,,,0,0,1
     Danga,open,,School,Road,,,0,0,1
     """
-  expect_bulletin(lowland("Danga,75,25\nPara,15,25", landmarks, paths), rise_from_dry, expected)
+  expect bulletin_of(lowland("Danga,75,25\nPara,15,25", landmarks, paths), rise_from_dry)
+    == expected
 }
 
 test "a bridge that's drawn over its longer, lower lane carries the route" with scenarios {
@@ -1334,7 +1277,7 @@ test "a bridge that's drawn over its longer, lower lane carries the route" with 
   }
 
   expected = `Para,leave,2027-07-15 00:00,School,"Lane, then Bridge, then Lane",,,0,0,1`
-  expect_bulletin(plot, day_of_rise, expected)
+  expect bulletin_of(plot, day_of_rise) == expected
 }
 
 test "a short, crooked washout cuts both roads under it, though one changes rows there"
@@ -1345,7 +1288,7 @@ test "a short, crooked washout cuts both roads under it, though one changes rows
     Washout,9.5,"LINESTRING (48.5 25.7, 52 24.4)"
     """
   plot = lowland("Para,15,25", "Para,School,85,25,15,yes", paths)
-  expect_route(plot, "9.50 m|Go by Road. Water cuts Washout first.")
+  expect shelter_row(plot) == "1|School|9.50 m|Go by Road. Water cuts Washout first."
 }
 
 test "a washed-out lane doesn't cut the road that it leads from" with scenarios {
@@ -1355,5 +1298,5 @@ test "a washed-out lane doesn't cut the road that it leads from" with scenarios 
     Washout,{each("9", "unknown")},"LINESTRING (17 25, 57 45)"
     """
   plot = lowland("Para,15,25", "Para,School,85,25,15,yes", paths)
-  expect_route(plot, "13.00 m|Go by Road. Water cuts Road first.")
+  expect shelter_row(plot) == "1|School|13.00 m|Go by Road. Water cuts Road first."
 }

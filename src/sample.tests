@@ -86,6 +86,17 @@ pub fn Plot.files(self) -> Files {
   ])
 }
 
+// All of the ground is at 9 m, and the river is in the southwest corner.
+pub fn lowland(villages: Str, landmarks: Str, paths: Str) -> Plot {
+  Plot {
+    ground: List.filled(6, "9 ".repeat(10)),
+    rivers: "River,POINT (5 5)",
+    villages,
+    landmarks,
+    paths,
+  }
+}
+
 // `place` is an x and a y, as in "75 85".
 pub fn gap_warning(name: Str, place: Str, other: Str) -> Text {
   "\"{name}\" ends at ({place}), short of \"{other}\", but the grid closes that gap. Join them, or give what's between them its own row"
