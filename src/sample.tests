@@ -97,6 +97,11 @@ pub fn lowland(villages: Str, landmarks: Str, paths: Str) -> Plot {
   }
 }
 
+// The rows of two forecasts, which each rise to 12 m in a day. The first starts with the lowland
+// dry.
+pub const rise_from_8 = "2027-07-14 06:00,8.00\n2027-07-15 06:00,12.00"
+pub const rise_from_10 = "2027-07-14 06:00,10.00\n2027-07-15 06:00,12.00"
+
 // `place` is an x and a y, as in "75 85".
 pub fn gap_warning(name: Str, place: Str, other: Str) -> Text {
   "\"{name}\" ends at ({place}), short of \"{other}\", but the grid closes that gap. Join them, or give what's between them its own row"
