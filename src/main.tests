@@ -4,7 +4,7 @@ import server/scenarios {
   CommandResult, read_file, run_command, set_disk_fault, start_command, write_file,
 }
 import sim
-import ./sample { Files, Plot, sample_files }
+import ./sample { Files, Plot, lowland, sample_files }
 import ./tables_check { between, table_rows }
 
 // Runs `scene` on a machine that has the program, and this survey in the folder `in`.
@@ -126,6 +126,15 @@ test "no map is drawn for a reading that the table doesn't cover" with scenarios
     expect run_command("in out --gauge G --map {each("7.99", "12.01", "9.005", "high")}").exit_code
       == 2
     expect read_file("out/index.html") is none
+  })
+}
+
+test "a mistake in --map is reported before one in the forecast" with scenarios {
+  plot = lowland("Para,15,25", "Para,School,85,25,15,yes", `Road,13,"LINESTRING (15 25, 85 25)"`)
+  with_survey(plot.files(), () => {
+    write_file("f.csv", "time,reading\n2027-07-14 24:00,10.00\n")
+    run = generate("--forecast f.csv --map 14.01")
+    expect run.exit_code == 2 and run.stdout == "" and run.stderr.contains("--map")
   })
 }
 

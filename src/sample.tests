@@ -97,10 +97,10 @@ pub fn lowland(villages: Str, landmarks: Str, paths: Str) -> Plot {
   }
 }
 
-// The rows of two forecasts, which each rise to 12 m in a day. The first starts with the lowland
-// dry.
-pub const rise_from_8 = "2027-07-14 06:00,8.00\n2027-07-15 06:00,12.00"
-pub const rise_from_10 = "2027-07-14 06:00,10.00\n2027-07-15 06:00,12.00"
+// The rows of forecasts that rise for a day. The lowland is dry at 8 m, and its table ends at 14 m.
+pub const rise_8_to_12 = "2027-07-14 06:00,8.00\n2027-07-15 06:00,12.00"
+pub const rise_8_to_14 = "2027-07-14 06:00,8.00\n2027-07-15 06:00,14.00"
+pub const rise_10_to_12 = "2027-07-14 06:00,10.00\n2027-07-15 06:00,12.00"
 
 // `place` is an x and a y, as in "75 85".
 pub fn gap_warning(name: Str, place: Str, other: Str) -> Text {

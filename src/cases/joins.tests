@@ -1,7 +1,7 @@
 // Villages and shelters that are a few steps from a path.
 import server/scenarios
 import /src/main { bulletin_of, outcome_of, results_of }
-import /src/sample { Plot, rise_from_10, rise_from_8 }
+import /src/sample { Plot, rise_10_to_12, rise_8_to_12, rise_8_to_14 }
 import /src/tables_check { table_rows }
 
 // The land is high in the west and the east. Between them it falls toward the river in the south.
@@ -25,7 +25,7 @@ test "a shelter is joined to the end of its path" with scenarios {
     """
   paths = `Lane,,"LINESTRING (15 25, 77 25)"`
   expected = "Para,leave,2027-07-14 18:00,School,Lane,Well,2027-07-14 12:00,1,0,1"
-  expect bulletin_of(valley(villages, landmarks, paths), rise_from_10) == expected
+  expect bulletin_of(valley(villages, landmarks, paths), rise_10_to_12) == expected
 }
 
 test "villages and shelters are joined along a path's length" with scenarios {
@@ -45,7 +45,7 @@ test "villages and shelters are joined along a path's length" with scenarios {
     Para,leave,2027-07-14 17:00,School,"Lane, then Road",,,0,0,1
     Danga,open,,School,Road,,,0,0,1
     """
-  expect bulletin_of(valley(villages, landmarks, paths), rise_from_10, "--lead 60") == expected
+  expect bulletin_of(valley(villages, landmarks, paths), rise_10_to_12, "--lead 60") == expected
 }
 
 test "a join reaches 8 m, and serves nobody else in its cell" with scenarios {
@@ -65,7 +65,7 @@ test "a join reaches 8 m, and serves nobody else in its cell" with scenarios {
     Danga,unknown,,College,,,,0,0,1
     Para,leave,2027-07-14 18:00,School,Lane,,,0,0,1
     """
-  expect bulletin_of(valley(villages, landmarks, paths), rise_from_10) == expected
+  expect bulletin_of(valley(villages, landmarks, paths), rise_10_to_12) == expected
 }
 
 test "the nearest path is joined, or the first row among equals" with scenarios {
@@ -88,7 +88,7 @@ test "the nearest path is joined, or the first row among equals" with scenarios 
     Para,leave,2027-07-14 18:00,School,Low lane,,,0,0,1
     Danga,leave,2027-07-15 06:00,School,High road,,,0,0,1
     """
-  expect bulletin_of(valley(villages, landmarks, paths), rise_from_10) == expected
+  expect bulletin_of(valley(villages, landmarks, paths), rise_10_to_12) == expected
 }
 
 test "a point that's off the grid, or has a path in its cell, isn't joined" with scenarios {
@@ -111,7 +111,7 @@ test "a point that's off the grid, or has a path in its cell, isn't joined" with
     Para,leave,2027-07-14 18:00,School,Low lane,,,0,0,1
     Danga,leave,2027-07-15 00:00,School,High road,,,0,0,1
     """
-  expect bulletin_of(valley(villages, landmarks, paths), rise_from_10) == expected
+  expect bulletin_of(valley(villages, landmarks, paths), rise_10_to_12) == expected
 }
 
 test "a join doesn't link one path to another" with scenarios {
@@ -134,7 +134,7 @@ test "a join doesn't link one path to another" with scenarios {
     Char,unknown,,College,,,,0,0,1
     Danga,open,,College,East road,,,0,0,1
     """
-  expect bulletin_of(valley(villages, landmarks, paths), rise_from_10) == expected
+  expect bulletin_of(valley(villages, landmarks, paths), rise_10_to_12) == expected
 }
 
 test "a join crosses several small cells, to a better shelter" with scenarios {
@@ -154,7 +154,7 @@ test "a join crosses several small cells, to a better shelter" with scenarios {
     rivers: `River,"LINESTRING (1 2, 39 2)"`,
   }
 
-  expect bulletin_of(plot, rise_from_10) == expected
+  expect bulletin_of(plot, rise_10_to_12) == expected
 }
 
 test "a shelter is cut off within the first minute, and a joined one after it" with scenarios {
@@ -271,5 +271,20 @@ test "the last steps to a shelter count, in the cell where its road stops" with 
     Danga,unknown,,College,,,,0,0,1
     Para,leave,2027-07-14 12:00,School,Road,,,0,0,1
     """
-  expect bulletin_of(plot, rise_from_8) == expected
+  expect bulletin_of(plot, rise_8_to_12) == expected
+}
+
+test "a join along a cell's edge crosses the ground east of it" with scenarios {
+  plot = Plot {
+    ground: List.filled(6, "15 15 15 9 15 15 15 15 15 15"),
+    rivers: "River,POINT (35 5)",
+    villages: "Para,40,33\nChar,30,33",
+    landmarks: "Para,School,85,27,15,yes\nChar,School,85,27,15,yes",
+    paths: `Lane,13,"LINESTRING (15 27, 85 27)"`,
+  }
+
+  expect bulletin_of(plot, rise_8_to_14) == """
+    Char,leave,2027-07-14 10:00,School,Lane,,,0,0,1
+    Para,leave,2027-07-15 02:00,School,Lane,,,0,0,1
+    """
 }

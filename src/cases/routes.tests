@@ -1,7 +1,7 @@
 // Where a route may go, and which one is named.
 import server/scenarios { write_file }
 import /src/main { bulletin_of, generate, outcome_of, output, shelter_row, with_survey }
-import /src/sample { Plot, gap_warning, lowland, rise_from_10, sample_files }
+import /src/sample { Plot, gap_warning, lowland, rise_10_to_12, sample_files, rise_8_to_14 }
 import /src/tables_check { between, table_rows }
 
 test "of two roads that last as long, the shorter in meters is named" with scenarios {
@@ -13,7 +13,31 @@ test "of two roads that last as long, the shorter in meters is named" with scena
     ground: List.filled(28, "9 ".repeat(32)),
   }
 
-  expect bulletin_of(plot, rise_from_10) == "Para,open,,School,Straight road,,,0,0,1"
+  expect bulletin_of(plot, rise_10_to_12) == "Para,open,,School,Straight road,,,0,0,1"
+}
+
+test "the route whose paths last longest is named, though a join goes under first" with scenarios {
+  paths = """
+    Track,14,"LINESTRING (12 25, 25 25)"
+    Lane,13,"LINESTRING (25 25, 85 25)"
+    Long road,13.5,"LINESTRING (25 25, 25 55, 85 55, 85 25)"
+    """
+  plot = Plot {
+    ..lowland("Para,8,25", "Para,School,85,25,15,yes", paths),
+    ground: List.filled(6, "11 ".repeat(10)),
+  }
+
+  expect bulletin_of(plot, rise_8_to_14)
+    == `Para,leave,2027-07-14 18:00,School,"Track, then Long road",,,0,0,1`
+}
+
+test "a route may start and end on any path in the cell, and not just the nearest" with scenarios {
+  paths = """
+    Low lane,10,"LINESTRING (5 21, 105 21)"
+    High road,13,"LINESTRING (-5 28, 105 28)"
+    """
+  expect bulletin_of(lowland("Para,15,22", "Para,School,85,22,15,yes", paths), rise_8_to_14)
+    == "Para,leave,2027-07-15 02:00,School,High road,,,0,0,1"
 }
 
 test "a village off the grid has no dry way to its shelter" with scenarios {
@@ -25,6 +49,29 @@ test "a village off the grid has no dry way to its shelter" with scenarios {
     expect table_rows(card)[0].starts_with("5|School|Unknown|Go by Dyke.")
     expect not between(card, "<figure>", "</html>").contains("'shelter dry'")
   })
+}
+
+test "a route changes lines within 1 m, or across a gap that's warned of, and nowhere else"
+    with scenarios {
+  landmarks = """
+    Para,School,85,29.5,15,yes
+    Danga,School,85,29.5,15,yes
+    Char,School,85,29.5,15,yes
+    """
+  paths = """
+    Road,13,"LINESTRING (15 29.5, 85 29.5)"
+    North lane,12,"LINESTRING (25 55, 25 30.5)"
+    East lane,12,"LINESTRING (65 55, 65 30.6)"
+    South lane,11,"LINESTRING (45 5, 45 24)"
+    """
+  plot = lowland("Para,25,55\nDanga,65,55\nChar,45,5", landmarks, paths)
+  expect outcome_of(plot).warnings.filter(line => line.contains("gap"))
+    == [gap_warning("South lane", "45 24", "Road")]
+  expect bulletin_of(plot, rise_8_to_14) == """
+    Danga,unknown,,School,,,,0,0,1
+    Char,leave,2027-07-14 18:00,School,"South lane, then Road",,,0,0,1
+    Para,leave,2027-07-14 22:00,School,"North lane, then Road",,,0,0,1
+    """
 }
 
 test "a gap between two roads is a dry way, with a warning" with scenarios {
@@ -59,7 +106,7 @@ test "a route can't skip the low footbridge that's its only link" with scenarios
     Road,13,"LINESTRING (32 1, 52 25, 77 55)"
     """
   expected = "Para,cut off,,School,,,,0,0,1\nDanga,open,,School,Road,,,0,0,1"
-  expect bulletin_of(lowland(lane_and_road, shared_school, paths), rise_from_10) == expected
+  expect bulletin_of(lowland(lane_and_road, shared_school, paths), rise_10_to_12) == expected
 }
 
 test "a route can't skip a footbridge of unknown height" with scenarios {
@@ -73,7 +120,7 @@ test "a route can't skip a footbridge of unknown height" with scenarios {
     Para,unknown,,School,,,,0,0,1
     Danga,open,,School,"South road, then North road",,,0,0,1
     """
-  expect bulletin_of(lowland(lane_and_road, shared_school, paths), rise_from_10) == expected
+  expect bulletin_of(lowland(lane_and_road, shared_school, paths), rise_10_to_12) == expected
 }
 
 // The lane and the road also share the cell to the west, so the steps aren't counted at the change.

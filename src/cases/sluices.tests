@@ -1,7 +1,7 @@
 // Water gets through a bank at a sluice or a breach.
 import server/scenarios { write_file }
 import /src/main { Outcome, bulletin_of, generate, outcome_of, output, with_survey }
-import /src/sample { Plot, buried_warning, lowland, rise_from_8, sample_files }
+import /src/sample { Plot, buried_warning, lowland, rise_8_to_12, sample_files, rise_8_to_14 }
 import /src/tables_check { table_rows }
 
 test "a sluice at a bend lets water in" with scenarios {
@@ -14,7 +14,7 @@ test "a sluice at a bend lets water in" with scenarios {
       """,
   }
 
-  expect bulletin_of(plot, rise_from_8) == "Para,no shelter,,,,School,2027-07-14 15:00,1,0,0"
+  expect bulletin_of(plot, rise_8_to_12) == "Para,no shelter,,,,School,2027-07-14 15:00,1,0,0"
 }
 
 test "a sluice beside a spur lets water in" with scenarios {
@@ -30,7 +30,23 @@ test "a sluice beside a spur lets water in" with scenarios {
       """,
   }
 
-  expect bulletin_of(plot, rise_from_8) == "Para,no shelter,,,,School,2027-07-14 15:00,1,0,0"
+  expect bulletin_of(plot, rise_8_to_12) == "Para,no shelter,,,,School,2027-07-14 15:00,1,0,0"
+}
+
+test "a sluice opens its own bank, and not a higher one two cells behind it" with scenarios {
+  plot = Plot {
+    ..lowland("Para,35,25\nDanga,65,25", "Para,Well,35,25,,\nDanga,House,65,25,,", ""),
+    embankments: """
+      Low bank,10,"LINESTRING (25 -5, 25 65)"
+      Sluice,9.5,"LINESTRING (25 22, 25 28)"
+      High bank,13,"LINESTRING (45 -5, 45 65)"
+      """,
+  }
+
+  expect bulletin_of(plot, rise_8_to_14) == """
+    Para,no shelter,,,,Well,2027-07-14 12:00,1,0,0
+    Danga,no shelter,,,,House,2027-07-15 02:00,1,0,0
+    """
 }
 
 test "a sluice along a wide bank gets a warning, and one through it lets water in" with scenarios {
