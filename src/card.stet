@@ -1,7 +1,7 @@
 // Decides what a village's card says.
 part card_rules, proofs/card
 
-import ./forecast { Elevation, Forecast, Terrain }
+import ./floodplain { Elevation, Floodplain, Terrain }
 import ./frame { Point, center_of }
 import ./gauge { Onset, earlier }
 import ./grid { Cell }
@@ -60,59 +60,59 @@ pub fn Card.warnings(self) -> List<Text> {
   warnings
 }
 
-pub fn make_cards(survey: Survey, forecast: Forecast) -> List<Card> {
-  proved require identical(forecast.terrain, survey.terrain)
+pub fn make_cards(survey: Survey, floodplain: Floodplain) -> List<Card> {
+  proved require identical(floodplain.terrain, survey.terrain)
   claim result.size == survey.villages.size
   claim every i, card in result { card.is_true_of(survey.villages[i], survey) }
 
   paths = survey.paths.map(path => RatedPath {
     path: Frozen.of(path),
-    outlook: path_outlook(path, forecast),
+    outlook: path_outlook(path, floodplain),
   })
 
-  network = Network(steps_of(survey, forecast))
+  network = Network(steps_of(survey, floodplain))
   hoped = network.hoped_for()
-  survey.villages.map(village => make_card(village, survey, forecast, network, hoped, paths))
+  survey.villages.map(village => make_card(village, survey, floodplain, network, hoped, paths))
 }
 
-fn path_outlook(path: Footpath, forecast: Forecast) -> Outlook {
-  claim is_path_outlook(result, path, forecast.terrain)
+fn path_outlook(path: Footpath, floodplain: Floodplain) -> Outlook {
+  claim is_path_outlook(result, path, floodplain.terrain)
 
-  worst(path.sections.map(section => section_outlook(section, forecast)))
+  worst(path.sections.map(section => section_outlook(section, floodplain)))
 }
 
-fn section_outlook(section: Section, forecast: Forecast) -> Outlook {
-  claim is_section_outlook(result, section, forecast.terrain)
+fn section_outlook(section: Section, floodplain: Floodplain) -> Outlook {
+  claim is_section_outlook(result, section, floodplain.terrain)
 
-  worst(section.cells.map(cell => forecast.outlook(cell, section.elevation)))
+  worst(section.cells.map(cell => floodplain.outlook(cell, section.elevation)))
 }
 
-fn steps_of(survey: Survey, forecast: Forecast) -> List<Step> {
-  proved require identical(forecast.terrain, survey.terrain)
+fn steps_of(survey: Survey, floodplain: Floodplain) -> List<Step> {
+  proved require identical(floodplain.terrain, survey.terrain)
   claim are_steps_of(result, survey)
 
   survey.stops.map(stop => {
     Section { cells, elevation, .. } = survey.paths[stop.spot.path].sections[stop.spot.section]
     cell = cells[stop.spot.position]
-    Step { stop, cell, outlook: forecast.outlook(cell, elevation), is_short: cells.size == 1 }
+    Step { stop, cell, outlook: floodplain.outlook(cell, elevation), is_short: cells.size == 1 }
   })
 }
 
 fn make_card(
   village: Village,
   survey: Survey,
-  forecast: Forecast,
+  floodplain: Floodplain,
   network: Network,
   hoped: Network,
   paths: [RatedPath],
 ) -> Card {
-  proved require identical(forecast.terrain, survey.terrain) and are_rated(paths, survey)
+  proved require identical(floodplain.terrain, survey.terrain) and are_rated(paths, survey)
   proved require are_steps_of(network.steps, survey) and is_same_layout(hoped.steps, network.steps)
   claim result.is_true_of(village, survey)
 
   frame = survey.frame
   start = end_at(village.start, village.join, village.approaches, survey)
-  places = places_of(village, survey, forecast)
+  places = places_of(village, survey, floodplain)
   var shelters = List<Shelter>(), cells_to_show: List<Cell> = [frame.cell_at(village.start)]
   for index, place in places {
     invariant every shelter in shelters { shelter.is_true_of(places, village, survey) }
@@ -125,7 +125,7 @@ fn make_card(
     cells_to_show.push(frame.cell_at(place.landmark.point))
     if not place.landmark.is_shelter { continue }
     door = end_at(place.landmark.point, place.landmark.join, place.landmark.approaches, survey)
-    off_path = weakest_off_path(village, place, forecast)
+    off_path = weakest_off_path(village, place, floodplain)
     escape = find_escape(network, hoped, start, door, off_path.outlook)
     if escape is some(found) {
       cells_to_show.extend(found.steps.map(id => network.steps[id].cell))
@@ -161,27 +161,27 @@ fn end_at(point: Point, join: Join?, approaches: [Approach], survey: Survey) -> 
 data RatedPart { part: Weakest, outlook: Outlook }
 
 // Whichever paths they take, people need the shelter to be dry, and the ground that a join crosses.
-fn weakest_off_path(village: Village, shelter: Place, forecast: Forecast) -> RatedPart {
+fn weakest_off_path(village: Village, shelter: Place, floodplain: Floodplain) -> RatedPart {
   parts = [
     RatedPart { part: :shelter, outlook: shelter.outlook },
-    RatedPart { part: :village_join, outlook: join_outlook(village.join, forecast) },
-    RatedPart { part: :shelter_join, outlook: join_outlook(shelter.landmark.join, forecast) },
+    RatedPart { part: :village_join, outlook: join_outlook(village.join, floodplain) },
+    RatedPart { part: :shelter_join, outlook: join_outlook(shelter.landmark.join, floodplain) },
   ]
   parts.min_by(each => each.outlook.earliest.rank()) else panic("there are three")
 }
 
-fn join_outlook(join: Join?, forecast: Forecast) -> Outlook {
+fn join_outlook(join: Join?, floodplain: Floodplain) -> Outlook {
   crossed = join else return always_dry
-  worst(crossed.ground.map(cell => forecast.outlook(cell, :on_ground)))
+  worst(crossed.ground.map(cell => floodplain.outlook(cell, :on_ground)))
 }
 
-fn places_of(village: Village, survey: Survey, forecast: Forecast) -> List<Place> {
-  proved require identical(forecast.terrain, survey.terrain)
+fn places_of(village: Village, survey: Survey, floodplain: Floodplain) -> List<Place> {
+  proved require identical(floodplain.terrain, survey.terrain)
   claim are_places_of(result, village, survey)
 
   in_flooding_order(village.landmarks.map(landmark => Place {
     landmark,
-    outlook: forecast.outlook(survey.frame.cell_at(landmark.point), landmark.elevation),
+    outlook: floodplain.outlook(survey.frame.cell_at(landmark.point), landmark.elevation),
   }))
 }
 

@@ -1,4 +1,4 @@
-// A forecast of the gauge's readings over time. (A `Forecast` says what each reading covers.)
+// A forecast of the gauge's readings over time.
 part proofs/hydrograph
 
 import ./gauge { Onset }

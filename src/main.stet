@@ -4,7 +4,7 @@ import system
 import ./bulletin
 import ./card { Card, make_cards }
 import ./file_names
-import ./forecast { Forecast }
+import ./floodplain { Floodplain }
 import ./hydrograph { Hydrograph }
 import ./maps
 import ./page
@@ -52,8 +52,8 @@ fn save_results(survey: Survey, gauge: Gauge, map_readings: [Reading], out: Path
       and every i, card in result { card.is_true_of(survey.villages[i], survey) }
   }
 
-  forecast = Forecast(survey.terrain)
-  cards = make_cards(survey, forecast)
+  floodplain = Floodplain(survey.terrain)
+  cards = make_cards(survey, floodplain)
   names = file_names.for_cards(survey.villages.map(village => village.name))
   io.make_folders(out)
   for i, card in cards {
@@ -64,11 +64,11 @@ fn save_results(survey: Survey, gauge: Gauge, map_readings: [Reading], out: Path
       map_readings.sorted()
     }
 
-    drawn = maps.draw(card, survey, forecast, readings)
+    drawn = maps.draw(card, survey, floodplain, readings)
     io.save("{out}/{names[i]}", page.card_page(card, gauge, drawn).text())
   }
 
-  io.save_with("{out}/{thresholds.file_name}", add => thresholds.write(survey, forecast, add))
+  io.save_with("{out}/{thresholds.file_name}", add => thresholds.write(survey, floodplain, add))
   links = List.filled_by(cards.size, i => (cards[i].village, names[i]))
   io.save("{out}/index.html", page.index_page(links, gauge).text())
 

@@ -2,7 +2,7 @@
 import markup
 import ./canvas { Canvas, marker_radius, number }
 import ./card { Card, Shelter }
-import ./forecast { Forecast }
+import ./floodplain { Floodplain }
 import ./frame { Point }
 import ./gauge { Onset }
 import ./outlook { State }
@@ -33,9 +33,9 @@ pub fn telling_readings(card: Card, highest: Reading) -> List<Reading> {
   List.filled_by(map_count, i => readings[i * (readings.size - 1) / (map_count - 1)])
 }
 
-pub fn draw(card: Card, survey: Survey, forecast: Forecast, readings: [Reading]) -> Html {
+pub fn draw(card: Card, survey: Survey, floodplain: Floodplain, readings: [Reading]) -> Html {
   canvas = Canvas { window: card.window, cell_size: survey.frame.cell_size }
-  water = WaterLayer(forecast, card.window)
+  water = WaterLayer(floodplain, card.window)
   banks =
     survey.terrain.embankments.flat_map(bank => bank.lines.map(line => canvas.line(line))).join("")
   var figures = List<Html>()

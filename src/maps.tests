@@ -20,7 +20,7 @@ test "markers change at the readings that the tables give" {
 test "a map has its water, its paths and its markers" {
   files = sample_files("Char Para,Far away,9000,9000,,")
   inputs = loaded(files)
-  drawn = draw(first_card(files), inputs, Forecast(inputs.terrain), [850]).into_text()
+  drawn = draw(first_card(files), inputs, Floodplain(inputs.terrain), [850]).into_text()
   expect drawn.contains("At <b>8.50 m</b>")
   expect drawn.contains("'land wet' d='M53.3 0.0H106.7V53.3H53.3zM53.3 53.3H106.7V106.7H53.3z'")
   expect drawn.contains("'land unknown' d='M266.7 0.0H320.0V53.3H266.7z'")

@@ -1,5 +1,5 @@
 // Reads the villages, their landmarks and the footpaths. All points are located by the frame.
-import ./forecast { Elevation }
+import ./floodplain { Elevation }
 import ./frame { Frame, Point, parse_coordinate }
 import ./grid { Cell }
 import ./joins { Join }

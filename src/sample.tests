@@ -1,6 +1,6 @@
 // Small surveys, whose thresholds can be worked out by hand, and the way from one to its card.
 import ./card { Card, make_cards }
-import ./forecast { Forecast }
+import ./floodplain { Floodplain }
 import ./survey { Survey }
 
 // The text of each of a survey's files, by its name.
@@ -10,7 +10,7 @@ pub fn loaded(files: Files) -> Survey { survey.load(name => files[name]) }
 
 pub fn first_card(files: Files) -> Card {
   inputs = loaded(files)
-  make_cards(inputs, Forecast(inputs.terrain))[0]
+  make_cards(inputs, Floodplain(inputs.terrain))[0]
 }
 
 // The river runs down the west side, 50 cm below the gauge, and an embankment runs down the middle.

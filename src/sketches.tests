@@ -1,5 +1,5 @@
 // Small terrains for tests, drawn as text.
-import ./forecast { Stretch, Terrain }
+import ./floodplain { Stretch, Terrain }
 import ./gauge { Relation, Row }
 import ./grid { Cell, Grid }
 import ./units { Height }

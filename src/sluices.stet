@@ -1,7 +1,7 @@
 // Keeps the grid from sealing a sluice or a breach. At a bend or beside a spur, every cell on one
 // side of it can be the bank's, so it opens those too.
 import graph
-import ./forecast { Embankment, Opening }
+import ./floodplain { Embankment, Opening }
 import ./frame { Frame }
 import ./grid { Cell, cells_around }
 import ./tracing { Tracing, lines_of }

@@ -1,5 +1,5 @@
 // Everything that the forecasting center supplies.
-import ./forecast { Embankment, Roadbed, Terrain }
+import ./floodplain { Embankment, Roadbed, Terrain }
 import ./frame { Frame, Point }
 import ./gaps { Gap }
 import ./grid { Cell }

@@ -1,5 +1,5 @@
 // Writes the lowest reading at which water can reach each cell, as an Esri ASCII grid.
-import ./forecast { Forecast }
+import ./floodplain { Floodplain }
 import ./grid { Cell }
 import ./survey { Survey }
 import ./units { in_meters }
@@ -10,7 +10,7 @@ pub const file_name = "thresholds.asc"
 const unknown_mark = "-9999"
 const dry_mark = "9999"
 
-pub fn write<E>(survey: Survey, forecast: Forecast, add: fn([u8]) fails E) {
+pub fn write<E>(survey: Survey, floodplain: Floodplain, add: fn([u8]) fails E) {
   frame = survey.frame
   add(
     "ncols {frame.width}\nnrows {frame.height}\nxllcorner {frame.west}\nyllcorner {frame.south}\n"
@@ -18,7 +18,7 @@ pub fn write<E>(survey: Survey, forecast: Forecast, add: fn([u8]) fails E) {
   add("cellsize {frame.cell_size}\nNODATA_value {unknown_mark}\n")
   for row in 0..frame.height {
     for column in 0..frame.width {
-      match forecast.ground_outlook(Cell { column, row }).earliest {
+      match floodplain.ground_outlook(Cell { column, row }).earliest {
         :unknown => add(unknown_mark)
         :already => add(in_meters(survey.lowest_reading()))
         :at(reading) => add(in_meters(reading))

@@ -1,5 +1,5 @@
 // The water on a village's maps, in blocks that are large enough to print.
-import ./forecast { Forecast }
+import ./floodplain { Floodplain }
 import ./grid { Cell }
 import ./outlook { Outlook, State, worst }
 import ./units { Reading }
@@ -19,7 +19,7 @@ pub type Shade = river | land(State)
 pub data Run { shade: Shade, west: Int, north: Int, width: Int, height: Int }
 
 pub fn WaterLayer.new(
-  forecast: Forecast,
+  floodplain: Floodplain,
   window: Window,
   max_across: Int = max_blocks_across,
 ) -> WaterLayer {
@@ -34,8 +34,8 @@ pub fn WaterLayer.new(
       }
 
       Block {
-        is_river: cells.any(cell => forecast.is_river_at(cell)),
-        outlook: worst(cells.map(cell => forecast.ground_outlook(cell))),
+        is_river: cells.any(cell => floodplain.is_river_at(cell)),
+        outlook: worst(cells.map(cell => floodplain.ground_outlook(cell))),
       }
     })
   })

@@ -1,6 +1,6 @@
 // The rules in NOTES.md for where water goes, as claims state them. None of this runs, and it must
 // share no helper with the code that it judges.
-part of forecast
+part of floodplain
 
 pub spec fn Terrain.is_river(self, cell: Cell) -> Bool {
   any stretch in @stretches { stretch.cells.has(cell) }

@@ -1,5 +1,5 @@
 // Reads the rivers, their relation to the gauge, and the embankments that hold them back.
-import ./forecast { Embankment, Stretch }
+import ./floodplain { Embankment, Stretch }
 import ./frame { Frame }
 import ./gauge { Relation, Row }
 import ./problem { Problem }

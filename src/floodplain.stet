@@ -1,5 +1,5 @@
 // Works out the gauge reading at which anything on the grid goes under.
-part water_rules, proofs/forecast
+part water_rules, proofs/floodplain
 
 import graph
 import ./flood { Level, Way, bottomless, has_way_in, is_exact, touches, unreachable }
@@ -296,7 +296,8 @@ fn heights_below_crests(terrain: Terrain) -> Grid<Height?> {
 
 fn lower(a: Height?, b: Height?) -> Height? { min(try a, try b) }
 
-pub type Forecast {
+// The terrain, with the ways in that each stretch of river has. It knows of no times or forecasts.
+pub type Floodplain {
   heights: Grid<Height?>,
   is_river: Grid<Bool>,
   worst_case: List<Spill>,
@@ -308,7 +309,7 @@ pub type Forecast {
   claim are_spills_of(@worst_case, @terrain, :worst)
   claim are_spills_of(@best_case else @worst_case, @terrain, :best)
 
-pub fn Forecast.new(terrain: Terrain) -> Forecast {
+pub fn Floodplain.new(terrain: Terrain) -> Floodplain {
   claim identical(result.terrain, terrain)
 
   var is_river = Grid.filled(terrain.heights.width, terrain.heights.height(), false)
@@ -318,7 +319,7 @@ pub fn Forecast.new(terrain: Terrain) -> Forecast {
   highest = sills_of(terrain, :best)
   worst_case = spills_over(lowest, terrain)
   best_case: List<Spill>? = if highest == lowest { none } else { spills_over(highest, terrain) }
-  Forecast {
+  Floodplain {
     heights: heights_below_crests(terrain),
     is_river,
     worst_case,
@@ -327,10 +328,12 @@ pub fn Forecast.new(terrain: Terrain) -> Forecast {
   }
 }
 
-pub fn Forecast.is_river_at(self, cell: Cell) -> Bool { @is_river.has(cell) and @is_river.at(cell) }
+pub fn Floodplain.is_river_at(self, cell: Cell) -> Bool {
+  @is_river.has(cell) and @is_river.at(cell)
+}
 
 // In the river, the grid says nothing of how high a bridge or a landing is.
-fn Forecast.height_of(self, cell: Cell, elevation: Elevation) -> Height? {
+fn Floodplain.height_of(self, cell: Cell, elevation: Elevation) -> Height? {
   claim (result is not none) == @terrain.knows(cell, elevation)
   claim every level: Height {
     (result is some(height) and height <= level) == @terrain.is_within(cell, elevation, level)
@@ -345,7 +348,7 @@ fn Forecast.height_of(self, cell: Cell, elevation: Elevation) -> Height? {
 }
 
 // The outlook for a place, or for the piece of a path that's in one cell.
-pub fn Forecast.outlook(self, cell: Cell, elevation: Elevation) -> Outlook {
+pub fn Floodplain.outlook(self, cell: Cell, elevation: Elevation) -> Outlook {
   claim @terrain.foretells(cell, elevation, result)
   claim if elevation is :unknown or not @heights.has(cell) { result == unknown_height }
   claim if elevation is :on_ground and @heights.has(cell) and @heights.at(cell) is none {
@@ -361,7 +364,7 @@ pub fn Forecast.outlook(self, cell: Cell, elevation: Elevation) -> Outlook {
 }
 
 // The outlook for the cell itself.
-pub fn Forecast.ground_outlook(self, cell: Cell) -> Outlook {
+pub fn Floodplain.ground_outlook(self, cell: Cell) -> Outlook {
   claim if @terrain.is_river(cell) {
     result == always_wet
   } else {

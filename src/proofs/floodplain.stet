@@ -1,5 +1,5 @@
-// Why a Forecast follows the rules in water_rules.stet: its sills let across just what they do.
-part of forecast
+// Why a Floodplain follows the rules in water_rules.stet: its sills let across just what they do.
+part of floodplain
 
 spec fn is_same_size<A, B>(a: Grid<A>, b: Grid<B>) -> Bool {
   a.width == b.width and a.rows.size == b.rows.size

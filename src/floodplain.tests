@@ -11,11 +11,11 @@ fn mark(onset: Onset) -> Text {
 
 // Draws the reading in meters at which each cell goes under.
 fn draw(terrain: Terrain, pick: fn(Outlook) -> Onset) -> Text {
-  forecast = Forecast(terrain)
+  floodplain = Floodplain(terrain)
   List
     .filled_by(terrain.heights.height(), row => {
       List
-        .filled_by(terrain.heights.width, column => mark(pick(forecast.ground_outlook(Cell {
+        .filled_by(terrain.heights.width, column => mark(pick(floodplain.ground_outlook(Cell {
           column,
           row,
         }))))
@@ -45,21 +45,21 @@ test "unknown ground is never dry, and may let water through" {
 }
 
 test "a place with a height of its own still needs a way in" {
-  forecast = Forecast(sketch(["A42?"]))
+  floodplain = Floodplain(sketch(["A42?"]))
   hollow = Cell { column: 2, row: 0 }
-  expect forecast.outlook(hollow, :surveyed(6500)).earliest == :at(650)
-  expect forecast.outlook(hollow, :surveyed(500)).earliest == :at(400)
-  expect forecast.outlook(Cell { column: 3, row: 0 }, :surveyed(7000)).latest == :at(700)
+  expect floodplain.outlook(hollow, :surveyed(6500)).earliest == :at(650)
+  expect floodplain.outlook(hollow, :surveyed(500)).earliest == :at(400)
+  expect floodplain.outlook(Cell { column: 3, row: 0 }, :surveyed(7000)).latest == :at(700)
 }
 
 test "a bridge without a height, and a place off the grid, are unknown" {
   var terrain = sketch(["A4"])
   river = Cell { column: 0, row: 0 }
   terrain.heights.set(river, 8500)
-  forecast = Forecast(terrain)
-  expect forecast.outlook(river, :on_ground) == unknown_height
-  expect forecast.outlook(river, :surveyed(7000)).earliest == :at(700)
-  expect forecast.outlook(Cell { column: 2, row: 0 }, :surveyed(8900)) == unknown_height
+  floodplain = Floodplain(terrain)
+  expect floodplain.outlook(river, :on_ground) == unknown_height
+  expect floodplain.outlook(river, :surveyed(7000)).earliest == :at(700)
+  expect floodplain.outlook(Cell { column: 2, row: 0 }, :surveyed(8900)) == unknown_height
 }
 
 // Returns a terrain of one row, with an embankment of each crest in its third cell.
@@ -169,7 +169,7 @@ fn Model.wet_places(self, reading: Int, is_leaky: Bool) -> Set<Int> {
 }
 
 test "every cell matches the slow model at every reading" (model: Model) {
-  forecast = Forecast(model.terrain())
+  floodplain = Floodplain(model.terrain())
   for reading in 0..=top {
     (surely_wet, maybe_wet) = (model.wet_places(reading, false), model.wet_places(reading, true))
     for place in 0..side * side {
@@ -184,7 +184,7 @@ test "every cell matches the slow model at every reading" (model: Model) {
         :dry
       }
 
-      expect forecast.ground_outlook(cell_of(place)).state_at(reading) == expected
+      expect floodplain.ground_outlook(cell_of(place)).state_at(reading) == expected
     }
   }
 }
