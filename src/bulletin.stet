@@ -1,6 +1,6 @@
 // The bulletin, which says what a forecast means for each village.
 import ./card { Card }
-import ./hydrograph { Hydrograph }
+import ./forecast { Forecast }
 import ./plan { Plan, make_plan, plan_is_safe }
 import ./survey { Survey }
 import ./times { Lead, Time }
@@ -15,7 +15,7 @@ data Flooding { place: Text, time: Time }
 pub fn make_entries(
   cards: [Card],
   survey: ProofOnly<Survey>,
-  river: Hydrograph,
+  forecast: Forecast,
   lead: Lead,
 ) -> List<Entry> {
   proved require cards.size == survey.villages.size
@@ -29,9 +29,9 @@ pub fn make_entries(
   claim every entry in result {
     any i, village in survey.villages {
       entry.village == village.name
-        and entry.plan.is_safe_for(village, survey, river, lead)
-        and entry.plan.follows_from(cards[i], river, lead)
-        and entry.places == tally(cards[i], river)
+        and entry.plan.is_safe_for(village, survey, forecast, lead)
+        and entry.plan.follows_from(cards[i], forecast, lead)
+        and entry.places == tally(cards[i], forecast)
     }
   }
 
@@ -39,14 +39,14 @@ pub fn make_entries(
 
   entries = cards.map(card => Entry {
     village: card.village,
-    plan: make_plan(card, river, lead),
-    places: tally(card, river),
+    plan: make_plan(card, forecast, lead),
+    places: tally(card, forecast),
   })
 
   prove every i, entry in entries {
-    entry.plan.is_safe_for(survey.villages[i], survey, river, lead)
+    entry.plan.is_safe_for(survey.villages[i], survey, forecast, lead)
   } by {
-    plan_is_safe(entry.plan, cards[i], survey.villages[i], survey, river, lead)
+    plan_is_safe(entry.plan, cards[i], survey.villages[i], survey, forecast, lead)
   }
 
   prove entries.map(entry => entry.village) == survey.villages.map(village => village.name)
@@ -58,24 +58,24 @@ spec fn is_as_urgent(a: Plan, b: Plan) -> Bool {
   Int(a.status) <= Int(b.status)
 }
 
-fn tally(card: Card, river: Hydrograph) -> Tally {
+fn tally(card: Card, forecast: Forecast) -> Tally {
   // A place counts as dry only if its height is known, and its threshold is above every reading.
   claim result.dry == card.places.count(place => {
-    place.outlook.earliest is not :unknown and river.peak < place.outlook.earliest.rank()
+    place.outlook.earliest is not :unknown and forecast.peak < place.outlook.earliest.rank()
   })
 
   claim result.under + result.unknown + result.dry == card.places.size
 
   floodings = card.places.filter_map(place => {
     if place.outlook.earliest is :unknown { return none }
-    Flooding { place: place.landmark.name, time: try river.time_of(place.outlook.earliest) }
+    Flooding { place: place.landmark.name, time: try forecast.time_of(place.outlook.earliest) }
   })
 
   Tally {
     first: floodings.first(),
     under: floodings.size,
     unknown: card.places.count(place => place.outlook.earliest is :unknown),
-    dry: card.places.count(place => river.spares(place.outlook.earliest)),
+    dry: card.places.count(place => forecast.spares(place.outlook.earliest)),
   }
 }
 

@@ -5,7 +5,7 @@ import ./bulletin
 import ./card { Card, make_cards }
 import ./file_names
 import ./floodplain { Floodplain }
-import ./hydrograph { Hydrograph }
+import ./forecast { Forecast }
 import ./maps
 import ./page
 import ./problem { Problem }
@@ -81,9 +81,9 @@ fn save_results(survey: Survey, gauge: Gauge, map_readings: [Reading], out: Path
   cards
 }
 
-fn read_forecast(file: cli.File?, gauge: Gauge) -> Hydrograph? {
+fn read_forecast(file: cli.File?, gauge: Gauge) -> Forecast? {
   given = try file
-  hydrograph.parse(given.text(), io.read_text(given.path()), gauge.highest)
+  forecast.parse(given.text(), io.read_text(given.path()), gauge.highest)
 }
 
 fn warn(message: Str) { say("warning: {message}") }
@@ -120,7 +120,7 @@ fn main() -> u8 {
     return bad_command
   }
 
-  expected = read_forecast(options.forecast, gauge) catch e {
+  forecast = read_forecast(options.forecast, gauge) catch e {
     match e {
       Problem(problem) => say(problem.describe())
       io.Error(error) => say("{error}")
@@ -134,8 +134,8 @@ fn main() -> u8 {
     return not_written
   }
 
-  if expected is some(river) {
-    entries = bulletin.make_entries(cards, proof_only(inputs), river, options.lead else 0)
+  if forecast is some(given) {
+    entries = bulletin.make_entries(cards, proof_only(inputs), given, options.lead else 0)
     io.write_stdout(bulletin.write(entries)) catch e {
       say("the bulletin is incomplete: {e}")
       return not_written

@@ -6,7 +6,7 @@ import ./card {
   place_is_landmark,
 }
 import ./gauge { Onset }
-import ./hydrograph { Hydrograph, Instant }
+import ./forecast { Forecast, Instant }
 import ./places { Landmark, Village }
 import ./survey { Survey }
 import ./times { Lead }
@@ -29,29 +29,32 @@ pub data Plan {
   leave_by: Int? = none,
 }
 
-pub fn make_plan(card: Card, river: Hydrograph, lead: Lead) -> Plan {
-  claim result.follows_from(card, river, lead)
+pub fn make_plan(card: Card, forecast: Forecast, lead: Lead) -> Plan {
+  claim result.follows_from(card, forecast, lead)
 
-  chosen = choose_shelter(card, river) else return Plan { status: :no_shelter }
+  chosen = choose_shelter(card, forecast) else return Plan { status: :no_shelter }
   shelter = card.places[chosen.place].landmark.name
   route = chosen.route else return Plan { status: :unknown, shelter }
   if route.cut_off is :unknown { return Plan { status: :unknown, shelter } }
 
-  match river.time_of(route.cut_off) {
+  match forecast.time_of(route.cut_off) {
     none => Plan { status: :open, shelter, route: route.paths }
-    some(time) if time == river.start() => Plan { status: :cut_off, shelter }
+    some(time) if time == forecast.start() => Plan { status: :cut_off, shelter }
     some(time) => Plan { status: :leave, shelter, route: route.paths, leave_by: time - lead }
   }
 }
 
 // The card's order is no guide here. Its first shelter may go under, and it breaks ties
 // differently.
-fn choose_shelter(card: Card, river: Hydrograph) -> Shelter? {
-  claim (result is none) == every shelter in card.shelters { not stays_dry(shelter, card, river) }
-  claim if result is some(chosen) { card.shelters.has(chosen) and is_best(chosen, card, river) }
+fn choose_shelter(card: Card, forecast: Forecast) -> Shelter? {
+  claim (result is none)
+    == every shelter in card.shelters { not stays_dry(shelter, card, forecast) }
+  claim if result is some(chosen) {
+    card.shelters.has(chosen) and is_best(chosen, card, forecast)
+  }
 
   card.shelters
-    .filter(shelter => river.spares(card.places[shelter.place].outlook.earliest))
+    .filter(shelter => forecast.spares(card.places[shelter.place].outlook.earliest))
     .max_by(shelter => (cut_off_of(shelter).rank(), -card.places[shelter.place].landmark.row))
 }
 

@@ -15,9 +15,9 @@ fn plan_for(roads: Roads, first: Str = "10", lead: Lead = 0) -> Plan {
       .join("\n"),
   }
 
-  river =
-    hydrograph.parse("f.csv", "time,reading\n1900-01-01 00:00,{first}\n1900-01-01 03:20,12", 1400)
-  make_plan(first_card(plot.files()), river, lead)
+  forecast =
+    forecast.parse("f.csv", "time,reading\n1900-01-01 00:00,{first}\n1900-01-01 03:20,12", 1400)
+  make_plan(first_card(plot.files()), forecast, lead)
 }
 
 test "a shelter that goes under at the peak is passed over, though it's in reach for longest" {

@@ -2,8 +2,8 @@
 part of plan
 
 // Whether the shelter's own threshold is above every reading.
-spec fn stays_dry(shelter: Shelter, card: Card, river: Hydrograph) -> Bool {
-  shelter.place < card.places.size and every row in river.rows {
+spec fn stays_dry(shelter: Shelter, card: Card, forecast: Forecast) -> Bool {
+  shelter.place < card.places.size and every row in forecast.rows {
     row.reading < card.places[shelter.place].outlook.earliest.rank()
   }
 }
@@ -13,9 +13,9 @@ spec fn reach_of(shelter: Shelter) -> Int {
 }
 
 // Of those that stay dry, it has the highest cut-off, and is the survey's first among equals.
-spec fn is_best(chosen: Shelter, card: Card, river: Hydrograph) -> Bool {
-  stays_dry(chosen, card, river) and every other in card.shelters {
-    if stays_dry(other, card, river) {
+spec fn is_best(chosen: Shelter, card: Card, forecast: Forecast) -> Bool {
+  stays_dry(chosen, card, forecast) and every other in card.shelters {
+    if stays_dry(other, card, forecast) {
       reach_of(other) < reach_of(chosen)
         or (reach_of(other) == reach_of(chosen)
           and card.places[chosen.place].landmark.row <= card.places[other.place].landmark.row)
@@ -24,42 +24,42 @@ spec fn is_best(chosen: Shelter, card: Card, river: Hydrograph) -> Bool {
 }
 
 // Whether the status, the route and the time to leave are the right ones for this shelter.
-spec fn Plan.suits(self, shelter: Shelter, river: Hydrograph, lead: Lead) -> Bool {
+spec fn Plan.suits(self, shelter: Shelter, forecast: Forecast, lead: Lead) -> Bool {
   route = shelter.route else return @status is :unknown
   match @status {
     :no_shelter => false
     :unknown => route.cut_off is :unknown
     :cut_off =>
-      route.cut_off is not :unknown and river.first_reaches(route.cut_off, river.rows[0].time)
+      route.cut_off is not :unknown and forecast.first_reaches(route.cut_off, forecast.rows[0].time)
     :leave => @route == route.paths
       and @leave_by is some(time)
-      and time + lead > river.rows[0].time
-      and river.first_reaches(route.cut_off, time + lead)
+      and time + lead > forecast.rows[0].time
+      and forecast.first_reaches(route.cut_off, time + lead)
     :open => @route == route.paths
-      and every row in river.rows { row.reading < route.cut_off.rank() }
+      and every row in forecast.rows { row.reading < route.cut_off.rank() }
   }
 }
 
-pub spec fn Plan.follows_from(self, card: Card, river: Hydrograph, lead: Lead) -> Bool {
+pub spec fn Plan.follows_from(self, card: Card, forecast: Forecast, lead: Lead) -> Bool {
   if @status is not :leave and @leave_by is not none { return false }
   if @status is not :leave | :open and not @route.is_empty() { return false }
   if @status is :no_shelter {
     return @shelter is none
-      and every shelter in card.shelters { not stays_dry(shelter, card, river) }
+      and every shelter in card.shelters { not stays_dry(shelter, card, forecast) }
   }
 
   any chosen in card.shelters {
-    is_best(chosen, card, river)
+    is_best(chosen, card, forecast)
       and @shelter == card.places[chosen.place].landmark.name
-      and @suits(chosen, river, lead)
+      and @suits(chosen, forecast, lead)
   }
 }
 
 // The rest is about the survey and the water, and makes no use of a card or its thresholds.
 
-spec fn is_dry_throughout(shelter: Landmark, survey: Survey, river: Hydrograph) -> Bool {
+spec fn is_dry_throughout(shelter: Landmark, survey: Survey, forecast: Forecast) -> Bool {
   every at: Instant, reading: Reading {
-    if river.reaches(at, reading) {
+    if forecast.reaches(at, reading) {
       survey.terrain.is_dry(survey.frame.cell_at(shelter.point), shelter.elevation, reading)
     }
   }
@@ -75,14 +75,14 @@ spec fn Plan.has_dry_way(
   village: Village,
   shelter: Landmark,
   survey: Survey,
-  river: Hydrograph,
+  forecast: Forecast,
   lead: Lead,
 ) -> Bool {
   any trip: Trip {
     is_trip(survey, trip.stops, village, shelter)
       and @route == names_of(survey, trip.stops)
       and every at: Instant, reading: Reading {
-        if river.reaches(at, reading) and @allows_travel(at, lead) {
+        if forecast.reaches(at, reading) and @allows_travel(at, lead) {
           is_dry_trip(survey, trip.stops, reading)
             and is_dry_off_path(survey, village, shelter, reading)
         }
@@ -95,14 +95,14 @@ pub spec fn Plan.is_safe_for(
   self,
   village: Village,
   survey: Survey,
-  river: Hydrograph,
+  forecast: Forecast,
   lead: Lead,
 ) -> Bool {
   name = @shelter else return @status is :no_shelter
   any shelter in village.landmarks {
     shelter.is_shelter
       and shelter.name == name
-      and is_dry_throughout(shelter, survey, river)
-      and if @status is :leave | :open { @has_dry_way(village, shelter, survey, river, lead) }
+      and is_dry_throughout(shelter, survey, forecast)
+      and if @status is :leave | :open { @has_dry_way(village, shelter, survey, forecast, lead) }
   }
 }

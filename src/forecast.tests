@@ -35,31 +35,31 @@ test "a mistake in a forecast is reported with its line" {
 }
 
 // Each row is a time and a reading.
-fn forecast_of(rows: [(Int, Int)]) -> Hydrograph {
+fn forecast_of(rows: [(Int, Int)]) -> Forecast {
   lines = rows.map(((time, reading)) => "{times.write(time)},{units.in_meters(reading)}")
   parse("f.csv", "time,reading\n{lines.join("\n")}", 900_000)
 }
 
 test "a threshold is reached on the first rise that gets there, rounded down to the minute" {
-  river = forecast_of([(100, 900), (200, 930), (300, 930), (400, 800), (500, 1000), (600, 700)])
-  expect river.time_of(:at(each(750, 900))) == 100
-  expect river.time_of(:at(902)) == 106
-  expect river.time_of(:at(930)) == 200
-  expect river.time_of(:at(931)) == 465
-  expect river.time_of(:at(1000)) == 500 and not river.spares(:at(1000))
+  forecast = forecast_of([(100, 900), (200, 930), (300, 930), (400, 800), (500, 1000), (600, 700)])
+  expect forecast.time_of(:at(each(750, 900))) == 100
+  expect forecast.time_of(:at(902)) == 106
+  expect forecast.time_of(:at(930)) == 200
+  expect forecast.time_of(:at(931)) == 465
+  expect forecast.time_of(:at(1000)) == 500 and not forecast.spares(:at(1000))
 
   spared = each(Onset.at(1001), Onset.beyond)
-  expect river.time_of(spared) is none and river.spares(spared)
+  expect forecast.time_of(spared) is none and forecast.spares(spared)
 }
 
 test "what's unknown or under already is reached at the first row, however low that is" {
-  river = forecast_of([(100, -900_000)])
+  forecast = forecast_of([(100, -900_000)])
   onset = each(Onset.unknown, Onset.already)
-  expect river.time_of(onset) == 100 and not river.spares(onset)
+  expect forecast.time_of(onset) == 100 and not forecast.spares(onset)
 }
 
 test "the longest and highest rise is worked out exactly" {
   last = times.parse("9999-12-31 23:59") else panic("it's a time")
-  river = forecast_of([(0, -900_000), (last, 900_000)])
-  expect river.time_of(:at(0)) == last / 2 and river.time_of(:at(900_000)) == last
+  forecast = forecast_of([(0, -900_000), (last, 900_000)])
+  expect forecast.time_of(:at(0)) == last / 2 and forecast.time_of(:at(900_000)) == last
 }

@@ -1,5 +1,5 @@
 // A forecast of the gauge's readings over time.
-part proofs/hydrograph
+part proofs/forecast
 
 import ./gauge { Onset }
 import ./problem { Problem }
@@ -12,7 +12,7 @@ import ./wording { meters }
 pub data Row { time: Time, reading: Reading }
 
 // The reading runs in a straight line from each row to the next.
-pub type Hydrograph { pub readonly rows: List<Row>, pub readonly peak: Reading }
+pub type Forecast { pub readonly rows: List<Row>, pub readonly peak: Reading }
   claim @rows.size > 0 and is_in_time_order(@rows)
   claim every row in @rows { row.reading <= @peak } and any row in @rows { row.reading == @peak }
 
@@ -23,7 +23,7 @@ spec fn is_in_time_order(rows: [Row]) -> Bool {
 }
 
 // `highest` is the gauge table's highest reading. The cards say nothing of what's dry above it.
-pub fn parse(file: Str, text: Str, highest: Reading) -> Hydrograph {
+pub fn parse(file: Str, text: Str, highest: Reading) -> Forecast {
   claim if succeeds { result.peak <= highest }
 
   var rows = List<Row>()
@@ -44,7 +44,7 @@ pub fn parse(file: Str, text: Str, highest: Reading) -> Hydrograph {
 
   peak = rows.map(row => row.reading).max()
     else fail Problem { file, line: none, message: "it needs at least one reading" }
-  Hydrograph { rows, peak }
+  Forecast { rows, peak }
 }
 
 fn parse_row(record: Record) -> Row {
@@ -56,7 +56,7 @@ fn parse_row(record: Record) -> Row {
   }
 }
 
-pub fn Hydrograph.start(self) -> Time { @rows[0].time }
+pub fn Forecast.start(self) -> Time { @rows[0].time }
 
 // A time of `ticks / per_minute` minutes, so that claims can speak of the moments between minutes.
 pub spec data Instant { ticks: Int, per_minute: Int }
@@ -71,14 +71,14 @@ spec fn line_reaches(from: Row, to: Row, at: Instant, reading: Int) -> Bool {
 }
 
 // Whether that moment is within the forecast, and the gauge is then at `reading` or above.
-pub spec fn Hydrograph.reaches(self, at: Instant, reading: Int) -> Bool {
+pub spec fn Forecast.reaches(self, at: Instant, reading: Int) -> Bool {
   at.per_minute > 0
     and ((at.ticks == @rows[0].time * at.per_minute and @rows[0].reading >= reading)
       or any i in 1..@rows.size { line_reaches(@rows[i - 1], @rows[i], at, reading) })
 }
 
 // Whether `time` is when a threshold is first reached, rounded down to the minute.
-pub spec fn Hydrograph.first_reaches(self, onset: Onset, time: Int) -> Bool {
+pub spec fn Forecast.first_reaches(self, onset: Onset, time: Int) -> Bool {
   match onset {
     :unknown | :already => time == @rows[0].time
     :at(reading) => every at: Instant {
@@ -89,11 +89,11 @@ pub spec fn Hydrograph.first_reaches(self, onset: Onset, time: Int) -> Bool {
 }
 
 // Whether something with this threshold is sure to stay dry throughout.
-pub fn Hydrograph.spares(self, onset: Onset) -> Bool { @peak < onset.rank() }
+pub fn Forecast.spares(self, onset: Onset) -> Bool { @peak < onset.rank() }
 
 // Returns when a threshold is first reached, rounded down to the minute, or none if it's spared.
 // One that's unknown or below the gauge table may be reached from the start, whatever the reading.
-pub fn Hydrograph.time_of(self, onset: Onset) -> Time? {
+pub fn Forecast.time_of(self, onset: Onset) -> Time? {
   claim (result is none) == @spares(onset)
   claim if result is some(time) { @start() <= time and @first_reaches(onset, time) }
 

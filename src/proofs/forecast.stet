@@ -1,5 +1,5 @@
 // Why a reading is first reached on the way up to the first row that's as high.
-part of hydrograph
+part of forecast
 
 // Whether the line from one row to the next gets to `reading` at `time` or within the next minute.
 spec fn rounds_down(from: Row, to: Row, reading: Int, time: Int) -> Bool {
@@ -14,10 +14,10 @@ proof fn rise_is_no_sooner(from: Row, to: Row, at: Instant, reading: Int, time: 
   claim not at.is_before(time)
 }
 
-proof fn crossing_is_never_late(river: Hydrograph, i: Int, at: Instant, reading: Int, time: Int) {
-  rows = river.rows
+proof fn crossing_is_never_late(forecast: Forecast, i: Int, at: Instant, reading: Int, time: Int) {
+  rows = forecast.rows
 
-  require is_first_crossing(rows, i, reading, time) and river.reaches(at, reading)
+  require is_first_crossing(rows, i, reading, time) and forecast.reaches(at, reading)
 
   claim not at.is_before(time)
 
@@ -36,21 +36,21 @@ spec fn is_first_crossing(rows: [Row], i: Int, reading: Int, time: Int) -> Bool 
     and rounds_down(rows[i - 1], rows[i], reading, time)
 }
 
-proof fn crossing_is_first(river: Hydrograph, i: Int, reading: Int, time: Int) {
-  require is_first_crossing(river.rows, i, reading, time)
+proof fn crossing_is_first(forecast: Forecast, i: Int, reading: Int, time: Int) {
+  require is_first_crossing(forecast.rows, i, reading, time)
   claim every at: Instant {
-    if river.reaches(at, reading) { not at.is_before(time) }
+    if forecast.reaches(at, reading) { not at.is_before(time) }
   }
 
-  claim any at: Instant { river.reaches(at, reading) and at.is_before(time + 1) }
+  claim any at: Instant { forecast.reaches(at, reading) and at.is_before(time + 1) }
 
   prove every at: Instant {
-    if river.reaches(at, reading) { not at.is_before(time) }
+    if forecast.reaches(at, reading) { not at.is_before(time) }
   } by {
-    crossing_is_never_late(river, i, at, reading, time)
+    crossing_is_never_late(forecast, i, at, reading, time)
   }
 
-  (from, to) = (river.rows[i - 1], river.rows[i])
+  (from, to) = (forecast.rows[i - 1], forecast.rows[i])
   rise = to.reading - from.reading
   exact = Instant {
     ticks: from.time * rise + (reading - from.reading) * (to.time - from.time),
@@ -58,5 +58,5 @@ proof fn crossing_is_first(river: Hydrograph, i: Int, reading: Int, time: Int) {
   }
 
   prove line_reaches(from, to, exact, reading)
-  prove river.reaches(exact, reading) and exact.is_before(time + 1)
+  prove forecast.reaches(exact, reading) and exact.is_before(time + 1)
 }
