@@ -51,18 +51,18 @@ fn adjoining(stretches: [Stretch], cells: [Cell]) -> List<Int> {
 }
 
 // Returns the cells of every stretch that's joined to the one at `source`, directly or through
-// others. `contacts` lists those that adjoin each.
-fn whole_river(stretches: [Stretch], contacts: [List<Int>], source: Size) -> List<Cell> {
+// others. `neighbors` lists those that adjoin each.
+fn whole_river(stretches: [Stretch], neighbors: [List<Int>], source: Size) -> List<Cell> {
   require source < stretches.size
-  proved require are_contacts_of(contacts, stretches)
+  proved require are_neighbors_of(neighbors, stretches)
   claim every cell: Cell {
     result.has(cell) == is_same_river(stretches, stretches[source].cells, cell)
   }
 
-  joined = graph.reachable(contacts[source], i => contacts[i]).keys()
+  joined = graph.reachable(neighbors[source], i => neighbors[i]).keys()
   prove every i in joined { 0 <= i < stretches.size }
   prove every i in joined {
-    every next in contacts[i] { joined.has(next) }
+    every next in neighbors[i] { joined.has(next) }
   }
 
   proof search_is_exact(joined, stretches, stretches[source].cells)
@@ -251,9 +251,9 @@ fn spills_over(sills: Grid<Level>, terrain: Terrain) -> List<Spill> {
   }
 
   stretches = terrain.stretches
-  contacts = stretches.map(stretch => adjoining(stretches, stretch.cells))
+  neighbors = stretches.map(stretch => adjoining(stretches, stretch.cells))
   List.filled_by(stretches.size, i => {
-    own_river = whole_river(stretches, contacts, i)
+    own_river = whole_river(stretches, neighbors, i)
     spill = Spill(sills, stretches[i], own_river)
     prove every assumption: Assumption {
       if are_sills_of(sills, terrain, assumption) {

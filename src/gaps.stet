@@ -12,19 +12,19 @@ const overshoot_cells = 3
 pub data Gap { line: LineId, end: Point, other: LineId }
 
 // Where the grid joins two lines.
-pub table Contact | cells_apart: Int {
-  same_cell       | 0
-  touching_cells  | 1
+pub table Adjacency | cells_apart: Int {
+  same_cell         | 0
+  touching_cells    | 1
 }
 
 // Returns a gap for each loose end that the grid joins to another line. `lines` are all of one
 // file's, in its order.
-pub fn find(frame: Frame, lines: [Line], contact: Contact) -> List<Gap> {
+pub fn find(frame: Frame, lines: [Line], adjacency: Adjacency) -> List<Gap> {
   drawing = Drawing(frame, lines)
   var gaps = List<Gap>()
   for index, line in lines {
     for tip in drawing.tips(index) {
-      other = drawing.missed_line(tip, contact) else continue
+      other = drawing.missed_line(tip, adjacency) else continue
       gaps.push(Gap { line: line.id, end: tip.end, other: lines[other].id })
     }
   }
@@ -95,10 +95,10 @@ fn Drawing.pieces_near(self, end: Point, legs: [Leg]) -> List<Segment> {
 }
 
 // If the end is loose, returns the nearest line that the grid joins it to and the tip doesn't meet.
-fn Drawing.missed_line(self, tip: Tip, contact: Contact) -> Int? {
+fn Drawing.missed_line(self, tip: Tip, adjacency: Adjacency) -> Int? {
   home = @frame.cell_at(tip.end)
   if not @frame.has(home) { return none }
-  joined_cells = cells_around(home, contact.cells_apart).filter(cell => @frame.has(cell))
+  joined_cells = cells_around(home, adjacency.cells_apart).filter(cell => @frame.has(cell))
   joined = Set.of(@legs_across(joined_cells).filter(leg => not tip.has(leg)).map(leg => leg.line))
   if joined.is_empty() { return none }
 

@@ -55,7 +55,7 @@ pub fn draw(card: Card, survey: Survey, floodplain: Floodplain, readings: [Readi
 
 // Dry land is the map's background.
 fn draw_water(canvas: Canvas, water: WaterLayer, reading: Reading) -> Html {
-  runs = water.runs(reading)
+  strips = water.strips(reading)
   shades: List<Shade> = [:land(:maybe_wet), :land(:unknown), :land(:wet), :river]
   var layers = List<Html>()
   for shade in shades {
@@ -64,9 +64,9 @@ fn draw_water(canvas: Canvas, water: WaterLayer, reading: Reading) -> Html {
       :land(state) => state.name
     }
 
-    area = runs
-      .filter(run => run.shade == shade)
-      .map(run => canvas.rectangle(run.west, run.north, run.width, run.height))
+    area = strips
+      .filter(strip => strip.shade == shade)
+      .map(strip => canvas.rectangle(strip.west, strip.north, strip.width, strip.height))
       .join("")
     layers.push("<path class='land {class}' d='{area}'/>\n")
   }

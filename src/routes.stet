@@ -1,4 +1,11 @@
 // Finds the way along the footpaths that stays dry for longest.
+//
+// Four types stand for a point on a line, and each is made from the one before:
+// - A `Mark` is the geometry: an exact point on a piece of any line, as tracing.stet finds it.
+// - A `Spot` is a mark on a path, in whole numbers. Spots can be compared, sorted and claimed of.
+// - A `Stop` is a spot that matters to a route, with its links and what's drawn over it. The survey
+//   lists them, and they know nothing of water.
+// - A `Step` is a stop with the reading at which it goes under. A route is a list of these.
 part proofs/routes
 
 import ./grid { Cell }
@@ -93,7 +100,7 @@ spec fn is_along(steps: [Step], a: Int, b: Int) -> Bool {
 }
 
 // One can walk along a section, or change to another where they're linked.
-spec fn joins(steps: [Step], a: Int, b: Int) -> Bool {
+spec fn can_move(steps: [Step], a: Int, b: Int) -> Bool {
   0 <= a < steps.size
     and 0 <= b < steps.size
     and (is_along(steps, a, b) or any link in steps[b].stop.links { link.to == a })
@@ -112,7 +119,7 @@ pub spec fn is_walk(steps: [Step], route: [Size], from: End, to: End) -> Bool {
     and every id in route { id < steps.size }
     and from.has(steps[route[0]])
     and to.has(steps[route[route.size - 1]])
-    and every i in 1..route.size { joins(steps, route[i - 1], route[i]) }
+    and every i in 1..route.size { can_move(steps, route[i - 1], route[i]) }
 }
 
 // Whether none of the short steps in a cell goes under before `rank`.
@@ -151,7 +158,7 @@ spec fn all_last(steps: [Step], ids: [Size], rank: Int) -> Bool {
 
 // Whether one can go from one step to the other until `rank`.
 spec fn leads(steps: [Step], a: Int, b: Int, rank: Int) -> Bool {
-  joins(steps, a, b) and (is_direct(steps, a, b) or is_clear(steps, steps[b].cell, rank))
+  can_move(steps, a, b) and (is_direct(steps, a, b) or is_clear(steps, steps[b].cell, rank))
 }
 
 pub spec data Walk { route: List<Size> }
@@ -259,9 +266,11 @@ fn Network.length_between(self, a: Size, b: Size) -> Int {
 }
 
 // From the step at `id`, by way of `next`, the far end is `length` millimeters away.
-data Lead { id: Size, next: Size, length: Int }
+data Candidate { id: Size, next: Size, length: Int }
 
-fn is_shorter(a: Lead, b: Lead) -> Bool { (a.length, a.id, a.next) < (b.length, b.id, b.next) }
+fn is_shorter(a: Candidate, b: Candidate) -> Bool {
+  (a.length, a.id, a.next) < (b.length, b.id, b.next)
+}
 
 // Returns the shortest route that relies on nothing that goes under before `rank`.
 fn Network.shortest_route(self, from: End, to: End, rank: Int) -> List<Size>? {
@@ -275,19 +284,19 @@ fn Network.shortest_route(self, from: End, to: End, rank: Int) -> List<Size>? {
   if not @can_change_in(from.cell, rank) or not @can_change_in(to.cell, rank) { return none }
 
   // The search starts at the far end, so each step that it finds points the way onward.
-  var onward = Map<Size, Size>(), queue = Heap<Lead>()
+  var onward = Map<Size, Size>(), queue = Heap<Candidate>()
   ends = @ids_in(to.cell).filter(id => to.has(@steps[id]))
   for i, id in ends {
     invariant every done in ends[..i] { is_met(done, onward, queue.items()) }
 
-    queue.push(Lead { id, next: id, length: to.length_to(@steps[id]) }, is_shorter)
+    queue.push(Candidate { id, next: id, length: to.length_to(@steps[id]) }, is_shorter)
   }
 
-  while queue.pop(is_shorter) is some(Lead { id, next, length }) {
-    invariant every lead in queue.items() {
-      max(lead.id, lead.next) < @steps.size
-        and (to.has(@steps[lead.id])
-          or (leads(@steps, lead.id, lead.next, rank) and onward.has(lead.next)))
+  while queue.pop(is_shorter) is some(Candidate { id, next, length }) {
+    invariant every candidate in queue.items() {
+      max(candidate.id, candidate.next) < @steps.size
+        and (to.has(@steps[candidate.id])
+          or (leads(@steps, candidate.id, candidate.next, rank) and onward.has(candidate.next)))
     }
 
     invariant every found, after in onward {
@@ -315,12 +324,12 @@ fn Network.shortest_route(self, from: End, to: End, rank: Int) -> List<Size>? {
     spec waiting = queue.items()
     around = @next_to(id, rank)
     for i, before in around {
-      invariant every lead in waiting { queue.items().has(lead) }
+      invariant every candidate in waiting { queue.items().has(candidate) }
       invariant every done in around[..i] { is_met(done, onward, queue.items()) }
 
       if onward.has(before) { continue }
       further = @length_between(before, id) + from.length_to(@steps[before])
-      queue.push(Lead { id: before, next: id, length: length + further }, is_shorter)
+      queue.push(Candidate { id: before, next: id, length: length + further }, is_shorter)
     }
   }
 
@@ -354,7 +363,7 @@ fn Network.follow(self, onward: Map<Size, Size>, first: Size, to: End) -> List<S
   route
 }
 
-// Returns the shortest of the routes that stay dry for longest, or none if no paths join the ends.
+// Returns the shortest of the routes that stay dry for longest, or none if no paths link the ends.
 // It relies on a step of unknown height only if every route does.
 pub fn Network.best_route(self, from: End, to: End) -> List<Size>? {
   claim if result is some(route) { is_walk(@steps, route, from, to) }

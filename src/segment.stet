@@ -36,7 +36,7 @@ pub fn Segment.aims_at(self, center: Point, half_width: F64) -> Bool {
 }
 
 // Returns pairs of a point on each segment, one of which is as close as they come.
-fn approaches(a: Segment, b: Segment) -> [(Point, Point); 5] {
+fn near_pairs(a: Segment, b: Segment) -> [(Point, Point); 5] {
   // The crossing is measured too, since rounding can make segments that are in line seem to cross.
   (before, after) = (a.side_of(b.from), a.side_of(b.to))
   crossing = if (before < 0.0) == (after < 0.0) { b.from } else { b.at(before / (before - after)) }
@@ -52,7 +52,7 @@ fn approaches(a: Segment, b: Segment) -> [(Point, Point); 5] {
 // Returns how close two segments come.
 pub fn separation(a: Segment, b: Segment) -> F64 {
   var least = F64.infinity()
-  for (here, there) in approaches(a, b) { least = min(least, distance(here, there)) }
+  for (here, there) in near_pairs(a, b) { least = min(least, distance(here, there)) }
   least
 }
 
@@ -60,7 +60,7 @@ pub fn separation(a: Segment, b: Segment) -> F64 {
 // both ends of that stretch.
 pub fn closest_points(a: Segment, b: Segment, margin: F64) -> List<(Point, Point)> {
   least = separation(a, b)
-  approaches(a, b).filter(((here, there)) => distance(here, there) <= least + margin)
+  near_pairs(a, b).filter(((here, there)) => distance(here, there) <= least + margin)
 }
 
 // Returns the part that's inside a circle, or the nearest point if that's no more than `margin`

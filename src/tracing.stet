@@ -33,6 +33,7 @@ pub data Piece { line: LineId, position: Size, cell: Cell, start: F64, segment: 
 // This is the same for all of a line's pieces from where it enters a cell to where it next leaves.
 pub fn Piece.visit(self) -> (Size, Size, Size) { (@line.owner, @line.part, @position) }
 
+// An exact point on a piece. The top of routes.stet says how it differs from a spot.
 pub data Mark { piece: Piece, point: Point }
 
 // Pieces are always listed by line, and then in order along it.

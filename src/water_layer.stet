@@ -16,7 +16,7 @@ pub type WaterLayer { window: Window, cells_across: Int, blocks: List<List<Block
 pub type Shade = river | land(State)
 
 // Blocks in a row that have one shade. It's measured in cells of the grid.
-pub data Run { shade: Shade, west: Int, north: Int, width: Int, height: Int }
+pub data Strip { shade: Shade, west: Int, north: Int, width: Int, height: Int }
 
 pub fn WaterLayer.new(
   floodplain: Floodplain,
@@ -43,20 +43,20 @@ pub fn WaterLayer.new(
   WaterLayer { window, cells_across: size, blocks }
 }
 
-pub fn WaterLayer.runs(self, reading: Reading) -> List<Run> {
-  var runs = List<Run>()
+pub fn WaterLayer.strips(self, reading: Reading) -> List<Strip> {
+  var strips = List<Strip>()
   for down, row in @blocks {
     for across, block in row {
       shade: Shade = if block.is_river { :river } else { :land(block.outlook.state_at(reading)) }
-      if across > 0 and runs[runs.size - 1].shade == shade {
-        runs[runs.size - 1].width += @cells_across
+      if across > 0 and strips[strips.size - 1].shade == shade {
+        strips[strips.size - 1].width += @cells_across
       } else {
         (west, north) =
           (@window.west + across * @cells_across, @window.north + down * @cells_across)
-        runs.push(Run { shade, west, north, width: @cells_across, height: @cells_across })
+        strips.push(Strip { shade, west, north, width: @cells_across, height: @cells_across })
       }
     }
   }
 
-  runs
+  strips
 }

@@ -71,10 +71,10 @@ spec fn marks_rivers(is_river: Grid<Bool>, terrain: Terrain) -> Bool {
   }
 }
 
-spec fn are_contacts_of(contacts: [List<Int>], stretches: [Stretch]) -> Bool {
-  contacts.size == stretches.size and every a in 0..stretches.size {
+spec fn are_neighbors_of(neighbors: [List<Int>], stretches: [Stretch]) -> Bool {
+  neighbors.size == stretches.size and every a in 0..stretches.size {
     every b: Int {
-      contacts[a].has(b)
+      neighbors[a].has(b)
         == (0 <= b < stretches.size and adjoins(stretches[a].cells, stretches[b].cells))
     }
   }

@@ -1,15 +1,16 @@
-// Why no route is missed: when the search runs out, it has found all that joins what it has found.
+// Why no route is missed: when the search runs out, it has every step that leads to the far end.
 part of routes
 
-spec fn is_met(id: Size, onward: Map<Size, Size>, queue: [Lead]) -> Bool {
-  onward.has(id) or any lead in queue { lead.id == id }
+spec fn is_met(id: Size, onward: Map<Size, Size>, queue: [Candidate]) -> Bool {
+  onward.has(id) or any candidate in queue { candidate.id == id }
 }
 
-// Each step that lasts, and is at the far end or joins one that's been found, is found or queued.
+// Each step that lasts, and is at the far end or leads to one that's been found, is found or
+// queued.
 spec fn Network.is_searched(
   self,
   onward: Map<Size, Size>,
-  queue: [Lead],
+  queue: [Candidate],
   to: End,
   rank: Int,
 ) -> Bool {
