@@ -13,6 +13,7 @@ import ./survey { Survey }
 import ./thresholds
 import ./times { Lead }
 import ./units { Reading }
+import ./warnings
 import ./wording { Gauge, meters }
 
 // Writes a flood card for each village. SURVEY is the folder of ground heights and other inputs,
@@ -104,7 +105,7 @@ fn main() -> u8 {
     return bad_input
   }
 
-  for warning in inputs.warnings() { warn(warning) }
+  for warning in warnings.about(inputs) { warn(warning) }
   gauge = Gauge {
     name: options.gauge,
     lowest: inputs.lowest_reading(),

@@ -4,7 +4,7 @@ import ./sample { Plot, gap_warning, loaded }
 
 // Returns those of a plot's warnings that have this word.
 fn warnings_with(word: Str, plot: Plot) -> List<Text> {
-  loaded(plot.files()).warnings().filter(warning => warning.contains(word))
+  about(loaded(plot.files())).filter(warning => warning.contains(word))
 }
 
 fn level_plot(cell_size: Int) -> Plot {
