@@ -91,20 +91,10 @@ fn warn(message: Str) { say("warning: {message}") }
 
 fn say(message: Str) { Log.line("river-cards: {system.unquoted_line(message)}") }
 
-fn main() -> u8 {
-  // Files are only replaced whole, and never removed.
-  claim never uses files except [files.read, io.make_folders, io.save, io.save_with]
-
-  options = cli.read<Options>("river-cards") catch e { return cli.report(e) }
-  inputs = survey.load(name => io.read_text("{options.survey.path()}/{name}")) catch e {
-    match e {
-      Problem(problem) => say(problem.describe())
-      io.Error(error) => say("{error}")
-    }
-
-    return bad_input
-  }
-
+// Returns the exit code. It fails only if the survey or the forecast can't be read, and then it has
+// written nothing.
+fn run(options: Options) -> u8 {
+  inputs = survey.load(name => io.read_text("{options.survey.path()}/{name}"))
   for warning in warnings.about(inputs) { warn(warning) }
   gauge = Gauge {
     name: options.gauge,
@@ -121,15 +111,7 @@ fn main() -> u8 {
     return bad_command
   }
 
-  forecast = read_forecast(options.forecast, gauge) catch e {
-    match e {
-      Problem(problem) => say(problem.describe())
-      io.Error(error) => say("{error}")
-    }
-
-    return bad_input
-  }
-
+  forecast = read_forecast(options.forecast, gauge)
   cards = save_results(inputs, gauge, map_readings, options.out.path()) catch e {
     say("the results are incomplete: {e}")
     return not_written
@@ -144,4 +126,19 @@ fn main() -> u8 {
   }
 
   0
+}
+
+fn main() -> u8 {
+  // Files are only replaced whole, and never removed.
+  claim never uses files except [files.read, io.make_folders, io.save, io.save_with]
+
+  options = cli.read<Options>("river-cards") catch e { return cli.report(e) }
+  run(options) catch e {
+    match e {
+      Problem(problem) => say(problem.describe())
+      io.Error(error) => say("{error}")
+    }
+
+    bad_input
+  }
 }
