@@ -350,10 +350,6 @@ fn Floodplain.height_of(self, cell: Cell, elevation: Elevation) -> Height? {
 // The outlook for a place, or for the piece of a path that's in one cell.
 pub fn Floodplain.outlook(self, cell: Cell, elevation: Elevation) -> Outlook {
   claim @terrain.foretells(cell, elevation, result)
-  claim if elevation is :unknown or not @heights.has(cell) { result == unknown_height }
-  claim if elevation is :on_ground and @heights.has(cell) and @heights.at(cell) is none {
-    result == unknown_height
-  }
 
   height = @height_of(cell, elevation) else return unknown_height
   proof spills_tell(@worst_case, @terrain, cell, elevation, height, :worst)
