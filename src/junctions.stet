@@ -40,7 +40,11 @@ pub fn find(tracing: Tracing, gaps: [Gap]) -> List<Junction> {
 // Returns each meeting for just one of its two pieces. A line may meet itself, if it comes back.
 fn meetings_in_cell(tracing: Tracing, piece: Piece) -> List<(Mark, Mark)> {
   tracing
-    .meeting(piece.segment, other => other.cell == piece.cell and other.visit() > piece.visit())
+    .meeting(
+      piece.segment,
+      other => other.cell == piece.cell
+        and (other.line, other.position) > (piece.line, piece.position),
+    )
     .flat_map(other => {
       closest_points(piece.segment, other.segment, tracing.frame.rounding())
         .map(((here, there)) => (Mark { piece, point: here }, Mark { piece: other, point: there }))

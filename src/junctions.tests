@@ -15,7 +15,7 @@ test "two lines have a junction just if they come within 1 m, and only where the
     y: F64(y) / 4.0,
   })) else panic("there are two")
 
-  junctions = find(Tracing(square, lines_of([[first, second]])), [])
+  junctions = find(Tracing(square, lines_of(square, [[first, second]])), [])
   for Junction { a, b, .. } in junctions {
     expect 4.0 * distance(a.point, b.point) < 1.00001
     expect [a, b].all(mark => mark.piece.segment.distance_to(mark.point) < 1e-9)

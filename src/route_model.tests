@@ -7,7 +7,7 @@ import ./grid { Cell }
 import ./join_model { Dot, Scale, landing }
 import ./line_model { Bit, Place, bits_of, in_meters, place_at, reach }
 import ./overlay_model { covers_of }
-import ./tracing { lines_of }
+import ./tracing { Tracing, lines_of }
 
 pub data Change { to: Int, counts_shorts: Bool }
 
@@ -95,8 +95,8 @@ fn meetings_of(bits: [Bit]) -> List<Meeting> {
 fn warned_gaps(drawn: Drawn, bits: [Bit]) -> List<Meeting> {
   (width, height) = (Size(drawn.width), Size(drawn.height))
   frame = Frame { west: 0.0, south: 0.0, cell_size: F64(drawn.cell_size), width, height }
-  lines = lines_of([drawn.trails().map(trail => trail.corners)])
-  gaps.find(frame, lines, :same_cell).flat_map(gap => {
+  lines = lines_of(frame, [drawn.trails().map(trail => trail.corners)])
+  gaps.find(Tracing(frame, lines), :same_cell).flat_map(gap => {
     end = in_meters(gap.end, drawn.cell_size)
     a = nearest(bits.filter(bit => bit.trail == gap.line.part), end)
     across = bits.filter(bit => bit.trail == gap.other.part)

@@ -79,8 +79,9 @@ fn with_entries(wanted: [Spot], paths: [Footpath], tracing: Tracing) -> List<Spo
 fn entries(paths: [Footpath], tracing: Tracing) -> List<Spot> {
   claim has_every_visit(result, paths)
 
-  starts = Map.of(tracing.pieces.chunks_by(piece => piece.visit()), visit => {
-    (visit[0].visit(), tracing.frame.millimeters(visit[0].start))
+  starts = Map.of(tracing.visits, visit => {
+    start = tracing.pieces_at(visit.pieces)[0].start
+    ((visit.line.owner, visit.line.part, visit.position), tracing.frame.millimeters(start))
   })
 
   var spots = List<Spot>()

@@ -10,7 +10,7 @@ import ./places { Footpath, Section, Village }
 import ./routes { Stop }
 import ./sluices
 import ./stops
-import ./tracing { Line, Tracing, lines_of }
+import ./tracing { Line, LineId, Tracing, lines_of }
 import ./units { Reading }
 import ./waters
 
@@ -43,10 +43,11 @@ pub fn load<E>(read: fn(Str) -> Text fails E) -> Survey {
   tracing = Tracing(frame, path_lines(paths))
   joins.add_approaches(edit villages, tracing)
   joins.add_joins(edit villages, frame, paths)
-  path_gaps = gaps_in_paths(frame, paths)
+  path_gaps = gaps.find(tracing, :same_cell)
   changes = junctions.find(tracing, path_gaps)
-  bank_gaps = gaps.find(frame, lines_of(embankments.map(bank => bank.lines)), :touching_cells)
-  openings = sluices.openings(frame, embankments)
+  banks = Tracing(frame, lines_of(frame, embankments.map(bank => bank.lines)))
+  bank_gaps = gaps.find(banks, :touching_cells)
+  openings = sluices.openings(embankments, banks)
   terrain = Terrain { heights, stretches, embankments, openings, roadbeds: roadbeds_of(paths) }
   Survey {
     frame,
@@ -89,10 +90,12 @@ pub fn Survey.lowest_reading(self) -> Reading { @terrain.stretches[0].relation.l
 pub fn Survey.highest_reading(self) -> Reading { @terrain.stretches[0].relation.highest() }
 
 fn path_lines(paths: [Footpath]) -> List<Line> {
-  lines_of(paths.map(path => path.sections.map(section => section.points)))
-}
+  var lines = List<Line>()
+  for owner, path in paths {
+    for part, Section { row, points, cells, .. } in path.sections {
+      lines.push(Line { id: LineId { owner, part }, row, points, cells })
+    }
+  }
 
-fn gaps_in_paths(frame: Frame, paths: [Footpath]) -> List<Gap> {
-  lines = path_lines(paths).sorted_by(line => paths[line.id.owner].sections[line.id.part].row)
-  gaps.find(frame, lines, :same_cell)
+  lines
 }

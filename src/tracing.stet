@@ -1,5 +1,6 @@
-// Cuts one file's lines into straight pieces that each keep to one cell, and finds which of them
-// meet. All points are located by the frame, and all lengths are in cell widths.
+// Cuts up one file's lines and indexes them, for all that asks what's near. A line's legs run from
+// corner to corner, its visits run from edge to edge of a cell, and both are made of pieces. All
+// points are located by the frame, and all lengths are in cell widths.
 import ./finder { Finder }
 import ./frame { Frame, Point, center_of }
 import ./grid { Cell }
@@ -14,61 +15,114 @@ pub fn meeting_reach(frame: Frame) -> F64 { meeting_meters / frame.cell_size + f
 
 // Picks out an embankment or a path, and one of its lines.
 pub data LineId { owner: Size, part: Size }
-pub data Line { id: LineId, points: List<Point> }
 
-// `owners` has the lines of each embankment, or of each path.
-pub fn lines_of(owners: [List<List<Point>>]) -> List<Line> {
+pub LineId is Ordered
+
+// `row` is its position among the file's rows, and `cells` are those that it passes through.
+pub data Line { id: LineId, row: Size, points: List<Point>, cells: List<Cell> }
+
+// `rows` has the lines of each row, which is their owner.
+pub fn lines_of(frame: Frame, rows: [List<List<Point>>]) -> List<Line> {
   var lines = List<Line>()
-  for owner, parts in owners {
-    for part, points in parts { lines.push(Line { id: LineId { owner, part }, points }) }
+  for row, parts in rows {
+    for part, points in parts {
+      cells = raster.trace_line(frame, points)
+      lines.push(Line { id: LineId { owner: row, part }, row, points, cells })
+    }
   }
 
   lines
 }
 
-// `position` is that of its cell among those that the line passes through, and `start` is the
-// length of the line before it.
-pub data Piece { line: LineId, position: Size, cell: Cell, start: F64, segment: Segment }
+// It's straight, and keeps to one cell. `leg` is a position among the tracing's legs, `position` is
+// that of its cell among the line's, and `start` is the length of the line before it.
+pub data Piece { line: LineId, leg: Size, position: Size, cell: Cell, start: F64, segment: Segment }
 
-// This is the same for all of a line's pieces from where it enters a cell to where it next leaves.
-pub fn Piece.visit(self) -> (Size, Size, Size) { (@line.owner, @line.part, @position) }
+// The tracing's pieces from `first`, up to but not including `end`.
+pub data PieceRange { first: Size, end: Size }
+
+// A line from its point at `corner` to the next. `start` is the length of the line before it.
+pub data Leg {
+  line: LineId,
+  row: Size,
+  corner: Size,
+  start: F64,
+  segment: Segment,
+  pieces: PieceRange,
+}
+
+// A line from where it enters the cell at `position` among its cells, to where it next leaves.
+pub data Visit { line: LineId, position: Size, cell: Cell, pieces: PieceRange }
 
 // An exact point on a piece. The top of routes.stet says how it differs from a spot.
 pub data Mark { piece: Piece, point: Point }
 
-// Pieces are always listed by line, and then in order along it.
+// Pieces, legs and visits are always listed by line, and then in order along it.
 pub type Tracing {
   pub readonly frame: Frame,
   pub readonly pieces: List<Piece>,
-  pieces_in: Map<Cell, List<Size>>,
+  pub readonly legs: List<Leg>,
+  pub readonly visits: List<Visit>,
+  visits_in: Map<Cell, List<Size>>,
   finder: Finder,
 }
 
 pub fn Tracing.new(frame: Frame, lines: [Line]) -> Tracing {
-  pieces = lines.flat_map(line => cut(frame, line.id, line.points))
-  var pieces_in = Map<Cell, List<Size>>()
-  for id, piece in pieces { pieces_in.get_or_insert(piece.cell, []).push(id) }
+  var pieces = List<Piece>(), legs = List<Leg>(), visits = List<Visit>()
+  for line in lines {
+    first = pieces.size
+    cut(frame, line, edit legs, edit pieces)
+    visits.append(visits_of(line, pieces, first))
+  }
+
+  var visits_in = Map<Cell, List<Size>>()
+  for id, visit in visits { visits_in.get_or_insert(visit.cell, []).push(id) }
   finder = Finder(pieces.map(piece => piece.segment))
-  Tracing { frame, pieces, pieces_in, finder }
+  Tracing { frame, pieces, legs, visits, visits_in, finder }
 }
 
-fn cut(frame: Frame, line: LineId, points: [Point]) -> List<Piece> {
-  var pieces = List<Piece>(), position: Size = 0, start = 0.0
-  for i in 1..points.size {
-    leg = Segment { from: points[i - 1], to: points[i] }
-    cells = raster.trace_line(frame, points[i - 1..i + 1])
+// Adds a line's legs and pieces to the lists.
+fn cut(frame: Frame, line: Line, edit legs: List<Leg>, edit pieces: List<Piece>) {
+  var position: Size = 0, leg_start = 0.0, start = 0.0
+  for corner in 0..line.points.size - 1 {
+    leg = Segment { from: line.points[corner], to: line.points[corner + 1] }
+    cells = raster.trace_line(frame, line.points[corner..corner + 2])
     var from = leg.from
     for k, cell in cells {
       if k > 0 { position += 1 }  // Each leg starts in the cell where the one before it ends.
       to = cells.get(k + 1).map(next => crossing(frame, leg, cell, next)) else leg.to
       segment = Segment { from, to }
-      pieces.push(Piece { line, position, cell, start, segment })
+      pieces.push(Piece { line: line.id, leg: legs.size, position, cell, start, segment })
       start += segment.length()
       from = to
     }
-  }
 
-  pieces
+    own = PieceRange { first: pieces.size - cells.size, end: pieces.size }
+    legs.push(Leg {
+      line: line.id,
+      row: line.row,
+      corner,
+      start: leg_start,
+      segment: leg,
+      pieces: own,
+    })
+
+    leg_start += leg.length()
+  }
+}
+
+// The line's own pieces are those from `first` on.
+fn visits_of(line: Line, pieces: [Piece], first: Size) -> List<Visit> {
+  own = pieces[first..]
+  List.filled_by(line.cells.size, position => Visit {
+    line: line.id,
+    position,
+    cell: line.cells[position],
+    pieces: PieceRange {
+      first: first + own.partition_point(piece => piece.position < position),
+      end: first + own.partition_point(piece => piece.position <= position),
+    },
+  })
 }
 
 // Returns where a leg crosses the side that two cells share.
@@ -84,13 +138,27 @@ fn crossing(frame: Frame, leg: Segment, a: Cell, b: Cell) -> Point {
   Point { x, y }
 }
 
-pub fn Tracing.inside(self, cell: Cell) -> List<Piece> {
-  ids = @pieces_in.get(cell) else return []
-  ids.map(id => @pieces[id])
+pub fn Tracing.pieces_at(self, range: PieceRange) -> [Piece] { @pieces[range.first..range.end] }
+
+pub fn Tracing.visits_to(self, cell: Cell) -> List<Visit> {
+  ids = @visits_in.get(cell) else return []
+  ids.map(id => @visits[id])
 }
 
 pub fn Tracing.passes(self, line: LineId, cell: Cell) -> Bool {
-  @pieces_in.get(cell) is some(ids) and ids.any(id => @pieces[id].line == line)
+  @visits_in.get(cell) is some(ids) and ids.any(id => @visits[id].line == line)
+}
+
+// Returns each leg that crosses any of these cells, once.
+pub fn Tracing.legs_across(self, cells: [Cell]) -> List<Leg> {
+  var ids = Set<Size>()
+  for cell in cells {
+    for visit in @visits_to(cell) {
+      for piece in @pieces_at(visit.pieces) { ids.add(piece.leg) }
+    }
+  }
+
+  ids.map(id => @legs[id])
 }
 
 // Returns those of the wanted pieces that meet a segment.
@@ -117,8 +185,7 @@ pub fn Tracing.nearest(self, pieces: [Piece], point: Point) -> Mark {
 
 // Returns the nearest point of each visit that a line makes to this point's cell.
 pub fn Tracing.beside(self, point: Point) -> List<Mark> {
-  pieces = @inside(@frame.cell_at(point))
-  pieces.chunks_by(piece => piece.visit()).map(visit => @nearest(visit, point))
+  @visits_to(@frame.cell_at(point)).map(visit => @nearest(@pieces_at(visit.pieces), point))
 }
 
 // This is for a tracing of the paths.
