@@ -11,6 +11,7 @@ import ./places { Footpath, Landmark, Section, Village }
 import ./routes {
   Approach, End, Network, Spot, Step, Stop, Walk, has_walk, is_same_layout, is_walk, lasts,
 }
+import ./spots { cell_of, has_spot }
 import ./survey { Survey }
 import ./window { Window }
 import ./units { Reading }

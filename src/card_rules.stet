@@ -71,17 +71,6 @@ spec fn are_paths_of(entries: [PathEntry], survey: Survey) -> Bool {
     }
 }
 
-spec fn has_spot(paths: [Footpath], spot: Spot) -> Bool {
-  spot.path < paths.size
-    and spot.section < paths[spot.path].sections.size
-    and spot.position < paths[spot.path].sections[spot.section].cells.size
-}
-
-spec fn cell_of(paths: [Footpath], spot: Spot) -> Cell? {
-  if not has_spot(paths, spot) { return none }
-  paths[spot.path].sections[spot.section].cells[spot.position]
-}
-
 spec fn elevation_of(paths: [Footpath], spot: Spot) -> Elevation {
   if has_spot(paths, spot) { paths[spot.path].sections[spot.section].elevation } else { :unknown }
 }

@@ -1,5 +1,6 @@
 // Where the grid lies on the map.
 import ./grid { Cell }
+import ./segment { distance }
 
 // Meters east or north in a projected system. No projection comes near this limit.
 const max_coordinate = 1e9
@@ -36,6 +37,13 @@ pub fn Frame.row_at(self, y: F64) -> Int { y.floor().to_int_clamped(-1, @height)
 
 pub fn Frame.cell_at(self, located: Point) -> Cell {
   Cell { column: @column_at(located.x), row: @row_at(located.y) }
+}
+
+// Returns the position of the one of these cells that has a point, or is nearest to having it. A
+// point on an edge belongs to the cell east or south of it, however it was rounded.
+pub fn Frame.find_cell(self, cells: [Cell], located: Point) -> Size {
+  inside = Point { x: located.x + @rounding(), y: located.y + @rounding() }
+  Size(cells.find_min_by(cell => distance(center_of(cell), inside)) else panic("there's a cell"))
 }
 
 pub fn Frame.has(self, cell: Cell) -> Bool { 0 <= cell.column < @width and 0 <= cell.row < @height }

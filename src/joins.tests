@@ -1,6 +1,8 @@
 import random { Rng }
+import ./grid { cells_around }
 import ./join_model { Dot, Scale, landing }
 import ./places { parse_paths }
+import ./spots { trace_paths }
 
 // Returns the join of a point, given in meters, to these rows of paths.csv, on a grid of 100 m by
 // 60 m.
@@ -8,7 +10,7 @@ fn join_at(x: F64, y: F64, rows: [Str], cell_size: F64 = 10.0) -> Join? {
   (width, height) = (cells_in(100.0, cell_size), cells_in(60.0, cell_size))
   frame = Frame { west: 0.0, south: 0.0, cell_size, width, height }
   paths = parse_paths("name,height,wkt\n{rows.join("\n")}", frame)
-  Joiner(frame, paths).join(frame.locate(Point { x, y }))
+  find(frame.locate(Point { x, y }), trace_paths(frame, paths))
 }
 
 fn cells_in(meters: F64, cell_size: F64) -> Size {
@@ -117,14 +119,14 @@ fn check_drawn_joins(seed: u32) {
   })
 
   paths = parse_paths("name,height,wkt\n{rows.join("\n")}", frame)
-  joiner = Joiner(frame, paths)
+  traced = trace_paths(frame, paths)
   for _ in 0..30 {
     dot = some_dot(edit rng)
     point = frame.locate(Point { x: F64(dot.x), y: F64(60 - dot.y) })
     home = frame.cell_at(point)
     is_apart = frame.has(home) and paths.all(path => not path.sections[0].cells.has(home))
     expected = if is_apart { landing(dot, lines, Scale { units: meters, meters }) } else { none }
-    found = joiner.join(point)
+    found = find(point, traced)
     expect found?.spot.path == expected?.line
 
     (join, wanted) = (found else continue, expected else continue)

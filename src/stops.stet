@@ -4,6 +4,7 @@ import ./overlays { Overlay }
 import ./places { Footpath }
 import ./routes { Link, Spot, Stop }
 import ./segment { distance }
+import ./spots { has_spot, is_tracing_of }
 import ./tracing { Tracing }
 
 // A change to a path with another name counts as this many cell widths more than it is, so that no
@@ -19,6 +20,7 @@ pub fn lay_out(
   overlays: [Overlay],
   ends: [Spot],
 ) -> List<Stop> {
+  proved require is_tracing_of(tracing, paths)
   claim are_laid_along(result, paths)
 
   var wanted = overlays.flat_map(overlay => [overlay.middle, overlay.by]) + ends
@@ -53,14 +55,8 @@ pub spec fn are_laid_along(stops: [Stop], paths: [Footpath]) -> Bool {
 
 spec fn has_every_visit(spots: [Spot], paths: [Footpath]) -> Bool {
   every spot: Spot {
-    if is_on(spot, paths) { has_visit(spots, spot) }
+    if has_spot(paths, spot) { has_visit(spots, spot) }
   }
-}
-
-spec fn is_on(spot: Spot, paths: [Footpath]) -> Bool {
-  spot.path < paths.size
-    and spot.section < paths[spot.path].sections.size
-    and spot.position < paths[spot.path].sections[spot.section].cells.size
 }
 
 spec fn has_visit(spots: [Spot], spot: Spot) -> Bool {
@@ -68,6 +64,7 @@ spec fn has_visit(spots: [Spot], spot: Spot) -> Bool {
 }
 
 fn with_entries(wanted: [Spot], paths: [Footpath], tracing: Tracing) -> List<Spot> {
+  proved require is_tracing_of(tracing, paths)
   claim result.is_sorted() and has_every_visit(result, paths)
 
   var spots = (entries(paths, tracing) + wanted).sorted()
@@ -77,39 +74,15 @@ fn with_entries(wanted: [Spot], paths: [Footpath], tracing: Tracing) -> List<Spo
 
 // Returns each spot where a section starts, or enters a cell.
 fn entries(paths: [Footpath], tracing: Tracing) -> List<Spot> {
+  proved require is_tracing_of(tracing, paths)
   claim has_every_visit(result, paths)
 
-  starts = Map.of(tracing.visits, visit => {
-    start = tracing.pieces_at(visit.pieces)[0].start
-    ((visit.line.owner, visit.line.part, visit.position), tracing.frame.millimeters(start))
+  tracing.visits.map(visit => Spot {
+    path: visit.line.owner,
+    section: visit.line.part,
+    position: visit.position,
+    along: tracing.frame.millimeters(tracing.pieces_at(visit.pieces)[0].start),
   })
-
-  var spots = List<Spot>()
-  for path, footpath in paths {
-    for section, drawn in footpath.sections {
-      invariant every spot: Spot {
-        if is_on(spot, paths)
-            and (spot.path < path or (spot.path == path and spot.section < section)) {
-          has_visit(spots, spot)
-        }
-      }
-
-      more = List.filled_by(drawn.cells.size, position => {
-        Spot { path, section, position, along: starts[(path, section, Size(position))] }
-      })
-
-      prove every spot: Spot {
-        if is_on(spot, paths) and spot.path == path and spot.section == section {
-          (spots + more)[spots.size + spot.position].position == spot.position
-            and has_visit(spots + more, spot)
-        }
-      }
-
-      spots.append(more)
-    }
-  }
-
-  spots
 }
 
 // Returns the position of the first that isn't before `spot`.

@@ -9,8 +9,9 @@ import ./overlays
 import ./places { Footpath, Section, Village }
 import ./routes { Stop }
 import ./sluices
+import ./spots
 import ./stops
-import ./tracing { Line, LineId, Tracing, lines_of }
+import ./tracing { Tracing, lines_of }
 import ./units { Reading }
 import ./waters
 
@@ -40,9 +41,9 @@ pub fn load<E>(read: fn(Str) -> Text fails E) -> Survey {
   var villages =
     places.parse_villages(read(places.villages_file), read(places.landmarks_file), frame)
   paths = places.parse_paths(read(places.paths_file), frame)
-  tracing = Tracing(frame, path_lines(paths))
+  tracing = spots.trace_paths(frame, paths)
   joins.add_approaches(edit villages, tracing)
-  joins.add_joins(edit villages, frame, paths)
+  joins.add_joins(edit villages, paths, tracing)
   path_gaps = gaps.find(tracing, :same_cell)
   changes = junctions.find(tracing, path_gaps)
   banks = Tracing(frame, lines_of(frame, embankments.map(bank => bank.lines)))
@@ -88,14 +89,3 @@ spec fn is_bed_of(bed: Roadbed, section: Section) -> Bool {
 // The ends of the gauge table, which every stretch shares.
 pub fn Survey.lowest_reading(self) -> Reading { @terrain.stretches[0].relation.lowest() }
 pub fn Survey.highest_reading(self) -> Reading { @terrain.stretches[0].relation.highest() }
-
-fn path_lines(paths: [Footpath]) -> List<Line> {
-  var lines = List<Line>()
-  for owner, path in paths {
-    for part, Section { row, points, cells, .. } in path.sections {
-      lines.push(Line { id: LineId { owner, part }, row, points, cells })
-    }
-  }
-
-  lines
-}

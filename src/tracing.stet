@@ -2,7 +2,7 @@
 // corner to corner, its visits run from edge to edge of a cell, and both are made of pieces. All
 // points are located by the frame, and all lengths are in cell widths.
 import ./finder { Finder }
-import ./frame { Frame, Point, center_of }
+import ./frame { Frame, Point }
 import ./grid { Cell }
 import ./raster
 import ./routes { Spot }
@@ -66,8 +66,23 @@ pub type Tracing {
   visits_in: Map<Cell, List<Size>>,
   finder: Finder,
 }
+  claim every cell, ids in @visits_in {
+    every id in ids { id < @visits.size and @visits[id].cell == cell }
+  }
+  claim every id, visit in @visits { @visits_in.get(visit.cell) is some(ids) and ids.has(id) }
+
+pub spec fn has_visit(visits: [Visit], line: LineId, position: Int, cell: Cell) -> Bool {
+  any visit in visits {
+    visit.line == line and visit.position == position and visit.cell == cell
+  }
+}
 
 pub fn Tracing.new(frame: Frame, lines: [Line]) -> Tracing {
+  claim identical(result.frame, frame)
+  claim every line in lines {
+    every position, cell in line.cells { has_visit(result.visits, line.id, position, cell) }
+  }
+
   var pieces = List<Piece>(), legs = List<Leg>(), visits = List<Visit>()
   for line in lines {
     first = pieces.size
@@ -113,6 +128,8 @@ fn cut(frame: Frame, line: Line, edit legs: List<Leg>, edit pieces: List<Piece>)
 
 // The line's own pieces are those from `first` on.
 fn visits_of(line: Line, pieces: [Piece], first: Size) -> List<Visit> {
+  claim every position, cell in line.cells { has_visit(result, line.id, position, cell) }
+
   own = pieces[first..]
   List.filled_by(line.cells.size, position => Visit {
     line: line.id,
@@ -141,6 +158,11 @@ fn crossing(frame: Frame, leg: Segment, a: Cell, b: Cell) -> Point {
 pub fn Tracing.pieces_at(self, range: PieceRange) -> [Piece] { @pieces[range.first..range.end] }
 
 pub fn Tracing.visits_to(self, cell: Cell) -> List<Visit> {
+  claim every visit in result { visit.cell == cell }
+  claim every visit in @visits {
+    if visit.cell == cell { result.has(visit) }
+  }
+
   ids = @visits_in.get(cell) else return []
   ids.map(id => @visits[id])
 }
@@ -161,6 +183,15 @@ pub fn Tracing.legs_across(self, cells: [Cell]) -> List<Leg> {
   ids.map(id => @legs[id])
 }
 
+// Returns, in order, each leg that comes within `reach` of a point, and some that don't.
+pub fn Tracing.legs_around(self, point: Point, reach: F64) -> List<Leg> {
+  // The extra cell allows for rounding, since it's the legs' pieces that are found.
+  var ids =
+    @finder.around(Segment { from: point, to: point }, reach + 1.0).map(id => @pieces[id].leg)
+  ids.dedup()
+  ids.map(id => @legs[id])
+}
+
 // Returns those of the wanted pieces that meet a segment.
 pub fn Tracing.meeting(self, segment: Segment, is_wanted: fn(Piece) -> Bool) -> List<Piece> {
   reach = meeting_reach(@frame)
@@ -173,14 +204,8 @@ pub fn Tracing.meeting(self, segment: Segment, is_wanted: fn(Piece) -> Bool) -> 
 pub fn Tracing.nearest(self, pieces: [Piece], point: Point) -> Mark {
   marks = pieces.map(piece => Mark { piece, point: piece.segment.nearest_to(point) })
   first = marks.min_by(mark => distance(mark.point, point)) else panic("there's a piece")
-
-  // A point on a cell's edge belongs to the cell east or south of it, however it was rounded.
-  rounding = @frame.rounding()
-  inside = Point { x: first.point.x + rounding, y: first.point.y + rounding }
-  marks
-      .filter(mark => distance(mark.point, first.point) <= rounding)
-      .min_by(mark => distance(center_of(mark.piece.cell), inside))
-    else panic("the first is among them")
+  tied = marks.filter(mark => distance(mark.point, first.point) <= @frame.rounding())
+  tied[@frame.find_cell(tied.map(mark => mark.piece.cell), first.point)]
 }
 
 // Returns the nearest point of each visit that a line makes to this point's cell.

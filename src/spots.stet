@@ -1,0 +1,50 @@
+// Traces the survey's paths, and says which cell each spot on them is in.
+import ./frame { Frame }
+import ./grid { Cell }
+import ./places { Footpath }
+import ./routes { Spot }
+import ./tracing { Line, LineId, Tracing, has_visit }
+
+pub spec fn has_spot(paths: [Footpath], spot: Spot) -> Bool {
+  spot.path < paths.size
+    and spot.section < paths[spot.path].sections.size
+    and spot.position < paths[spot.path].sections[spot.section].cells.size
+}
+
+pub spec fn cell_of(paths: [Footpath], spot: Spot) -> Cell? {
+  if not has_spot(paths, spot) { return none }
+  paths[spot.path].sections[spot.section].cells[spot.position]
+}
+
+// Whether it has a visit to each cell of each section.
+pub spec fn is_tracing_of(tracing: Tracing, paths: [Footpath]) -> Bool {
+  every spot: Spot {
+    if cell_of(paths, spot) is some(cell) {
+      has_visit(
+        tracing.visits,
+        LineId { owner: spot.path, part: spot.section },
+        spot.position,
+        cell,
+      )
+    }
+  }
+}
+
+pub fn trace_paths(frame: Frame, paths: [Footpath]) -> Tracing {
+  claim identical(result.frame, frame) and is_tracing_of(result, paths)
+
+  lines = List.filled_by(paths.size, owner => lines_of_path(paths[owner], owner))
+  Tracing(frame, lines.flat_map(each => each))
+}
+
+fn lines_of_path(path: Footpath, owner: Size) -> List<Line> {
+  List.filled_by(path.sections.size, part => {
+    section = path.sections[part]
+    Line {
+      id: LineId { owner, part },
+      row: section.row,
+      points: section.points,
+      cells: section.cells,
+    }
+  })
+}
