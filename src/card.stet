@@ -5,12 +5,9 @@ import ./floodplain { Elevation, Floodplain, Terrain }
 import ./frame { Point, center_of }
 import ./gauge { Onset, earlier }
 import ./grid { Cell }
-import ./joins { Join }
-import ./outlook { Outlook, always_dry, worst }
+import ./outlook { Outlook, worst }
 import ./places { Footpath, Landmark, Section, Village }
-import ./routes {
-  Approach, End, Network, Spot, Step, Stop, Walk, has_walk, is_same_layout, is_walk, lasts,
-}
+import ./routes { End, Network, Spot, Step, Stop, Walk, has_walk, is_same_layout, is_walk, lasts }
 import ./spots { cell_of, has_spot }
 import ./survey { Survey }
 import ./window { Window }
@@ -111,22 +108,20 @@ fn make_card(
   proved require are_steps_of(network.steps, survey) and is_same_layout(hoped.steps, network.steps)
   claim result.is_true_of(village, survey)
 
-  frame = survey.frame
-  start = end_at(village.start, village.join, village.approaches, survey)
+  (frame, start) = (survey.frame, village.start)
   places = places_of(village, survey, floodplain)
-  var shelters = List<Shelter>(), cells_to_show: List<Cell> = [frame.cell_at(village.start)]
+  var shelters = List<Shelter>(), cells_to_show: List<Cell> = [frame.cell_at(village.point)]
   for index, place in places {
     invariant every shelter in shelters { shelter.is_true_of(places, village, survey) }
     invariant every done in 0..index {
-      if places[done].landmark.is_shelter {
+      if places[done].landmark.is_shelter() {
         any shelter in shelters { shelter.place == done }
       }
     }
 
     cells_to_show.push(frame.cell_at(place.landmark.point))
-    if not place.landmark.is_shelter { continue }
-    door = end_at(place.landmark.point, place.landmark.join, place.landmark.approaches, survey)
-    off_path = weakest_off_path(village, place, floodplain)
+    door = place.landmark.door else continue
+    off_path = weakest_off_path(start, door, place.outlook, floodplain)
     escape = find_escape(network, hoped, start, door, off_path.outlook)
     if escape is some(found) {
       cells_to_show.extend(found.steps.map(id => network.steps[id].cell))
@@ -134,7 +129,7 @@ fn make_card(
 
     route = escape.map(found => describe(found, network, paths, off_path.part))
     proof route_is_true(
-      route, escape, network.steps, start, door, off_path.outlook, village, place.landmark, survey,
+      route, escape, network.steps, door, off_path.outlook, village, place.landmark, survey,
     )
     shelters.push(Shelter { place: index, route })
   }
@@ -143,7 +138,7 @@ fn make_card(
   window = Window.around(cells_to_show, frame)
   Card {
     village: village.name,
-    start: village.start,
+    start: village.point,
     window,
     places,
     paths: paths_in(window, network, paths),
@@ -151,29 +146,20 @@ fn make_card(
   }
 }
 
-fn end_at(point: Point, join: Join?, approaches: [Approach], survey: Survey) -> End {
-  claim is_end_for(result, point, join, approaches, survey)
-
-  spot = join?.spot else return End { cell: survey.frame.cell_at(point), approaches }
-  cell = survey.paths[spot.path].sections[spot.section].cells[spot.position]
-  End { cell, approaches: [Approach { spot, length: 0 }] }
-}
-
 data RatedPart { part: Weakest, outlook: Outlook }
 
 // Whichever paths they take, people need the shelter to be dry, and the ground that a join crosses.
-fn weakest_off_path(village: Village, shelter: Place, floodplain: Floodplain) -> RatedPart {
+fn weakest_off_path(start: End, door: End, shelter: Outlook, floodplain: Floodplain) -> RatedPart {
   parts = [
-    RatedPart { part: :shelter, outlook: shelter.outlook },
-    RatedPart { part: :village_join, outlook: join_outlook(village.join, floodplain) },
-    RatedPart { part: :shelter_join, outlook: join_outlook(shelter.landmark.join, floodplain) },
+    RatedPart { part: :shelter, outlook: shelter },
+    RatedPart { part: :village_join, outlook: join_outlook(start, floodplain) },
+    RatedPart { part: :shelter_join, outlook: join_outlook(door, floodplain) },
   ]
   parts.min_by(each => each.outlook.earliest.rank()) else panic("there are three")
 }
 
-fn join_outlook(join: Join?, floodplain: Floodplain) -> Outlook {
-  crossed = join else return always_dry
-  worst(crossed.ground.map(cell => floodplain.outlook(cell, :on_ground)))
+fn join_outlook(end: End, floodplain: Floodplain) -> Outlook {
+  worst(end.join_cells.map(cell => floodplain.outlook(cell, :on_ground)))
 }
 
 fn places_of(village: Village, survey: Survey, floodplain: Floodplain) -> List<Place> {

@@ -106,17 +106,9 @@ spec fn avoids_shorts(stops: [Stop], a: Size, b: Size) -> Bool {
 // It has positions among the survey's stops.
 pub spec data Trip { stops: List<Size> }
 
-// A point with a join is at that one spot. Any other is at each of its approaches, within its cell.
-spec fn is_at(
-  survey: Survey,
-  spot: Spot,
-  point: Point,
-  join: Join?,
-  approaches: [Approach],
-) -> Bool {
-  if join is some(joined) { return spot == joined.spot }
-  cell_of(survey.paths, spot) == survey.frame.cell_at(point)
-    and any approach in approaches { approach.spot == spot }
+spec fn is_at(survey: Survey, spot: Spot, end: End) -> Bool {
+  cell_of(survey.paths, spot) == end.cell
+    and any approach in end.approaches { approach.spot == spot }
 }
 
 // Whether `trip` leads along the survey's paths from the village to the shelter, with no gap. No
@@ -125,14 +117,9 @@ pub spec fn is_trip(survey: Survey, trip: [Size], village: Village, shelter: Lan
   stops = survey.stops
   trip.size > 0
     and every stop in trip { stop < stops.size }
-    and is_at(survey, stops[trip[0]].spot, village.start, village.join, village.approaches)
-    and is_at(
-      survey,
-      stops[trip[trip.size - 1]].spot,
-      shelter.point,
-      shelter.join,
-      shelter.approaches,
-    )
+    and is_at(survey, stops[trip[0]].spot, village.start)
+    and shelter.door is some(door)
+    and is_at(survey, stops[trip[trip.size - 1]].spot, door)
     and every i in 1..trip.size { is_stride(stops, trip[i - 1], trip[i]) }
 }
 
@@ -174,9 +161,8 @@ pub spec fn is_dry_trip(survey: Survey, trip: [Size], reading: Reading) -> Bool 
   }
 }
 
-spec fn is_dry_join(join: Join?, terrain: Terrain, reading: Reading) -> Bool {
-  crossed = join else return true
-  every cell in crossed.ground { terrain.is_dry(cell, :on_ground, reading) }
+spec fn is_dry_join(end: End, terrain: Terrain, reading: Reading) -> Bool {
+  every cell in end.join_cells { terrain.is_dry(cell, :on_ground, reading) }
 }
 
 // Whether the shelter is dry, and so is the ground that either join crosses.
@@ -187,8 +173,9 @@ pub spec fn is_dry_off_path(
   reading: Reading,
 ) -> Bool {
   survey.terrain.is_dry(survey.frame.cell_at(shelter.point), shelter.elevation, reading)
-    and is_dry_join(village.join, survey.terrain, reading)
-    and is_dry_join(shelter.join, survey.terrain, reading)
+    and is_dry_join(village.start, survey.terrain, reading)
+    and shelter.door is some(door)
+    and is_dry_join(door, survey.terrain, reading)
 }
 
 pub spec fn is_route_to(
@@ -223,7 +210,7 @@ pub spec fn is_route_to(
 
 spec fn Shelter.is_true_of(self, places: [Place], village: Village, survey: Survey) -> Bool {
   @place < places.size
-    and places[@place].landmark.is_shelter
+    and places[@place].landmark.is_shelter()
     and is_route_to(@route, places[@place].landmark, village, survey)
 }
 
@@ -236,7 +223,7 @@ spec fn are_shelters_of(
 ) -> Bool {
   every shelter in shelters { shelter.is_true_of(places, village, survey) }
     and every index, place in places {
-      if place.landmark.is_shelter {
+      if place.landmark.is_shelter() {
         any shelter in shelters { shelter.place == index }
       }
     }

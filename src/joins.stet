@@ -2,10 +2,8 @@
 // frame.
 import ./frame { Frame, Point, center_of }
 import ./grid { Cell }
-import ./places { Footpath, Village }
-import ./routes { Approach, Spot }
+import ./routes { Spot }
 import ./segment { Segment, distance }
-import ./spots { cell_of, is_tracing_of }
 import ./tracing { Leg, Tracing }
 
 const max_join_meters = 8.0
@@ -14,62 +12,8 @@ const max_join_meters = 8.0
 // the point's and the spot's.
 pub data Join { spot: Spot, ground: List<Cell> }
 
-// Gives a join to each village and each shelter that should have one.
-pub fn add_joins(edit villages: List<Village>, paths: [Footpath], tracing: Tracing) {
-  proved require is_tracing_of(tracing, paths)
-  claim every village in villages { is_joined_only_if_apart(village, tracing.frame, paths) }
-
-  for edit village in villages {
-    village.join = find(village.start, tracing)
-    for edit landmark in village.landmarks {
-      landmark.join = if landmark.is_shelter { find(landmark.point, tracing) } else { none }
-    }
-  }
-}
-
-pub fn add_approaches(edit villages: List<Village>, paths: Tracing) {
-  for edit village in villages {
-    village.approaches = approaches_to(village.start, paths)
-    for edit landmark in village.landmarks {
-      if landmark.is_shelter { landmark.approaches = approaches_to(landmark.point, paths) }
-    }
-  }
-}
-
-fn approaches_to(point: Point, paths: Tracing) -> List<Approach> {
-  paths.beside(point).map(mark => Approach {
-    spot: paths.spot_of(mark),
-    length: paths.frame.millimeters(distance(point, mark.point)),
-  })
-}
-
-// Returns every spot at which a route may start or end.
-pub fn ends_of(villages: [Village]) -> List<Spot> {
-  villages.flat_map(village => {
-    spots_of(village.join, village.approaches)
-      + village.landmarks.flat_map(landmark => spots_of(landmark.join, landmark.approaches))
-  })
-}
-
-fn spots_of(join: Join?, approaches: [Approach]) -> List<Spot> {
-  if join is some(joined) { [joined.spot] } else { approaches.map(approach => approach.spot) }
-}
-
-// Whether a point is on the grid, with no path in its cell.
-spec fn is_apart(point: Point, frame: Frame, paths: [Footpath]) -> Bool {
-  frame.has(frame.cell_at(point))
-    and every spot: Spot { cell_of(paths, spot) != frame.cell_at(point) }
-}
-
-pub spec fn is_joined_only_if_apart(village: Village, frame: Frame, paths: [Footpath]) -> Bool {
-  (village.join is none or is_apart(village.start, frame, paths))
-    and every landmark in village.landmarks {
-      landmark.join is none or is_apart(landmark.point, frame, paths)
-    }
-}
-
 // Returns none if the point is off the grid, has a path in its cell, or has none within reach.
-fn find(point: Point, paths: Tracing) -> Join? {
+pub fn find(point: Point, paths: Tracing) -> Join? {
   claim result is none or paths.frame.has(paths.frame.cell_at(point))
   claim every visit in paths.visits { result is none or visit.cell != paths.frame.cell_at(point) }
 

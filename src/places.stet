@@ -2,10 +2,9 @@
 import ./floodplain { Elevation }
 import ./frame { Frame, Point, parse_coordinate }
 import ./grid { Cell }
-import ./joins { Join }
 import ./problem { Problem }
 import ./raster
-import ./routes { Approach }
+import ./routes { End }
 import ./sheet { Record }
 import ./units
 
@@ -13,26 +12,17 @@ pub const villages_file = "villages.csv"
 pub const landmarks_file = "landmarks.csv"
 pub const paths_file = "paths.csv"
 
-// `start` is where people set out from. Their routes start at its join, or else at one of its
-// `approaches`, which are the nearest spots of the paths in its cell.
-pub data Village {
-  name: Text,
-  start: Point,
-  join: Join? = none,
-  approaches: List<Approach> = [],
-  landmarks: List<Landmark>,
-}
+// People set out from `point`, and their routes from `start`.
+pub data Village { name: Text, point: Point, start: End, landmarks: List<Landmark> }
 
-// `row` is its position among the file's rows. Only a shelter may have a join or approaches.
-pub data Landmark {
-  row: Size,
-  name: Text,
-  point: Point,
-  elevation: Elevation,
-  is_shelter: Bool,
-  join: Join? = none,
-  approaches: List<Approach> = [],
-}
+// `row` is its position among the file's rows. A shelter has a `door`, where routes to it end.
+pub data Landmark { row: Size, name: Text, point: Point, elevation: Elevation, door: End? }
+
+pub fn Landmark.is_shelter(self) -> Bool { @door is not none }
+
+// These two are as their files give them, which is before the paths are known.
+pub data VillageRow { name: Text, point: Point, landmarks: List<LandmarkRow> }
+pub data LandmarkRow { row: Size, name: Text, point: Point, elevation: Elevation, is_shelter: Bool }
 
 // A path is made of all the rows that have its name, so each section may have its own height.
 pub data Footpath { name: Text, sections: List<Section> }
@@ -40,15 +30,15 @@ pub data Footpath { name: Text, sections: List<Section> }
 // `row` is its position among the file's rows.
 pub data Section { row: Size, points: List<Point>, cells: List<Cell>, elevation: Elevation }
 
-pub fn parse_villages(villages_text: Str, landmarks_text: Str, frame: Frame) -> List<Village> {
-  var villages = Map<Text, Village>()
+pub fn parse_villages(villages_text: Str, landmarks_text: Str, frame: Frame) -> List<VillageRow> {
+  var villages = Map<Text, VillageRow>()
   for record in sheet.read(villages_file, villages_text, ["name", "x", "y"]).records {
     name = record.name()
     if villages.has(name) {
       fail record.problem("there's already a village named \"{name}\"")
     }
 
-    villages[name] = Village { name, start: parse_point(record, frame), landmarks: [] }
+    villages[name] = VillageRow { name, point: parse_point(record, frame), landmarks: [] }
   }
 
   if villages.is_empty() {
@@ -59,7 +49,7 @@ pub fn parse_villages(villages_text: Str, landmarks_text: Str, frame: Frame) -> 
   for row, record in sheet.read(landmarks_file, landmarks_text, columns).records {
     edit village = villages.get(record.cell("village"))
       else fail record.expected("village", "a name in {villages_file}")
-    village.landmarks.push(Landmark {
+    village.landmarks.push(LandmarkRow {
       row,
       name: record.name(),
       point: parse_point(record, frame),

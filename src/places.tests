@@ -15,14 +15,14 @@ test "each landmark goes to its village" {
   [west, east] = parse_villages(two_villages, landmarks, square) else panic("there are two")
   expect west.landmarks.map(landmark => landmark.elevation) == [:on_ground]
   expect east.landmarks == [
-    Landmark {
+    LandmarkRow {
       row: 0,
       name: "School",
       point: Point { x: 1.5, y: 0.5 },
       elevation: :surveyed(9500),
       is_shelter: true,
     },
-    Landmark {
+    LandmarkRow {
       row: 2,
       name: "Ghat",
       point: Point { x: 0.5, y: 3.5 },

@@ -100,7 +100,7 @@ pub spec fn Plan.is_safe_for(
 ) -> Bool {
   name = @shelter else return @status is :no_shelter
   any shelter in village.landmarks {
-    shelter.is_shelter
+    shelter.is_shelter()
       and shelter.name == name
       and is_dry_throughout(shelter, survey, forecast)
       and if @status is :leave | :open { @has_dry_way(village, shelter, survey, forecast, lead) }

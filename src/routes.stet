@@ -40,8 +40,9 @@ pub data Step { stop: Stop, cell: Cell, outlook: Outlook, is_short: Bool }
 // A spot that people can walk straight to, and the millimeters to it.
 pub data Approach { spot: Spot, length: Int }
 
-// Where a route starts or ends. That's at any of these spots, which are all in the cell.
-pub data End { cell: Cell, approaches: List<Approach> }
+// Where a village's or a shelter's routes start or end. That's at any of these spots, which are all
+// in the cell. `join_cells` are the ground that its join crosses, and are empty if it has none.
+pub data End { cell: Cell, approaches: List<Approach>, join_cells: List<Cell> = [] }
 
 pub fn End.has(self, step: Step) -> Bool {
   step.cell == @cell and @approaches.any(approach => approach.spot == step.stop.spot)

@@ -3,7 +3,7 @@ import ./frame { Frame }
 import ./grid { Cell }
 import ./places { Footpath }
 import ./routes { Spot }
-import ./tracing { Line, LineId, Tracing, has_visit }
+import ./tracing { Line, LineId, Tracing, Visit, has_visit }
 
 pub spec fn has_spot(paths: [Footpath], spot: Spot) -> Bool {
   spot.path < paths.size
@@ -47,4 +47,8 @@ fn lines_of_path(path: Footpath, owner: Size) -> List<Line> {
       cells: section.cells,
     }
   })
+}
+
+pub fn spot_in(visit: Visit, along: Int) -> Spot {
+  Spot { path: visit.line.owner, section: visit.line.part, position: visit.position, along }
 }

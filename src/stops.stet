@@ -4,7 +4,7 @@ import ./overlays { Overlay }
 import ./places { Footpath }
 import ./routes { Link, Spot, Stop }
 import ./segment { distance }
-import ./spots { has_spot, is_tracing_of }
+import ./spots { has_spot, is_tracing_of, spot_in }
 import ./tracing { Tracing }
 
 // A change to a path with another name counts as this many cell widths more than it is, so that no
@@ -77,11 +77,8 @@ fn entries(paths: [Footpath], tracing: Tracing) -> List<Spot> {
   proved require is_tracing_of(tracing, paths)
   claim has_every_visit(result, paths)
 
-  tracing.visits.map(visit => Spot {
-    path: visit.line.owner,
-    section: visit.line.part,
-    position: visit.position,
-    along: tracing.frame.millimeters(tracing.pieces_at(visit.pieces)[0].start),
+  tracing.visits.map(visit => {
+    spot_in(visit, tracing.frame.millimeters(tracing.pieces_at(visit.pieces)[0].start))
   })
 }
 

@@ -1,9 +1,9 @@
 // Everything that the forecasting center supplies.
+import ./ends
 import ./floodplain { Roadbed, Terrain }
 import ./frame { Frame }
 import ./gaps { Gap }
 import ./ground
-import ./joins
 import ./junctions
 import ./overlays
 import ./places { Footpath, Section, Village }
@@ -28,9 +28,7 @@ pub data Survey {
 // `read` returns the text of the file with a given name.
 pub fn load<E>(read: fn(Str) -> Text fails E) -> Survey {
   claim if succeeds {
-    every village in result.villages {
-      joins.is_joined_only_if_apart(village, result.frame, result.paths)
-    }
+    every village in result.villages { ends.has_true_ends(village, result.frame, result.paths) }
   }
 
   claim if succeeds { stops.are_laid_along(result.stops, result.paths) }
@@ -38,27 +36,26 @@ pub fn load<E>(read: fn(Str) -> Text fails E) -> Survey {
   ground.Ground { frame, heights } = ground.parse(read(ground.file_name))
   stretches = waters.parse_stretches(read(waters.rivers_file), read(waters.gauge_file), frame)
   embankments = waters.parse_embankments(read(waters.embankments_file), frame)
-  var villages =
-    places.parse_villages(read(places.villages_file), read(places.landmarks_file), frame)
+  listed = places.parse_villages(read(places.villages_file), read(places.landmarks_file), frame)
   paths = places.parse_paths(read(places.paths_file), frame)
-  tracing = spots.trace_paths(frame, paths)
-  joins.add_approaches(edit villages, tracing)
-  joins.add_joins(edit villages, paths, tracing)
-  path_gaps = gaps.find(tracing, :same_cell)
-  changes = junctions.find(tracing, path_gaps)
-  banks = Tracing(frame, lines_of(frame, embankments.map(bank => bank.lines)))
-  bank_gaps = gaps.find(banks, :touching_cells)
-  openings = sluices.openings(embankments, banks)
+
+  traced_banks = Tracing(frame, lines_of(frame, embankments.map(bank => bank.lines)))
+  bank_gaps = gaps.find(traced_banks, :touching_cells)
+  openings = sluices.openings(embankments, traced_banks)
   terrain = Terrain { heights, stretches, embankments, openings, roadbeds: roadbeds_of(paths) }
-  Survey {
-    frame,
-    terrain,
-    villages,
+
+  traced_paths = spots.trace_paths(frame, paths)
+  path_gaps = gaps.find(traced_paths, :same_cell)
+  villages = ends.villages_of(listed, paths, traced_paths)
+  laid_out = stops.lay_out(
     paths,
-    stops: stops.lay_out(paths, tracing, changes, overlays.find(tracing), joins.ends_of(villages)),
-    bank_gaps,
-    path_gaps,
-  }
+    traced_paths,
+    junctions.find(traced_paths, path_gaps),
+    overlays.find(traced_paths),
+    ends.spots_of(villages),
+  )
+
+  Survey { frame, terrain, villages, paths, stops: laid_out, bank_gaps, path_gaps }
 }
 
 fn roadbeds_of(paths: [Footpath]) -> List<Roadbed> {

@@ -14,42 +14,16 @@ spec fn are_steps_of(steps: [Step], survey: Survey) -> Bool {
   }
 }
 
-// Whether `end` has the steps of just those spots that the point is at.
-spec fn is_end_for(
-  end: End,
-  point: Point,
-  join: Join?,
-  approaches: [Approach],
-  survey: Survey,
-) -> Bool {
-  joined = join else return end.approaches == approaches and end.cell == survey.frame.cell_at(point)
-  end.approaches.size == 1
-    and end.approaches[0].spot == joined.spot
-    and cell_of(survey.paths, joined.spot) == end.cell
-}
-
-spec fn are_ends_for(
-  from: End,
-  to: End,
-  village: Village,
-  shelter: Landmark,
-  survey: Survey,
-) -> Bool {
-  is_end_for(from, village.start, village.join, village.approaches, survey)
-    and is_end_for(to, shelter.point, shelter.join, shelter.approaches, survey)
-}
-
 proof fn walk_is_trip(
   steps: [Step],
   survey: Survey,
   route: [Size],
-  from: End,
-  to: End,
+  door: End,
   village: Village,
   shelter: Landmark,
 ) {
-  require are_steps_of(steps, survey) and is_walk(steps, route, from, to)
-  require are_ends_for(from, to, village, shelter, survey)
+  require are_steps_of(steps, survey) and is_walk(steps, route, village.start, door)
+  require shelter.door == door
   claim is_trip(survey, route, village, shelter)
   claim every reading: Reading {
     if lasts(steps, route, reading + 1) { is_dry_trip(survey, route, reading) }
@@ -60,21 +34,20 @@ proof fn trip_is_walk(
   steps: [Step],
   survey: Survey,
   trip: [Size],
-  from: End,
-  to: End,
+  door: End,
   village: Village,
   shelter: Landmark,
 ) {
   require are_steps_of(steps, survey) and is_trip(survey, trip, village, shelter)
-  require are_ends_for(from, to, village, shelter, survey)
+  require shelter.door == door
   require every step in steps { step.stop.stays_within(steps.size) }
-  claim has_walk(steps, from, to, Int.min_value())
+  claim has_walk(steps, village.start, door, Int.min_value())
   claim every reading: Reading {
-    if is_dry_trip(survey, trip, reading) { has_walk(steps, from, to, reading + 1) }
+    if is_dry_trip(survey, trip, reading) { has_walk(steps, village.start, door, reading + 1) }
   }
 
   walk = Walk { route: trip }
-  prove is_walk(steps, walk.route, from, to)
+  prove is_walk(steps, walk.route, village.start, door)
   prove every reading: Reading {
     if is_dry_trip(survey, trip, reading) { lasts(steps, walk.route, reading + 1) }
   }
@@ -84,7 +57,6 @@ proof fn route_is_true(
   route: Route?,
   escape: Escape?,
   steps: [Step],
-  start: End,
   door: End,
   off_path: Outlook,
   village: Village,
@@ -92,12 +64,12 @@ proof fn route_is_true(
   survey: Survey,
 ) {
   require are_steps_of(steps, survey) and every step in steps { step.stop.stays_within(steps.size) }
-  require are_ends_for(start, door, village, shelter, survey)
+  require shelter.door == door
   require every reading: Reading {
     (reading < off_path.earliest.rank()) == is_dry_off_path(survey, village, shelter, reading)
   }
 
-  require is_best_escape(escape, steps, start, door, off_path)
+  require is_best_escape(escape, steps, village.start, door, off_path)
   require (route is none) == (escape is none)
   require if route is some(shown) and escape is some(found) {
     shown.cut_off == found.cut_off and shown.paths == names_of(survey, found.steps)
@@ -107,16 +79,18 @@ proof fn route_is_true(
 
   prove every trip: Trip {
     if is_trip(survey, trip.stops, village, shelter) {
-      has_walk(steps, start, door, Int.min_value()) and every reading: Reading {
-        if is_dry_trip(survey, trip.stops, reading) { has_walk(steps, start, door, reading + 1) }
+      has_walk(steps, village.start, door, Int.min_value()) and every reading: Reading {
+        if is_dry_trip(survey, trip.stops, reading) {
+          has_walk(steps, village.start, door, reading + 1)
+        }
       }
     }
   } by {
-    trip_is_walk(steps, survey, trip.stops, start, door, village, shelter)
+    trip_is_walk(steps, survey, trip.stops, door, village, shelter)
   }
 
   if escape is some(found) {
-    walk_is_trip(steps, survey, found.steps, start, door, village, shelter)
+    walk_is_trip(steps, survey, found.steps, door, village, shelter)
   }
 }
 
