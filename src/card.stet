@@ -8,7 +8,7 @@ import ./grid { Cell }
 import ./outlook { Outlook, worst }
 import ./places { Footpath, Landmark, Section, Village }
 import ./routes { End, Network, Spot, Step, Stop, Walk, has_walk, is_same_layout, is_walk, lasts }
-import ./spots { cell_of, has_spot }
+import ./spots { cell_of, has_spot, is_same_visit }
 import ./survey { Survey }
 import ./window { Window }
 import ./units { Reading }

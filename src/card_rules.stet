@@ -123,6 +123,27 @@ pub spec fn is_trip(survey: Survey, trip: [Size], village: Village, shelter: Lan
     and every i in 1..trip.size { is_stride(stops, trip[i - 1], trip[i]) }
 }
 
+// Whether, for each time that a path passes through the point's cell, the end is at one of its
+// stops there.
+spec fn is_on_each_path(survey: Survey, end: End, point: Point) -> Bool {
+  every spot: Spot {
+    if cell_of(survey.paths, spot) == survey.frame.cell_at(point) {
+      any stop in survey.stops {
+        is_same_visit(stop.spot, spot) and is_at(survey, stop.spot, end)
+      }
+    }
+  }
+}
+
+// So a trip may start or end on any of those paths.
+pub proof fn ends_are_on_each_path(survey: Survey, village: Village) {
+  require any listed in survey.villages { identical(listed, village) }
+  claim is_on_each_path(survey, village.start, village.point)
+  claim every shelter in village.landmarks {
+    if shelter.door is some(door) { is_on_each_path(survey, door, shelter.point) }
+  }
+}
+
 spec fn is_dry_spot(survey: Survey, spot: Spot, reading: Reading) -> Bool {
   cell_of(survey.paths, spot) is some(cell)
     and survey.terrain.is_dry(cell, elevation_of(survey.paths, spot), reading)
@@ -227,4 +248,34 @@ spec fn are_shelters_of(
         any shelter in shelters { shelter.place == index }
       }
     }
+}
+
+// Whether one section passes through the cells of both points.
+spec fn share_section(survey: Survey, a: Point, b: Point) -> Bool {
+  any here: Spot, there: Spot {
+    here.path == there.path
+      and here.section == there.section
+      and cell_of(survey.paths, here) == survey.frame.cell_at(a)
+      and cell_of(survey.paths, there) == survey.frame.cell_at(b)
+  }
+}
+
+// No card says "No mapped path" of a shelter that's on the same line as its village.
+pub proof fn shared_section_has_route(
+  route: Route?,
+  shelter: Landmark,
+  village: Village,
+  survey: Survey,
+) {
+  require any listed in survey.villages { identical(listed, village) }
+  require shelter.is_shelter() and any listed in village.landmarks { identical(listed, shelter) }
+  require is_route_to(route, shelter, village, survey)
+  claim if share_section(survey, village.point, shelter.point) { route is not none }
+
+  ends_are_on_each_path(survey, village)
+  prove every a: Size, b: Size {
+    if are_ends_along_section(survey, a, b, village, shelter) { route is not none }
+  } by {
+    section_is_trip(survey, a, b, village, shelter)
+  }
 }

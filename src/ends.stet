@@ -5,7 +5,7 @@ import ./joins { Join }
 import ./places { Footpath, Landmark, Village, VillageRow }
 import ./routes { Approach, End, Spot }
 import ./segment { distance }
-import ./spots { cell_of, is_tracing_of, spot_in }
+import ./spots { cell_of, is_same_visit, is_tracing_of, spot_in }
 import ./tracing { Tracing, Visit }
 
 pub fn villages_of(rows: [VillageRow], paths: [Footpath], tracing: Tracing) -> List<Village> {
@@ -50,10 +50,22 @@ fn approach_to(visit: Visit, point: Point, tracing: Tracing) -> Approach {
 }
 
 // Returns every spot at which a route may start or end.
-pub fn spots_of(villages: [Village]) -> List<Spot> {
+pub fn approach_spots(villages: [Village]) -> List<Spot> {
+  claim every village in villages { has_ends_among(village, result) }
+
   ends = villages.map(village => village.start)
     + villages.flat_map(village => village.landmarks.filter_map(landmark => landmark.door))
   ends.flat_map(end => end.approaches.map(approach => approach.spot))
+}
+
+pub spec fn has_ends_among(village: Village, spots: [Spot]) -> Bool {
+  is_among(village.start, spots) and every landmark in village.landmarks {
+    if landmark.door is some(door) { is_among(door, spots) }
+  }
+}
+
+spec fn is_among(end: End, spots: [Spot]) -> Bool {
+  every approach in end.approaches { spots.has(approach.spot) }
 }
 
 pub spec fn has_true_ends(village: Village, frame: Frame, paths: [Footpath]) -> Bool {
@@ -62,7 +74,8 @@ pub spec fn has_true_ends(village: Village, frame: Frame, paths: [Footpath]) -> 
   }
 }
 
-// Only a point that's apart may have a join, and that goes to one spot of a path.
+// Only a point that's apart may have a join, and that goes to one spot of a path. Any other is on
+// every path in its cell.
 spec fn is_end_for(end: End, point: Point, frame: Frame, paths: [Footpath]) -> Bool {
   if is_apart(point, frame, paths)
       and end.approaches.size == 1
@@ -70,7 +83,11 @@ spec fn is_end_for(end: End, point: Point, frame: Frame, paths: [Footpath]) -> B
     return true
   }
 
-  end.cell == frame.cell_at(point) and end.join_cells.is_empty()
+  end.cell == frame.cell_at(point) and end.join_cells.is_empty() and every spot: Spot {
+    if cell_of(paths, spot) == end.cell {
+      any approach in end.approaches { is_same_visit(approach.spot, spot) }
+    }
+  }
 }
 
 // Whether a point is on the grid, with no path in its cell.

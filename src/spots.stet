@@ -16,6 +16,11 @@ pub spec fn cell_of(paths: [Footpath], spot: Spot) -> Cell? {
   paths[spot.path].sections[spot.section].cells[spot.position]
 }
 
+// Whether two spots are on one section, and in the same one of its cells.
+pub spec fn is_same_visit(a: Spot, b: Spot) -> Bool {
+  a.path == b.path and a.section == b.section and a.position == b.position
+}
+
 // Whether it has a visit to each cell of each section.
 pub spec fn is_tracing_of(tracing: Tracing, paths: [Footpath]) -> Bool {
   every spot: Spot {

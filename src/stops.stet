@@ -4,7 +4,7 @@ import ./overlays { Overlay }
 import ./places { Footpath }
 import ./routes { Link, Spot, Stop }
 import ./segment { distance }
-import ./spots { has_spot, is_tracing_of, spot_in }
+import ./spots { has_spot, is_same_visit, is_tracing_of, spot_in }
 import ./tracing { Tracing }
 
 // A change to a path with another name counts as this many cell widths more than it is, so that no
@@ -22,6 +22,7 @@ pub fn lay_out(
 ) -> List<Stop> {
   proved require is_tracing_of(tracing, paths)
   claim are_laid_along(result, paths)
+  claim every end in ends { spots_of(result).has(end) }
 
   var wanted = overlays.flat_map(overlay => [overlay.middle, overlay.by]) + ends
   for Junction { a, b, .. } in junctions { wanted.extend([tracing.spot_of(a), tracing.spot_of(b)]) }
@@ -47,9 +48,11 @@ pub fn lay_out(
   List.filled_by(spots.size, id => Stop { spot: spots[id], links: links[id], overlays: above[id] })
 }
 
+pub spec fn spots_of(stops: [Stop]) -> [Spot] { stops.map(stop => stop.spot) }
+
 // Whether each cell of each section has a stop, and they're in order, so one can walk all of it.
 pub spec fn are_laid_along(stops: [Stop], paths: [Footpath]) -> Bool {
-  spots = stops.map(stop => stop.spot)
+  spots = spots_of(stops)
   spots.is_sorted() and has_every_visit(spots, paths)
 }
 
@@ -60,12 +63,13 @@ spec fn has_every_visit(spots: [Spot], paths: [Footpath]) -> Bool {
 }
 
 spec fn has_visit(spots: [Spot], spot: Spot) -> Bool {
-  any each in spots { each.shares_section(spot) and each.position == spot.position }
+  any each in spots { is_same_visit(each, spot) }
 }
 
 fn with_entries(wanted: [Spot], paths: [Footpath], tracing: Tracing) -> List<Spot> {
   proved require is_tracing_of(tracing, paths)
   claim result.is_sorted() and has_every_visit(result, paths)
+  claim every spot in wanted { result.has(spot) }
 
   var spots = (entries(paths, tracing) + wanted).sorted()
   spots.dedup()

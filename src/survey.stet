@@ -15,24 +15,21 @@ import ./tracing { Tracing, lines_of }
 import ./units { Reading }
 import ./waters
 
-pub data Survey {
-  frame: Frame,
-  terrain: Terrain,
-  villages: List<Village>,
-  paths: List<Footpath>,
-  stops: List<Stop>,
-  bank_gaps: List<Gap>,
-  path_gaps: List<Gap>,  // Routes cross just these, and the run warns of each.
+pub type Survey {
+  pub readonly frame: Frame,
+  pub readonly terrain: Terrain,
+  pub readonly villages: List<Village>,
+  pub readonly paths: List<Footpath>,
+  pub readonly stops: List<Stop>,
+  pub readonly bank_gaps: List<Gap>,
+  pub readonly path_gaps: List<Gap>,  // Routes cross just these, and the run warns of each.
 }
+  claim stops.are_laid_along(@stops, @paths)
+  claim every village in @villages { ends.has_true_ends(village, @frame, @paths) }
+  claim every village in @villages { ends.has_ends_among(village, stops.spots_of(@stops)) }
 
 // `read` returns the text of the file with a given name.
 pub fn load<E>(read: fn(Str) -> Text fails E) -> Survey {
-  claim if succeeds {
-    every village in result.villages { ends.has_true_ends(village, result.frame, result.paths) }
-  }
-
-  claim if succeeds { stops.are_laid_along(result.stops, result.paths) }
-
   ground.Ground { frame, heights } = ground.parse(read(ground.file_name))
   stretches = waters.parse_stretches(read(waters.rivers_file), read(waters.gauge_file), frame)
   embankments = waters.parse_embankments(read(waters.embankments_file), frame)
@@ -52,7 +49,7 @@ pub fn load<E>(read: fn(Str) -> Text fails E) -> Survey {
     traced_paths,
     junctions.find(traced_paths, path_gaps),
     overlays.find(traced_paths),
-    ends.spots_of(villages),
+    ends.approach_spots(villages),
   )
 
   Survey { frame, terrain, villages, paths, stops: laid_out, bank_gaps, path_gaps }

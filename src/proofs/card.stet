@@ -116,3 +116,55 @@ pub proof fn place_is_landmark(card: Card, village: Village, survey: Survey, ind
   require card.is_true_of(village, survey) and index < card.places.size
   claim any landmark in village.landmarks { identical(landmark, card.places[index].landmark) }
 }
+
+// Whether the stops at `a` and `b` are on one section, and the village and the shelter are at them.
+spec fn are_ends_along_section(
+  survey: Survey,
+  a: Size,
+  b: Size,
+  village: Village,
+  shelter: Landmark,
+) -> Bool {
+  stops = survey.stops
+  max(a, b) < stops.size
+    and stops[a].spot.shares_section(stops[b].spot)
+    and is_at(survey, stops[a].spot, village.start)
+    and shelter.door is some(door)
+    and is_at(survey, stops[b].spot, door)
+}
+
+// A section's stops are in order and skip no cell, so those from one to another make a trip.
+proof fn section_is_trip(survey: Survey, a: Size, b: Size, village: Village, shelter: Landmark) {
+  stops = survey.stops
+
+  require are_ends_along_section(survey, a, b, village, shelter)
+
+  claim any trip: Trip { is_trip(survey, trip.stops, village, shelter) }
+
+  prove every i in min(a, b)..max(a, b) { is_next(stops, i, i + 1) } by {
+    no_cell_is_skipped(survey, min(a, b), i, max(a, b))
+  }
+
+  trip = Trip {
+    stops: range_list(0, (b - a).abs() + 1).map(i => Size(if a <= b { a + i } else { a - i })),
+  }
+
+  prove is_trip(survey, trip.stops, village, shelter)
+}
+
+proof fn no_cell_is_skipped(survey: Survey, first: Size, i: Size, last: Size) {
+  stops = survey.stops
+
+  require first <= i < last < stops.size and stops[first].spot.shares_section(stops[last].spot)
+  require has_spot(survey.paths, stops[last].spot)
+
+  claim is_next(stops, i, i + 1)
+
+  here = stops[i].spot
+  prove stops[first].spot <= here
+    and here <= stops[i + 1].spot
+    and stops[i + 1].spot <= stops[last].spot
+  if here.position < stops[last].spot.position {
+    prove has_spot(survey.paths, Spot { ..here, position: here.position + 1 })
+  }
+}
