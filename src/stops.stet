@@ -24,7 +24,7 @@ pub fn lay_out(
   claim are_laid_along(result, paths)
   claim every end in ends { spots_of(result).has(end) }
 
-  var wanted = overlays.flat_map(overlay => [overlay.middle, overlay.by]) + ends
+  var wanted = overlays.flat_map(overlay => [overlay.middle(), overlay.by]) + ends
   for Junction { a, b, .. } in junctions { wanted.extend([tracing.spot_of(a), tracing.spot_of(b)]) }
   spots = with_entries(wanted, paths, tracing)
 
@@ -38,9 +38,8 @@ pub fn lay_out(
   }
 
   var above = List.filled(spots.size, List<Size>())
-  for Overlay { from, middle, to, by } in overlays {
-    first = id_of(spots, Spot { ..middle, along: from + 1 })
-    for id in first..id_of(spots, Spot { ..middle, along: to }) {
+  for Overlay { first, last, by } in overlays {
+    for id in id_of(spots, first)..spots.partition_point(spot => spot <= last) {
       above[id].push_unique(id_of(spots, by))
     }
   }
