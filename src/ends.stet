@@ -2,7 +2,7 @@
 // located by the frame.
 import ./frame { Frame, Point }
 import ./joins { Join }
-import ./places { Footpath, Landmark, Village, VillageRow }
+import ./places { Footpath, Landmark, LandmarkRow, Village, VillageRow }
 import ./routes { Approach, End, Spot }
 import ./segment { distance }
 import ./spots { cell_of, is_same_visit, is_tracing_of, spot_in }
@@ -11,6 +11,7 @@ import ./tracing { Tracing, Visit }
 pub fn villages_of(rows: [VillageRow], paths: [Footpath], tracing: Tracing) -> List<Village> {
   proved require is_tracing_of(tracing, paths)
   claim every village in result { has_true_ends(village, tracing.frame, paths) }
+  claim result.size == rows.size and every i, row in rows { is_as_listed(result[i], row) }
 
   rows.map(village => Village {
     name: village.name,
@@ -56,6 +57,22 @@ pub fn approach_spots(villages: [Village]) -> List<Spot> {
   ends = villages.map(village => village.start)
     + villages.flat_map(village => village.landmarks.filter_map(landmark => landmark.door))
   ends.flat_map(end => end.approaches.map(approach => approach.spot))
+}
+
+spec fn is_as_listed(village: Village, row: VillageRow) -> Bool {
+  village.name == row.name
+    and identical(village.point, row.point)
+    and village.landmarks.size == row.landmarks.size
+    and every i, landmark in village.landmarks {
+      Landmark { name, point, elevation, door, .. } = landmark
+      identical(row.landmarks[i], LandmarkRow {
+        row: landmark.row,
+        name,
+        point,
+        elevation,
+        is_shelter: door is not none,
+      })
+    }
 }
 
 pub spec fn has_ends_among(village: Village, spots: [Spot]) -> Bool {

@@ -57,11 +57,11 @@ pub spec fn are_laid_along(stops: [Stop], paths: [Footpath]) -> Bool {
 
 spec fn has_every_visit(spots: [Spot], paths: [Footpath]) -> Bool {
   every spot: Spot {
-    if has_spot(paths, spot) { has_visit(spots, spot) }
+    if has_spot(paths, spot) { has_spot_in_visit(spots, spot) }
   }
 }
 
-spec fn has_visit(spots: [Spot], spot: Spot) -> Bool {
+spec fn has_spot_in_visit(spots: [Spot], spot: Spot) -> Bool {
   any each in spots { is_same_visit(each, spot) }
 }
 
