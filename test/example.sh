@@ -10,6 +10,7 @@ expect_text() {
 "$PROGRAM" "$example" cards --gauge Bahadurabad 2> warnings
 expect_text warnings 'Uttar Gram: the height of "Clinic" is unknown'
 test "$(wc -l < warnings)" -eq 1
+expect_text "$example/../README.md" "    $(cat warnings)"
 expect_text cards/index.html 'card-uttar-gram.html'
 
 # The seed beds are low, but stay dry until the upper reach tops the sluice, whose crest is 20.10 m.
@@ -19,6 +20,12 @@ expect_text cards/card-uttar-gram.html "Clinic</td><td class='reading'>Height un
 
 # The high school is cut off with the Upazila road, at 21 + (21.10 - 20.78) / (21.70 - 20.78).
 expect_text cards/card-uttar-gram.html "High school</td><td class='reading'>21.34 m"
+
+# Each row of the card that README.md shows is on it.
+sed 's/<td[^>]*>/| /g; s/<\/td>/ /g; s/<[^>]*>//g; s/$/|/; s/  */ /g' cards/card-uttar-gram.html > rows
+grep '^| [0-9] |' "$example/../README.md" > shown
+test "$(wc -l < shown)" -eq 5
+while read -r line; do expect_text rows "$line"; done < shown
 
 # A second run replaces the cards.
 "$PROGRAM" "$example" cards --gauge Bahadurabad --map 19.50 --map 20.50 2> warnings
